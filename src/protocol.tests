@@ -1,0 +1,30 @@
+const stay = "2027-07-01T15:00:00-07:00 2027-07-04T11:00:00-07:00"
+
+test "a reservation has its times in any zone, and its plates in any spelling" {
+  reservation = Reservation {
+    plates: ["ABC123", "RV9"],
+    check_in: parse_time("2027-07-01T22:00:00Z"),
+    checkout: parse_time("2027-07-04T18:00:00Z"),
+    early_arrival: 90m,
+  }
+
+  expect parse("RESERVE r1 3 {stay} 90 abc 123, RV-9,ABC123")
+    == :update("r1", Version { revision: 3, reservation })
+}
+
+test "a malformed reservation is rejected, with what's wrong" {
+  expect parse("RESERVE r1 1 {stay} 90") fails :bad_arguments
+  expect parse("RESERVE r\u{7} 1 {stay} 90 A1") fails :bad_id
+  expect parse("RESERVE r1 one {stay} 90 A1") fails :bad_number
+  expect parse("RESERVE r1 1 {stay} {each("-1", "4294967296")} A1") fails :bad_number
+  expect parse("RESERVE r1 1 2027-07-01T15:00:00 2027-07-04T11:00:00 90 A1") fails :bad_time
+  expect parse("RESERVE r1 1 2027-07-01T15:00:00Z 2027-07-01T15:00:00Z 90 A1") fails :bad_stay
+  expect parse("RESERVE r1 1 {stay} 90 A1,") fails :bad_plate
+
+  fleet = List.filled_by(21, i => "CAR{i}").join(",")
+  expect parse("RESERVE r1 1 {stay} 90 {fleet}") fails :too_many_plates
+}
+
+test "no line makes the parser panic" (line: List<u8>) {
+  _ = parse(line) catch _ {}
+}

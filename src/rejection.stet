@@ -1,0 +1,11 @@
+// Why a request was rejected. The client gets "ERR" and the case's name, and nothing has changed.
+pub type Rejection =
+  | unknown_command
+  | bad_arguments  // There are too many or too few.
+  | bad_id
+  | bad_number
+  | bad_time
+  | bad_plate
+  | bad_stay  // Checkout isn't after check-in.
+  | too_many_plates
+  | stale  // The gate has a later revision, or a different one with the same number.
