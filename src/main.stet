@@ -1,12 +1,14 @@
 // gate --listen HOST:PORT [--data DIR]
 //
 // Tells a campground's gate cameras which cars to admit. README.md describes the protocol.
+// CAMERA_TOKENS, OFFICE_TOKENS and STAFF_TOKENS each hold a list of name:token pairs.
 import cli
 import net
 import system
 import tasks
 import server/listener
 import server/saved_state
+import ./access
 import ./state { database }
 import ./talk
 
@@ -15,13 +17,13 @@ data Options is cli.Cli {
   data: cli.File?,      // the folder for the gate's saved data (data by default)
 }
 
-fn serve(address: net.Address) {
+fn serve(address: net.Address, tokens: access.Tokens) {
   has_listened = listener.serve(
     address.host,
     address.port,
     talk.options,
     port => Console.line("listening on {address.line_with_port(port)}"),
-    connection => talk.handle_connection(edit connection),
+    connection => talk.handle_connection(edit connection, tokens),
     talk.send_goodbye,
   )
   if not has_listened { tasks.quit(1) }
@@ -32,8 +34,9 @@ fn serve(address: net.Address) {
 fn main() {
   system.private_file_modes()  // so that this machine's other users can't read guests' plates
   options = cli.read<Options>("gate")
+  tokens = access.tokens_from_env()
   folder: Path = options.data?.path() else "data"
   with saved_state.Store = database.open_in(folder) {
-    database.upkeep().run(() => serve(options.listen))
+    database.upkeep().run(() => serve(options.listen, tokens))
   }
 }

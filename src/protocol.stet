@@ -1,10 +1,18 @@
 // Parses the lines that clients send. README.md describes them.
 import time
+import ./access { Role }
 import ./plates { Plate }
 import ./rejection { Rejection }
 import ./reservations { PlateList, Reservation, ReservationId, Version }
 
-pub type Request = update(id: ReservationId, version: Version)
+pub type Request = ping | update(id: ReservationId, version: Version)
+
+// Parses a connection's first line into a role and a token.
+pub fn parse_hello(line: [u8]) -> (Role, Text)? {
+  [command, role, token] = (try line.utf8()).words().list() else return none
+  if command.upper_ascii() != "HELLO" { return none }
+  (try Role.from_name(role.lower_ascii()), token)
+}
 
 pub fn parse(line: [u8]) -> Request {
   text = line.utf8() else fail Rejection.unknown_command
@@ -12,6 +20,7 @@ pub fn parse(line: [u8]) -> Request {
   command = words.first() else fail Rejection.unknown_command
   arguments = words[1..]
   match command.upper_ascii() {
+    "PING" => if arguments.is_empty() { :ping } else { fail Rejection.bad_arguments }
     "RESERVE" => parse_reserve(arguments)
     else => fail Rejection.unknown_command
   }
@@ -42,9 +51,11 @@ fn parse_plates(text: Str) -> PlateList {
 
 fn parse_plate(text: Str) -> Plate { plates.parse(text) else fail Rejection.bad_plate }
 
-// An id is sent back to other clients, so it can't hold anything that would break a line.
+// Whether text can be sent to a client as one word of a line.
+pub fn is_word(text: Str) -> Bool { text.size > 0 and text.bytes.all(byte => byte is '!'..='~') }
+
 fn parse_id(word: Str) -> ReservationId {
-  if not word.bytes.all(byte => byte is '!'..='~') { fail Rejection.bad_id }
+  if not is_word(word) { fail Rejection.bad_id }
   ReservationId.of(word) else fail Rejection.bad_id
 }
 

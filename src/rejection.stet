@@ -1,5 +1,10 @@
 // Why a request was rejected. The client gets "ERR" and the case's name, and nothing has changed.
 pub type Rejection =
+  | hello_first  // The connection didn't begin with a well-formed HELLO.
+  | bad_token
+  | try_later  // This address has sent too many wrong tokens.
+  | forbidden  // The command isn't for this role.
+  | too_long
   | unknown_command
   | bad_arguments  // There are too many or too few.
   | bad_id

@@ -3,6 +3,7 @@ import error
 import net
 import server/listener
 import server/rules
+import ./access { Client, Tokens }
 import ./protocol { Request }
 import ./rejection { Rejection }
 import ./state { database }
@@ -10,26 +11,56 @@ import ./state { database }
 const max_line_size = 2_048
 
 pub const options: listener.Options = listener.Options {
+  idle_timeout: 10s,  // This applies until the client has signed in.
   request_read_timeout: 30s,
   shutdown_timeout: 4s,
   files_per_connection: 0,
 }
 
-pub fn handle_connection(edit connection: listener.Connection) {
+pub fn handle_connection(edit connection: listener.Connection, tokens: Tokens) {
+  client = greet(edit connection, tokens) else return
+
+  // A gate can be quiet all night. TCP keepalive drops a connection that has died.
+  connection.idle_timeout = forever
   loop {
     connection.mark_idle()  // A shutdown doesn't wait for a connection that is between requests.
-    line = connection.read_line(max_line_size)
-    connection.send("{respond(line)}\n")
+    line = connection.read_line(max_line_size) catch :too_long {
+      connection.skip_line()
+      connection.send("{rejected(:too_long)}\n")
+      continue
+    }
+
+    connection.send("{respond(client, line)}\n")
   }
+}
+
+// A stranger gets one line, since it may be speaking some other protocol or guessing at tokens.
+fn greet(edit connection: listener.Connection, tokens: Tokens) -> Client? {
+  connection.mark_idle()
+  line = connection.read_line(max_line_size)
+  client = sign_in(connection.socket, tokens, line) catch reason {
+    connection.send("{rejected(reason)}\n")
+    return none
+  }
+
+  connection.send("OK {client.name}\n")
+  client
+}
+
+fn sign_in(socket: net.Conn, tokens: Tokens, line: [u8]) -> Client {
+  (role, token) = protocol.parse_hello(line) else fail Rejection.hello_first
+  tokens.sign_in(socket, role, token)
 }
 
 // The protocol has no message for the end of a connection.
 pub fn send_goodbye(_socket: net.Conn, _reason: listener.EndReason) {}
 
-fn respond(line: [u8]) -> Text {
-  run(protocol.parse(line)) catch e {
+fn rejected(reason: Rejection) -> Text { "ERR {reason.name}" }
+
+fn respond(client: Client, line: [u8]) -> Text {
+  run(client, protocol.parse(line)) catch e {
     match e {
-      Rejection(reason) => "ERR {reason.name}"
+      Rejection(reason) => rejected(reason)
       error.Error(failure) => {
         Log.line("can't save a change: {failure}")
         "ERR unavailable"
@@ -38,8 +69,10 @@ fn respond(line: [u8]) -> Text {
   }
 }
 
-fn run(request: Request) -> Text {
+fn run(client: Client, request: Request) -> Text {
+  if not client.role.may(request) { fail Rejection.forbidden }
   match request {
+    :ping => "OK"
     :update(id, version) => {
       database.change(rules.no_caller(), (state, _) => state.reservations.update(id, version))
       "OK"
