@@ -44,6 +44,7 @@ pub fn Tokens.sign_in(self, socket: net.Conn, role: Role, token: Str) -> Client 
 pub fn Role.may(self, request: Request) -> Bool {
   match request {
     :ping => true
+    :enter(_) => self is :camera
     :update(_, _) => self is :office
   }
 }

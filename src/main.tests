@@ -1,6 +1,6 @@
 // These tests run the real main on a simulated network, disk and clock. Each begins just after
 // 09:00 UTC on 2027-03-01.
-import server/scenarios { close, power_loss, start, wait, write_bytes }
+import server/scenarios { close, move_clock, power_loss, start, wait, write_bytes }
 
 with scenarios
 
@@ -98,5 +98,32 @@ test "a reservation can be sent again, but not replaced by an older one, even af
     expect send("office", "RESERVE r1 {each(1, 2)} {today} 0 B2") == "ERR stale"
     expect send("office", "RESERVE r1 2 {today} 0 A1") == "OK"
     expect send("office", "RESERVE r1 3 {today} 0 B2") == "OK"
+  })
+}
+
+// ## The entrance
+
+test "a guest gets in once the early window opens, whether or not the office is connected" {
+  is_office_connected = each(true, false)
+  with_server(() => {
+    expect send("office", "RESERVE r1 1 2027-03-01T15:00:00Z 2027-03-04T11:00:00Z 120 ABC-123")
+      == "OK"
+    cut_power_and_restart()
+    if not is_office_connected { close("office") }
+
+    move_clock(3h + 59m)
+    expect send("north", "ENTER abc 123") == "REFUSE too_early 2027-03-01T13:00:00Z"
+    move_clock(1m)
+    expect send("north", "ENTER abc 123") == "OPEN reserved r1"
+  })
+}
+
+test "any other car is refused, with the reason" {
+  with_server(() => {
+    expect send("office", "RESERVE r1 1 2027-02-01T15:00:00Z 2027-02-04T11:00:00Z 0 A1") == "OK"
+    expect send("north", "ENTER A1") == "REFUSE stay_over"
+    expect send("north", "ENTER B2") == "REFUSE no_reservation"
+    expect send("north", "ENTER A?") == "REFUSE unreadable"
+    expect send("north", "ENTER") == "REFUSE unreadable"
   })
 }

@@ -5,7 +5,10 @@ import ./plates { Plate }
 import ./rejection { Rejection }
 import ./reservations { PlateList, Reservation, ReservationId, Version }
 
-pub type Request = ping | update(id: ReservationId, version: Version)
+pub type Request =
+  | ping
+  | enter(plate: Plate?)  // This is none if the plate is unreadable.
+  | update(id: ReservationId, version: Version)
 
 // Parses a connection's first line into a role and a token.
 pub fn parse_hello(line: [u8]) -> (Role, Text)? {
@@ -21,6 +24,7 @@ pub fn parse(line: [u8]) -> Request {
   arguments = words[1..]
   match command.upper_ascii() {
     "PING" => if arguments.is_empty() { :ping } else { fail Rejection.bad_arguments }
+    "ENTER" => :enter(plates.parse(arguments.join(" ")))
     "RESERVE" => parse_reserve(arguments)
     else => fail Rejection.unknown_command
   }

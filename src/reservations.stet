@@ -1,5 +1,6 @@
-// The gate's copy of the office's reservations.
+// The gate's copy of the office's reservations, and whom they admit.
 import server/store
+import ./answers { EntryAnswer }
 import ./plates { Plate }
 import ./rejection { Rejection }
 
@@ -15,10 +16,24 @@ pub data Reservation {
   early_arrival: Duration,  // How long before check-in the guest may arrive.
 } where check_in < checkout and early_arrival >= 0s
 
+fn Reservation.opens(self) -> Moment { @check_in - @early_arrival }
+
+fn Reservation.admits_at(self, now: Moment) -> Bool { @opens() <= now < @checkout }
+
 // What the office has said about one reservation. It raises `revision` with each change.
 pub data Version { revision: Int, reservation: Reservation }
 
-pub type Reservations { versions: store.Table<ReservationId, Version> = store.Table() }
+data Indexes { plate: store.Index<Plate> }
+
+Indexes is store.Indexes<ReservationId, Version> {
+  fn add_keys(edit self, _id: ReservationId, version: Version) {
+    for plate in version.reservation.plates { @plate.add(plate) }
+  }
+}
+
+pub type Reservations {
+  versions: store.Table<ReservationId, Version, store.InMemory, Indexes> = store.Table(),
+}
 
 pub Reservations is store.Tables
 
@@ -33,4 +48,16 @@ pub fn Reservations.update(edit self, id: ReservationId, version: Version) {
   }
 
   @versions.put(id, version)
+}
+
+// Whether a plate's reservations let it in at this time.
+pub fn Reservations.decide(self, plate: Plate, now: Moment) -> EntryAnswer {
+  held = @versions.all_with_key(it => it.plate, plate).to_list()
+  if held.first_where(((_, version)) => version.reservation.admits_at(now)) is some((id, _)) {
+    return :admitted(id)
+  }
+
+  openings = held.map(((_, version)) => version.reservation.opens())
+  if openings.filter(opens => opens > now).min() is some(next) { return :refused(:too_early(next)) }
+  :refused(if held.is_empty() { :no_reservation } else { :stay_over })
 }

@@ -4,6 +4,8 @@ import net
 import server/listener
 import server/rules
 import ./access { Client, Tokens }
+import ./answers { EntryAnswer }
+import ./plates { Plate }
 import ./protocol { Request }
 import ./rejection { Rejection }
 import ./state { database }
@@ -73,9 +75,15 @@ fn run(client: Client, request: Request) -> Text {
   if not client.role.may(request) { fail Rejection.forbidden }
   match request {
     :ping => "OK"
+    :enter(plate) => enter(plate).line()
     :update(id, version) => {
       database.change(rules.no_caller(), (state, _) => state.reservations.update(id, version))
       "OK"
     }
   }
+}
+
+fn enter(seen: Plate?) -> EntryAnswer {
+  plate = seen else return :refused(:unreadable)
+  database.state().reservations.decide(plate, Clock.now())
 }

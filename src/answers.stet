@@ -1,0 +1,23 @@
+// What a camera is told.
+import time
+import ./reservations { ReservationId }
+
+pub type EntryAnswer = admitted(ReservationId) | refused(Refusal)
+
+pub type Refusal = too_early(opens: Moment) | stay_over | no_reservation | unreadable
+
+pub fn EntryAnswer.line(self) -> Text {
+  match self {
+    :admitted(id) => "OPEN reserved {id}"
+    :refused(refusal) => "REFUSE {refusal.reason()}"
+  }
+}
+
+fn Refusal.reason(self) -> Text {
+  match self {
+    :too_early(opens) => "too_early {time.Timestamp.of(opens)}"
+    :stay_over => "stay_over"
+    :no_reservation => "no_reservation"
+    :unreadable => "unreadable"
+  }
+}
