@@ -87,7 +87,8 @@ test "half a line from a link that dropped isn't run" {
 
 test "only the office changes reservations" {
   with_server(() => {
-    expect send(each("north", "ranger"), "RESERVE r1 1 {today} 0 A1") == "ERR forbidden"
+    command = each("RESERVE r1 1 {today} 0 A1", "CANCEL r1 1")
+    expect send(each("north", "ranger"), command) == "ERR forbidden"
   })
 }
 
@@ -98,6 +99,30 @@ test "a reservation can be sent again, but not replaced by an older one, even af
     expect send("office", "RESERVE r1 {each(1, 2)} {today} 0 B2") == "ERR stale"
     expect send("office", "RESERVE r1 2 {today} 0 A1") == "OK"
     expect send("office", "RESERVE r1 3 {today} 0 B2") == "OK"
+  })
+}
+
+test "a cancellation stands, even if it overtakes the reservation" {
+  was_reserved = each(true, false)
+  with_server(() => {
+    if was_reserved { expect send("office", "RESERVE r1 1 {today} 0 A1") == "OK" }
+    expect send("office", "CANCEL r1 2") == "OK"
+    cut_power_and_restart()
+    expect send("office", "RESERVE r1 1 {today} 0 A1") == "ERR stale"
+    expect send("north", "ENTER A1") == "REFUSE no_reservation"
+
+    expect send("office", "RESERVE r1 3 {today} 0 A1") == "OK"
+    expect send("office", "CANCEL r1 2") == "ERR stale"
+    expect send("north", "ENTER A1") == "OPEN reserved r1"
+  })
+}
+
+test "a plate that's taken off a reservation no longer gets in" {
+  with_server(() => {
+    expect send("office", "RESERVE r1 1 {today} 0 A1,B2") == "OK"
+    expect send("office", "RESERVE r1 2 {today} 0 B2") == "OK"
+    expect send("north", "ENTER A1") == "REFUSE no_reservation"
+    expect send("north", "ENTER B2") == "OPEN reserved r1"
   })
 }
 

@@ -26,6 +26,7 @@ pub fn parse(line: [u8]) -> Request {
     "PING" => if arguments.is_empty() { :ping } else { fail Rejection.bad_arguments }
     "ENTER" => :enter(plates.parse(arguments.join(" ")))
     "RESERVE" => parse_reserve(arguments)
+    "CANCEL" => parse_cancel(arguments)
     else => fail Rejection.unknown_command
   }
 }
@@ -45,6 +46,11 @@ fn parse_reserve(arguments: [Str]) -> Request {
   }
 
   :update(parse_id(id), Version { revision: parse_number(revision), reservation })
+}
+
+fn parse_cancel(arguments: [Str]) -> Request {
+  [id, revision] = arguments else fail Rejection.bad_arguments
+  :update(parse_id(id), Version { revision: parse_number(revision), reservation: none })
 }
 
 fn parse_plates(text: Str) -> PlateList {

@@ -20,14 +20,16 @@ fn Reservation.opens(self) -> Moment { @check_in - @early_arrival }
 
 fn Reservation.admits_at(self, now: Moment) -> Bool { @opens() <= now < @checkout }
 
-// What the office has said about one reservation. It raises `revision` with each change.
-pub data Version { revision: Int, reservation: Reservation }
+// What the office has said about one reservation. It raises `revision` with each change. A canceled
+// reservation is none, and its Version is kept so that a delayed message can't bring it back.
+pub data Version { revision: Int, reservation: Reservation? }
 
 data Indexes { plate: store.Index<Plate> }
 
 Indexes is store.Indexes<ReservationId, Version> {
   fn add_keys(edit self, _id: ReservationId, version: Version) {
-    for plate in version.reservation.plates { @plate.add(plate) }
+    reservation = version.reservation else return
+    for plate in reservation.plates { @plate.add(plate) }
   }
 }
 
@@ -52,12 +54,17 @@ pub fn Reservations.update(edit self, id: ReservationId, version: Version) {
 
 // Whether a plate's reservations let it in at this time.
 pub fn Reservations.decide(self, plate: Plate, now: Moment) -> EntryAnswer {
-  held = @versions.all_with_key(it => it.plate, plate).to_list()
-  if held.first_where(((_, version)) => version.reservation.admits_at(now)) is some((id, _)) {
+  held = @held_by(plate)
+  if held.first_where(((_, reservation)) => reservation.admits_at(now)) is some((id, _)) {
     return :admitted(id)
   }
 
-  openings = held.map(((_, version)) => version.reservation.opens())
+  openings = held.map(((_, reservation)) => reservation.opens())
   if openings.filter(opens => opens > now).min() is some(next) { return :refused(:too_early(next)) }
   :refused(if held.is_empty() { :no_reservation } else { :stay_over })
+}
+
+fn Reservations.held_by(self, plate: Plate) -> List<(ReservationId, Reservation)> {
+  rows = @versions.all_with_key(it => it.plate, plate).to_list()
+  rows.map(((id, version)) => (id, version.reservation else panic("canceled rows aren't indexed")))
 }
