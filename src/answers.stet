@@ -4,7 +4,18 @@ import ./reservations { ReservationId }
 
 pub type EntryAnswer = admitted(ReservationId) | refused(Refusal)
 
-pub type Refusal = too_early(opens: Moment) | stay_over | no_reservation | unreadable
+pub type Refusal =
+  | too_early(opens: Moment)
+  | stay_over
+  | no_reservation
+  | already_inside
+  | unreadable
+  | unavailable  // The entry couldn't be saved.
+
+// Every one of these opens the gate. They only say what became of the record.
+pub type ExitAnswer = recorded | unsaved | unreadable | not_a_camera
+
+pub fn ExitAnswer.line(self) -> Text { "OPEN {@name}" }
 
 pub fn EntryAnswer.line(self) -> Text {
   match self {
@@ -18,6 +29,8 @@ fn Refusal.reason(self) -> Text {
     :too_early(opens) => "too_early {time.Timestamp.of(opens)}"
     :stay_over => "stay_over"
     :no_reservation => "no_reservation"
+    :already_inside => "already_inside"
     :unreadable => "unreadable"
+    :unavailable => "unavailable"
   }
 }

@@ -9,6 +9,8 @@ import tasks
 import server/listener
 import server/saved_state
 import ./access
+import ./backlog { Backlog }
+import ./recorder
 import ./state { database }
 import ./talk
 
@@ -27,6 +29,7 @@ fn serve(address: net.Address, tokens: access.Tokens) {
     talk.send_goodbye,
   )
   if not has_listened { tasks.quit(1) }
+  Backlog.close()
 }
 
 // The exit code is 2 for a bad setting, 3 if the data is in use, 4 if it's damaged, and 1 for any
@@ -36,7 +39,9 @@ fn main() {
   options = cli.read<Options>("gate")
   tokens = access.tokens_from_env()
   folder: Path = options.data?.path() else "data"
-  with saved_state.Store = database.open_in(folder) {
-    database.upkeep().run(() => serve(options.listen, tokens))
+  with saved_state.Store = database.open_in(folder), Backlog = backlog.new() {
+    database.upkeep().run(() => {
+      _ = tasks.all(() => serve(options.listen, tokens), recorder.run)
+    })
   }
 }

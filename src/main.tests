@@ -1,6 +1,8 @@
 // These tests run the real main on a simulated network, disk and clock. Each begins just after
 // 09:00 UTC on 2027-03-01.
-import server/scenarios { close, move_clock, power_loss, start, wait, write_bytes }
+import server/scenarios {
+  checkpoint, close, move_clock, power_loss, send_sigterm, set_disk_fault, start, wait, write_bytes,
+}
 
 with scenarios
 
@@ -48,6 +50,10 @@ fn cut_power_and_restart() {
 // Sends a line on the named connection, which stays open. The reply is empty if there wasn't one.
 fn send(connection: Str, line: Str) -> Text {
   write_bytes(connection, "{line}\n", 10s).bytes().utf8_lossy().trim_end()
+}
+
+fn reserve(plates: Str) {
+  expect send("office", "RESERVE r1 1 {today} 0 {plates}") == "OK"
 }
 
 // ## Connections
@@ -150,5 +156,102 @@ test "any other car is refused, with the reason" {
     expect send("north", "ENTER B2") == "REFUSE no_reservation"
     expect send("north", "ENTER A?") == "REFUSE unreadable"
     expect send("north", "ENTER") == "REFUSE unreadable"
+  })
+}
+
+test "a plate doesn't enter again until it has left, even after a power cut" {
+  with_server(() => {
+    reserve("A1,B2")
+    expect send("north", "ENTER A1") == "OPEN reserved r1"
+    cut_power_and_restart()
+    expect send(each("north", "south"), "ENTER a-1") == "REFUSE already_inside"
+    expect send("north", "ENTER B2") == "OPEN reserved r1"
+
+    expect send("south", "EXIT A1") == "OPEN recorded"
+    cut_power_and_restart()
+    expect send("north", "ENTER A1") == "OPEN reserved r1"
+  })
+}
+
+test "when two cameras see a plate at once, only one admits it" {
+  with_server(() => {
+    reserve("A1")
+    replies =
+      simulate(only: [], () => tasks.map(["north", "south"], name => send(name, "ENTER A1")))
+    expect replies.sorted() == ["OPEN reserved r1", "REFUSE already_inside"]
+  })
+}
+
+test "the entrance stays shut while the disk has failed, and the guest gets in afterward" {
+  with_server(() => {
+    reserve("A1")
+    set_disk_fault(each(:full, :error, :slow(1m)))
+    expect send("north", "ENTER A1") == "REFUSE unavailable"
+    expect send("south", "ENTER A1") == "REFUSE unavailable"
+
+    set_disk_fault(:ok)
+    wait(2m)
+    expect send("north", "ENTER A1") == "OPEN reserved r1"
+  })
+}
+
+// ## The exit
+
+test "a car leaves though its reservation was canceled, or it never had one" {
+  with_server(() => {
+    reserve("A1")
+    expect send("north", "ENTER A1") == "OPEN reserved r1"
+    expect send("office", "CANCEL r1 2") == "OK"
+    expect send("north", "EXIT {each("A1", "B2")}") == "OPEN recorded"
+  })
+}
+
+test "a car leaves though its plate is unreadable" {
+  plate = each(concat([""]), concat(["???"]), [0xff, 0], concat(["X".repeat(5_000)]))
+  with_server(() => {
+    expect write_bytes("north", concat([" exit ", plate, "\n"]), 1s).bytes() == "OPEN unreadable\n"
+    expect send("north", "PING") == "OK"
+  })
+}
+
+test "anyone's EXIT gets OPEN, but only a camera's is recorded" {
+  with_server(() => {
+    reserve("A1")
+    expect send("north", "ENTER A1") == "OPEN reserved r1"
+    expect send(each("stranger", "office", "ranger"), "EXIT A1") == "OPEN not_a_camera"
+    expect send("north", "ENTER A1") == "REFUSE already_inside"
+  })
+}
+
+test "cars leave promptly though the disk has failed, and that's saved once it recovers" {
+  with_server(() => {
+    reserve("A1,B2")
+    for plate in ["A1", "B2"] { expect send("north", "ENTER {plate}") == "OPEN reserved r1" }
+    set_disk_fault(each(:full, :error, :slow(1m)))
+    for plate in ["A1", "B2"] {
+      expect write_bytes("north", "EXIT {plate}\n", 1s).bytes() == "OPEN unsaved\n"
+    }
+
+    set_disk_fault(:ok)
+    wait(2m)
+    cut_power_and_restart()
+    for plate in ["A1", "B2"] { expect send("north", "ENTER {plate}") == "OPEN reserved r1" }
+  })
+}
+
+test "a shutdown saves the exits that are waiting for a slow disk" {
+  with_server(() => {
+    reserve("A1,B2")
+    for plate in ["A1", "B2"] { expect send("north", "ENTER {plate}") == "OPEN reserved r1" }
+    set_disk_fault(:slow(1s))
+    for plate in ["A1", "B2"] { expect send("north", "EXIT {plate}") == "OPEN unsaved" }
+    since = checkpoint()
+    send_sigterm()
+    expect since.exit_codes() == [0]
+
+    set_disk_fault(:ok)
+    start([])
+    reconnect()
+    for plate in ["A1", "B2"] { expect send("north", "ENTER {plate}") == "OPEN reserved r1" }
   })
 }

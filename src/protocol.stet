@@ -17,6 +17,19 @@ pub fn parse_hello(line: [u8]) -> (Role, Text)? {
   (try Role.from_name(role.lower_ascii()), token)
 }
 
+// An exit isn't a Request, since a Request can be rejected. Any line that begins with the word
+// counts, whatever follows it.
+pub fn is_exit(line: [u8]) -> Bool {
+  line.words().first() is some(command) and command.equals_no_case_ascii("EXIT")
+}
+
+// Returns the plate in an exit's line, or none if it's unreadable.
+pub fn parse_exit(line: [u8]) -> Plate? {
+  words = (try line.utf8()).words().list()
+  if words.is_empty() { return none }
+  plates.parse(words[1..].join(" "))
+}
+
 pub fn parse(line: [u8]) -> Request {
   text = line.utf8() else fail Rejection.unknown_command
   words = text.words().list()

@@ -4,8 +4,8 @@ import net
 import server/listener
 import server/rules
 import ./access { Client, Tokens }
-import ./answers { EntryAnswer }
-import ./plates { Plate }
+import ./answers { ExitAnswer }
+import ./lanes
 import ./protocol { Request }
 import ./rejection { Rejection }
 import ./state { database }
@@ -27,25 +27,41 @@ pub fn handle_connection(edit connection: listener.Connection, tokens: Tokens) {
   loop {
     connection.mark_idle()  // A shutdown doesn't wait for a connection that is between requests.
     line = connection.read_line(max_line_size) catch :too_long {
-      connection.skip_line()
-      connection.send("{rejected(:too_long)}\n")
+      reject_long_line(edit connection)
       continue
     }
 
-    connection.send("{respond(client, line)}\n")
+    send(edit connection, respond(client, line))
   }
+}
+
+// A car may be waiting for this reply, so it isn't held back while later lines are answered.
+fn send(edit connection: listener.Connection, reply: Str) {
+  connection.send("{reply}\n")
+  connection.flush()
+}
+
+fn reject_long_line(edit connection: listener.Connection) {
+  is_exit = protocol.is_exit(connection.buffered().first_items(max_line_size))
+  send(edit connection, if is_exit { ExitAnswer.unreadable.line() } else { rejected(:too_long) })
+  connection.skip_line()
 }
 
 // A stranger gets one line, since it may be speaking some other protocol or guessing at tokens.
 fn greet(edit connection: listener.Connection, tokens: Tokens) -> Client? {
   connection.mark_idle()
-  line = connection.read_line(max_line_size)
-  client = sign_in(connection.socket, tokens, line) catch reason {
-    connection.send("{rejected(reason)}\n")
+  line = connection.read_line(max_line_size) catch :too_long {
+    reject_long_line(edit connection)
     return none
   }
 
-  connection.send("OK {client.name}\n")
+  client = sign_in(connection.socket, tokens, line) catch reason {
+    is_exit = protocol.is_exit(line)
+    send(edit connection, if is_exit { ExitAnswer.not_a_camera.line() } else { rejected(reason) })
+    return none
+  }
+
+  send(edit connection, "OK {client.name}")
   client
 }
 
@@ -60,6 +76,8 @@ pub fn send_goodbye(_socket: net.Conn, _reason: listener.EndReason) {}
 fn rejected(reason: Rejection) -> Text { "ERR {reason.name}" }
 
 fn respond(client: Client, line: [u8]) -> Text {
+  if protocol.is_exit(line) { return lanes.leave(client, protocol.parse_exit(line)).line() }
+
   run(client, protocol.parse(line)) catch e {
     match e {
       Rejection(reason) => rejected(reason)
@@ -75,15 +93,10 @@ fn run(client: Client, request: Request) -> Text {
   if not client.role.may(request) { fail Rejection.forbidden }
   match request {
     :ping => "OK"
-    :enter(plate) => enter(plate).line()
+    :enter(plate) => lanes.enter(client, plate).line()
     :update(id, version) => {
       database.change(rules.no_caller(), (state, _) => state.reservations.update(id, version))
       "OK"
     }
   }
-}
-
-fn enter(seen: Plate?) -> EntryAnswer {
-  plate = seen else return :refused(:unreadable)
-  database.state().reservations.decide(plate, Clock.now())
 }

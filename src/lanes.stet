@@ -1,0 +1,33 @@
+// Answers the cameras at the entrance and the exit. A car is waiting, so neither lane waits long
+// for the disk. If it fails, the entrance stays shut and the exit opens.
+import ./access { Client }
+import ./answers { EntryAnswer, ExitAnswer }
+import ./backlog { Backlog, Direction, Outcome }
+import ./gate { Reading }
+import ./plates { Plate }
+
+const max_entry_wait = 2s
+const max_exit_wait = 500ms
+
+pub fn enter(camera: Client, seen: Plate?) -> EntryAnswer {
+  plate = seen else return :refused(:unreadable)
+  some(:entry(answer)) =
+    submit(camera, :entry, plate, max_entry_wait) else return :refused(:unavailable)
+  answer
+}
+
+pub fn leave(client: Client, seen: Plate?) -> ExitAnswer {
+  if client.role is not :camera { return :not_a_camera }
+  plate = seen else return :unreadable
+  if submit(client, :exit, plate, max_exit_wait) is some(:exit_saved) { return :recorded }
+
+  Log.line("{plate} has left, but that isn't saved yet")
+  :unsaved
+}
+
+// Returns none if the recorder hasn't dealt with the reading in time.
+fn submit(camera: Client, direction: Direction, plate: Plate, max_wait: Duration) -> Outcome? {
+  ticket = try Backlog.add(direction, plate, Reading { camera: camera.name, at: Clock.now() })
+  _ = backlog.job_finished.wait_until(max_wait, () => Backlog.is_finished(ticket))
+  Backlog.collect(ticket)
+}

@@ -1,0 +1,61 @@
+// The task that saves the cameras' readings, one at a time. A write to a stalled disk can't be
+// interrupted, so it mustn't be made by a task that has cars to answer.
+import tasks
+import server/rules
+import ./answers { EntryAnswer }
+import ./backlog { Backlog, Job }
+import ./gate { Gate }
+import ./state { database }
+
+const retry_delay = 1s
+
+// Returns once the backlog is closed and empty.
+pub fn run() {
+  while backlog.job_added.wait_until(forever, () => not Backlog.is_empty() or Backlog.is_closed()) {
+    if Backlog.next() is some(job) { record(job) } else if Backlog.is_closed() { return }
+  }
+}
+
+fn record(job: Job) {
+  match job.direction {
+    :entry => {
+      answer = save_entry(job)
+      was_answered = Backlog.finish(job.ticket, :entry(answer))
+
+      // The camera has refused this car already, so it isn't inside after all.
+      if answer is :admitted(_) and not was_answered {
+        _ = keep_trying(gate => gate.withdraw_entry(job.plate))
+      }
+    }
+    :exit => if keep_trying(gate => gate.leave(job.plate)) {
+      _ = Backlog.finish(job.ticket, :exit_saved)
+    }
+  }
+}
+
+fn save_entry(job: Job) -> EntryAnswer {
+  database.change(
+    rules.no_caller(),
+    (state, _) => state.gate.enter(state.reservations, job.plate, job.reading),
+  ) catch e {
+    Log.line("can't save an entry: {e}")
+    :refused(:unavailable)
+  }
+}
+
+// Saves something that has already happened. Later readings wait for it, so it's safe to repeat if
+// it may have been saved. Returns false only if the server stops first.
+fn keep_trying(make_edit: pure fn(edit Gate) uses nothing) -> Bool {
+  loop {
+    database.change(rules.no_caller(), (state, tx) => {
+      tx.allow_when_full()
+      make_edit(edit state.gate)
+    }) catch e {
+      Log.line("can't save that a car is outside: {e}")
+      if Backlog.is_closed() or tasks.sleep(retry_delay) is not :woke { return false }
+      continue
+    }
+
+    return true
+  }
+}
