@@ -45,6 +45,6 @@ pub fn Role.may(self, request: Request) -> Bool {
   match request {
     :ping => true
     :enter(_) => self is :camera
-    :update(_, _) => self is :office
+    :update(_, _) | :events(_) | :acknowledge(_) => self is :office
   }
 }

@@ -56,6 +56,19 @@ fn reserve(plates: Str) {
   expect send("office", "RESERVE r1 1 {today} 0 {plates}") == "OK"
 }
 
+// Returns the lines of a listing without their times, which are in the column at `time_column`.
+fn list(connection: Str, command: Str, time_column: Int) -> List<Text> {
+  lines = send(connection, command).lines()
+  expect lines[0] == "OK {lines.size - 1}"
+  lines[1..].map(line => {
+    var words = line.words().list()
+    _ = words.remove(time_column)
+    words.join(" ")
+  })
+}
+
+fn events(command: Str = "EVENTS") -> List<Text> { list("office", command, 1) }
+
 // ## Connections
 
 test "a client that doesn't sign in is disconnected, and its later lines aren't run" {
@@ -253,5 +266,49 @@ test "a shutdown saves the exits that are waiting for a slow disk" {
     start([])
     reconnect()
     for plate in ["A1", "B2"] { expect send("north", "ENTER {plate}") == "OPEN reserved r1" }
+  })
+}
+
+// ## Events
+
+test "the office collects what it missed, and can ask again until it acknowledges that" {
+  with_server(() => {
+    reserve("A1")
+    close("office")
+    expect send("north", "ENTER A1") == "OPEN reserved r1"
+    expect send("north", "ENTER B2") == "REFUSE no_reservation"
+    move_clock(1h)
+    for plate in ["A1", "B2"] { expect send("south", "EXIT {plate}") == "OPEN recorded" }
+    expect send("office", "HELLO office office-0123456789abcdef") == "OK office"
+
+    missed: List<Text> = ["1 entry A1 r1 north", "2 exit A1 r1 south", "3 exit B2 - south"]
+    expect events() == missed
+    expect send("office", "EVENTS 2").starts_with("OK 1\n3 2027-03-01T10:00:0")
+    cut_power_and_restart()
+    expect events() == missed
+
+    expect send("office", "ACK 2") == "OK"
+    expect events() == ["3 exit B2 - south"]
+    expect send("office", "ACK 3") == "OK"
+    cut_power_and_restart()
+    expect send("north", "ENTER A1") == "OPEN reserved r1"
+    expect events() == ["4 entry A1 r1 north"]
+  })
+}
+
+test "only the office collects events, and it can't skip those that are still to come" {
+  with_server(() => {
+    expect send(each("north", "ranger"), each("EVENTS", "ACK 0")) == "ERR forbidden"
+    for command in ["EVENTS 1", "ACK 1"] { expect send("office", command) == "ERR no_such_event" }
+  })
+}
+
+test "the office is told of an entry that was saved after the gate had refused it" {
+  with_server(() => {
+    reserve("A1")
+    set_disk_fault(:slow(3s))
+    expect send("north", "ENTER A1") == "REFUSE unavailable"
+    wait(10s)
+    expect events() == ["1 entry A1 r1 north", "2 withdrawn A1 r1 north"]
   })
 }

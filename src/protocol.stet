@@ -9,6 +9,8 @@ pub type Request =
   | ping
   | enter(plate: Plate?)  // This is none if the plate is unreadable.
   | update(id: ReservationId, version: Version)
+  | events(after: Int)
+  | acknowledge(through: Int)
 
 // Parses a connection's first line into a role and a token.
 pub fn parse_hello(line: [u8]) -> (Role, Text)? {
@@ -40,8 +42,15 @@ pub fn parse(line: [u8]) -> Request {
     "ENTER" => :enter(plates.parse(arguments.join(" ")))
     "RESERVE" => parse_reserve(arguments)
     "CANCEL" => parse_cancel(arguments)
+    "EVENTS" => :events(if arguments.is_empty() { 0 } else { parse_number(only(arguments)) })
+    "ACK" => :acknowledge(parse_number(only(arguments)))
     else => fail Rejection.unknown_command
   }
+}
+
+fn only(arguments: [Str]) -> Str {
+  [argument] = arguments else fail Rejection.bad_arguments
+  argument
 }
 
 fn parse_reserve(arguments: [Str]) -> Request {
@@ -78,7 +87,8 @@ fn parse_plate(text: Str) -> Plate { plates.parse(text) else fail Rejection.bad_
 pub fn is_word(text: Str) -> Bool { text.size > 0 and text.bytes.all(byte => byte is '!'..='~') }
 
 fn parse_id(word: Str) -> ReservationId {
-  if not is_word(word) { fail Rejection.bad_id }
+  // In an event, "-" stands for no reservation.
+  if not is_word(word) or word == "-" { fail Rejection.bad_id }
   ReservationId.of(word) else fail Rejection.bad_id
 }
 

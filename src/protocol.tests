@@ -14,7 +14,7 @@ test "a reservation has its times in any zone, and its plates in any spelling" {
 
 test "a malformed reservation is rejected, with what's wrong" {
   expect parse("RESERVE r1 1 {stay} 90") fails :bad_arguments
-  expect parse("RESERVE r\u{7} 1 {stay} 90 A1") fails :bad_id
+  expect parse("RESERVE {each("r\u{7}", "-")} 1 {stay} 90 A1") fails :bad_id
   expect parse("RESERVE r1 one {stay} 90 A1") fails :bad_number
   expect parse("RESERVE r1 1 {stay} {each("-1", "4294967296")} A1") fails :bad_number
   expect parse("RESERVE r1 1 2027-07-01T15:00:00 2027-07-04T11:00:00 90 A1") fails :bad_time

@@ -27,7 +27,7 @@ fn record(job: Job) {
         _ = keep_trying(gate => gate.withdraw_entry(job.plate))
       }
     }
-    :exit => if keep_trying(gate => gate.leave(job.plate)) {
+    :exit => if keep_trying(gate => gate.leave(job.plate, job.reading)) {
       _ = Backlog.finish(job.ticket, :exit_saved)
     }
   }

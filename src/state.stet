@@ -18,5 +18,13 @@ pub State is saved_state.Stored {
       (_, old_visit, new_visit) => old_visit is none or new_visit is none,
     )
     tx.guard_rule("a plate that's inside doesn't begin another visit", no_second_entry)
+
+    log = after.gate.events
+    events_are_kept = log.rows.all_changes(
+      before.gate.events.rows,
+      (number, old_event, new_event) => old_event is none
+        or (new_event is none and number <= log.acknowledged),
+    )
+    tx.guard_rule("an event stays as it is until the office acknowledges it", events_are_kept)
   }
 }

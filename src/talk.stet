@@ -98,5 +98,22 @@ fn run(client: Client, request: Request) -> Text {
       database.change(rules.no_caller(), (state, _) => state.reservations.update(id, version))
       "OK"
     }
+    :events(after) => {
+      page = database.state().gate.events.after(after)
+      listing(page.map(((number, event)) => event.line(number)))
+    }
+    :acknowledge(number) => {
+      while not acknowledge_batch(number) {}
+      "OK"
+    }
   }
 }
+
+fn acknowledge_batch(number: Int) -> Bool {
+  database.change(rules.no_caller(), (state, tx) => {
+    tx.allow_when_full()
+    state.gate.events.acknowledge(number)
+  })
+}
+
+fn listing(lines: List<Text>) -> Text { (["OK {lines.size}"] + lines).join("\n") }

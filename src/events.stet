@@ -1,0 +1,64 @@
+// The entries and exits that the office hasn't yet acknowledged.
+import time
+import server/store
+import ./plates { Plate }
+import ./rejection { Rejection }
+import ./reservations { ReservationId }
+
+const page_size = 500
+const removal_batch_size = 10_000
+
+pub type Kind =
+  | entry
+  | exit
+  | withdrawn  // The entry before it was saved too late, so the gate didn't open.
+
+pub data Event {
+  at: Moment,
+  kind: Kind,
+  plate: Plate,
+  reservation: ReservationId?,  // This is none for a car that left with no entry on record.
+  reporter: Text,               // The name of the camera.
+}
+
+// Events are numbered from 1 with no gaps, and a number is never used again.
+pub type Events {
+  pub readonly rows: store.Table<Int, Event> = store.Table(),
+  pub readonly last_number: Int = 0,
+  pub readonly acknowledged: Int = 0,
+}
+
+pub Events is store.Tables
+
+pub fn Events.new() -> Events { Events {} }
+
+pub fn Events.add(edit self, take event: Event) {
+  @last_number += 1
+  @rows.insert(@last_number, event)
+}
+
+// Returns the first page of the events after this one.
+pub fn Events.after(self, number: Int) -> List<(Int, Event)> {
+  @check_exists(number)
+  @rows.all().after(number).limit(page_size).to_list()
+}
+
+// Removes the events up to and including this one. Other changes wait meanwhile, so it removes one
+// batch, and returns whether that was all.
+pub fn Events.acknowledge(edit self, number: Int) -> Bool {
+  @check_exists(number)
+  if number <= @acknowledged { return true }
+  @acknowledged = min(number, @acknowledged + removal_batch_size)
+  _ = @rows.remove_range(:before(@acknowledged + 1))
+  @acknowledged == number
+}
+
+// If the office is ahead, as after the gate's data is restored, it would skip events unawares.
+fn Events.check_exists(self, number: Int) {
+  if number > @last_number { fail Rejection.no_such_event }
+}
+
+pub fn Event.line(self, number: Int) -> Text {
+  at = time.Timestamp.of(@at.round_down(1s))
+  "{number} {at} {@kind.name} {@plate} {@reservation else "-"} {@reporter}"
+}
