@@ -2,7 +2,10 @@
 import time
 import ./reservations { ReservationId }
 
-pub type EntryAnswer = admitted(ReservationId) | refused(Refusal)
+pub type EntryAnswer =
+  | admitted(ReservationId)
+  | repeated(ReservationId)  // This very reading was admitted a moment ago.
+  | refused(Refusal)
 
 pub type Refusal =
   | too_early(opens: Moment)
@@ -20,6 +23,7 @@ pub fn ExitAnswer.line(self) -> Text { "OPEN {@name}" }
 pub fn EntryAnswer.line(self) -> Text {
   match self {
     :admitted(id) => "OPEN reserved {id}"
+    :repeated(id) => "OPEN repeat {id}"
     :refused(refusal) => "REFUSE {refusal.reason()}"
   }
 }

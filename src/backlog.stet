@@ -1,8 +1,8 @@
 // The readings that are waiting to be saved, in the order that they arrived.
 import tasks
 import ./answers { EntryAnswer }
-import ./gate { Reading }
 import ./plates { Plate }
+import ./readings { Reading }
 
 const max_jobs = 100_000
 

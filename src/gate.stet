@@ -4,15 +4,22 @@ import server/store
 import ./answers { EntryAnswer }
 import ./events { Event, Events, Kind }
 import ./plates { Plate }
+import ./readings { Reading }
 import ./reservations { ReservationId, Reservations }
 
-// One sighting of a plate by a camera.
-pub data Reading { camera: Text, at: Moment }
+const max_exits_forgotten_at_once = 100
 
 pub data Visit { reservation: ReservationId, entry: Reading }
 
+data ExitIndexes { at: store.Index<Moment> }
+
+ExitIndexes is store.Indexes<Plate, Reading> {
+  fn add_keys(edit self, _plate: Plate, reading: Reading) { @at.add(reading.at) }
+}
+
 pub type Gate {
   pub readonly inside: store.Table<Plate, Visit> = store.Table(),
+  recent_exits: store.Table<Plate, Reading, store.InMemory, ExitIndexes> = store.Table(),
   pub events: Events = Events(),
 }
 
@@ -26,7 +33,10 @@ pub fn Gate.enter(
   plate: Plate,
   reading: Reading,
 ) -> EntryAnswer {
-  if @inside.has(plate) { return :refused(:already_inside) }
+  if @inside.get(plate) is some(visit) {
+    if reading.is_resend_of(visit.entry) { return :repeated(visit.reservation) }
+    return :refused(:already_inside)
+  }
 
   answer = reservations.decide(plate, reading.at)
   if answer is :admitted(reservation) {
@@ -39,8 +49,20 @@ pub fn Gate.enter(
 
 // A car may leave with no entry on record, as when it followed another in.
 pub fn Gate.leave(edit self, plate: Plate, reading: Reading) {
+  if @is_repeated_exit(plate, reading) { return }
+
   @report(:exit, plate, @inside.get(plate)?.reservation, reading)
   @inside.remove(plate)
+  @recent_exits.put(plate, reading)
+  cutoff = reading.at - readings.repeat_window
+  _ = @recent_exits.remove_range_by(it => it.at, :before(cutoff), max_exits_forgotten_at_once)
+}
+
+fn Gate.is_repeated_exit(self, plate: Plate, reading: Reading) -> Bool {
+  earlier = @recent_exits.get(plate) else return false
+
+  // A car that has come back in since may really be leaving again.
+  if @inside.has(plate) { reading.is_resend_of(earlier) } else { reading.closely_follows(earlier) }
 }
 
 // Takes back an entry that was saved too late for the gate to open.

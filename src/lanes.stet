@@ -3,31 +3,36 @@
 import ./access { Client }
 import ./answers { EntryAnswer, ExitAnswer }
 import ./backlog { Backlog, Direction, Outcome }
-import ./gate { Reading }
-import ./plates { Plate }
+import ./readings { Reading, Sighting }
 
 const max_entry_wait = 2s
 const max_exit_wait = 500ms
 
-pub fn enter(camera: Client, seen: Plate?) -> EntryAnswer {
-  plate = seen else return :refused(:unreadable)
+pub fn enter(camera: Client, seen: Sighting?) -> EntryAnswer {
+  sighting = seen else return :refused(:unreadable)
   some(:entry(answer)) =
-    submit(camera, :entry, plate, max_entry_wait) else return :refused(:unavailable)
+    submit(camera, :entry, sighting, max_entry_wait) else return :refused(:unavailable)
   answer
 }
 
-pub fn leave(client: Client, seen: Plate?) -> ExitAnswer {
+pub fn leave(client: Client, seen: Sighting?) -> ExitAnswer {
   if client.role is not :camera { return :not_a_camera }
-  plate = seen else return :unreadable
-  if submit(client, :exit, plate, max_exit_wait) is some(:exit_saved) { return :recorded }
+  sighting = seen else return :unreadable
+  if submit(client, :exit, sighting, max_exit_wait) is some(:exit_saved) { return :recorded }
 
-  Log.line("{plate} has left, but that isn't saved yet")
+  Log.line("{sighting.plate} has left, but that isn't saved yet")
   :unsaved
 }
 
 // Returns none if the recorder hasn't dealt with the reading in time.
-fn submit(camera: Client, direction: Direction, plate: Plate, max_wait: Duration) -> Outcome? {
-  ticket = try Backlog.add(direction, plate, Reading { camera: camera.name, at: Clock.now() })
+fn submit(
+  camera: Client,
+  direction: Direction,
+  sighting: Sighting,
+  max_wait: Duration,
+) -> Outcome? {
+  reading = Reading { camera: camera.name, tag: sighting.tag, at: Clock.now() }
+  ticket = try Backlog.add(direction, sighting.plate, reading)
   _ = backlog.job_finished.wait_until(max_wait, () => Backlog.is_finished(ticket))
   Backlog.collect(ticket)
 }

@@ -186,6 +186,17 @@ test "a plate doesn't enter again until it has left, even after a power cut" {
   })
 }
 
+test "a camera that lost its answer in a restart gets it by sending the same tag" {
+  with_server(() => {
+    reserve("A1")
+    expect send("north", "ENTER A1 #17") == "OPEN reserved r1"
+    cut_power_and_restart()
+    expect send("north", "ENTER A1 #17") == "OPEN repeat r1"
+    expect send("north", "ENTER A1 #18") == "REFUSE already_inside"
+    expect events() == ["1 entry A1 r1 north"]
+  })
+}
+
 test "when two cameras see a plate at once, only one admits it" {
   with_server(() => {
     reserve("A1")

@@ -2,12 +2,13 @@
 import time
 import ./access { Role }
 import ./plates { Plate }
+import ./readings { Sighting }
 import ./rejection { Rejection }
 import ./reservations { PlateList, Reservation, ReservationId, Version }
 
 pub type Request =
   | ping
-  | enter(plate: Plate?)  // This is none if the plate is unreadable.
+  | enter(sighting: Sighting?)  // This is none if the plate is unreadable.
   | update(id: ReservationId, version: Version)
   | events(after: Int)
   | acknowledge(through: Int)
@@ -25,11 +26,11 @@ pub fn is_exit(line: [u8]) -> Bool {
   line.words().first() is some(command) and command.equals_no_case_ascii("EXIT")
 }
 
-// Returns the plate in an exit's line, or none if it's unreadable.
-pub fn parse_exit(line: [u8]) -> Plate? {
+// Returns none if the plate in an exit's line is unreadable.
+pub fn parse_exit(line: [u8]) -> Sighting? {
   words = (try line.utf8()).words().list()
   if words.is_empty() { return none }
-  plates.parse(words[1..].join(" "))
+  parse_sighting(words[1..])
 }
 
 pub fn parse(line: [u8]) -> Request {
@@ -39,7 +40,7 @@ pub fn parse(line: [u8]) -> Request {
   arguments = words[1..]
   match command.upper_ascii() {
     "PING" => if arguments.is_empty() { :ping } else { fail Rejection.bad_arguments }
-    "ENTER" => :enter(plates.parse(arguments.join(" ")))
+    "ENTER" => :enter(parse_sighting(arguments))
     "RESERVE" => parse_reserve(arguments)
     "CANCEL" => parse_cancel(arguments)
     "EVENTS" => :events(if arguments.is_empty() { 0 } else { parse_number(only(arguments)) })
@@ -51,6 +52,14 @@ pub fn parse(line: [u8]) -> Request {
 fn only(arguments: [Str]) -> Str {
   [argument] = arguments else fail Rejection.bad_arguments
   argument
+}
+
+// Reads a plate, which may be several words, and then an optional tag such as #17.
+fn parse_sighting(arguments: [Str]) -> Sighting? {
+  tag = (try arguments.last()).strip_prefix("#")
+  if tag == "" { return none }
+  plate_words = if tag is none { arguments } else { arguments[..arguments.size - 1] }
+  Sighting { plate: try plates.parse(plate_words.join(" ")), tag }
 }
 
 fn parse_reserve(arguments: [Str]) -> Request {

@@ -25,6 +25,15 @@ test "a malformed reservation is rejected, with what's wrong" {
   expect parse("RESERVE r1 1 {stay} 90 {fleet}") fails :too_many_plates
 }
 
+test "a camera's line has a plate, and may end with a tag" {
+  expect parse("ENTER abc 123") == :enter(Sighting { plate: "ABC123", tag: none })
+  expect parse("ENTER abc 123 #17") == :enter(Sighting { plate: "ABC123", tag: "17" })
+  expect parse_exit("EXIT abc 123 #17") == Sighting { plate: "ABC123", tag: "17" }
+  expect parse(each("ENTER #17", "ENTER ABC#17", "ENTER ABC #")) == :enter(none)
+}
+
 test "no line makes the parser panic" (line: List<u8>) {
+  _ = parse_hello(line)
+  _ = parse_exit(line)
   _ = parse(line) catch _ {}
 }

@@ -93,7 +93,7 @@ fn run(client: Client, request: Request) -> Text {
   if not client.role.may(request) { fail Rejection.forbidden }
   match request {
     :ping => "OK"
-    :enter(plate) => lanes.enter(client, plate).line()
+    :enter(sighting) => lanes.enter(client, sighting).line()
     :update(id, version) => {
       database.change(rules.no_caller(), (state, _) => state.reservations.update(id, version))
       "OK"

@@ -1,0 +1,67 @@
+import ./reservations { Reservation, Version }
+
+fn booked() -> Reservations {
+  var saved = Reservations()
+  reservation = Reservation {
+    plates: ["A1"],
+    check_in: Moment.epoch(),
+    checkout: Moment.epoch() + 24h,
+    early_arrival: 24h,
+  }
+
+  saved.update("r1", Version { revision: 1, reservation })
+  saved
+}
+
+fn north(after: Duration, tag: Text? = none) -> Reading {
+  Reading { camera: "north", tag, at: Moment.epoch() + after }
+}
+
+fn Gate.kinds(self) -> List<Kind> { @events.after(0).map(((_, event)) => event.kind) }
+
+test "a resent entry gets OPEN again, and is one entry" {
+  var gate = Gate()
+  expect gate.enter(booked(), "A1", north(0s, "7")) == :admitted("r1")
+  expect gate.enter(booked(), "A1", north(each(0s, 2m), "7")) == :repeated("r1")
+  expect gate.kinds() == [:entry]
+}
+
+test "any other reading of a plate that's inside is refused" {
+  var gate = Gate()
+  expect gate.enter(booked(), "A1", north(0s, "7")) == :admitted("r1")
+  reading = each(north(1s), north(1s, "8"), north(2m + 1us, "7"), north(-1s, "7"), Reading {
+    ..north(1s, "7"),
+    camera: "south",
+  })
+
+  expect gate.enter(booked(), "A1", reading) == :refused(:already_inside)
+}
+
+test "a car that's read several times as it leaves has one exit" {
+  var gate = Gate()
+  _ = gate.enter(booked(), "A1", north(0s))
+  for delay in [0s, 0s, 1s, 2m] { gate.leave("A1", north(1h + delay)) }
+  expect gate.kinds() == [:entry, :exit]
+
+  gate.leave("A1", north(2h))
+  expect gate.kinds() == [:entry, :exit, :exit]
+}
+
+test "a resent exit doesn't end the visit after it, but a new exit does" {
+  var gate = Gate()
+  gate.leave("A1", north(0s, "7"))
+  _ = gate.enter(booked(), "A1", north(10s))
+  gate.leave("A1", north(20s, "7"))
+  expect gate.inside.has("A1")
+
+  gate.leave("A1", each(north(30s), north(30s, "8")))
+  expect not gate.inside.has("A1")
+}
+
+test "an exit is forgotten once it can't be repeated" {
+  var gate = Gate()
+  gate.leave("A1", north(0s))
+  gate.leave("B2", north(1m))
+  gate.leave("C3", north(3m))
+  expect gate.recent_exits.all().keys() == ["B2", "C3"]
+}

@@ -1,0 +1,22 @@
+// A camera's reading of a plate, and how to tell that it's one the gate has already had.
+import ./plates { Plate }
+
+pub const repeat_window = 2m
+
+// What a camera's line says. The tag is the camera's own name for this reading, if it gave one.
+pub data Sighting { plate: Plate, tag: Text? }
+
+pub data Reading { camera: Text, tag: Text?, at: Moment }
+
+pub fn Reading.closely_follows(self, earlier: Reading) -> Bool {
+  earlier.at.is_within_last(repeat_window, @at)
+}
+
+// Whether the camera is sending the same reading again, as it does if the answer was lost. The time
+// matters too, since a camera that restarts may use its old tags again.
+pub fn Reading.is_resend_of(self, earlier: Reading) -> Bool {
+  @tag is not none
+    and @tag == earlier.tag
+    and @camera == earlier.camera
+    and @closely_follows(earlier)
+}
