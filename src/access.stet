@@ -46,5 +46,7 @@ pub fn Role.may(self, request: Request) -> Bool {
     :ping => true
     :enter(_) => self is :camera
     :update(_, _) | :events(_) | :acknowledge(_) => self is :office
+    :inside(_) => self is :office | :staff
+    :clear(_) => self is :staff
   }
 }

@@ -11,6 +11,7 @@ const removal_batch_size = 10_000
 pub type Kind =
   | entry
   | exit
+  | cleared    // Staff recorded an exit that no camera had.
   | withdrawn  // The entry before it was saved too late, so the gate didn't open.
 
 pub data Event {
@@ -18,7 +19,7 @@ pub data Event {
   kind: Kind,
   plate: Plate,
   reservation: ReservationId?,  // This is none for a car that left with no entry on record.
-  reporter: Text,               // The name of the camera.
+  reporter: Text,               // The name of the camera, or of the member of staff.
 }
 
 // Events are numbered from 1 with no gaps, and a number is never used again.

@@ -1,12 +1,15 @@
 // Which cars are inside, and the record of their coming and going. Nothing here waits, and each
 // method runs as part of one saved change.
+import time
 import server/store
 import ./answers { EntryAnswer }
 import ./events { Event, Events, Kind }
 import ./plates { Plate }
 import ./readings { Reading }
+import ./rejection { Rejection }
 import ./reservations { ReservationId, Reservations }
 
+const page_size = 500
 const max_exits_forgotten_at_once = 100
 
 pub data Visit { reservation: ReservationId, entry: Reading }
@@ -65,6 +68,20 @@ fn Gate.is_repeated_exit(self, plate: Plate, reading: Reading) -> Bool {
   if @inside.has(plate) { reading.is_resend_of(earlier) } else { reading.closely_follows(earlier) }
 }
 
+// Corrects a missed exit.
+pub fn Gate.clear(edit self, plate: Plate, staff: Str, now: Moment) {
+  visit = @inside.get(plate) else fail Rejection.not_inside
+  @events.add(Event {
+    at: now,
+    kind: :cleared,
+    plate,
+    reservation: visit.reservation,
+    reporter: staff,
+  })
+
+  @inside.remove(plate)
+}
+
 // Takes back an entry that was saved too late for the gate to open.
 pub fn Gate.withdraw_entry(edit self, plate: Plate) {
   visit = @inside.get(plate) else return
@@ -74,4 +91,14 @@ pub fn Gate.withdraw_entry(edit self, plate: Plate) {
 
 fn Gate.report(edit self, kind: Kind, plate: Plate, reservation: ReservationId?, reading: Reading) {
   @events.add(Event { at: reading.at, kind, plate, reservation, reporter: reading.camera })
+}
+
+// Returns one page of the cars that are inside, in the order of their plates.
+pub fn Gate.visits(self, after: Plate?) -> List<(Plate, Visit)> {
+  walk = if after is some(plate) { @inside.all().after(plate) } else { @inside.all() }
+  walk.limit(page_size).to_list()
+}
+
+pub fn Visit.line(self, plate: Plate) -> Text {
+  "{plate} {time.Timestamp.of(@entry.at.round_down(1s))} {@reservation} {@entry.camera}"
 }

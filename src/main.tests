@@ -56,18 +56,18 @@ fn reserve(plates: Str) {
   expect send("office", "RESERVE r1 1 {today} 0 {plates}") == "OK"
 }
 
-// Returns the lines of a listing without their times, which are in the column at `time_column`.
-fn list(connection: Str, command: Str, time_column: Int) -> List<Text> {
+// Returns the lines of a listing without their second words, which are times.
+fn list(connection: Str, command: Str) -> List<Text> {
   lines = send(connection, command).lines()
   expect lines[0] == "OK {lines.size - 1}"
   lines[1..].map(line => {
     var words = line.words().list()
-    _ = words.remove(time_column)
+    _ = words.remove(1)
     words.join(" ")
   })
 }
 
-fn events(command: Str = "EVENTS") -> List<Text> { list("office", command, 1) }
+fn events() -> List<Text> { list("office", "EVENTS") }
 
 // ## Connections
 
@@ -321,5 +321,33 @@ test "the office is told of an entry that was saved after the gate had refused i
     expect send("north", "ENTER A1") == "REFUSE unavailable"
     wait(10s)
     expect events() == ["1 entry A1 r1 north", "2 withdrawn A1 r1 north"]
+  })
+}
+
+// ## Staff
+
+test "staff see who is inside and correct a missed exit, and the office is told who did" {
+  with_server(() => {
+    reserve("A1,B2")
+    for plate in ["B2", "A1"] { expect send("north", "ENTER {plate}") == "OPEN reserved r1" }
+    expect list(each("ranger", "office"), "INSIDE") == ["A1 r1 north", "B2 r1 north"]
+    expect list("ranger", "INSIDE A1") == ["B2 r1 north"]
+
+    expect send("ranger", "CLEAR a 1") == "OK"
+    cut_power_and_restart()
+    expect send("ranger", "CLEAR A1") == "ERR not_inside"
+    expect send("north", "ENTER A1") == "OPEN reserved r1"
+    expect send("north", "ENTER B2") == "REFUSE already_inside"
+    expect events()[2..] == ["3 cleared A1 r1 ranger", "4 entry A1 r1 north"]
+  })
+}
+
+test "only staff clear a plate, and only a camera admits one" {
+  with_server(() => {
+    reserve("A1")
+    for name in ["office", "ranger"] { expect send(name, "ENTER A1") == "ERR forbidden" }
+    expect send("north", "ENTER A1") == "OPEN reserved r1"
+    for name in ["office", "north"] { expect send(name, "CLEAR A1") == "ERR forbidden" }
+    expect send("north", "INSIDE") == "ERR forbidden"
   })
 }

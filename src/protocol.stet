@@ -12,6 +12,8 @@ pub type Request =
   | update(id: ReservationId, version: Version)
   | events(after: Int)
   | acknowledge(through: Int)
+  | inside(after: Plate?)
+  | clear(plate: Plate)
 
 // Parses a connection's first line into a role and a token.
 pub fn parse_hello(line: [u8]) -> (Role, Text)? {
@@ -45,6 +47,8 @@ pub fn parse(line: [u8]) -> Request {
     "CANCEL" => parse_cancel(arguments)
     "EVENTS" => :events(if arguments.is_empty() { 0 } else { parse_number(only(arguments)) })
     "ACK" => :acknowledge(parse_number(only(arguments)))
+    "INSIDE" => :inside(if arguments.is_empty() { none } else { parse_plate(arguments.join(" ")) })
+    "CLEAR" => :clear(parse_plate(arguments.join(" ")))
     else => fail Rejection.unknown_command
   }
 }

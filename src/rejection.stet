@@ -13,5 +13,6 @@ pub type Rejection =
   | bad_plate
   | bad_stay  // Checkout isn't after check-in.
   | too_many_plates
+  | not_inside
   | no_such_event
   | stale  // The gate has a later revision, or a different one with the same number.

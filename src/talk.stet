@@ -106,6 +106,18 @@ fn run(client: Client, request: Request) -> Text {
       while not acknowledge_batch(number) {}
       "OK"
     }
+    :inside(after) => {
+      page = database.state().gate.visits(after)
+      listing(page.map(((plate, visit)) => visit.line(plate)))
+    }
+    :clear(plate) => {
+      database.change(rules.no_caller(), (state, tx) => {
+        tx.allow_when_full()
+        state.gate.clear(plate, client.name, tx.now)
+      })
+
+      "OK"
+    }
   }
 }
 
