@@ -351,3 +351,79 @@ test "only staff clear a plate, and only a camera admits one" {
     expect send("north", "INSIDE") == "ERR forbidden"
   })
 }
+
+// ## Failures
+// Each of these runs many times, with a different crash, power cut or disk fault inside `simulate`.
+
+test "whatever fails, an entry that got OPEN is kept, and a resend gets the guest in just once" {
+  with_server(() => {
+    reserve("A1")
+    reply = simulate(() => send("north", "ENTER A1 #1"))
+    reconnect()
+
+    resent = send("north", "ENTER A1 #1")
+    if reply == "OPEN reserved r1" {
+      expect resent == "OPEN repeat r1"
+    } else {
+      expect reply is "" | "REFUSE unavailable"
+      expect resent is "OPEN reserved r1" | "OPEN repeat r1"
+    }
+
+    cut_power_and_restart()
+    expect send("south", "ENTER A1") == "REFUSE already_inside"
+    expect events() == ["1 entry A1 r1 north"]
+  })
+}
+
+test "whatever fails, a guest who was refused isn't left on record as inside" {
+  with_server(() => {
+    reserve("A1")
+    reply = simulate(() => send("north", "ENTER A1"))
+    wait(10s)
+    cut_power_and_restart()
+    if reply.starts_with("REFUSE") { expect send("north", "ENTER A1") == "OPEN reserved r1" }
+  })
+}
+
+test "whatever fails, an exit is never refused, and a resend records it just once" {
+  with_server(() => {
+    reserve("A1")
+    expect send("north", "ENTER A1") == "OPEN reserved r1"
+    reply = simulate(() => send("south", "EXIT A1 #1"))
+    expect reply is "OPEN recorded" | "OPEN unsaved" | ""
+    reconnect()
+    if reply != "OPEN recorded" {
+      wait(2s)
+      expect send("south", "EXIT A1 #1") == "OPEN recorded"
+    }
+
+    cut_power_and_restart()
+    expect events() == ["1 entry A1 r1 north", "2 exit A1 r1 south"]
+    expect send("north", "ENTER A1") == "OPEN reserved r1"
+  })
+}
+
+test "whatever fails, a cancellation that got OK is kept" {
+  with_server(() => {
+    reserve("A1")
+    reply = simulate(() => send("office", "CANCEL r1 2"))
+    reconnect()
+    if reply != "OK" { expect send("office", "CANCEL r1 2") == "OK" }
+
+    cut_power_and_restart()
+    expect send("north", "ENTER A1") == "REFUSE no_reservation"
+  })
+}
+
+test "whatever fails, an acknowledgment doesn't remove an entry that's made at the same time" {
+  with_server(() => {
+    reserve("A1,B2")
+    expect send("north", "ENTER A1") == "OPEN reserved r1"
+    _ = simulate(() => tasks.all(() => send("office", "ACK 1"), () => send("north", "ENTER B2 #1")))
+    reconnect()
+
+    expect send("office", "ACK 1") == "OK"
+    expect send("north", "ENTER B2 #1").starts_with("OPEN")
+    expect events() == ["2 entry B2 r1 north"]
+  })
+}
