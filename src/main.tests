@@ -427,3 +427,123 @@ test "whatever fails, an acknowledgment doesn't remove an entry that's made at t
     expect events() == ["2 entry B2 r1 north"]
   })
 }
+
+// ## A model
+// This follows README.md's rules with plain lists, and shares no code with the server. Its times
+// are whole hours after 09:00, and the steps between two of them take under a minute.
+
+type Car = a | b
+type Booking = first | second
+type Few = Int where 0 <= it <= 2
+
+type Step =
+  | reserve(booking: Booking, revision: Few, car: Car, check_in: Few, length: Few, early: Few)
+  | cancel(booking: Booking, revision: Few)
+  | enter(Car)
+  | exit(Car)
+  | clear(Car)
+  | collect
+  | pass_an_hour
+  | restart
+
+type Steps = List<Step> where it.size <= 30
+
+data Stay { car: Car, opens: Int, ends: Int }
+data Told { revision: Int, line: Text, stay: Stay? }
+
+type Model {
+  hour: Int = 0,
+  told: Map<Text, Told> = Map(),
+  inside: Map<Text, Text> = Map(),  // From a plate to its booking.
+  just_left: Set<Text> = Set(),
+  events: List<Text> = [],
+  collected: Size = 0,
+}
+
+fn plate_of(car: Car) -> Text { car.name.upper_ascii() }
+
+fn clock_time(hour: Int) -> Text {
+  "2027-03-{((9 + hour) / 24 + 1).zero_pad(2)}T{((9 + hour) % 24).zero_pad(2)}:00:00Z"
+}
+
+fn Model.tell(edit self, booking: Booking, told: Told) {
+  is_stale = @told.get(booking.name) is some(known)
+    and known.revision >= told.revision
+    and known.line != told.line
+  expect send("office", told.line) == if is_stale { "ERR stale" } else { "OK" }
+  if not is_stale { @told[booking.name] = told }
+}
+
+fn Model.note(edit self, text: Str) { @events.push("{@events.size + 1} {text}") }
+
+fn Model.enter(edit self, car: Car) -> Text {
+  plate = plate_of(car)
+  if @inside.has(plate) { return "REFUSE already_inside" }
+
+  var openings = List<Int>(), has_stayed = false
+  for booking in Booking.all {
+    stay = @told.get(booking.name)?.stay else continue
+    if stay.car != car { continue }
+    if @hour < stay.opens {
+      openings.push(stay.opens)
+    } else if @hour >= stay.ends {
+      has_stayed = true
+    } else {
+      @inside[plate] = booking.name
+      @note("entry {plate} {booking.name} north")
+      return "OPEN reserved {booking.name}"
+    }
+  }
+
+  if openings.min() is some(hour) { return "REFUSE too_early {clock_time(hour)}" }
+  if has_stayed { "REFUSE stay_over" } else { "REFUSE no_reservation" }
+}
+
+fn Model.try_step(edit self, step: Step) {
+  match step {
+    :reserve(booking, revision, car, check_in, length, early) => {
+      starts = @hour + check_in
+      stay = Stay { car, opens: starts - early, ends: starts + length + 1 }
+      times = "{clock_time(starts)} {clock_time(stay.ends)} {early * 60}"
+      line = "RESERVE {booking.name} {revision} {times} {car.name}"
+      @tell(booking, Told { revision, line, stay })
+    }
+    :cancel(booking, revision) =>
+      @tell(booking, Told { revision, line: "CANCEL {booking.name} {revision}", stay: none })
+    :enter(car) => expect send("north", "ENTER {car.name}") == @enter(car)
+    :exit(car) => {
+      expect send("south", "EXIT {car.name}") == "OPEN recorded"
+      plate = plate_of(car)
+      booking = @inside.swap_remove(plate)
+      is_first_reading = @just_left.add(plate)
+      if booking is not none or is_first_reading { @note("exit {plate} {booking else "-"} south") }
+    }
+    :clear(car) => {
+      reply = send("ranger", "CLEAR {car.name}")
+      booking = @inside.swap_remove(plate_of(car))
+      expect reply == if booking is none { "ERR not_inside" } else { "OK" }
+      if booking is some(id) { @note("cleared {plate_of(car)} {id} ranger") }
+    }
+    :collect => {
+      expect events() == @events[@collected..]
+      @collected = @events.size
+      expect send("office", "ACK {@collected}") == "OK"
+    }
+    :pass_an_hour => {
+      move_clock(1h)
+      @hour += 1
+      @just_left.clear()
+    }
+    :restart => cut_power_and_restart()
+  }
+}
+
+test "the server agrees with a plain model" (steps: Steps) {
+  set_time_limit(120s)
+  with_server(() => {
+    var model = Model {}
+    model.try_step(:reserve(:first, 0, :a, 1, 1, 1))  // so that short runs have entries too
+    for step in steps { model.try_step(step) }
+    model.try_step(:collect)
+  })
+}
