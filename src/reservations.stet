@@ -24,12 +24,26 @@ fn Reservation.admits_at(self, now: Moment) -> Bool { @opens() <= now < @checkou
 // reservation is none, and its Version is kept so that a delayed message can't bring it back.
 pub data Version { revision: Int, reservation: Reservation? }
 
+spec fn Version.lists(self, plate: Plate) -> Bool {
+  @reservation is some(reservation) and reservation.plates.has(plate)
+}
+
 data Indexes { plate: store.Index<Plate> }
 
 Indexes is store.Indexes<ReservationId, Version> {
   fn add_keys(edit self, _id: ReservationId, version: Version) {
+    claim every plate: Plate {
+      @plate.has(plate) == ((old @plate).has(plate) or version.lists(plate))
+    }
+
     reservation = version.reservation else return
-    for plate in reservation.plates { @plate.add(plate) }
+    for at, plate in reservation.plates {
+      invariant every other: Plate {
+        @plate.has(other) == ((old @plate).has(other) or reservation.plates[..at].has(other))
+      }
+
+      @plate.add(plate)
+    }
   }
 }
 
@@ -44,6 +58,19 @@ pub fn Reservations.new() -> Reservations { Reservations {} }
 // Over a link that drops, a message may come twice, or after the one that replaced it. The first
 // is harmless, and the second is rejected.
 pub fn Reservations.update(edit self, id: ReservationId, version: Version) {
+  spec earlier = (old @versions).row(id)
+
+  // A message takes effect exactly when it's the first, the newest or a copy of the newest.
+  claim succeeds
+    == (if earlier is some(known) {
+      known.revision < version.revision or known == version
+    } else {
+      true
+    })
+
+  claim @versions.row(id) == if succeeds { some(version) } else { earlier }
+  claim @versions.differs_only_at(old @versions, id)
+
   if @versions.get(id) is some(known) {
     if known == version { return }
     if known.revision >= version.revision { fail Rejection.stale }
@@ -52,8 +79,26 @@ pub fn Reservations.update(edit self, id: ReservationId, version: Version) {
   @versions.put(id, version)
 }
 
+// The rule in the spec's words, apart from the code that applies it.
+pub spec fn Reservations.entitles(self, id: ReservationId, plate: Plate, now: Moment) -> Bool {
+  @versions.row(id)?.reservation is some(reservation)
+    and reservation.plates.has(plate)
+    and reservation.check_in.micros() - now.micros() <= reservation.early_arrival.micros()
+    and now < reservation.checkout
+}
+
 // Whether a plate's reservations let it in at this time.
 pub fn Reservations.decide(self, plate: Plate, now: Moment) -> EntryAnswer {
+  claim if result is :admitted(id) { @entitles(id, plate, now) }
+  claim every id: ReservationId {
+    if @entitles(id, plate, now) { result is :admitted(_) }
+  }
+
+  claim result is not :repeated(_)
+
+  // Nobody is told to come back at a time that has passed.
+  claim if result is :refused(:too_early(opens)) { opens > now }
+
   held = @held_by(plate)
   if held.first_where(((_, reservation)) => reservation.admits_at(now)) is some((id, _)) {
     return :admitted(id)
