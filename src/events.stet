@@ -47,6 +47,12 @@ pub fn Events.after(self, number: Int) -> List<(Int, Event)> {
 // Removes the events up to and including this one. Other changes wait meanwhile, so it removes one
 // batch, and returns whether that was all.
 pub fn Events.acknowledge(edit self, number: Int) -> Bool {
+  // Nothing is removed that the office hasn't acknowledged.
+  claim @acknowledged <= max(old @acknowledged, number)
+  claim every later: Int {
+    if later > number { @rows.row(later) == (old @rows).row(later) }
+  }
+
   @check_exists(number)
   if number <= @acknowledged { return true }
   @acknowledged = min(number, @acknowledged + removal_batch_size)

@@ -36,6 +36,29 @@ pub fn Gate.enter(
   plate: Plate,
   reading: Reading,
 ) -> EntryAnswer {
+  spec earlier = (old @inside).row(plate)
+
+  // A plate is admitted exactly when it's outside and has a reservation for this time.
+  claim if result is :admitted(id) {
+    earlier is none and reservations.entitles(id, plate, reading.at)
+  }
+
+  claim every id: ReservationId {
+    if earlier is none and reservations.entitles(id, plate, reading.at) { result is :admitted(_) }
+  }
+
+  // The gate opens for a plate that's inside only if it's the reading that admitted it.
+  claim if result is :repeated(_) {
+    earlier is some(visit)
+      and reading.tag is not none
+      and reading.tag == visit.entry.tag
+      and reading.camera == visit.entry.camera
+      and 0 <= reading.at.micros() - visit.entry.at.micros() <= 2m.micros()
+  }
+
+  claim if result is :admitted(_) { @inside.has(plate) } else { identical(self, old self) }
+  claim @inside.differs_only_at(old @inside, plate)
+
   if @inside.get(plate) is some(visit) {
     if reading.is_resend_of(visit.entry) { return :repeated(visit.reservation) }
     return :refused(:already_inside)
@@ -52,6 +75,15 @@ pub fn Gate.enter(
 
 // A car may leave with no entry on record, as when it followed another in.
 pub fn Gate.leave(edit self, plate: Plate, reading: Reading) {
+  // The plate is outside afterward, unless this is a copy of its last exit.
+  claim if @inside.has(plate) {
+    (old @recent_exits).row(plate) is some(earlier)
+      and reading.tag is not none
+      and reading.tag == earlier.tag
+  }
+
+  claim @inside.differs_only_at(old @inside, plate)
+
   if @is_repeated_exit(plate, reading) { return }
 
   @report(:exit, plate, @inside.get(plate)?.reservation, reading)

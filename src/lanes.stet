@@ -16,6 +16,8 @@ pub fn enter(camera: Client, seen: Sighting?) -> EntryAnswer {
 }
 
 pub fn leave(client: Client, seen: Sighting?) -> ExitAnswer {
+  claim if client.role is not :camera { Backlog.add never called }
+
   if client.role is not :camera { return :not_a_camera }
   sighting = seen else return :unreadable
   if submit(client, :exit, sighting, max_exit_wait) is some(:exit_saved) { return :recorded }

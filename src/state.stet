@@ -17,7 +17,8 @@ pub State is saved_state.Stored {
       before.gate.inside,
       (_, old_visit, new_visit) => old_visit is none or new_visit is none,
     )
-    tx.guard_rule("a plate that's inside doesn't begin another visit", no_second_entry)
+    kept_one_visit = tx.keeps_rule("a plate that's inside doesn't enter again", no_second_entry)
+    proved require kept_one_visit
 
     log = after.gate.events
     events_are_kept = log.rows.all_changes(
@@ -25,6 +26,17 @@ pub State is saved_state.Stored {
       (number, old_event, new_event) => old_event is none
         or (new_event is none and number <= log.acknowledged),
     )
-    tx.guard_rule("an event stays as it is until the office acknowledges it", events_are_kept)
+    kept_events = tx.keeps_rule("an event is kept until it's acknowledged", events_are_kept)
+    proved require kept_events
+
+    is_reported = after.gate.inside.all_changes(
+      before.gate.inside,
+      (plate, _, new_visit) => log.last_number > before.gate.events.last_number
+        and log.rows.get(log.last_number) is some(event)
+        and event.plate == plate
+        and (event.kind is :entry) == (new_visit is not none),
+    )
+    kept_reported = tx.keeps_rule("each arrival and departure adds its event", is_reported)
+    proved require kept_reported
   }
 }

@@ -76,6 +76,9 @@ pub fn send_goodbye(_socket: net.Conn, _reason: listener.EndReason) {}
 fn rejected(reason: Rejection) -> Text { "ERR {reason.name}" }
 
 fn respond(client: Client, line: [u8]) -> Text {
+  // **Leaving.** Whoever sends an exit, and whatever the state or the disk, the gate opens.
+  claim if protocol.is_exit(line) { result.starts_with("OPEN ") }
+
   if protocol.is_exit(line) { return lanes.leave(client, protocol.parse_exit(line)).line() }
 
   run(client, protocol.parse(line)) catch e {
@@ -90,6 +93,13 @@ fn respond(client: Client, line: [u8]) -> Text {
 }
 
 fn run(client: Client, request: Request) -> Text {
+  claim if succeeds and request is :update(_, _) | :events(_) | :acknowledge(_) {
+    client.role is :office
+  }
+
+  claim if succeeds and request is :enter(_) { client.role is :camera }
+  claim if succeeds and request is :clear(_) { client.role is :staff }
+
   if not client.role.may(request) { fail Rejection.forbidden }
   match request {
     :ping => "OK"
