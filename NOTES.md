@@ -11,3 +11,15 @@
 4. **The office gets every entry and exit that was recorded, in order,** however long it was away.
 5. **A reservation or cancellation that the gate has confirmed isn't lost,** or undone by an older message.
 6. **Only the office changes reservations, and only a camera or staff can say that a car has left.**
+
+## Other rules
+- A plate has up to 48 bytes of letters and digits, in any script. Look-alikes such as O and 0 are different.
+- A reservation's id is up to 64 printable ASCII characters, and isn't `-`.
+- Each of a reservation's plates may be inside at the same time, and may come and go throughout the stay.
+- A plate stays inside past checkout or a cancellation, and into its next reservation, until it exits or staff clear it.
+- If several reservations admit a plate, the entry names the one whose id sorts first.
+- Refusals and unreadable plates aren't events.
+- Ended and canceled reservations are kept for good, so that an old message can't bring one back.
+- While an exit is waiting for a failed disk, entries get `REFUSE unavailable`. Up to 100,000 readings wait, in memory. An exit beyond that, or one that's still unsaved when the server dies, is lost unless the camera sends it again. The log names each plate that got `OPEN unsaved`.
+- If the server dies between saving an entry and answering or withdrawing it, the plate counts as inside. The camera's tag gets it in for 2 minutes, and after that staff clear it.
+- A client has 10 seconds to sign in, and may then be silent for any time.

@@ -1,2 +1,87 @@
 # Campsite arrival gate
 A TCP server that tells a campground's gate cameras whether to admit each license plate. It answers from its own saved copy of the reservations, so it works while the link to the booking office is down.
+
+## Running it
+`stet build` writes tmp/main. Each role has a list of `name:token` pairs, separated by commas. Use random tokens in place of these, as from `openssl rand -hex 16`.
+
+    export CAMERA_TOKENS=north:north-0123456789abcdef,south:south-0123456789abcdef
+    export OFFICE_TOKENS=office:office-0123456789abcdef
+    export STAFF_TOKENS=ranger:ranger-0123456789abcdef
+    tmp/main --listen 127.0.0.1:7000 --data data
+
+Then, in bash:
+
+    ask() { exec 3<>/dev/tcp/127.0.0.1/7000; printf '%s\n' "$@" >&3; timeout 1 cat <&3; }
+
+    ask 'HELLO office office-0123456789abcdef' \
+        'RESERVE r1 1 2027-01-01T15:00:00-08:00 2099-01-04T11:00:00-08:00 120 ABC-123,RV 9'
+    # OK office, OK
+    ask 'HELLO camera north-0123456789abcdef' 'ENTER ABC123' 'ENTER ABC123' 'EXIT ABC123'
+    # OK north, OPEN reserved r1, REFUSE already_inside, OPEN recorded
+    ask 'HELLO office office-0123456789abcdef' 'EVENTS' 'ACK 2'
+    # OK office, OK 2, 1 <time> entry ABC123 r1 north, 2 <time> exit ABC123 r1 north, OK
+
+After the first run, set `DATA_THERE=1`, so that the server won't start empty if its folder is missing. The connection isn't encrypted, so run the office's link through a VPN or a tunnel. Windows are judged by this machine's clock, which has to keep time without the link.
+
+## The protocol
+A request is a line of UTF-8, up to 2,048 bytes, and replies come in the same order. The first line is `HELLO role token`, where the role is `camera`, `office` or `staff`. It gets `OK name`, and anything else closes the connection. After that, `PING` gets `OK`.
+
+A rejected request gets `ERR word` (src/rejection.stet lists them) and changes nothing. After `ERR unavailable` or no reply, it may or may not have been saved, so send it again. A listing is `OK n` and then n lines, 500 at most. Times are RFC 3339, with an offset. In a plate, case, spaces, hyphens and dots don't count.
+
+### Cameras
+| Request | Reply | Meaning |
+|-|-|-|
+| `ENTER plate [#tag]` | `OPEN reserved id` | The entry is saved. |
+| | `OPEN repeat id` | This very reading was already admitted. |
+| | `REFUSE too_early time` | The early-arrival window opens at that time. |
+| | `REFUSE stay_over` | It's checkout time or later. |
+| | `REFUSE no_reservation` | The plate has none, or it was canceled. |
+| | `REFUSE already_inside` | The plate has entered, and no exit is recorded. |
+| | `REFUSE unreadable` | That isn't a plate. |
+| | `REFUSE unavailable` | The entry couldn't be saved within 2 seconds. |
+| `EXIT plate [#tag]` | `OPEN recorded` | The exit is saved. |
+| | `OPEN unsaved` | It wasn't saved within half a second. The server keeps trying while it runs. |
+| | `OPEN unreadable` | That isn't a plate, so nothing is recorded. |
+| | `OPEN not_a_camera` | The client hasn't signed in as a camera, so nothing is recorded. |
+
+**An exit camera has to open the gate by itself if it can't sign in or gets no answer,** and send the `EXIT` once it can. `REFUSE` only means not to open, and never to close a gate that's open.
+
+**Repeated readings.** A second `ENTER` of a plate that's inside is refused, however soon it comes. So that a lost answer doesn't strand a guest, a camera can give each reading a new tag, such as `#17`. The same plate and tag from the same camera within 2 minutes is the same reading, and gets `OPEN repeat`. Exits of a plate within 2 minutes of its recorded exit count as that one, unless it has come back in between.
+
+### The office
+| Request | What it does |
+|-|-|
+| `RESERVE id revision check-in checkout early-minutes plate,…` | Adds or replaces a reservation, of up to 20 plates. |
+| `CANCEL id revision` | Cancels one. A car that's inside can still leave. |
+| `EVENTS [number]` | Lists the unacknowledged events, or those after that number. |
+| `ACK number` | Says that the office has stored the events up to that number, so the gate removes them. |
+
+Raise a reservation's revision with each change, including its cancellation. After a dropped link, send again whatever didn't get `OK`. A copy is harmless, and a message that a later one has overtaken gets `ERR stale`. Then repeat `EVENTS` and `ACK` until the reply is `OK 0`, and poll in the same way while connected.
+
+An event is `number time kind plate reservation reporter`. Its kind is `entry`, `exit`, `cleared` (by staff) or `withdrawn` (the plate's last entry was saved too late, so the gate didn't open). The reservation is `-` for a car that left with no entry on record.
+
+### Staff
+| Request | What it does |
+|-|-|
+| `INSIDE [plate]` | Lists the cars inside, or those after that plate, as `plate time reservation camera`. The office may ask too. |
+| `CLEAR plate` | Corrects a missed exit, so that the plate can enter again. |
+
+## What's proved
+These take the store's word for how its tables behave.
+- The decision on a reading admits a plate exactly when it isn't inside and a saved reservation lists it, with the time at or after the start of the early window and before checkout. It's then recorded as inside.
+- The only other decision to open the entrance is for a plate that's inside, with the camera and the tag that admitted it, within 2 minutes.
+- A signed-in client's line that's recognized as an exit gets a reply that begins with `OPEN`.
+- No change replaces a visit, and each one that puts a plate inside or takes it out adds an event for that plate. No event is altered, and an `ACK` removes none past its number.
+- A reservation or a cancellation is accepted exactly when it's the first for its id, has a higher revision or is a copy of the latest, and it changes no other reservation.
+- `RESERVE`, `CANCEL`, `EVENTS` and `ACK` succeed only for the office, `ENTER` only for a camera and `CLEAR` only for staff. Nobody but a camera has an `EXIT` passed on to be recorded.
+
+## What's only tested
+- Parsing, which includes recognizing an exit and matching a plate's spellings, and checking tokens.
+- That the camera is sent the decision that was saved, and the reason for a refusal.
+- That an exit is answered promptly when the disk has failed, and also for a stranger or an overlong line.
+- That whatever was confirmed survives a crash or a power cut, and that the office's pages leave nothing out.
+
+src/main.tests runs the whole server under simulated faults and against a plain model, and test/run.py runs the built one. With 100,000 reservations of 20 plates each and 200,000 uncollected events, it peaked at 440 MB.
+
+## How it's built
+**talk.stet** handles a connection, with **protocol.stet** and **access.stet**. **lanes.stet** puts a camera's reading in the **backlog**, and waits a short time for the **recorder** to save it. The rules are in **reservations.stet**, **gate.stet** and **events.stet**, none of which waits, and **state.stet** has those that every saved change follows.
