@@ -22,4 +22,4 @@
 - Ended and canceled reservations are kept for good, so that an old message can't bring one back.
 - While an exit is waiting for a failed disk, entries get `REFUSE unavailable`. Up to 100,000 readings wait, in memory. An exit beyond that, or one that's still unsaved when the server dies, is lost unless the camera sends it again. The log names each plate that got `OPEN unsaved`.
 - If the server dies between saving an entry and answering or withdrawing it, the plate counts as inside. The camera's tag gets it in for 2 minutes, and after that staff clear it.
-- A client has 10 seconds to sign in, and may then be silent for any time.
+- A client has 10 seconds to sign in, and may then be silent for any time. When the server is full, a newcomer takes the place of a client that hasn't finished its first line.

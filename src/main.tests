@@ -85,6 +85,24 @@ test "a client that doesn't sign in is disconnected, and its later lines aren't 
   })
 }
 
+test "a stranger doesn't keep its connection by saying nothing, or by never ending its line" {
+  (sent, expected, timeout) = each(("", "", 11s), ("X".repeat(3_000), "ERR too_long\n", 1s))
+  with_server(() => {
+    reply = write_bytes("stranger", sent, timeout)
+    expect reply.bytes() == expected
+    expect reply.is_closed()
+  })
+}
+
+test "a token only signs in for its own role" {
+  role = each("camera", "office", "staff")
+  (own_role, name) = each(clients)
+  with_server(() => {
+    expect send("stranger", "HELLO {role} {name}-0123456789abcdef")
+      == if role == own_role { "OK {name}" } else { "ERR bad_token" }
+  })
+}
+
 test "a camera stays connected through bad lines and a quiet night" {
   with_server(() => {
     expect send("north", "WHAT") == "ERR unknown_command"

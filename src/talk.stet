@@ -17,6 +17,12 @@ pub const options: listener.Options = listener.Options {
   request_read_timeout: 30s,
   shutdown_timeout: 4s,
   files_per_connection: 0,
+
+  // During this wait, a rejected stranger could keep its slot from a camera by going on sending.
+  close_wait: 0s,
+
+  // If new clients waited in line, a camera would wait for the silent ones ahead to time out.
+  queues_new_callers: false,
 }
 
 pub fn handle_connection(edit connection: listener.Connection, tokens: Tokens) {
@@ -28,6 +34,7 @@ pub fn handle_connection(edit connection: listener.Connection, tokens: Tokens) {
     connection.mark_idle()  // A shutdown doesn't wait for a connection that is between requests.
     line = connection.read_line(max_line_size) catch :too_long {
       reject_long_line(edit connection)
+      connection.skip_line()
       continue
     }
 
@@ -44,10 +51,10 @@ fn send(edit connection: listener.Connection, reply: Str) {
 fn reject_long_line(edit connection: listener.Connection) {
   is_exit = protocol.is_exit(connection.buffered().first_items(max_line_size))
   send(edit connection, if is_exit { ExitAnswer.unreadable.line() } else { rejected(:too_long) })
-  connection.skip_line()
 }
 
 // A stranger gets one line, since it may be speaking some other protocol or guessing at tokens.
+// Nothing waits for it after that, since a full listener could no longer evict it.
 fn greet(edit connection: listener.Connection, tokens: Tokens) -> Client? {
   connection.mark_idle()
   line = connection.read_line(max_line_size) catch :too_long {
