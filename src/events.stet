@@ -33,6 +33,14 @@ pub Events is store.Tables
 
 pub fn Events.new() -> Events { Events {} }
 
+// Whether these are the earlier events and just one more.
+pub spec fn Events.adds_to(self, earlier: Events, event: Event) -> Bool {
+  @last_number == earlier.last_number + 1
+    and @rows.row(@last_number) == some(event)
+    and @rows.differs_only_at(earlier.rows, @last_number)
+    and @acknowledged == earlier.acknowledged
+}
+
 pub fn Events.add(edit self, take event: Event) {
   @last_number += 1
   @rows.insert(@last_number, event)

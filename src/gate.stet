@@ -5,7 +5,7 @@ import server/store
 import ./answers { EntryAnswer }
 import ./events { Event, Events, Kind }
 import ./plates { Plate }
-import ./readings { Reading }
+import ./readings { Reading, is_same_reading, is_within_two_minutes }
 import ./rejection { Rejection }
 import ./reservations { ReservationId, Reservations }
 
@@ -47,17 +47,27 @@ pub fn Gate.enter(
     if earlier is none and reservations.entitles(id, plate, reading.at) { result is :admitted(_) }
   }
 
-  // The gate opens for a plate that's inside only if it's the reading that admitted it.
-  claim if result is :repeated(_) {
-    earlier is some(visit)
-      and reading.tag is not none
-      and reading.tag == visit.entry.tag
-      and reading.camera == visit.entry.camera
-      and 0 <= reading.at.micros() - visit.entry.at.micros() <= 2m.micros()
+  // The gate opens for a plate that's inside exactly when it's the reading that admitted it.
+  claim (result is :repeated(_))
+    == (earlier is some(visit) and is_same_reading(visit.entry, reading))
+  claim if result is :repeated(id) { earlier?.reservation == some(id) }
+
+  // An admission is recorded with its reading, and nothing else is.
+  claim if result is :admitted(id) {
+    @inside.row(plate) == some(Visit { reservation: id, entry: reading })
+      and @events.adds_to(old @events, Event {
+        at: reading.at,
+        kind: :entry,
+        plate,
+        reservation: id,
+        reporter: reading.camera,
+      })
+  } else {
+    identical(self, old self)
   }
 
-  claim if result is :admitted(_) { @inside.has(plate) } else { identical(self, old self) }
   claim @inside.differs_only_at(old @inside, plate)
+  claim identical(@recent_exits, old @recent_exits)
 
   if @inside.get(plate) is some(visit) {
     if reading.is_resend_of(visit.entry) { return :repeated(visit.reservation) }
@@ -75,22 +85,42 @@ pub fn Gate.enter(
 
 // A car may leave with no entry on record, as when it followed another in.
 pub fn Gate.leave(edit self, plate: Plate, reading: Reading) {
-  // The plate is outside afterward, unless this is a copy of its last exit.
-  claim if @inside.has(plate) {
-    (old @recent_exits).row(plate) is some(earlier)
-      and reading.tag is not none
-      and reading.tag == earlier.tag
+  spec visit = (old @inside).row(plate)
+  spec is_repeat = (old @recent_exits).row(plate) is some(earlier)
+    and is_within_two_minutes(earlier, reading)
+    and (visit is none or is_same_reading(earlier, reading))
+
+  // Unless this repeats its last exit, the plate is outside and the office is told.
+  claim if is_repeat {
+    identical(self, old self)
+  } else {
+    not @inside.has(plate)
+      and @recent_exits.row(plate) == some(reading)
+      and @events.adds_to(old @events, Event {
+        at: reading.at,
+        kind: :exit,
+        plate,
+        reservation: visit?.reservation,
+        reporter: reading.camera,
+      })
   }
 
   claim @inside.differs_only_at(old @inside, plate)
+
+  // No other plate gains an exit, which could make its real one look like a repeat.
+  claim every other: Plate {
+    other == plate
+      or @recent_exits.row(other) is none
+      or @recent_exits.row(other) == (old @recent_exits).row(other)
+  }
 
   if @is_repeated_exit(plate, reading) { return }
 
   @report(:exit, plate, @inside.get(plate)?.reservation, reading)
   @inside.remove(plate)
-  @recent_exits.put(plate, reading)
   cutoff = reading.at - readings.repeat_window
   _ = @recent_exits.remove_range_by(it => it.at, :before(cutoff), max_exits_forgotten_at_once)
+  @recent_exits.put(plate, reading)
 }
 
 fn Gate.is_repeated_exit(self, plate: Plate, reading: Reading) -> Bool {
@@ -102,6 +132,21 @@ fn Gate.is_repeated_exit(self, plate: Plate, reading: Reading) -> Bool {
 
 // Corrects a missed exit.
 pub fn Gate.clear(edit self, plate: Plate, staff: Str, now: Moment) {
+  claim if (old @inside).row(plate) is some(visit) {
+    succeeds and not @inside.has(plate) and @events.adds_to(old @events, Event {
+      at: now,
+      kind: :cleared,
+      plate,
+      reservation: visit.reservation,
+      reporter: staff,
+    })
+  } else {
+    fails and identical(self, old self)
+  }
+
+  claim @inside.differs_only_at(old @inside, plate)
+  claim identical(@recent_exits, old @recent_exits)
+
   visit = @inside.get(plate) else fail Rejection.not_inside
   @events.add(Event {
     at: now,

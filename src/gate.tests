@@ -58,6 +58,23 @@ test "a resent exit doesn't end the visit after it, but a new exit does" {
   expect not gate.inside.has("A1")
 }
 
+test "an exit with an old tag ends the visit, if it's from another camera or comes later" {
+  var gate = Gate()
+  gate.leave("A1", north(0s, "7"))
+  _ = gate.enter(booked(), "A1", north(10s))
+  gate.leave("A1", each(Reading { ..north(20s, "7"), camera: "south" }, north(2m + 1us, "7")))
+  expect not gate.inside.has("A1")
+  expect gate.kinds() == [:exit, :entry, :exit]
+}
+
+test "another car's exit doesn't stop a repeat from being recognized" {
+  var gate = Gate()
+  gate.leave("A1", north(0s))
+  gate.leave("B2", north(2m))
+  gate.leave("A1", north(2m))
+  expect gate.kinds() == [:exit, :exit]
+}
+
 test "an exit is forgotten once it can't be repeated" {
   var gate = Gate()
   gate.leave("A1", north(0s))

@@ -8,6 +8,18 @@ pub data Sighting { plate: Plate, tag: Text? }
 
 pub data Reading { camera: Text, tag: Text?, at: Moment }
 
+// The rules for repeats in README.md's words, apart from the code that applies them.
+pub spec fn is_within_two_minutes(first: Reading, second: Reading) -> Bool {
+  0 <= second.at.micros() - first.at.micros() <= 2m.micros()
+}
+
+pub spec fn is_same_reading(first: Reading, second: Reading) -> Bool {
+  first.tag is not none
+    and first.tag == second.tag
+    and first.camera == second.camera
+    and is_within_two_minutes(first, second)
+}
+
 pub fn Reading.closely_follows(self, earlier: Reading) -> Bool {
   earlier.at.is_within_last(repeat_window, @at)
 }
