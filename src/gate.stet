@@ -160,9 +160,26 @@ pub fn Gate.clear(edit self, plate: Plate, staff: Str, now: Moment) {
 }
 
 // Takes back an entry that was saved too late for the gate to open.
-pub fn Gate.withdraw_entry(edit self, plate: Plate) {
+pub fn Gate.withdraw_entry(edit self, plate: Plate, reading: Reading) {
+  // It only ends the visit that this very reading began.
+  claim if (old @inside).row(plate) is some(visit) and visit.entry == reading {
+    not @inside.has(plate) and @events.adds_to(old @events, Event {
+      at: reading.at,
+      kind: :withdrawn,
+      plate,
+      reservation: visit.reservation,
+      reporter: reading.camera,
+    })
+  } else {
+    identical(self, old self)
+  }
+
+  claim @inside.differs_only_at(old @inside, plate)
+  claim identical(@recent_exits, old @recent_exits)
+
   visit = @inside.get(plate) else return
-  @report(:withdrawn, plate, visit.reservation, visit.entry)
+  if visit.entry != reading { return }
+  @report(:withdrawn, plate, visit.reservation, reading)
   @inside.remove(plate)
 }
 

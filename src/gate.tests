@@ -82,3 +82,18 @@ test "an exit is forgotten once it can't be repeated" {
   gate.leave("C3", north(3m))
   expect gate.recent_exits.all().keys() == ["B2", "C3"]
 }
+
+test "a withdrawal only ends the visit that its reading began, and only once" {
+  var gate = Gate()
+  _ = gate.enter(booked(), "A1", north(0s, "7"))
+  gate.withdraw_entry("A1", each(north(1us, "7"), north(0s), Reading {
+    ..north(0s, "7"),
+    camera: "south",
+  }))
+
+  expect gate.inside.has("A1")
+
+  for _ in 0..2 { gate.withdraw_entry("A1", north(0s, "7")) }
+  expect not gate.inside.has("A1")
+  expect gate.kinds() == [:entry, :withdrawn]
+}

@@ -10,9 +10,13 @@ import server/listener
 import server/saved_state
 import ./access
 import ./backlog { Backlog }
+import ./gate { Gate }
 import ./recorder
 import ./state { database }
 import ./talk
+
+// There's no way around the functions whose claims say when these may be called.
+claim never uses Gate.withdraw_entry except [recorder.record]
 
 data Options is cli.Cli {
   listen: net.Address,  // where cameras, the office and staff connect

@@ -1,7 +1,8 @@
 // These tests run the real main on a simulated network, disk and clock. Each begins just after
 // 09:00 UTC on 2027-03-01.
 import server/scenarios {
-  checkpoint, close, move_clock, power_loss, send_sigterm, set_disk_fault, start, wait, write_bytes,
+  checkpoint, close, kill, move_clock, power_loss, send_sigterm, set_disk_fault, start, wait,
+  write_bytes,
 }
 
 with scenarios
@@ -237,6 +238,25 @@ test "the entrance stays shut while the disk has failed, and the guest gets in a
   })
 }
 
+test "an entry that was refused when its sync failed doesn't turn up after a restart" {
+  has_recovered = each(true, false)
+  with_server(() => {
+    reserve("A1")
+    set_disk_fault(:error)
+    expect send("north", "ENTER A1") == "REFUSE unavailable"
+    if has_recovered {
+      set_disk_fault(:ok)
+      wait(1m)
+    }
+
+    kill()  // Unlike a power cut, this keeps what wasn't synced.
+    set_disk_fault(:ok)
+    start([])
+    reconnect()
+    expect send("north", "ENTER A1") == "OPEN reserved r1"
+  })
+}
+
 // ## The exit
 
 test "a car leaves though its reservation was canceled, or it never had one" {
@@ -339,6 +359,19 @@ test "the office is told of an entry that was saved after the gate had refused i
     expect send("north", "ENTER A1") == "REFUSE unavailable"
     wait(10s)
     expect events() == ["1 entry A1 r1 north", "2 withdrawn A1 r1 north"]
+  })
+}
+
+test "an entry that's withdrawn doesn't take the next camera's entry with it" {
+  with_server(() => {
+    reserve("A1")
+    set_disk_fault(:slow(3s))
+    expect send("north", "ENTER A1") == "REFUSE unavailable"
+    set_disk_fault(:ok)
+    expect send("south", "ENTER A1") == "OPEN reserved r1"
+    wait(10s)
+    expect events() == ["1 entry A1 r1 north", "2 withdrawn A1 r1 north", "3 entry A1 r1 south"]
+    expect send("north", "ENTER A1") == "REFUSE already_inside"
   })
 }
 

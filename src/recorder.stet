@@ -17,6 +17,17 @@ pub fn run() {
 }
 
 fn record(job: Job) {
+  // **Withdrawing.** An entry is taken back only if it's this job's, and its camera didn't get
+  // OPEN.
+  claim before Gate.withdraw_entry(_, plate, reading) {
+    plate == job.plate
+      and reading == job.reading
+      and save_entry(job) returned :admitted(_)
+      and Backlog.finish(job.ticket) returned false
+  }
+
+  claim Backlog.finish.calls.size <= 1
+
   match job.direction {
     :entry => {
       answer = save_entry(job)
@@ -24,7 +35,7 @@ fn record(job: Job) {
 
       // The camera has refused this car already, so it isn't inside after all.
       if answer is :admitted(_) and not was_answered {
-        _ = keep_trying(gate => gate.withdraw_entry(job.plate))
+        _ = keep_trying(gate => gate.withdraw_entry(job.plate, job.reading))
       }
     }
     :exit => if keep_trying(gate => gate.leave(job.plate, job.reading)) {
