@@ -48,7 +48,8 @@ Indexes is store.Indexes<ReservationId, Version> {
 }
 
 pub type Reservations {
-  versions: store.Table<ReservationId, Version, store.InMemory, Indexes> = store.Table(),
+  pub readonly versions: store.Table<ReservationId, Version, store.InMemory, Indexes> =
+    store.Table(),
 }
 
 pub Reservations is store.Tables

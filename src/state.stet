@@ -1,7 +1,8 @@
 // All that the gate saves, and the rules that every change to it has to follow.
 import server/saved_state
 import server/store
-import ./gate { Gate }
+import ./gate { Gate, Visit }
+import ./plates { Plate }
 import ./reservations { Reservations }
 
 pub type State { pub reservations: Reservations = Reservations(), pub gate: Gate = Gate() }
@@ -38,5 +39,57 @@ pub State is saved_state.Stored {
     )
     kept_reported = tx.keeps_rule("each arrival and departure adds its event", is_reported)
     proved require kept_reported
+
+    last_before = before.gate.events.last_number
+    numbers_are_new = log.last_number >= last_before
+      and log.rows.all_changes(
+        before.gate.events.rows,
+        (number, _, new_event) => new_event is none or last_before < number <= log.last_number,
+      )
+    kept_numbers = tx.keeps_rule("an event's number is never used again", numbers_are_new)
+    proved require kept_numbers
+
+    // A change adds one event at most.
+    has_no_gap = log.last_number == last_before
+      or (log.last_number - 1 == last_before and log.rows.has(log.last_number))
+    kept_no_gap = tx.keeps_rule("no event's number is skipped", has_no_gap)
+    proved require kept_no_gap
+
+    acknowledges_old_events = log.acknowledged == before.gate.events.acknowledged
+      or (before.gate.events.acknowledged < log.acknowledged <= last_before
+        and log.last_number == last_before)
+    kept_acknowledged =
+      tx.keeps_rule("only events that were already saved are acknowledged", acknowledges_old_events)
+    proved require kept_acknowledged
+
+    revisions_rise = after.reservations.versions.all_changes(
+      before.reservations.versions,
+      (_, old_version, new_version) => new_version is some(newer)
+        and (old_version is none
+          or (old_version is some(older) and older.revision < newer.revision)),
+    )
+    kept_revisions =
+      tx.keeps_rule("a reservation only gives way to a later revision", revisions_rise)
+    proved require kept_revisions
+
+    only_guests_enter = after.gate.inside.all_changes(
+      before.gate.inside,
+      (plate, _, new_visit) => if new_visit is some(visit) {
+        before.expects(plate, visit)
+      } else {
+        true
+      },
+    )
+    kept_only_guests =
+      tx.keeps_rule("a plate only enters during its reservation", only_guests_enter)
+    proved require kept_only_guests
   }
+}
+
+// This shares no code with the decision that it checks.
+fn State.expects(self, plate: Plate, visit: Visit) -> Bool {
+  reservation = @reservations.versions.get(visit.reservation)?.reservation else return false
+  reservation.plates.has(plate)
+    and reservation.check_in - visit.entry.at <= reservation.early_arrival
+    and visit.entry.at < reservation.checkout
 }

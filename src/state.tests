@@ -48,3 +48,70 @@ test "a car can't leave without an event" {
   after.gate.events = copy before.gate.events
   expect broken_rule(before, after) == "each arrival and departure adds its event"
 }
+
+test "the numbers of acknowledged events can't be used again" {
+  var before = entered_at("north")
+  expect before.gate.events.acknowledge(1)
+  var after = copy before
+  after.gate.events = each(Gate().events, entered_at("south").gate.events)
+  expect broken_rule(before, after) == "an event's number is never used again"
+}
+
+test "a number can't be used up without its event" {
+  before = State {}
+  var after = copy before
+  after.gate.leave("B2", seen_by("south"))
+  expect broken_rule(before, after) is none
+
+  expect after.gate.events.acknowledge(1)
+  expect broken_rule(before, after) == "no event's number is skipped"
+}
+
+test "the change that adds an event can't also acknowledge one" {
+  before = entered_at("north")
+  var after = copy before
+  expect after.gate.events.acknowledge(1)
+  expect broken_rule(before, after) is none
+
+  after.gate.leave("A1", seen_by("south"))
+  expect broken_rule(before, after) == "only events that were already saved are acknowledged"
+}
+
+fn canceled(revision: Int) -> Reservations {
+  var saved = Reservations()
+  saved.update("r1", Version { revision, reservation: none })
+  saved
+}
+
+test "a reservation can't be lost, or replaced unless by a later revision" {
+  before = entered_at("north")
+  var after = copy before
+  after.reservations = canceled(2)
+  expect broken_rule(before, after) is none
+
+  after.reservations = each(Reservations(), canceled(0), canceled(1))
+  expect broken_rule(before, after) == "a reservation only gives way to a later revision"
+}
+
+test "a plate can't enter unless the saved reservation is for that plate and time" {
+  now = Moment.epoch()
+  fitting = Reservation {
+    plates: ["A1"],
+    check_in: now + 1m,
+    checkout: now + 1h,
+    early_arrival: 1m,
+  }
+
+  (reservation, is_allowed) = each<(Reservation?, Bool)>(
+    (fitting, true),
+    (none, false),
+    (Reservation { ..fitting, plates: ["B2"] }, false),
+    (Reservation { ..fitting, early_arrival: 1m - 1us }, false),
+    (Reservation { ..fitting, check_in: now - 1h, checkout: now }, false),
+  )
+  var before = State {}
+  before.reservations.update("r1", Version { revision: 1, reservation })
+  after = State { ..copy before, gate: entered_at("north").gate }
+  expect broken_rule(before, after)
+    == if is_allowed { none } else { some("a plate only enters during its reservation") }
+}
