@@ -12,11 +12,18 @@ import ./access
 import ./backlog { Backlog }
 import ./gate { Gate }
 import ./recorder
-import ./state { database }
+import ./state { State, database }
 import ./talk
 
 // There's no way around the functions whose claims say when these may be called.
+claim never uses Gate.enter except [recorder.record]
+claim never uses Gate.leave except [recorder.record]
 claim never uses Gate.withdraw_entry except [recorder.record]
+claim never uses Gate.clear except [talk.run]
+claim never uses State.rules except [talk.run, recorder.record]
+claim never uses talk.run except [talk.respond]
+claim never uses Backlog.add except [talk.respond]
+claim never uses talk.respond except [talk.handle_connection]
 
 data Options is cli.Cli {
   listen: net.Address,  // where cameras, the office and staff connect

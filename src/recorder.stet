@@ -5,7 +5,7 @@ import server/rules
 import ./answers { EntryAnswer }
 import ./backlog { Backlog, Job }
 import ./gate { Gate }
-import ./state { database }
+import ./state { State, database }
 
 const retry_delay = 1s
 
@@ -17,6 +17,21 @@ pub fn run() {
 }
 
 fn record(job: Job) {
+  // A reading changes no reservation, and lets no event be removed.
+  claim before State.rules(was, now, _) {
+    identical(now.reservations, was.reservations)
+      and now.gate.events.acknowledged == was.gate.events.acknowledged
+  }
+
+  // What's saved is this job's reading, in its own direction.
+  claim before Gate.enter(_, _, plate, reading) {
+    job.direction is :entry and plate == job.plate and reading == job.reading
+  }
+
+  claim before Gate.leave(_, plate, reading) {
+    job.direction is :exit and plate == job.plate and reading == job.reading
+  }
+
   // **Withdrawing.** An entry is taken back only if it's this job's, and its camera didn't get
   // OPEN.
   claim before Gate.withdraw_entry(_, plate, reading) {

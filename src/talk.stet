@@ -3,12 +3,17 @@ import error
 import net
 import server/listener
 import server/rules
+import server/saved_state
 import ./access { Client, Tokens }
 import ./answers { ExitAnswer }
+import ./backlog { Backlog }
+import ./events { Events }
+import ./gate { Gate }
 import ./lanes
 import ./protocol { Request }
 import ./rejection { Rejection }
-import ./state { database }
+import ./reservations { Reservations }
+import ./state { State, database }
 
 const max_line_size = 2_048
 
@@ -26,6 +31,10 @@ pub const options: listener.Options = listener.Options {
 }
 
 pub fn handle_connection(edit connection: listener.Connection, tokens: Tokens) {
+  claim before respond(asker, _) {
+    any greet(_, _) returned signed_in { signed_in == some(asker) }
+  }
+
   client = greet(edit connection, tokens) else return
 
   // A gate can be quiet all night. TCP keepalive drops a connection that has died.
@@ -56,6 +65,10 @@ fn reject_long_line(edit connection: listener.Connection) {
 // A stranger gets one line, since it may be speaking some other protocol or guessing at tokens.
 // Nothing waits for it after that, since a full listener could no longer evict it.
 fn greet(edit connection: listener.Connection, tokens: Tokens) -> Client? {
+  // A stranger can't read or change anything that the gate knows.
+  claim never uses saved_state.Store
+  claim never uses Backlog
+
   connection.mark_idle()
   line = connection.read_line(max_line_size) catch :too_long {
     reject_long_line(edit connection)
@@ -86,6 +99,11 @@ fn respond(client: Client, line: [u8]) -> Text {
   // **Leaving.** Whoever sends an exit, and whatever the state or the disk, the gate opens.
   claim if protocol.is_exit(line) { result.starts_with("OPEN ") }
 
+  // Only a camera's readings go to the recorder, and under its own name.
+  claim before Backlog.add(_, _, reading) {
+    client.role is :camera and reading.camera == client.name
+  }
+
   if protocol.is_exit(line) { return lanes.leave(client, protocol.parse_exit(line)).line() }
 
   run(client, protocol.parse(line)) catch e {
@@ -106,6 +124,32 @@ fn run(client: Client, request: Request) -> Text {
 
   claim if succeeds and request is :enter(_) { client.role is :camera }
   claim if succeeds and request is :clear(_) { client.role is :staff }
+
+  // **Roles.** `State.rules` is given each change that's saved, so this covers any new request too.
+  claim before State.rules(was, now, _) {
+    match client.role {
+      :office => identical(now.gate.inside, was.gate.inside)
+        and now.gate.events.last_number == was.gate.events.last_number
+      :staff => identical(now.reservations, was.reservations)
+      :camera => false  // Its readings are saved by the recorder.
+    }
+  }
+
+  // Nothing but the office's ACK lets an event be removed.
+  claim before State.rules(was, now, _) {
+    now.gate.events.acknowledged == was.gate.events.acknowledged
+      or (client.role is :office and request is :acknowledge(_))
+  }
+
+  // What's changed is what was asked for.
+  claim before Reservations.update(_, id, version) { request == :update(id, version) }
+  claim before Events.acknowledge(_, number) { request == :acknowledge(number) }
+  claim before Gate.clear(_, plate, staff, _) { request == :clear(plate) and staff == client.name }
+
+  // None of them is confirmed unless it was saved.
+  claim if succeeds and request is :update(_, _) | :acknowledge(_) | :clear(_) {
+    saved_state.Database.change returned _
+  }
 
   if not client.role.may(request) { fail Rejection.forbidden }
   match request {
@@ -140,6 +184,8 @@ fn run(client: Client, request: Request) -> Text {
 
 fn acknowledge_batch(number: Int) -> Bool {
   database.change(rules.no_caller(), (state, tx) => {
+    claim state.gate.events.acknowledged <= max(old state.gate.events.acknowledged, number)
+
     tx.allow_when_full()
     state.gate.events.acknowledge(number)
   })
