@@ -4,8 +4,6 @@ import ./answers { EntryAnswer }
 import ./plates { Plate }
 import ./readings { Reading }
 
-const max_jobs = 100_000
-
 pub const job_added = tasks.Notify.new()
 pub const job_finished = tasks.Notify.new()
 
@@ -26,6 +24,7 @@ pub shared port Backlog = Jobs {
 }
 
 pub type Jobs {
+  max_jobs: Int,
   queue: Deque<Job> = Deque(),
   last_ticket: Int = 0,
   awaited: Set<Ticket> = Set(),  // The jobs whose cameras haven't been answered yet.
@@ -33,13 +32,13 @@ pub type Jobs {
   was_closed: Bool = false,
 }
 
-pub fn new() -> Jobs { Jobs {} }
+pub fn new(max_jobs: Int = 100_000) -> Jobs { Jobs { max_jobs } }
 
 // ## For a camera's task
 
 // Returns none if the backlog is full.
 pub fn Jobs.add(edit self, direction: Direction, plate: Plate, reading: Reading) -> Ticket? {
-  if @queue.size >= max_jobs { return none }
+  if @queue.size >= @max_jobs { return none }
   @last_ticket += 1
   ticket = Ticket(@last_ticket)
   @queue.push_back(Job { ticket, direction, plate, reading })

@@ -43,16 +43,18 @@ fn serve(address: net.Address, tokens: access.Tokens) {
   Backlog.close()
 }
 
-// The exit code is 2 for a bad setting, 3 if the data is in use, 4 if it's damaged, and 1 for any
-// other failure.
-fn main() {
+fn run_gate(take jobs: backlog.Jobs) {
   system.private_file_modes()  // so that this machine's other users can't read guests' plates
   options = cli.read<Options>("gate")
   tokens = access.tokens_from_env()
   folder: Path = options.data?.path() else "data"
-  with saved_state.Store = database.open_in(folder), Backlog = backlog.new() {
+  with saved_state.Store = database.open_in(folder), Backlog = take jobs {
     database.upkeep().run(() => {
       _ = tasks.all(() => serve(options.listen, tokens), recorder.run)
     })
   }
 }
+
+// The exit code is 2 for a bad setting, 3 if the data is in use, 4 if it's damaged, and 1 for any
+// other failure.
+fn main() { run_gate(backlog.new()) }

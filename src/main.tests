@@ -9,14 +9,15 @@ with scenarios
 
 const today = "2027-03-01T08:00:00Z 2027-03-04T11:00:00Z"
 
+const settings: List<Text> = [
+  "--listen",
+  "127.0.0.1:8090",
+  "CAMERA_TOKENS=north:north-0123456789abcdef,south:south-0123456789abcdef",
+  "OFFICE_TOKENS=office:office-0123456789abcdef",
+  "STAFF_TOKENS=ranger:ranger-0123456789abcdef",
+]
+
 fn with_server(scenario: fn()) {
-  settings = [
-    "--listen",
-    "127.0.0.1:8090",
-    "CAMERA_TOKENS=north:north-0123456789abcdef,south:south-0123456789abcdef",
-    "OFFICE_TOKENS=office:office-0123456789abcdef",
-    "STAFF_TOKENS=ranger:ranger-0123456789abcdef",
-  ]
   scenarios.run(main, settings: settings, () => {
     sign_in_everyone()
     scenario()
@@ -298,6 +299,37 @@ test "cars leave promptly though the disk has failed, and that's saved once it r
     wait(2m)
     cut_power_and_restart()
     for plate in ["A1", "B2"] { expect send("north", "ENTER {plate}") == "OPEN reserved r1" }
+  })
+}
+
+fn main_with_room_for_two() -> u8 {
+  run_gate(backlog.new(max_jobs: 2)) catch _ { return 1 }
+  0
+}
+
+test "with the backlog full, cars still leave, none enters, and what was waiting is saved in order" {
+  fault = each<scenarios.DiskFault>(:full, :error, :slow(1m))
+  scenarios.run(main_with_room_for_two, settings: settings, () => {
+    sign_in_everyone()
+    reserve("A1,B2,C3,D4,E5")
+    inside = ["A1", "B2", "C3", "D4"]
+    for plate in inside { expect send("north", "ENTER {plate}") == "OPEN reserved r1" }
+    expect send("office", "ACK 4") == "OK"
+
+    // The recorder holds the first exit, and the next two fill the backlog.
+    set_disk_fault(fault)
+    for plate in inside {
+      expect write_bytes("south", "EXIT {plate}\n", 1s).bytes() == "OPEN unsaved\n"
+    }
+
+    expect write_bytes("north", "ENTER E5\n", 1s).bytes() == "REFUSE unavailable\n"
+
+    set_disk_fault(:ok)
+    wait(2m)
+    expect events() == ["5 exit A1 r1 south", "6 exit B2 r1 south", "7 exit C3 r1 south"]
+    expect list("ranger", "INSIDE") == ["D4 r1 north"]
+    expect send("south", "EXIT D4") == "OPEN recorded"
+    expect send("north", "ENTER E5") == "OPEN reserved r1"
   })
 }
 
