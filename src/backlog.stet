@@ -31,6 +31,15 @@ pub type Jobs {
   outcomes: Map<Ticket, Outcome> = Map(),
   was_closed: Bool = false,
 }
+  // Tickets only go up, so each names one reading, and an outcome can't reach another's camera.
+  claim every method { @last_ticket >= old @last_ticket }
+  claim every ticket in @awaited { Int(ticket) <= @last_ticket }
+  claim every ticket, _ in @outcomes { @awaited.has(ticket) }
+
+  // Only the recorder takes a job or gives an outcome, and only a camera's task ends its wait.
+  claim every method except [add, next] { identical(@queue.items(), (old @queue).items()) }
+  claim every method except [finish, collect] { identical(@outcomes, old @outcomes) }
+  claim every method except [add, collect] { identical(@awaited, old @awaited) }
 
 pub fn new(max_jobs: Int = 100_000) -> Jobs { Jobs { max_jobs } }
 
@@ -38,6 +47,19 @@ pub fn new(max_jobs: Int = 100_000) -> Jobs { Jobs { max_jobs } }
 
 // Returns none if the backlog is full.
 pub fn Jobs.add(edit self, direction: Direction, plate: Plate, reading: Reading) -> Ticket? {
+  claim (result is none) == (old @queue.size >= @max_jobs)
+  claim if result is some(ticket) {
+    Int(ticket) == @last_ticket
+      and @last_ticket > old @last_ticket
+      and @queue.items() == (old @queue).items() + [Job { ticket, direction, plate, reading }]
+      and @awaited.has(ticket)
+      and not @outcomes.has(ticket)
+  } else {
+    identical(self, old self)
+  }
+
+  claim every other in old @awaited { @awaited.has(other) }
+
   if @queue.size >= @max_jobs { return none }
   @last_ticket += 1
   ticket = Ticket(@last_ticket)
@@ -51,15 +73,44 @@ pub fn Jobs.is_finished(self, ticket: Ticket) -> Bool { @outcomes.has(ticket) }
 
 // Ends the camera's wait, whether or not the job has finished.
 pub fn Jobs.collect(edit self, ticket: Ticket) -> Outcome? {
+  claim result == (old @outcomes).get(ticket)
+  claim not @awaited.has(ticket)
+  claim every other: Ticket {
+    other == ticket
+      or (@outcomes.get(other) == (old @outcomes).get(other)
+        and @awaited.has(other) == (old @awaited).has(other))
+  }
+
   @awaited.swap_remove(ticket)
   @outcomes.swap_remove(ticket)
 }
 
 // ## For the recorder
 
+spec fn Jobs.is_refused_entry(self, job: Job) -> Bool {
+  job.direction is :entry and not @awaited.has(job.ticket)
+}
+
 // An entry that's no longer awaited has been refused, so it's dropped. An exit never is.
 pub fn Jobs.next(edit self) -> Job? {
+  spec waiting = (old @queue).items()
+
+  claim @queue.size <= waiting.size and @queue.items() == waiting[waiting.size - @queue.size..]
+  claim if result is some(job) {
+    waiting.get(waiting.size - @queue.size - 1) == some(job)
+  } else {
+    @queue.is_empty()
+  }
+
+  claim every at in 0..waiting.size - @queue.size - (if result is none { 0 } else { 1 }) {
+    @is_refused_entry(waiting[at])
+  }
+
   loop {
+    invariant @queue.size <= waiting.size
+      and @queue.items() == waiting[waiting.size - @queue.size..]
+    invariant every at in 0..waiting.size - @queue.size { @is_refused_entry(waiting[at]) }
+
     job = try @queue.pop_front()
     if job.direction is :exit or @awaited.has(job.ticket) { return job }
   }
@@ -67,6 +118,12 @@ pub fn Jobs.next(edit self) -> Job? {
 
 // Returns false if it's too late for the camera to get this outcome.
 pub fn Jobs.finish(edit self, ticket: Ticket, outcome: Outcome) -> Bool {
+  claim result == @awaited.has(ticket)
+  claim if result { @outcomes.get(ticket) == some(outcome) } else { identical(self, old self) }
+  claim every other: Ticket {
+    other == ticket or @outcomes.get(other) == (old @outcomes).get(other)
+  }
+
   if not @awaited.has(ticket) { return false }
   @outcomes[ticket] = outcome
   job_finished.wake_all()
