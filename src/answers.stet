@@ -21,6 +21,8 @@ pub type ExitAnswer = recorded | unsaved | unreadable | not_a_camera
 pub fn ExitAnswer.line(self) -> Text { "OPEN {@name}" }
 
 pub fn EntryAnswer.line(self) -> Text {
+  claim result.starts_with("OPEN") == (self is :admitted(_) | :repeated(_))
+
   match self {
     :admitted(id) => "OPEN reserved {id}"
     :repeated(id) => "OPEN repeat {id}"

@@ -9,6 +9,14 @@ const max_entry_wait = 2s
 const max_exit_wait = 500ms
 
 pub fn enter(camera: Client, seen: Sighting?) -> EntryAnswer {
+  // Any answer but these two is the outcome of submitting this very sighting as an entry.
+  claim result is :refused(:unreadable | :unavailable) or submit returned some(:entry(result))
+  claim before submit(sender, direction, sighting, _) {
+    sender == camera and direction is :entry and seen == some(sighting)
+  }
+
+  claim seen is none or submit called
+
   sighting = seen else return :refused(:unreadable)
   some(:entry(answer)) =
     submit(camera, :entry, sighting, max_entry_wait) else return :refused(:unavailable)
@@ -17,6 +25,12 @@ pub fn enter(camera: Client, seen: Sighting?) -> EntryAnswer {
 
 pub fn leave(client: Client, seen: Sighting?) -> ExitAnswer {
   claim if client.role is not :camera { Backlog.add never called }
+  claim result is not :recorded or submit returned some(:exit_saved)
+  claim before submit(sender, direction, sighting, _) {
+    sender == client and direction is :exit and seen == some(sighting)
+  }
+
+  claim client.role is not :camera or seen is none or submit called
 
   if client.role is not :camera { return :not_a_camera }
   sighting = seen else return :unreadable
@@ -33,6 +47,20 @@ fn submit(
   sighting: Sighting,
   max_wait: Duration,
 ) -> Outcome? {
+  // It adds just this reading, with the clock's time, and returns what was left under its ticket.
+  claim Backlog.add.calls.size == 1
+  claim before Backlog.add(way, plate, reading) {
+    way == direction
+      and plate == sighting.plate
+      and reading.camera == camera.name
+      and reading.tag == sighting.tag
+      and Clock.now returned reading.at
+  }
+
+  claim before Backlog.collect(ticket) { Backlog.add returned some(ticket) }
+  claim every Backlog.collect(_) returned outcome { outcome == result }
+  claim result is none or Backlog.collect called
+
   reading = Reading { camera: camera.name, tag: sighting.tag, at: Clock.now() }
   ticket = try Backlog.add(direction, sighting.plate, reading)
   _ = backlog.job_finished.wait_until(max_wait, () => Backlog.is_finished(ticket))

@@ -11,6 +11,7 @@ import server/saved_state
 import ./access
 import ./backlog { Backlog }
 import ./gate { Gate }
+import ./lanes
 import ./recorder
 import ./state { State, database }
 import ./talk
@@ -22,8 +23,14 @@ claim never uses Gate.withdraw_entry except [recorder.record]
 claim never uses Gate.clear except [talk.run]
 claim never uses State.rules except [talk.run, recorder.record]
 claim never uses talk.run except [talk.respond]
-claim never uses Backlog.add except [talk.respond]
 claim never uses talk.respond except [talk.handle_connection]
+claim never uses listener.Connection.send except [talk.send]
+claim never uses lanes.submit except [talk.respond]
+claim never uses Backlog.add except [lanes.submit]
+claim never uses Backlog.collect except [lanes.submit]
+claim never uses Backlog.next except [recorder.run]
+claim never uses recorder.record except [recorder.run]
+claim never uses Backlog.finish except [recorder.record]
 
 data Options is cli.Cli {
   listen: net.Address,  // where cameras, the office and staff connect

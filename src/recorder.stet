@@ -2,6 +2,7 @@
 // interrupted, so it mustn't be made by a task that has cars to answer.
 import tasks
 import server/rules
+import server/saved_state
 import ./answers { EntryAnswer }
 import ./backlog { Backlog, Job }
 import ./gate { Gate }
@@ -11,6 +12,8 @@ const retry_delay = 1s
 
 // Returns once the backlog is closed and empty.
 pub fn run() {
+  claim before record(job) { last Backlog.next returned some(job) }
+
   while backlog.job_added.wait_until(forever, () => not Backlog.is_empty() or Backlog.is_closed()) {
     if Backlog.next() is some(job) { record(job) } else if Backlog.is_closed() { return }
   }
@@ -41,7 +44,14 @@ fn record(job: Job) {
       and Backlog.finish(job.ticket) returned false
   }
 
+  // **Answering.** This job's ticket gets one outcome, which is what was saved for its reading.
   claim Backlog.finish.calls.size <= 1
+  claim before Backlog.finish(ticket, outcome) {
+    ticket == job.ticket and match outcome {
+      :entry(answer) => save_entry(job) returned answer
+      :exit_saved => keep_trying returned true and Gate.leave called
+    }
+  }
 
   match job.direction {
     :entry => {
@@ -60,6 +70,10 @@ fn record(job: Job) {
 }
 
 fn save_entry(job: Job) -> EntryAnswer {
+  claim result is :refused(:unavailable)
+    or (saved_state.Database<State>.change<EntryAnswer> returned result
+      and Gate.enter returned result)
+
   database.change(
     rules.no_caller(),
     (state, _) => state.gate.enter(state.reservations, job.plate, job.reading),
@@ -72,6 +86,8 @@ fn save_entry(job: Job) -> EntryAnswer {
 // Saves something that has already happened. Later readings wait for it, so it's safe to repeat if
 // it may have been saved. Returns false only if the server stops first.
 fn keep_trying(make_edit: pure fn(edit Gate) uses nothing) -> Bool {
+  claim not result or saved_state.Database.change returned _
+
   loop {
     database.change(rules.no_caller(), (state, tx) => {
       tx.allow_when_full()

@@ -35,6 +35,14 @@ pub fn handle_connection(edit connection: listener.Connection, tokens: Tokens) {
     any greet(_, _) returned signed_in { signed_in == some(asker) }
   }
 
+  // OPEN is only sent in response to the line that was just read on this connection, or to an exit.
+  claim before send(_, reply) {
+    not reply.starts_with("OPEN")
+      or (last respond(_, asked) returned reply
+        and last listener.Connection.read_line returned asked)
+      or (last protocol.is_exit returned true and reply is "OPEN unreadable" | "OPEN not_a_camera")
+  }
+
   client = greet(edit connection, tokens) else return
 
   // A gate can be quiet all night. TCP keepalive drops a connection that has died.
@@ -53,6 +61,8 @@ pub fn handle_connection(edit connection: listener.Connection, tokens: Tokens) {
 
 // A car may be waiting for this reply, so it isn't held back while later lines are answered.
 fn send(edit connection: listener.Connection, reply: Str) {
+  claim before listener.Connection.send(_, bytes) { bytes == reply.bytes + ['\n'] }
+
   connection.send("{reply}\n")
   connection.flush()
 }
@@ -98,6 +108,20 @@ fn rejected(reason: Rejection) -> Text { "ERR {reason.name}" }
 fn respond(client: Client, line: [u8]) -> Text {
   // **Leaving.** Whoever sends an exit, and whatever the state or the disk, the gate opens.
   claim if protocol.is_exit(line) { result.starts_with("OPEN ") }
+  claim not protocol.is_exit(line) or any lanes.leave(camera, seen) returned answer {
+    camera == client and protocol.parse_exit(line) returned seen and result == answer.line()
+  }
+
+  // **Entering.** No other line gets OPEN, unless the decision on its own plate admits or repeats.
+  claim protocol.is_exit(line)
+    or not result.starts_with("OPEN")
+    or any lanes.enter(camera, seen) returned answer {
+      camera == client
+        and protocol.parse(line) returned :enter(seen)
+        and answer is :admitted(_) | :repeated(_)
+    }
+
+  claim every lanes.enter(_, _) returned answer { result == answer.line() }
 
   // Only a camera's readings go to the recorder, and under its own name.
   claim before Backlog.add(_, _, reading) {
@@ -149,6 +173,9 @@ fn run(client: Client, request: Request) -> Text {
   // None of them is confirmed unless it was saved.
   claim if succeeds and request is :update(_, _) | :acknowledge(_) | :clear(_) {
     saved_state.Database.change returned _
+      and (Reservations.update returned _
+        or Events.acknowledge returned true
+        or Gate.clear returned _)
   }
 
   if not client.role.may(request) { fail Rejection.forbidden }
