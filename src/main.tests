@@ -435,6 +435,55 @@ test "only staff clear a plate, and only a camera admits one" {
   })
 }
 
+// ## The clock
+
+test "with the clock set back, a plate is still inside, leaves, and has its events in order" {
+  with_server(() => {
+    reserve("A1")
+    expect send("north", "ENTER A1 #1") == "OPEN reserved r1"
+    move_clock(each(-10s, -2h, -24h * 3_650))
+    if each(true, false) { cut_power_and_restart() }
+    for line in ["ENTER A1", "ENTER A1 #1"] {
+      expect send("north", line) == "REFUSE already_inside"
+    }
+
+    expect send("south", "EXIT A1") == "OPEN recorded"
+    expect events() == ["1 entry A1 r1 north", "2 exit A1 r1 south"]
+  })
+}
+
+test "a window that had opened is shut while the clock is set back before it" {
+  with_server(() => {
+    reserve("A1,B2")
+    expect send("north", "ENTER A1") == "OPEN reserved r1"
+    move_clock(-2h)
+    expect send("north", "ENTER B2") == "REFUSE too_early 2027-03-01T08:00:00Z"
+    move_clock(1h)
+    expect send("north", "ENTER B2") == "OPEN reserved r1"
+  })
+}
+
+test "an exit under a fast clock doesn't hide the next one, once the clock is put right" {
+  with_server(() => {
+    reserve("A1")
+    move_clock(1h)
+    expect send("south", "EXIT A1 #1") == "OPEN recorded"
+    move_clock(-1h)
+    expect send("north", "ENTER A1") == "OPEN reserved r1"
+    for _ in 0..2 { expect send("south", "EXIT A1 #1") == "OPEN recorded" }
+    expect events() == ["1 exit A1 - south", "2 entry A1 r1 north", "3 exit A1 r1 south"]
+  })
+}
+
+test "setting the clock back doesn't keep a car waiting for a stalled disk" {
+  with_server(() => {
+    set_disk_fault(:slow(1m))
+    expect write_bytes("south", "EXIT A1\n", 100ms).bytes().is_empty()
+    move_clock(-1h)
+    expect write_bytes("south", "", 1s).bytes() == "OPEN unsaved\n"
+  })
+}
+
 // ## Failures
 // Each of these runs many times, with a different crash, power cut or disk fault inside `simulate`.
 
@@ -513,7 +562,7 @@ test "whatever fails, an acknowledgment doesn't remove an entry that's made at t
 
 // ## A model
 // This follows README.md's rules with plain lists, and shares no code with the server. Its times
-// are whole hours after 09:00, and the steps between two of them take under a minute.
+// are whole hours from 09:00, and all the other steps together take under a minute.
 
 type Car = a | b
 type Booking = first | second
@@ -527,6 +576,7 @@ type Step =
   | clear(Car)
   | collect
   | pass_an_hour
+  | set_back_an_hour
   | restart
 
 type Steps = List<Step> where it.size <= 30
@@ -537,8 +587,8 @@ data Told { revision: Int, line: Text, stay: Stay? }
 type Model {
   hour: Int = 0,
   told: Map<Text, Told> = Map(),
-  inside: Map<Text, Text> = Map(),  // From a plate to its booking.
-  just_left: Set<Text> = Set(),
+  inside: Map<Text, Text> = Map(),     // From a plate to its booking.
+  last_exits: Map<Text, Int> = Map(),  // From a plate to an hour.
   events: List<Text> = [],
   collected: Size = 0,
 }
@@ -598,8 +648,12 @@ fn Model.try_step(edit self, step: Step) {
       expect send("south", "EXIT {car.name}") == "OPEN recorded"
       plate = plate_of(car)
       booking = @inside.swap_remove(plate)
-      is_first_reading = @just_left.add(plate)
-      if booking is not none or is_first_reading { @note("exit {plate} {booking else "-"} south") }
+      if booking is not none or @last_exits.get(plate) != some(@hour) {
+        @note("exit {plate} {booking else "-"} south")
+        now = @hour
+        @last_exits.retain((_, hour) => hour >= now)
+        @last_exits[plate] = now
+      }
     }
     :clear(car) => {
       reply = send("ranger", "CLEAR {car.name}")
@@ -615,7 +669,10 @@ fn Model.try_step(edit self, step: Step) {
     :pass_an_hour => {
       move_clock(1h)
       @hour += 1
-      @just_left.clear()
+    }
+    :set_back_an_hour => if @hour > -9 {  // `clock_time` starts at midnight.
+      move_clock(-1h)
+      @hour -= 1
     }
     :restart => cut_power_and_restart()
   }
