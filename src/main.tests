@@ -226,6 +226,27 @@ test "when two cameras see a plate at once, only one admits it" {
   })
 }
 
+test "when two cameras see different plates at once, each gets the answer for its own" {
+  with_server(() => {
+    reserve("A1")
+    (guest, stranger) = simulate(
+      only: [],
+      () => tasks.all(() => send("north", "ENTER A1"), () => send("south", "ENTER B2")),
+    )
+    expect guest == "OPEN reserved r1" and stranger == "REFUSE no_reservation"
+  })
+}
+
+test "an answer that comes too late isn't given to the camera's next car" {
+  with_server(() => {
+    reserve("A1")
+    set_disk_fault(:slow(3s))
+    expect send("north", "ENTER A1") == "REFUSE unavailable"
+    set_disk_fault(:ok)
+    expect send("north", "ENTER B2") == "REFUSE no_reservation"
+  })
+}
+
 test "the entrance stays shut while the disk has failed, and the guest gets in afterward" {
   with_server(() => {
     reserve("A1")
