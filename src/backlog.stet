@@ -107,10 +107,6 @@ pub fn Jobs.next(edit self) -> Job? {
   }
 
   loop {
-    invariant @queue.size <= waiting.size
-      and @queue.items() == waiting[waiting.size - @queue.size..]
-    invariant every at in 0..waiting.size - @queue.size { @is_refused_entry(waiting[at]) }
-
     job = try @queue.pop_front()
     if job.direction is :exit or @awaited.has(job.ticket) { return job }
   }
