@@ -371,6 +371,25 @@ test "a shutdown saves the exits that are waiting for a slow disk" {
   })
 }
 
+test "a shutdown doesn't hang on a full disk, and the camera can send its lost exit again" {
+  with_server(() => {
+    reserve("A1")
+    expect send("north", "ENTER A1") == "OPEN reserved r1"
+    set_disk_fault(:full)
+    expect send("south", "EXIT A1 #1") == "OPEN unsaved"
+    since = checkpoint()
+    send_sigterm()
+    expect since.exit_codes() == [0]
+
+    set_disk_fault(:ok)
+    start([])
+    reconnect()
+    expect send("north", "ENTER A1") == "REFUSE already_inside"
+    expect send("south", "EXIT A1 #1") == "OPEN recorded"
+    expect events() == ["1 entry A1 r1 north", "2 exit A1 r1 south"]
+  })
+}
+
 // ## Events
 
 test "the office collects what it missed, and can ask again until it acknowledges that" {
