@@ -46,7 +46,7 @@ A rejected request gets `ERR word` (src/rejection.stet lists them) and changes n
 
 **An exit camera has to open the gate by itself if it can't sign in or gets no answer,** and send the `EXIT` once it can. `REFUSE` only means not to open, and never to close a gate that's open.
 
-**Repeated readings.** A second `ENTER` of a plate that's inside is refused, however soon it comes. So that a lost answer doesn't strand a guest, a camera can give each reading a new tag, such as `#17`. The same plate and tag from the same camera within 2 minutes is the same reading, and gets `OPEN repeat`. Exits of a plate within 2 minutes of its recorded exit count as that one, unless it has come back in between.
+**Repeated readings.** A second `ENTER` of a plate that's inside is refused, however soon it comes. So that a lost answer doesn't strand a guest, a camera can give each reading a new tag, such as `#17`. The same plate and tag from the same camera within 2 minutes is the same reading, and gets `OPEN repeat`. Exits of a plate within 2 minutes of its recorded exit count as that one, unless it's inside again.
 
 ### The office
 | Request | What it does |
@@ -67,21 +67,47 @@ An event is `number time kind plate reservation reporter`. Its kind is `entry`, 
 | `CLEAR plate` | Corrects a missed exit, so that the plate can enter again. |
 
 ## What's proved
-These take the store's word for how its tables behave.
+These take the store's word for how its tables and changes behave. They're about the server while it runs, and not about crashes or how long anything takes.
+
+**Entering**
 - The decision on a reading admits a plate exactly when it isn't inside and a saved reservation lists it, with the time at or after the start of the early window and before checkout. It's then recorded as inside.
 - The only other decision to open the entrance is for a plate that's inside, with the camera and the tag that admitted it, within 2 minutes.
-- A signed-in client's line that's recognized as an exit gets a reply that begins with `OPEN`.
-- No change replaces a visit, and each one that puts a plate inside or takes it out adds an event for that plate. No event is altered, and an `ACK` removes none past its number.
+- Apart from an exit, a line gets `OPEN` only if it's a camera's `ENTER`, and the saved decision on that very reading admits or repeats. This is proved a step at a time, from the line that's read, through the backlog's ticket and the recorder, to the bytes that are sent. No single claim spans the two tasks.
+- An entry is withdrawn only after its camera has stopped waiting for the answer, and that ends no visit but the one that the same reading began.
+
+**Leaving**
+- A signed-in client's line that's recognized as an exit gets a reply that begins with `OPEN`. It's `OPEN recorded` only once the change is saved.
+- A saved exit leaves the plate outside and adds an event, even with no entry on record, unless it repeats the plate's last exit within 2 minutes. For a plate that's inside, a repeat also needs the same camera and tag.
+- The backlog hands readings over in order. It takes each one unless it's full, and drops only entries whose cameras have stopped waiting.
+
+**Events and reservations**
+- An entry, an exit, a clearing and a withdrawal each add one event, with the right kind, time, plate, reservation and reporter, and move no other plate.
+- An event is removed only once it's acknowledged. Only the office's `ACK` does that, and only up to its number.
 - A reservation or a cancellation is accepted exactly when it's the first for its id, has a higher revision or is a copy of the latest, and it changes no other reservation.
-- `RESERVE`, `CANCEL`, `EVENTS` and `ACK` succeed only for the office, `ENTER` only for a camera and `CLEAR` only for staff. Nobody but a camera has an `EXIT` passed on to be recorded.
+- `RESERVE`, `CANCEL`, `ACK` and `CLEAR` succeed only once their change is saved.
+
+**Roles**
+- `RESERVE`, `CANCEL`, `EVENTS` and `ACK` succeed only for the office, `ENTER` only for a camera and `CLEAR` only for staff. Only a camera's readings are passed on to be recorded, and under its own name.
+- Whatever the request, the office's changes leave the cars inside as they were and add no event, and a camera's or staff's leave the reservations as they were. No other code saves a change.
+- Until a client has signed in, the code that answers it can't reach the saved data or the backlog.
+
+**Every saved change** follows these rules, which are also checked as it's made:
+- No visit is replaced, and a plate is put inside only with a reservation for that plate and time.
+- A change that puts a plate inside or takes it out adds an event for that plate.
+- No event is altered, and no event's number is skipped or used again.
+- No reservation or cancellation is removed, or replaced except by a higher revision.
 
 ## What's only tested
 - Parsing, which includes recognizing an exit and matching a plate's spellings, and checking tokens.
-- That the camera is sent the decision that was saved, and the reason for a refusal.
-- That an exit is answered promptly when the disk has failed, and also for a stranger or an overlong line.
+- That a valid request is carried out, that a late entry does get withdrawn, and that an unsaved exit is retried.
+- The reason for a refusal, the wording of events and listings, and who may ask for `INSIDE`.
+- That an exit is remembered for the whole 2 minutes, so that its repeats count once.
+- That an exit is answered promptly when the disk has failed or the backlog is full, and also for a stranger or an overlong line.
 - That whatever was confirmed survives a crash or a power cut, and that the office's pages leave nothing out.
+- What happens when the clock is set back.
+- That a camera signs in within 3 seconds while strangers hold 12,000 connections, or all of the server's slots (test/strangers.py). A flood of new connections that never lets up isn't tested.
 
 src/main.tests runs the whole server under simulated faults and against a plain model, and test/run.py runs the built one. With 100,000 reservations of 20 plates each and 200,000 uncollected events, it peaked at 440 MB.
 
 ## How it's built
-**talk.stet** handles a connection, with **protocol.stet** and **access.stet**. **lanes.stet** puts a camera's reading in the **backlog**, and waits a short time for the **recorder** to save it. The rules are in **reservations.stet**, **gate.stet** and **events.stet**, none of which waits, and **state.stet** has those that every saved change follows.
+**talk.stet** handles a connection, with **protocol.stet** and **access.stet**. **lanes.stet** puts a camera's reading in the **backlog**, and waits a short time for the **recorder** to save it. The rules are in **reservations.stet**, **gate.stet** and **events.stet**, none of which waits, and **state.stet** has those that every saved change follows. **main.stet** lists the only functions that may save a change, use the backlog or send a reply.
