@@ -1,0 +1,96 @@
+#!/usr/bin/env python3
+# Has cameras use the built server while its writes to the disk hang. A scene can only slow a sync,
+# so strace holds each write until it's stopped. The test runner sets PROGRAM, PORT and SKIP_FILE.
+import os
+import shutil
+import socket
+import subprocess
+import time
+from contextlib import ExitStack
+
+PORT = int(os.environ["PORT"])
+STAY = "2020-01-01T15:00:00Z 2999-01-01T11:00:00Z 120"
+TOKENS = {f"{role.upper()}_TOKENS": f"{role}:{role}-0123456789abcdef"
+          for role in ["camera", "office", "staff"]}
+MAX_SECONDS = 10  # A write hangs for ten minutes.
+
+
+def skip(reason):
+    with open(os.environ["SKIP_FILE"], "w") as file:
+        file.write(reason)
+    raise SystemExit(0)
+
+
+class Client:
+    def __init__(self, role):
+        self.stream = socket.create_connection(("127.0.0.1", PORT), MAX_SECONDS).makefile("rw")
+        self.ask(f"HELLO {role} {role}-0123456789abcdef", f"OK {role}")
+
+    def send(self, line):
+        self.line = line
+        self.stream.write(line + "\n")
+        self.stream.flush()
+
+    def read(self):
+        try:
+            return self.stream.readline().rstrip("\n")
+        except TimeoutError:
+            raise SystemExit(f"{self.line!r} got no answer in {MAX_SECONDS} s")
+
+    def expect(self, expected):
+        reply = self.read()
+        if reply != expected:
+            raise SystemExit(f"{self.line!r} got {reply!r}, and not {expected!r}")
+
+    def ask(self, line, expected):
+        self.send(line)
+        self.expect(expected)
+
+
+def start(stack):
+    server = stack.enter_context(subprocess.Popen(
+        [os.environ["PROGRAM"], "--listen", f"127.0.0.1:{PORT}", "--data", "data"],
+        env={**os.environ, **TOKENS}, stdout=subprocess.PIPE))
+    stack.callback(server.kill)
+    server.stdout.readline()
+    return server
+
+
+def hang_writes(stack, server):
+    tracer = stack.enter_context(subprocess.Popen(
+        ["strace", "-f", "-p", str(server.pid), "-o", os.devnull,
+         "-e", "trace=pwrite64", "-e", "inject=pwrite64:delay_enter=600s"],
+        stderr=subprocess.PIPE, text=True))
+    stack.callback(tracer.terminate)
+    if "attached" not in tracer.stderr.readline():
+        skip("strace can't attach to the server here")
+
+
+if not shutil.which("strace"):
+    skip("it needs strace")
+
+with ExitStack() as running:
+    server = start(running)
+    camera, office, staff = Client("camera"), Client("office"), Client("staff")
+    office.ask(f"RESERVE r1 1 {STAY} A1,B2", "OK")
+    camera.ask("ENTER A1", "OPEN reserved r1")
+
+    with ExitStack() as hung:
+        hang_writes(hung, server)
+        camera.ask("EXIT A1", "OPEN unsaved")
+
+        # These two have to wait for the disk, but no car waits for them.
+        office.send("CANCEL r2 1")
+        staff.send("CLEAR Z9")
+        time.sleep(0.2)
+        camera.ask("ENTER B2", "REFUSE unavailable")
+        camera.ask("CANCEL r1 2", "ERR forbidden")
+        Client("camera").ask("EXIT C3", "OPEN unsaved")
+
+    office.expect("OK")
+    staff.expect("ERR not_inside")
+    camera.ask("ENTER A1", "OPEN reserved r1")
+    office.ask("EVENTS", "OK 4")
+    events = [" ".join(office.read().split()[2:4]) for _ in range(4)]
+    if events != ["entry A1", "exit A1", "exit C3", "entry A1"]:
+        raise SystemExit(f"the office got {events}")
