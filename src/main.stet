@@ -38,6 +38,9 @@ data Options is cli.Cli {
 }
 
 fn serve(address: net.Address, tokens: access.Tokens) {
+  // A disk that hangs stops every task on the core that uses it, and cars wait for this one.
+  claim never uses saved_state.Store
+
   has_listened = listener.serve(
     address.host,
     address.port,
