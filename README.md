@@ -21,7 +21,7 @@ Then, in bash:
     ask 'HELLO office office-0123456789abcdef' 'EVENTS' 'ACK 2'
     # OK office, OK 2, 1 <time> entry ABC123 r1 north, 2 <time> exit ABC123 r1 north, OK
 
-After the first run, set `DATA_THERE=1`, so that the server won't start empty if its folder is missing. The connection isn't encrypted, so run the office's link through a VPN or a tunnel. Windows are judged by this machine's clock, which has to keep time without the link.
+After the first run, set `DATA_THERE=1`, so that the server won't start empty if its folder is missing. The connection isn't encrypted, so run the office's link through a VPN or a tunnel. Windows are judged by this machine's clock, which has to keep time without the link. Send the log (standard error) to a pipe or to journald, since a log file on a disk that hangs would hold up the cars.
 
 ## The protocol
 A request is a line of UTF-8, up to 2,048 bytes, and replies come in the same order. The first line is `HELLO role token`, where the role is `camera`, `office` or `staff`. It gets `OK name`, and anything else closes the connection. After that, `PING` gets `OK`.
@@ -67,7 +67,7 @@ An event is `number time kind plate reservation reporter`. Its kind is `entry`, 
 | `CLEAR plate` | Corrects a missed exit, so that the plate can enter again. |
 
 ## What's proved
-These take the store's word for how its tables and changes behave. They're about the server while it runs, and not about crashes or how long anything takes.
+These take the libraries' word for how the store's tables and changes behave, and for carrying a command to the desk and its answer back. They're about the server while it runs, and not about crashes or how long anything takes.
 
 **Entering**
 - The decision on a reading admits a plate exactly when it isn't inside and a saved reservation lists it, with the time at or after the start of the early window and before checkout. It's then recorded as inside.
@@ -78,6 +78,7 @@ These take the store's word for how its tables and changes behave. They're about
 **Leaving**
 - A signed-in client's line that's recognized as an exit gets a reply that begins with `OPEN`. It's `OPEN recorded` only once the change is saved.
 - A saved exit leaves the plate outside and adds an event, even with no entry on record, unless it repeats the plate's last exit within 2 minutes. For a plate that's inside, a repeat also needs the same camera and tag.
+- The code that answers connections never uses the saved data, or opens a file.
 - The backlog hands readings over in order. It takes each one unless it's full, and drops only entries whose cameras have stopped waiting.
 
 **Events and reservations**
@@ -102,7 +103,7 @@ These take the store's word for how its tables and changes behave. They're about
 - That a valid request is carried out, that a late entry does get withdrawn, and that an unsaved exit is retried.
 - The reason for a refusal, the wording of events and listings, and who may ask for `INSIDE`.
 - That an exit is remembered for the whole 2 minutes, so that its repeats count once.
-- That an exit is answered promptly when the disk has failed or the backlog is full, and also for a stranger or an overlong line.
+- That an exit is answered promptly when the disk has failed or hangs (test/hung_disk.py, which needs strace) or the backlog is full, and also for a stranger or an overlong line.
 - That whatever was confirmed survives a crash or a power cut, and that the office's pages leave nothing out.
 - What happens when the clock is set back.
 - That a camera signs in within 3 seconds while strangers hold 12,000 connections, or all of the server's slots (test/strangers.py). A flood of new connections that never lets up isn't tested.
@@ -110,4 +111,4 @@ These take the store's word for how its tables and changes behave. They're about
 src/main.tests runs the whole server under simulated faults and against a plain model, and test/run.py runs the built one. With 100,000 reservations of 20 plates each and 200,000 uncollected events, it peaked at 440 MB.
 
 ## How it's built
-**talk.stet** handles a connection, with **protocol.stet** and **access.stet**. **lanes.stet** puts a camera's reading in the **backlog**, and waits a short time for the **recorder** to save it. The rules are in **reservations.stet**, **gate.stet** and **events.stet**, none of which waits, and **state.stet** has those that every saved change follows. **main.stet** lists the only functions that may save a change, use the backlog or send a reply.
+**talk.stet** handles a connection, with **protocol.stet** and **access.stet**. **lanes.stet** puts a camera's reading in the **backlog**, and waits a short time for the **recorder** to save it. The office's and staff's commands go to the **desk**. The recorder and the desk run on one thread and the connections on another, so that a disk that hangs holds up no car. The rules are in **reservations.stet**, **gate.stet** and **events.stet**, none of which waits, and **state.stet** has those that every saved change follows. **main.stet** lists the only functions that may save a change, use the backlog or send a reply.

@@ -45,8 +45,8 @@ pub fn Role.may(self, request: Request) -> Bool {
   match request {
     :ping => true
     :enter(_) => self is :camera
-    :update(_, _) | :events(_) | :acknowledge(_) => self is :office
-    :inside(_) => self is :office | :staff
-    :clear(_) => self is :staff
+    :command(:update(_, _) | :events(_) | :acknowledge(_)) => self is :office
+    :command(:inside(_)) => self is :office | :staff
+    :command(:clear(_)) => self is :staff
   }
 }

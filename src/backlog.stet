@@ -12,7 +12,7 @@ pub type Direction = entry | exit
 pub data Job { ticket: Ticket, direction: Direction, plate: Plate, reading: Reading }
 pub type Outcome = entry(EntryAnswer) | exit_saved
 
-pub shared port Backlog = Jobs {
+pub locked port Backlog = Jobs {
   add,
   next,
   finish,

@@ -3,13 +3,16 @@
 // Tells a campground's gate cameras which cars to admit. README.md describes the protocol.
 // CAMERA_TOKENS, OFFICE_TOKENS and STAFF_TOKENS each hold a list of name:token pairs.
 import cli
+import cores
 import net
 import system
 import tasks
 import server/listener
+import server/mailbox
 import server/saved_state
 import ./access
 import ./backlog { Backlog }
+import ./desk { Desk }
 import ./gate { Gate }
 import ./lanes
 import ./recorder
@@ -20,8 +23,12 @@ import ./talk
 claim never uses Gate.enter except [recorder.record]
 claim never uses Gate.leave except [recorder.record]
 claim never uses Gate.withdraw_entry except [recorder.record]
-claim never uses Gate.clear except [talk.run]
-claim never uses State.rules except [talk.run, recorder.record]
+claim never uses Gate.clear except [desk.run]
+claim never uses State.rules except [desk.run, recorder.record]
+claim never uses desk.run except [desk.answer]
+claim never uses desk.answer except [desk.serve]
+claim never uses mailbox.call except [desk.ask]
+claim never uses desk.ask except [talk.run]
 claim never uses talk.run except [talk.respond]
 claim never uses talk.respond except [talk.handle_connection]
 claim never uses listener.Connection.send except [talk.send]
@@ -40,6 +47,7 @@ data Options is cli.Cli {
 fn serve(address: net.Address, tokens: access.Tokens) {
   // A disk that hangs stops every task on the core that uses it, and cars wait for this one.
   claim never uses saved_state.Store
+  claim never uses files
 
   has_listened = listener.serve(
     address.host,
@@ -51,16 +59,20 @@ fn serve(address: net.Address, tokens: access.Tokens) {
   )
   if not has_listened { tasks.quit(1) }
   Backlog.close()
+  Desk.close()
 }
+
+fn keep_records() { _ = tasks.all(recorder.run, desk.serve) }
 
 fn run_gate(take jobs: backlog.Jobs) {
   system.private_file_modes()  // so that this machine's other users can't read guests' plates
   options = cli.read<Options>("gate")
   tokens = access.tokens_from_env()
   folder: Path = options.data?.path() else "data"
-  with saved_state.Store = database.open_in(folder), Backlog = take jobs {
+  with saved_state.Store = database.open_in(folder), Backlog = take jobs, Desk = mailbox.new() {
+    // The store's upkeep stays on core 0, which is main's own.
     database.upkeep().run(() => {
-      _ = tasks.all(() => serve(options.listen, tokens), recorder.run)
+      cores.each(2, core => if core == 0 { keep_records() } else { serve(options.listen, tokens) })
     })
   }
 }

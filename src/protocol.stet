@@ -9,6 +9,10 @@ import ./reservations { PlateList, Reservation, ReservationId, Version }
 pub type Request =
   | ping
   | enter(sighting: Sighting?)  // This is none if the plate is unreadable.
+  | command(Command)
+
+// What the office and staff may ask of the saved data.
+pub type Command =
   | update(id: ReservationId, version: Version)
   | events(after: Int)
   | acknowledge(through: Int)
@@ -38,11 +42,17 @@ pub fn parse_exit(line: [u8]) -> Sighting? {
 pub fn parse(line: [u8]) -> Request {
   text = line.utf8() else fail Rejection.unknown_command
   words = text.words().list()
-  command = words.first() else fail Rejection.unknown_command
+  name = (words.first() else fail Rejection.unknown_command).upper_ascii()
   arguments = words[1..]
-  match command.upper_ascii() {
+  match name {
     "PING" => if arguments.is_empty() { :ping } else { fail Rejection.bad_arguments }
     "ENTER" => :enter(parse_sighting(arguments))
+    else => :command(parse_command(name, arguments))
+  }
+}
+
+fn parse_command(name: Str, arguments: [Str]) -> Command {
+  match name {
     "RESERVE" => parse_reserve(arguments)
     "CANCEL" => parse_cancel(arguments)
     "EVENTS" => :events(if arguments.is_empty() { 0 } else { parse_number(only(arguments)) })
@@ -66,7 +76,7 @@ fn parse_sighting(arguments: [Str]) -> Sighting? {
   Sighting { plate: try plates.parse(plate_words.join(" ")), tag }
 }
 
-fn parse_reserve(arguments: [Str]) -> Request {
+fn parse_reserve(arguments: [Str]) -> Command {
   [id, revision, check_in_word, checkout_word, early_minutes, _, ..] =
     arguments else fail Rejection.bad_arguments
   check_in = parse_time(check_in_word)
@@ -83,7 +93,7 @@ fn parse_reserve(arguments: [Str]) -> Request {
   :update(parse_id(id), Version { revision: parse_number(revision), reservation })
 }
 
-fn parse_cancel(arguments: [Str]) -> Request {
+fn parse_cancel(arguments: [Str]) -> Command {
   [id, revision] = arguments else fail Rejection.bad_arguments
   :update(parse_id(id), Version { revision: parse_number(revision), reservation: none })
 }

@@ -9,7 +9,7 @@ test "a reservation has its times in any zone, and its plates in any spelling" {
   }
 
   expect parse("RESERVE r1 3 {stay} 90 abc 123, RV-9,ABC123")
-    == :update("r1", Version { revision: 3, reservation })
+    == :command(:update("r1", Version { revision: 3, reservation }))
 }
 
 test "a malformed reservation is rejected, with what's wrong" {

@@ -1,5 +1,5 @@
 // The task that saves the cameras' readings, one at a time. A write to a stalled disk can't be
-// interrupted, so it mustn't be made by a task that has cars to answer.
+// interrupted, so this doesn't run on the core that has cars to answer.
 import tasks
 import server/rules
 import server/saved_state
@@ -15,7 +15,9 @@ pub fn run() {
   claim before record(job) { last Backlog.next returned some(job) }
 
   while backlog.job_added.wait_until(forever, () => not Backlog.is_empty() or Backlog.is_closed()) {
-    if Backlog.next() is some(job) { record(job) } else if Backlog.is_closed() { return }
+    // This is asked first, since the other core may add a last job and then close the backlog.
+    was_closed = Backlog.is_closed()
+    if Backlog.next() is some(job) { record(job) } else if was_closed { return }
   }
 }
 

@@ -16,3 +16,5 @@ pub type Rejection =
   | not_inside
   | no_such_event
   | stale  // The gate has a later revision, or a different one with the same number.
+
+pub fn Rejection.line(self) -> Text { "ERR {@name}" }

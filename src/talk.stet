@@ -1,19 +1,14 @@
 // Handles one connection. Each line gets one reply, and a write gets it once it's on disk.
-import error
 import net
 import server/listener
-import server/rules
 import server/saved_state
 import ./access { Client, Tokens }
 import ./answers { ExitAnswer }
 import ./backlog { Backlog }
-import ./events { Events }
-import ./gate { Gate }
+import ./desk { Desk }
 import ./lanes
 import ./protocol { Request }
 import ./rejection { Rejection }
-import ./reservations { Reservations }
-import ./state { State, database }
 
 const max_line_size = 2_048
 
@@ -69,7 +64,10 @@ fn send(edit connection: listener.Connection, reply: Str) {
 
 fn reject_long_line(edit connection: listener.Connection) {
   is_exit = protocol.is_exit(connection.buffered().first_items(max_line_size))
-  send(edit connection, if is_exit { ExitAnswer.unreadable.line() } else { rejected(:too_long) })
+  send(
+    edit connection,
+    if is_exit { ExitAnswer.unreadable.line() } else { Rejection.too_long.line() },
+  )
 }
 
 // A stranger gets one line, since it may be speaking some other protocol or guessing at tokens.
@@ -78,6 +76,7 @@ fn greet(edit connection: listener.Connection, tokens: Tokens) -> Client? {
   // A stranger can't read or change anything that the gate knows.
   claim never uses saved_state.Store
   claim never uses Backlog
+  claim never uses Desk
 
   connection.mark_idle()
   line = connection.read_line(max_line_size) catch :too_long {
@@ -87,7 +86,7 @@ fn greet(edit connection: listener.Connection, tokens: Tokens) -> Client? {
 
   client = sign_in(connection.socket, tokens, line) catch reason {
     is_exit = protocol.is_exit(line)
-    send(edit connection, if is_exit { ExitAnswer.not_a_camera.line() } else { rejected(reason) })
+    send(edit connection, if is_exit { ExitAnswer.not_a_camera.line() } else { reason.line() })
     return none
   }
 
@@ -102,8 +101,6 @@ fn sign_in(socket: net.Conn, tokens: Tokens, line: [u8]) -> Client {
 
 // The protocol has no message for the end of a connection.
 pub fn send_goodbye(_socket: net.Conn, _reason: listener.EndReason) {}
-
-fn rejected(reason: Rejection) -> Text { "ERR {reason.name}" }
 
 fn respond(client: Client, line: [u8]) -> Text {
   // **Leaving.** Whoever sends an exit, and whatever the state or the disk, the gate opens.
@@ -130,92 +127,26 @@ fn respond(client: Client, line: [u8]) -> Text {
 
   if protocol.is_exit(line) { return lanes.leave(client, protocol.parse_exit(line)).line() }
 
-  run(client, protocol.parse(line)) catch e {
-    match e {
-      Rejection(reason) => rejected(reason)
-      error.Error(failure) => {
-        Log.line("can't save a change: {failure}")
-        "ERR unavailable"
-      }
-    }
-  }
+  run(client, protocol.parse(line)) catch reason { reason.line() }
 }
 
 fn run(client: Client, request: Request) -> Text {
-  claim if succeeds and request is :update(_, _) | :events(_) | :acknowledge(_) {
+  claim if succeeds and request is :command(:update(_, _) | :events(_) | :acknowledge(_)) {
     client.role is :office
   }
 
   claim if succeeds and request is :enter(_) { client.role is :camera }
-  claim if succeeds and request is :clear(_) { client.role is :staff }
+  claim if succeeds and request is :command(:clear(_)) { client.role is :staff }
 
-  // **Roles.** `State.rules` is given each change that's saved, so this covers any new request too.
-  claim before State.rules(was, now, _) {
-    match client.role {
-      :office => identical(now.gate.inside, was.gate.inside)
-        and now.gate.events.last_number == was.gate.events.last_number
-      :staff => identical(now.reservations, was.reservations)
-      :camera => false  // Its readings are saved by the recorder.
-    }
-  }
-
-  // Nothing but the office's ACK lets an event be removed.
-  claim before State.rules(was, now, _) {
-    now.gate.events.acknowledged == was.gate.events.acknowledged
-      or (client.role is :office and request is :acknowledge(_))
-  }
-
-  // What's changed is what was asked for.
-  claim before Reservations.update(_, id, version) { request == :update(id, version) }
-  claim before Events.acknowledge(_, number) { request == :acknowledge(number) }
-  claim before Gate.clear(_, plate, staff, _) { request == :clear(plate) and staff == client.name }
-
-  // None of them is confirmed unless it was saved.
-  claim if succeeds and request is :update(_, _) | :acknowledge(_) | :clear(_) {
-    saved_state.Database.change returned _
-      and (Reservations.update returned _
-        or Events.acknowledge returned true
-        or Gate.clear returned _)
+  // The desk gets just this client's command.
+  claim before desk.ask(errand) {
+    errand.client == client and request == :command(errand.command)
   }
 
   if not client.role.may(request) { fail Rejection.forbidden }
   match request {
     :ping => "OK"
     :enter(sighting) => lanes.enter(client, sighting).line()
-    :update(id, version) => {
-      database.change(rules.no_caller(), (state, _) => state.reservations.update(id, version))
-      "OK"
-    }
-    :events(after) => {
-      page = database.state().gate.events.after(after)
-      listing(page.map(((number, event)) => event.line(number)))
-    }
-    :acknowledge(number) => {
-      while not acknowledge_batch(number) {}
-      "OK"
-    }
-    :inside(after) => {
-      page = database.state().gate.visits(after)
-      listing(page.map(((plate, visit)) => visit.line(plate)))
-    }
-    :clear(plate) => {
-      database.change(rules.no_caller(), (state, tx) => {
-        tx.allow_when_full()
-        state.gate.clear(plate, client.name, tx.now)
-      })
-
-      "OK"
-    }
+    :command(command) => desk.ask(desk.Errand { client, command }).line()
   }
 }
-
-fn acknowledge_batch(number: Int) -> Bool {
-  database.change(rules.no_caller(), (state, tx) => {
-    claim state.gate.events.acknowledged <= max(old state.gate.events.acknowledged, number)
-
-    tx.allow_when_full()
-    state.gate.events.acknowledge(number)
-  })
-}
-
-fn listing(lines: List<Text>) -> Text { (["OK {lines.size}"] + lines).join("\n") }
