@@ -182,6 +182,21 @@ test "a guest gets in once the early window opens, whether or not the office is 
   })
 }
 
+test "a guest gets in with a plate in another script, or with a typeset hyphen or dot" {
+  (booked, seen) = each(
+    ("बा २ च १२३४", "बा२च१२३४"),
+    ("กข 1234 กรุงเทพ", "กข1234กรุงเทพ"),
+    ("品川 500 さ ・・12", "品川500さ12"),
+    ("AB\u{2011}123", "AB123"),
+    ("AB–123", "AB 123"),
+    ("AB•123", "AB-123"),
+  )
+  with_server(() => {
+    reserve("A1,{booked}")
+    expect send("north", "ENTER {seen}") == "OPEN reserved r1"
+  })
+}
+
 test "any other car is refused, with the reason" {
   with_server(() => {
     expect send("office", "RESERVE r1 1 2027-02-01T15:00:00Z 2027-02-04T11:00:00Z 0 A1") == "OK"
@@ -462,6 +477,15 @@ test "staff see who is inside and correct a missed exit, and the office is told 
     expect send("north", "ENTER A1") == "OPEN reserved r1"
     expect send("north", "ENTER B2") == "REFUSE already_inside"
     expect events()[2..] == ["3 cleared A1 r1 ranger", "4 entry A1 r1 north"]
+  })
+}
+
+test "staff can clear a plate as it's listed" {
+  with_server(() => {
+    reserve("Nº 1")
+    expect send("north", "ENTER Nº 1") == "OPEN reserved r1"
+    listed = list("ranger", "INSIDE")[0].cut(' ').0
+    expect send("ranger", "CLEAR {listed}") == "OK"
   })
 }
 
