@@ -13,7 +13,7 @@
 6. **Only the office changes reservations, and only a camera or staff can say that a car has left.**
 
 ## Other rules
-- A plate has up to 48 bytes of letters and digits, in any script. Look-alikes such as O and 0 are different.
+- A plate has up to 48 bytes of letters (with their accents and vowel signs) and digits, in any script. Invisible characters don't count. Look-alikes such as O and 0 are different.
 - A reservation's id is up to 64 printable ASCII characters, and isn't `-`.
 - Each of a reservation's plates may be inside at the same time, and may come and go throughout the stay.
 - A plate stays inside past checkout or a cancellation, and into its next reservation, until it exits or staff clear it.

@@ -14,7 +14,10 @@ fn check_spellings(text: Str) {
 
   // Staff and the office send a plate back as the gate listed it.
   expect parse(plate) == plate
-  for spelling in [unicode.lower(text), unicode.upper(text), unicode.nfd(text)] {
+
+  // Unless the marks are put in order first, `upper` can move an accent to a Greek subscript iota.
+  upper = unicode.nfc(unicode.upper(unicode.nfd(text)))
+  for spelling in [unicode.lower(text), upper, unicode.nfd(text)] {
     expect parse(spelling) == plate
   }
 }
