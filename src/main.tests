@@ -369,6 +369,24 @@ test "with the backlog full, cars still leave, none enters, and what was waiting
   })
 }
 
+test "entries that were refused while the disk was out leave room in the backlog for an exit" {
+  fault = each<scenarios.DiskFault>(:full, :error, :slow(1m))
+  scenarios.run(main_with_room_for_two, settings: settings, () => {
+    sign_in_everyone()
+    reserve("A1,B2,C3")
+    for plate in ["A1", "B2"] { expect send("north", "ENTER {plate}") == "OPEN reserved r1" }
+
+    set_disk_fault(fault)
+    expect send("south", "EXIT A1") == "OPEN unsaved"
+    for _ in 0..3 { expect send("north", "ENTER C3") == "REFUSE unavailable" }
+    expect send("south", "EXIT B2") == "OPEN unsaved"
+
+    set_disk_fault(:ok)
+    wait(2m)
+    expect events()[2..] == ["3 exit A1 r1 south", "4 exit B2 r1 south"]
+  })
+}
+
 test "a shutdown saves the exits that are waiting for a slow disk" {
   with_server(() => {
     reserve("A1,B2")
