@@ -36,6 +36,9 @@ pub type Jobs {
   claim every ticket in @awaited { Int(ticket) <= @last_ticket }
   claim every ticket, _ in @outcomes { @awaited.has(ticket) }
 
+  // The room is for exits, and for cars that are still waiting at the entrance.
+  claim every job in @queue.items() { job.direction is :exit or @awaited.has(job.ticket) }
+
   // Only the recorder takes a job or gives an outcome, and only a camera's task ends its wait.
   claim every method except [add, next] { identical(@queue.items(), (old @queue).items()) }
   claim every method except [finish, collect] { identical(@outcomes, old @outcomes) }
