@@ -40,7 +40,7 @@ pub type Jobs {
   claim every job in @queue.items() { job.direction is :exit or @awaited.has(job.ticket) }
 
   // Only the recorder takes a job or gives an outcome, and only a camera's task ends its wait.
-  claim every method except [add, next] { identical(@queue.items(), (old @queue).items()) }
+  claim every method except [add, next, collect] { identical(@queue.items(), (old @queue).items()) }
   claim every method except [finish, collect] { identical(@outcomes, old @outcomes) }
   claim every method except [add, collect] { identical(@awaited, old @awaited) }
 
@@ -74,45 +74,34 @@ pub fn Jobs.add(edit self, direction: Direction, plate: Plate, reading: Reading)
 
 pub fn Jobs.is_finished(self, ticket: Ticket) -> Bool { @outcomes.has(ticket) }
 
-// Ends the camera's wait, whether or not the job has finished.
+// Ends the camera's wait, whether or not the job has finished. An entry that's still in line
+// will be refused, so it's dropped. An exit never is.
 pub fn Jobs.collect(edit self, ticket: Ticket) -> Outcome? {
   claim result == (old @outcomes).get(ticket)
   claim not @awaited.has(ticket)
+  claim @queue.items()
+    == (old @queue).items().filter(job => job.direction is :exit or job.ticket != ticket)
   claim every other: Ticket {
     other == ticket
       or (@outcomes.get(other) == (old @outcomes).get(other)
         and @awaited.has(other) == (old @awaited).has(other))
   }
 
+  @queue.retain(job => job.direction is :exit or job.ticket != ticket)
   @awaited.swap_remove(ticket)
   @outcomes.swap_remove(ticket)
 }
 
 // ## For the recorder
 
-spec fn Jobs.is_refused_entry(self, job: Job) -> Bool {
-  job.direction is :entry and not @awaited.has(job.ticket)
-}
-
-// An entry that's no longer awaited has been refused, so it's dropped. An exit never is.
 pub fn Jobs.next(edit self) -> Job? {
-  spec waiting = (old @queue).items()
-
-  claim @queue.size <= waiting.size and @queue.items() == waiting[waiting.size - @queue.size..]
   claim if result is some(job) {
-    waiting.get(waiting.size - @queue.size - 1) == some(job)
+    (old @queue).items() == [job] + @queue.items()
   } else {
-    @queue.is_empty()
+    (old @queue).is_empty() and @queue.is_empty()
   }
 
-  claim every at in 0..waiting.size - @queue.size - (if result is none { 0 } else { 1 }) {
-    @is_refused_entry(waiting[at])
-  }
-
-  loop {
-    job = try @queue.pop_front()
-    if job.direction is :exit or @awaited.has(job.ticket) { return job }
-  }
+  @queue.pop_front()
 }
 
 // Returns false if it's too late for the camera to get this outcome.
