@@ -534,6 +534,27 @@ test "with the clock set back, a plate is still inside, leaves, and has its even
   })
 }
 
+test "a guest whose answer was lost gets in, though the clock has stepped back since" {
+  with_server(() => {
+    reserve("A1")
+    expect send("north", "ENTER A1 #1") == "OPEN reserved r1"
+    cut_power_and_restart()
+    move_clock(-30s)
+    expect send("north", "ENTER A1 #1") == "OPEN repeat r1"
+  })
+}
+
+test "a resent exit doesn't end the next visit, though the clock has stepped back since" {
+  with_server(() => {
+    reserve("A1")
+    expect send("south", "EXIT A1 #1") == "OPEN recorded"
+    move_clock(-30s)
+    expect send("north", "ENTER A1") == "OPEN reserved r1"
+    expect send("south", "EXIT A1 #1") == "OPEN recorded"
+    expect send("north", "ENTER A1") == "REFUSE already_inside"
+  })
+}
+
 test "a window that had opened is shut while the clock is set back before it" {
   with_server(() => {
     reserve("A1,B2")
