@@ -10,7 +10,7 @@ pub data Reading { camera: Text, tag: Text?, at: Moment }
 
 // The rules for repeats in README.md's words, apart from the code that applies them.
 pub spec fn is_within_two_minutes(first: Reading, second: Reading) -> Bool {
-  0 <= second.at.micros() - first.at.micros() <= 2m.micros()
+  (second.at.micros() - first.at.micros()).abs() <= 2m.micros()
 }
 
 pub spec fn is_same_reading(first: Reading, second: Reading) -> Bool {
