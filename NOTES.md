@@ -22,5 +22,5 @@
 - Ended and canceled reservations are kept for good, so that an old message can't bring one back.
 - While an exit is waiting for a failed disk, entries get `REFUSE unavailable`. Up to 100,000 readings wait, in memory. Beyond that an entry is refused at once. An exit beyond that, or one that's still unsaved when the server dies, is lost unless the camera sends it again. The log names each plate that got `OPEN unsaved`.
 - If the server dies between saving an entry and answering or withdrawing it, the plate counts as inside. The camera's tag gets it in for 2 minutes, and after that staff clear it.
-- If the clock is set back, windows follow it and events keep the order of their numbers, whatever their times. A reading that's then dated before the one it repeats counts as new, so a resent `ENTER` is refused, and a resent `EXIT` is recorded again.
+- If the clock is set back, windows follow it and events keep the order of their numbers, whatever their times. The 2 minutes for a repeat count in both directions. If the clock jumps further than that, a resent `ENTER` is refused, and a resent `EXIT` is recorded again.
 - Until it has signed in, a client may be silent for 10 seconds, and take 30 over its first line. After that it may be silent for any time. When the server is full, a newcomer takes the place of a client that hasn't finished its first line.

@@ -127,7 +127,7 @@ fn Gate.is_repeated_exit(self, plate: Plate, reading: Reading) -> Bool {
   earlier = @recent_exits.get(plate) else return false
 
   // A car that has come back in since may really be leaving again.
-  if @inside.has(plate) { reading.is_resend_of(earlier) } else { reading.closely_follows(earlier) }
+  if @inside.has(plate) { reading.is_resend_of(earlier) } else { reading.is_close_to(earlier) }
 }
 
 // Corrects a missed exit.

@@ -22,14 +22,14 @@ fn Gate.kinds(self) -> List<Kind> { @events.after(0).map(((_, event)) => event.k
 test "a resent entry gets OPEN again, and is one entry" {
   var gate = Gate()
   expect gate.enter(booked(), "A1", north(0s, "7")) == :admitted("r1")
-  expect gate.enter(booked(), "A1", north(each(0s, 2m), "7")) == :repeated("r1")
+  expect gate.enter(booked(), "A1", north(each(0s, 2m, -1s, -2m), "7")) == :repeated("r1")
   expect gate.kinds() == [:entry]
 }
 
 test "any other reading of a plate that's inside is refused" {
   var gate = Gate()
   expect gate.enter(booked(), "A1", north(0s, "7")) == :admitted("r1")
-  reading = each(north(1s), north(1s, "8"), north(2m + 1us, "7"), north(-1s, "7"), Reading {
+  reading = each(north(1s), north(1s, "8"), north(2m + 1us, "7"), north(-2m - 1us, "7"), Reading {
     ..north(1s, "7"),
     camera: "south",
   })
@@ -40,7 +40,7 @@ test "any other reading of a plate that's inside is refused" {
 test "a car that's read several times as it leaves has one exit" {
   var gate = Gate()
   _ = gate.enter(booked(), "A1", north(0s))
-  for delay in [0s, 0s, 1s, 2m] { gate.leave("A1", north(1h + delay)) }
+  for delay in [0s, 0s, 1s, 2m, -2m] { gate.leave("A1", north(1h + delay)) }
   expect gate.kinds() == [:entry, :exit]
 
   gate.leave("A1", north(2h))

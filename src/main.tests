@@ -523,11 +523,12 @@ test "with the clock set back, a plate is still inside, leaves, and has its even
   with_server(() => {
     reserve("A1")
     expect send("north", "ENTER A1 #1") == "OPEN reserved r1"
-    move_clock(each(-10s, -2h, -24h * 3_650))
+    step = each(-10s, -2h, -24h * 3_650)
+    move_clock(step)
     if each(true, false) { cut_power_and_restart() }
-    for line in ["ENTER A1", "ENTER A1 #1"] {
-      expect send("north", line) == "REFUSE already_inside"
-    }
+    expect send("north", "ENTER A1") == "REFUSE already_inside"
+    expect send("north", "ENTER A1 #1")
+      == if step == -10s { "OPEN repeat r1" } else { "REFUSE already_inside" }
 
     expect send("south", "EXIT A1") == "OPEN recorded"
     expect events() == ["1 entry A1 r1 north", "2 exit A1 r1 south"]

@@ -20,15 +20,13 @@ pub spec fn is_same_reading(first: Reading, second: Reading) -> Bool {
     and is_within_two_minutes(first, second)
 }
 
-pub fn Reading.closely_follows(self, earlier: Reading) -> Bool {
-  earlier.at.is_within_last(repeat_window, @at)
+// If the clock is set back between two readings, the second may be dated first.
+pub fn Reading.is_close_to(self, earlier: Reading) -> Bool {
+  earlier.at.is_within_last(repeat_window, @at) or @at.is_within_last(repeat_window, earlier.at)
 }
 
 // Whether the camera is sending the same reading again, as it does if the answer was lost. The time
 // matters too, since a camera that restarts may use its old tags again.
 pub fn Reading.is_resend_of(self, earlier: Reading) -> Bool {
-  @tag is not none
-    and @tag == earlier.tag
-    and @camera == earlier.camera
-    and @closely_follows(earlier)
+  @tag is not none and @tag == earlier.tag and @camera == earlier.camera and @is_close_to(earlier)
 }
