@@ -18,7 +18,11 @@ pub type Refusal =
 // Every one of these opens the gate. They only say what became of the record.
 pub type ExitAnswer = recorded | unsaved | unreadable | not_a_camera
 
-pub fn ExitAnswer.line(self) -> Text { "OPEN {@name}" }
+pub fn ExitAnswer.line(self) -> Text {
+  claim (result == "OPEN recorded") == (self is :recorded)
+
+  "OPEN {@name}"
+}
 
 pub fn EntryAnswer.line(self) -> Text {
   claim result.starts_with("OPEN") == (self is :admitted(_) | :repeated(_))

@@ -32,6 +32,7 @@ pub fn ask(errand: Errand) -> Answer {
 
 pub fn Answer.line(self) -> Text {
   claim not result.starts_with("OPEN")
+  claim not result.starts_with("OK") or self is :done | :listing(_)
 
   match self {
     :done => "OK"

@@ -61,6 +61,8 @@ pub fn Events.acknowledge(edit self, number: Int) -> Bool {
     if later > number { @rows.row(later) == (old @rows).row(later) }
   }
 
+  claim if succeeds { result == (@acknowledged >= number) }
+
   @check_exists(number)
   if number <= @acknowledged { return true }
   @acknowledged = min(number, @acknowledged + removal_batch_size)

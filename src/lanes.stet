@@ -17,6 +17,11 @@ pub fn enter(camera: Client, seen: Sighting?) -> EntryAnswer {
 
   claim seen is none or submit called
 
+  // A guest who was admitted in time is told so, or they'd be on record as inside.
+  claim every submit(_, _, _, _) returned outcome {
+    if outcome is some(:entry(answer)) { result == answer }
+  }
+
   sighting = seen else return :refused(:unreadable)
   some(:entry(answer)) =
     submit(camera, :entry, sighting, max_entry_wait) else return :refused(:unavailable)

@@ -38,6 +38,16 @@ pub fn handle_connection(edit connection: listener.Connection, tokens: Tokens) {
       or (last protocol.is_exit returned true and reply is "OPEN unreadable" | "OPEN not_a_camera")
   }
 
+  // Each line gets one reply before the next is read, and a response is sent as it is.
+  claim before listener.Connection.read_line(_, _) {
+    send.calls.size == listener.Connection.read_line.calls.size
+  }
+
+  claim after respond(_, _) returned reply { send(_, reply) called }
+  claim before listener.Connection.read_line(_, _) {
+    respond never called or (last respond(_, _) returned reply and last send(_, reply) returned _)
+  }
+
   client = greet(edit connection, tokens) else return
 
   // A gate can be quiet all night. TCP keepalive drops a connection that has died.
@@ -57,6 +67,9 @@ pub fn handle_connection(edit connection: listener.Connection, tokens: Tokens) {
 // A car may be waiting for this reply, so it isn't held back while later lines are answered.
 fn send(edit connection: listener.Connection, reply: Str) {
   claim before listener.Connection.send(_, bytes) { bytes == reply.bytes + ['\n'] }
+  claim if succeeds {
+    listener.Connection.send returned _ and listener.Connection.flush returned _
+  }
 
   connection.send("{reply}\n")
   connection.flush()
@@ -120,6 +133,11 @@ fn respond(client: Client, line: [u8]) -> Text {
 
   claim every lanes.enter(_, _) returned answer { result == answer.line() }
 
+  // OK is only for a request that was carried out.
+  claim not result.starts_with("OK") or any run(asker, request) returned reply {
+    asker == client and protocol.parse(line) returned request and reply == result
+  }
+
   // Only a camera's readings go to the recorder, and under its own name.
   claim before Backlog.add(_, _, reading) {
     client.role is :camera and reading.camera == client.name
@@ -141,6 +159,10 @@ fn run(client: Client, request: Request) -> Text {
   // The desk gets just this client's command.
   claim before desk.ask(errand) {
     errand.client == client and request == :command(errand.command)
+  }
+
+  claim if succeeds and request is :command(_) {
+    any desk.ask(_) returned answer { result == answer.line() }
   }
 
   if not client.role.may(request) { fail Rejection.forbidden }
