@@ -156,6 +156,24 @@ test "a cancellation stands, even if it overtakes the reservation" {
   })
 }
 
+test "when commands overlap, each gets its own answer, and the higher revision stands" {
+  with_server(() => {
+    expect send("redial", "HELLO office office-0123456789abcdef") == "OK office"
+    (older, newer, cleared) = simulate(
+      only: [],
+      () => tasks.all(
+        () => send("office", "RESERVE r1 1 {today} 0 A1"),
+        () => send("redial", "CANCEL r1 2"),
+        () => send("ranger", "CLEAR A1"),
+      ),
+    )
+
+    expect older is "OK" | "ERR stale"
+    expect newer == "OK" and cleared == "ERR not_inside"
+    expect send("north", "ENTER A1") == "REFUSE no_reservation"
+  })
+}
+
 test "a plate that's taken off a reservation no longer gets in" {
   with_server(() => {
     expect send("office", "RESERVE r1 1 {today} 0 A1,B2") == "OK"
@@ -401,6 +419,18 @@ test "a shutdown saves the exits that are waiting for a slow disk" {
     start([])
     reconnect()
     for plate in ["A1", "B2"] { expect send("north", "ENTER {plate}") == "OPEN reserved r1" }
+  })
+}
+
+test "an exit that's answered as a shutdown begins is saved" {
+  with_server(() => {
+    since = checkpoint()
+    (reply, _) = simulate(only: [], () => tasks.all(() => send("south", "EXIT A1"), send_sigterm))
+    expect since.exit_codes() == [0]
+
+    start([])
+    reconnect()
+    expect events() == if reply == "" { [] } else { ["1 exit A1 - south"] }
   })
 }
 
