@@ -3,6 +3,8 @@
 ## Open questions
 - **May a guest drive in at or after checkout?** The spec doesn't say. They're refused from the checkout time on, even to fetch their things.
 - **Should the entrance open when the gate can't save?** It stays shut, since an entry that isn't saved would allow a second one. The exit opens regardless.
+- **Should an `EXIT` or a `CLEAR` say which visit it ends?** Each ends the plate's present visit, and an exit is dated when it arrives. So one that's sent late or again, after the car has come back in, lets that plate enter a second time. Only a resend of the recorded exit, with its tag and within 2 minutes, is safe. The alternative is for cameras to send each reading's time, and staff the entry's.
+- **What about a plate with a symbol, such as `M&M` or `I♥NY`, or of over 48 bytes, as a full Bengali or Thai one can be?** It's unreadable, and a `RESERVE` that lists it is rejected whole, so the guest's other cars don't get in either. The alternative is to ignore symbols, which would make `M&M` and `MM` one plate, and to raise the limit.
 
 ## Rules that must always hold
 1. **A guest gets in from the start of their early-arrival window until checkout, and nobody else does,** whether or not the office is connected.
@@ -21,6 +23,6 @@
 - Refusals and unreadable plates aren't events.
 - Ended and canceled reservations are kept for good, so that an old message can't bring one back.
 - While an exit is waiting for a failed disk, entries get `REFUSE unavailable`. Up to 100,000 readings wait, in memory. Beyond that an entry is refused at once. An exit beyond that, or one that's still unsaved when the server dies, is lost unless the camera sends it again. The log names each plate that got `OPEN unsaved`.
-- If the server dies between saving an entry and answering or withdrawing it, the plate counts as inside. The camera's tag gets it in for 2 minutes, and after that staff clear it.
+- If the server dies between saving an entry and answering or withdrawing it, the plate counts as inside. So may one that got `REFUSE unavailable`, if the server stops before the disk has recovered. The camera's tag gets it in for 2 minutes, and after that staff clear it.
 - If the clock is set back, windows follow it and events keep the order of their numbers, whatever their times. The 2 minutes for a repeat count in both directions. If the clock jumps further than that, a resent `ENTER` is refused, and a resent `EXIT` is recorded again.
 - Until it has signed in, a client may be silent for 10 seconds, and take 30 over its first line. After that it may be silent for any time. When the server is full, a newcomer takes the place of a client that hasn't finished its first line.

@@ -24,9 +24,9 @@ Then, in bash:
 After the first run, set `DATA_THERE=1`, so that the server won't start empty if its folder is missing. The connection isn't encrypted, so run the office's link through a VPN or a tunnel. Windows are judged by this machine's clock, which has to keep time without the link. Send the log (standard error) to a pipe or to journald, since a log file on a disk that hangs would hold up the cars.
 
 ## The protocol
-A request is a line of UTF-8, up to 2,048 bytes, and replies come in the same order. The first line is `HELLO role token`, where the role is `camera`, `office` or `staff`. It gets `OK name`, and anything else closes the connection. After that, `PING` gets `OK`.
+A request is a line of UTF-8, up to 2,048 bytes, and replies come in the same order, so give each lane its own connection, or an exit may wait behind an entry. The first line is `HELLO role token`, where the role is `camera`, `office` or `staff`. It gets `OK name`, and anything else closes the connection. After that, `PING` gets `OK`.
 
-A rejected request gets `ERR word` (src/rejection.stet lists them) and changes nothing. After `ERR unavailable` or no reply, it may or may not have been saved, so send it again. A listing is `OK n` and then n lines, 500 at most. Times are RFC 3339, with an offset. In a plate, case, spaces, hyphens and dots don't count.
+A rejected request gets `ERR word` (src/rejection.stet lists them) and changes nothing. After `ERR unavailable` or no reply, it may or may not have been saved, so send it again, but before repeating a `CLEAR`, check `INSIDE` in case the car has come back in. A listing is `OK n` and then n lines, 500 at most. Times are RFC 3339, with an offset. In a plate, case, spaces, hyphens and dots don't count.
 
 ### Cameras
 | Request | Reply | Meaning |
@@ -46,7 +46,7 @@ A rejected request gets `ERR word` (src/rejection.stet lists them) and changes n
 
 **An exit camera has to open the gate by itself if it can't sign in or gets no answer,** and send the `EXIT` once it can. `REFUSE` only means not to open, and never to close a gate that's open.
 
-**Repeated readings.** A second `ENTER` of a plate that's inside is refused, however soon it comes. So that a lost answer doesn't strand a guest, a camera can give each reading a new tag, such as `#17`. The same plate and tag from the same camera within 2 minutes is the same reading, and gets `OPEN repeat`. Exits of a plate within 2 minutes of its recorded exit count as that one, unless it's inside again.
+**Repeated readings.** A second `ENTER` of a plate that's inside is refused, however soon it comes. So that a lost answer doesn't strand a guest, a camera can give each reading a new tag, such as `#17`. The same plate and tag from the same camera within 2 minutes is the same reading, and gets `OPEN repeat`, unless the plate has left or been cleared since, when it's judged afresh. Exits of a plate within 2 minutes of its recorded exit count as that one, unless it's inside again.
 
 ### The office
 | Request | What it does |
@@ -76,7 +76,7 @@ These take the libraries' word for how the store's tables and changes behave, an
 - An entry is withdrawn only after its camera has stopped waiting for the answer, and that ends no visit but the one that the same reading began.
 
 **Leaving**
-- A signed-in client's line that's recognized as an exit gets a reply that begins with `OPEN`. It's `OPEN recorded` only once the change is saved.
+- A signed-in client's line that's recognized as an exit is sent a reply that begins with `OPEN`, before its next line is read. It's `OPEN recorded` only once the change is saved.
 - A saved exit leaves the plate outside and adds an event, even with no entry on record, unless it repeats the plate's last exit within 2 minutes. For a plate that's inside, a repeat also needs the same camera and tag.
 - The code that answers connections never uses the saved data, or opens a file.
 - The backlog hands readings over in order. It takes each one unless it's full, and drops only entries whose cameras have stopped waiting.
@@ -85,12 +85,12 @@ These take the libraries' word for how the store's tables and changes behave, an
 - An entry, an exit, a clearing and a withdrawal each add one event, with the right kind, time, plate, reservation and reporter, and move no other plate.
 - An event is removed only once it's acknowledged. Only the office's `ACK` does that, and only up to its number.
 - A reservation or a cancellation is accepted exactly when it's the first for its id, has a higher revision or is a copy of the latest, and it changes no other reservation.
-- `RESERVE`, `CANCEL`, `ACK` and `CLEAR` succeed only once their change is saved.
+- `RESERVE`, `CANCEL`, `ACK` and `CLEAR` get `OK` only once their change is saved.
 
 **Roles**
 - `RESERVE`, `CANCEL`, `EVENTS` and `ACK` succeed only for the office, `ENTER` only for a camera and `CLEAR` only for staff. Only a camera's readings are passed on to be recorded, and under its own name.
 - Whatever the request, the office's changes leave the cars inside as they were and add no event, and a camera's or staff's leave the reservations as they were. No other code saves a change.
-- Until a client has signed in, the code that answers it can't reach the saved data or the backlog.
+- Until a client has signed in, the code that answers it can't reach the saved data, the backlog or the desk.
 
 **Every saved change** follows these rules, which are also checked as it's made:
 - No visit is replaced, and a plate is put inside only with a reservation for that plate and time.
@@ -106,7 +106,7 @@ These take the libraries' word for how the store's tables and changes behave, an
 - That an exit is answered promptly when the disk has failed or hangs (test/hung_disk.py, which needs strace) or the backlog is full, and also for a stranger or an overlong line.
 - That whatever was confirmed survives a crash or a power cut, and that the office's pages leave nothing out.
 - What happens when the clock is set back.
-- That a camera signs in within 3 seconds while strangers hold 12,000 connections, or all of the server's slots (test/strangers.py). A flood of new connections that never lets up isn't tested.
+- That a camera signs in within 3 seconds while strangers hold 12,000 connections, or all of the server's slots (test/strangers.py). A flood of new connections was only tried by hand, for 10 seconds at a time. A camera signed in within about a second, but on a full server may have to try again.
 
 src/main.tests runs the whole server under simulated faults and against a plain model, and test/run.py runs the built one. With 100,000 reservations of 20 plates each and 200,000 uncollected events, it peaked at 440 MB.
 
