@@ -1,5 +1,6 @@
 // These tests run the real main on a simulated network, disk and clock. Each begins just after
 // 09:00 UTC on 2027-03-01.
+import time
 import server/scenarios {
   checkpoint, close, kill, move_clock, power_loss, send_sigterm, set_disk_fault, start, wait,
   write_bytes,
@@ -70,6 +71,10 @@ fn list(connection: Str, command: Str) -> List<Text> {
 }
 
 fn events() -> List<Text> { list("office", "EVENTS") }
+
+fn set_clock(to: Str) {
+  move_clock((time.parse(to) else panic("it's a valid time")) - Moment.from_ms(checkpoint().at))
+}
 
 // ## Connections
 
@@ -615,6 +620,36 @@ test "setting the clock back doesn't keep a car waiting for a stalled disk" {
     expect write_bytes("south", "EXIT A1\n", 100ms).bytes().is_empty()
     move_clock(-1h)
     expect write_bytes("south", "", 1s).bytes() == "OPEN unsaved\n"
+  })
+}
+
+// ## Older data
+
+// The server wrote this folder when saved/ had only its first layout.
+const first_layout = embed "first_layout/"
+
+test "data in the first layout opens with the same reservations, cars inside and events" {
+  files = [("data/state.0", first_layout[0].1), ("data/state.1", first_layout[1].1)]
+  scenarios.run(main, settings: settings, files: files, () => {
+    saved = "2027-01-06T07:11:02Z"
+    set_clock(saved)
+    sign_in_everyone()
+    expect send("north", "ENTER A1 #1") == "OPEN repeat r1"
+    expect send("south", "EXIT B2") == "OPEN recorded"  // This repeats event 5.
+    expect send("ranger", "INSIDE") == "OK 2\nA1 {saved} r1 north\nNO5 {saved} r1 north"
+    expect send("office", "EVENTS") == """
+      OK 5
+      2 {saved} entry B2 r1 north
+      3 {saved} entry C3 r1 north
+      4 {saved} entry NO5 r1 north
+      5 {saved} exit B2 r1 south
+      6 {saved} cleared C3 r1 ranger
+      """
+
+    expect send("north", "ENTER № 5") == "REFUSE already_inside"
+    expect send("north", "ENTER กข 1234") == "OPEN reserved r1"
+    expect send("north", "ENTER D4") == "REFUSE no_reservation"
+    expect send("office", "RESERVE r2 1 {today} 0 D4") == "ERR stale"
   })
 }
 
