@@ -623,6 +623,132 @@ test "setting the clock back doesn't keep a car waiting for a stalled disk" {
   })
 }
 
+// ## Times that cameras and staff give
+
+fn june(time_of_day: Str) -> Text { "2027-06-01T{time_of_day}Z" }
+
+const whole_day = "2027-06-01T00:00:00Z 2027-06-02T00:00:00Z"
+
+fn with_guests_in_june(scenario: fn()) {
+  with_server(() => {
+    expect send("office", "RESERVE r1 1 {whole_day} 0 A1,B2,C3") == "OK"
+    scenario()
+  })
+}
+
+fn enter_at(time_of_day: Str, plate: Str) {
+  set_clock(june(time_of_day))
+  expect send("north", "ENTER {plate}") == "OPEN reserved r1"
+}
+
+fn events_after(number: Int) -> List<Text> {
+  send("office", "EVENTS {number}").lines()[1..].map(line => "{line}")
+}
+
+test "a day of late exits" {
+  with_guests_in_june(() => {
+    // An exit from an earlier visit changes nothing.
+    enter_at("09:00:00", "A1")
+    set_clock(june("10:00:00"))
+    expect send("ranger", "CLEAR A1") == "OK"
+    enter_at("10:01:00", "A1")
+    set_clock(june("10:30:00"))
+    expect send("south", "EXIT A1 #7 @{june("09:30:00")}") == "OPEN late"
+    cut_power_and_restart()
+    expect send("south", "EXIT A1 #7 @{june("09:30:00")}") == "OPEN late"
+    expect send("ranger", "INSIDE") == "OK 1\nA1 {june("10:01:00")} r1 north"
+    expect send("north", "ENTER A1") == "REFUSE already_inside"
+    expect events() == ["1 entry A1 r1 north", "2 cleared A1 r1 ranger", "3 entry A1 r1 north"]
+
+    // One from this visit ends it, at the camera's time.
+    set_clock(june("11:00:00"))
+    expect send("south", "EXIT A1 @2027-06-01T03:45:00-07:00 #8") == "OPEN recorded"
+    expect send("ranger", "INSIDE") == "OK 0"
+    expect events_after(3) == ["4 2027-06-01T10:45:00Z exit A1 r1 south"]
+
+    // Only whole seconds count.
+    enter_at("11:10:00.7", "B2")
+    set_clock(june("11:20:00"))
+    expect send("south", "EXIT B2 @{june("11:09:59")}") == "OPEN late"
+    expect send("south", "EXIT B2 @{june("11:10:00")}") == "OPEN recorded"
+    expect send("ranger", "INSIDE") == "OK 0"
+
+    // Repeats go by the exits' own times.
+    set_clock(june("12:00:00"))
+    expect send("south", "EXIT X9 @{june("08:00:00")}") == "OPEN recorded"
+    expect send("south", "EXIT Y9") == "OPEN recorded"
+    expect send("south", "EXIT X9 @{june("08:00:03")}") == "OPEN recorded"
+    expect send("south", "EXIT X9 @{june("09:00:00")}") == "OPEN recorded"
+    expect events_after(6) == [
+      "7 {june("08:00:00")} exit X9 - south",
+      "8 {june("12:00:00")} exit Y9 - south",
+      "9 {june("09:00:00")} exit X9 - south",
+    ]
+
+    // A time that's malformed or in the future counts as not given.
+    enter_at("12:10:00", "C3")
+    set_clock(june("12:20:00"))
+    expect send("south", "EXIT C3 @soon") == "OPEN recorded"
+    expect events_after(10) == ["11 {june("12:20:00")} exit C3 r1 south"]
+    enter_at("12:30:00", "C3")
+    set_clock(june("12:40:00"))
+    expect send("south", "EXIT C3 @2099-01-01T00:00:00Z") == "OPEN recorded"
+    expect events_after(12) == ["13 {june("12:40:00")} exit C3 r1 south"]
+    expect send("north", "ENTER C3 @{june("12:40:00")}") == "REFUSE unreadable"
+  })
+}
+
+test "a camera that sends all its late exits again has each recorded once" {
+  with_guests_in_june(() => {
+    set_clock(june("12:00:00"))
+    for _ in 0..2 {
+      for given in ["@{june("08:00:00")}", "", "@{june("09:00:00")}"] {
+        expect send("south", "EXIT X9 {given}") == "OPEN recorded"
+      }
+
+      cut_power_and_restart()
+    }
+
+    expect events().size == 3
+  })
+}
+
+test "an exit that waits for the disk is judged by its time, as that stood when it arrived" {
+  with_guests_in_june(() => {
+    for plate in ["A1", "B2", "C3"] { enter_at("10:00:00", plate) }
+    set_clock(june("11:00:00"))
+    set_disk_fault(each(:full, :error, :slow(1m)))
+    for (plate, at) in [("C3", "11:00:30"), ("A1", "09:59:59"), ("B2", "10:30:00")] {
+      expect write_bytes("south", "EXIT {plate} @{june(at)}\n", 1s).bytes() == "OPEN unsaved\n"
+    }
+
+    wait(40s)
+    set_disk_fault(:ok)
+    wait(2m)
+    cut_power_and_restart()
+    expect list("ranger", "INSIDE") == ["A1 r1 north"]
+    expect events_after(3)
+      == ["4 {june("11:00:00")} exit C3 r1 south", "5 {june("10:30:00")} exit B2 r1 south"]
+  })
+}
+
+test "a car leaves whatever time its camera gives" {
+  (given, dated) = each<(Text, Text)>(
+    ("0000-01-01T00:00:00Z", "0000-01-01T00:00:00Z"),
+    ("1969-12-31T23:59:59.5Z", "1969-12-31T23:59:59Z"),
+    ("0000-01-01T00:00:00+23:59", june("12:00:00")),
+    ("9999-12-31T23:59:59Z", june("12:00:00")),
+    ("2027-06-01T08:00:00", june("12:00:00")),
+    ("", june("12:00:00")),
+  )
+  with_guests_in_june(() => {
+    set_clock(june("12:00:00"))
+    expect send("south", "EXIT X9 @{given}") == "OPEN recorded"
+    cut_power_and_restart()
+    expect events_after(0) == ["1 {dated} exit X9 - south"]
+  })
+}
+
 // ## Older data
 
 // The server wrote this folder when saved/ had only its first layout.
