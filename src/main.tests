@@ -982,3 +982,125 @@ test "the server agrees with a plain model" (steps: Steps) {
     model.try_step(:collect)
   })
 }
+
+// ## A model of late messages
+// This follows the rules for the times that clients give, to the second. It forgets nothing as time
+// passes, and both cars have a reservation throughout.
+
+// No sum of 30 of these is 2 minutes, where a line's time in transit would decide.
+table Pause     | length: Duration {
+  no_time       | 0s
+  second        | 1s
+  over_a_minute | 70s
+  long          | 10m
+}
+
+// How a given time is placed, from the start of a second.
+table Shift          | by: Duration {
+  on_it              | 0s
+  just_before        | -1us
+  late_in_it         | 900ms
+  next_second        | 1s
+  two_minutes_before | -2m
+  hours_before       | -3h
+}
+
+type Given = nothing | malformed | near_now(Shift) | near_entry(Shift) | as_last_time
+type Tag = one | two
+
+type Move = enter(Car) | exit(car: Car, tag: Tag?, given: Given) | restart
+
+type Moves = List<(Pause, Move)> where it.size <= 30
+
+data Left { car: Car, tag: Tag?, given: Moment?, arrived: Moment }
+
+type TimeModel {
+  now: Moment,
+  entries: Map<Text, Moment> = Map(),  // From a plate that's inside to its entry's second.
+  exits: List<Left> = [],
+  last_given: Moment? = none,
+  events: List<Text> = [],
+}
+
+fn TimeModel.note(edit self, at: Moment, text: Str) {
+  @events.push("{@events.size + 1} {time.Timestamp.of(at.round_down(1s))} {text}")
+}
+
+// Returns the word to send, and the time that it stands for.
+fn TimeModel.give(edit self, car: Car, given: Given) -> (Text, Moment?) {
+  second = @now.round_down(1s)
+  at = match given {
+    :nothing => return ("", none)
+    :malformed => return ("@soon", none)
+    :near_now(shift) => second + shift.by
+    :near_entry(shift) => (@entries.get(plate_of(car)) else second) + shift.by
+    :as_last_time => @last_given else second
+  }
+
+  @last_given = at
+  ("@{time.Timestamp.of(at)}", at)
+}
+
+fn TimeModel.enter(edit self, car: Car) {
+  plate = plate_of(car)
+  reply = send("north", "ENTER {plate}")
+  if @entries.has(plate) {
+    expect reply == "REFUSE already_inside"
+    return
+  }
+
+  expect reply == "OPEN reserved r1"
+  @entries[plate] = @now.round_down(1s)
+  @note(@now, "entry {plate} r1 north")
+}
+
+fn TimeModel.exit(edit self, car: Car, tag: Tag?, how: Given) {
+  plate = plate_of(car)
+  (word, sent) = @give(car, how)
+  reply = send("south", "EXIT {plate} {word} {tag.map(it => "#{it.name}") else ""}")
+  given = if sent is some(moment) and moment <= @now { sent } else { none }
+  if given is some(moment) and @entries.get(plate) is some(entered) and moment < entered {
+    expect reply == "OPEN late"
+    return
+  }
+
+  expect reply == "OPEN recorded"
+  at = given else @now
+  repeated = @exits.filter(
+    earlier => earlier.car == car
+      and -2m <= at - (earlier.given else earlier.arrived) <= 2m
+      and (not @entries.has(plate) or (tag is not none and tag == earlier.tag))
+  )
+  if repeated.any(earlier => @now - earlier.arrived <= 2m) { return }
+
+  // A repeat that arrives any later may be recorded again, or not.
+  if not repeated.is_empty() and events_after(0).size == @events.size { return }
+
+  @note(at, "exit {plate} {if @entries.swap_remove(plate) is none { "-" } else { "r1" }} south")
+
+  // Of a plate's exits that gave the same time, or none, only the last can be repeated.
+  @exits.retain(earlier => earlier.car != car or earlier.given != given)
+  @exits.push(Left { car, tag, given, arrived: @now })
+}
+
+test "however late a message is, it ends only the visit that its time belongs to" (moves: Moves) {
+  set_time_limit(120s)
+  with_server(() => {
+    expect send("office", "RESERVE r1 1 {whole_day} 0 A,B") == "OK"
+    var model = TimeModel { now: time.parse(june("09:00:00.4")) else panic("it's a valid time") }
+    first: Moves = [(:no_time, :enter(:a))]  // so that short runs have a visit too
+    for (pause, move) in first + moves {
+      model.now += pause.length
+      set_clock("{model.now}")
+      match move {
+        :enter(car) => model.enter(car)
+        :exit(car, tag, given) => model.exit(car, tag, given)
+        :restart => cut_power_and_restart()
+      }
+
+      expect events_after(0) == model.events
+      expect list("ranger", "INSIDE")
+        == model.entries.keys().sorted().map(plate => "{plate} r1 north")
+    }
+  })
+}
