@@ -3,16 +3,18 @@
 ## Open questions
 - **May a guest drive in at or after checkout?** The spec doesn't say. They're refused from the checkout time on, even to fetch their things.
 - **Should the entrance open when the gate can't save?** It stays shut, since an entry that isn't saved would allow a second one. The exit opens regardless.
-- **Should an `EXIT` or a `CLEAR` say which visit it ends?** Each ends the plate's present visit, and an exit is dated when it arrives. So one that's sent late or again, after the car has come back in, lets that plate enter a second time. Only a resend of the recorded exit, with its tag and within 2 minutes, is safe. The alternative is for cameras to send each reading's time, and staff the entry's.
+- **Should a `CLEAR` say which visit it ends?** It ends the plate's present visit. So one that's sent again, after the car has come back in, lets that plate enter a second time.
 - **What about a plate with a symbol, such as `M&M` or `I♥NY`, or of over 48 bytes, as a full Bengali or Thai one can be?** It's unreadable, and a `RESERVE` that lists it is rejected whole, so the guest's other cars don't get in either. The alternative is to ignore symbols, which would make `M&M` and `MM` one plate, and to raise the limit.
 
 ## Rules that must always hold
 1. **A guest gets in from the start of their early-arrival window until checkout, and nobody else does,** whether or not the office is connected.
 2. **A plate that has entered doesn't enter again until its exit is recorded,** even if the server restarts.
-3. **Nobody is ever kept from leaving.**
+3. **Nobody is ever kept from leaving,** whatever time the camera gives.
 4. **The office gets every entry and exit that was recorded, in order,** however long it was away.
 5. **A reservation or cancellation that the gate has confirmed isn't lost,** or undone by an older message.
 6. **Only the office changes reservations, and only a camera or staff can say that a car has left.**
+7. **An exit that gives a usable time never ends a visit that began in a later second,** even across a restart.
+8. **Data that an earlier version saved opens with the same reservations, cars inside and events.**
 
 ## Other rules
 - A plate has up to 48 bytes of letters (with their accents and vowel signs) and digits, in any script. Invisible characters don't count. Look-alikes such as O and 0 are different.
@@ -21,8 +23,10 @@
 - A plate stays inside past checkout or a cancellation, and into its next reservation, until it exits or staff clear it.
 - If several reservations admit a plate, the entry names the one whose id sorts first.
 - Refusals and unreadable plates aren't events.
+- An exit's time is one word. An `EXIT` with two times, or with any word but the tag after its time, is unreadable.
+- An exit can repeat the plate's last exit with no time, or any of its exits that gave one, so a camera may send a whole batch again.
 - Ended and canceled reservations are kept for good, so that an old message can't bring one back.
 - While an exit is waiting for a failed disk, entries get `REFUSE unavailable`. Up to 100,000 readings wait, in memory. Beyond that an entry is refused at once. An exit beyond that, or one that's still unsaved when the server dies, is lost unless the camera sends it again. The log names each plate that got `OPEN unsaved`.
 - If the server dies between saving an entry and answering or withdrawing it, the plate counts as inside. So may one that got `REFUSE unavailable`, if the server stops before the disk has recovered. The camera's tag gets it in for 2 minutes, and after that staff clear it.
-- If the clock is set back, windows follow it and events keep the order of their numbers, whatever their times. The 2 minutes for a repeat count in both directions. If the clock jumps further than that, a resent `ENTER` is refused, and a resent `EXIT` is recorded again.
+- If the clock is set back, windows follow it and events keep the order of their numbers, whatever their times. The 2 minutes for a repeat count in both directions. If the clock jumps further than that, a resent `ENTER` is refused, and a resent `EXIT` is recorded again. An entry keeps the time that the clock had then, so a car that entered under a fast clock may get `OPEN late`, and need clearing.
 - Until it has signed in, a client may be silent for 10 seconds, and take 30 over its first line. After that it may be silent for any time. When the server is full, a newcomer takes the place of a client that hasn't finished its first line.

@@ -39,14 +39,17 @@ A rejected request gets `ERR word` (src/rejection.stet lists them) and changes n
 | | `REFUSE already_inside` | The plate has entered, and no exit is recorded. |
 | | `REFUSE unreadable` | That isn't a plate. |
 | | `REFUSE unavailable` | The entry couldn't be saved within 2 seconds. |
-| `EXIT plate [#tag]` | `OPEN recorded` | The exit is saved. |
-| | `OPEN unsaved` | It wasn't saved within half a second. The server keeps trying while it runs. |
+| `EXIT plate [#tag] [@time]` | `OPEN recorded` | The exit is saved. |
+| | `OPEN late` | The plate is inside, and entered in a later second than that time, so nothing is recorded. |
+| | `OPEN unsaved` | It wasn't settled within half a second. The server keeps trying while it runs, by the same rules. |
 | | `OPEN unreadable` | That isn't a plate, so nothing is recorded. |
 | | `OPEN not_a_camera` | The client hasn't signed in as a camera, so nothing is recorded. |
 
 **An exit camera has to open the gate by itself if it can't sign in or gets no answer,** and send the `EXIT` once it can. `REFUSE` only means not to open, and never to close a gate that's open.
 
-**Repeated readings.** A second `ENTER` of a plate that's inside is refused, however soon it comes. So that a lost answer doesn't strand a guest, a camera can give each reading a new tag, such as `#17`. The same plate and tag from the same camera within 2 minutes is the same reading, and gets `OPEN repeat`, unless the plate has left or been cleared since, when it's judged afresh. Exits of a plate within 2 minutes of its recorded exit count as that one, unless it's inside again.
+**An exit camera should give the time of each reading,** before or after the tag, as in `EXIT ABC123 #17 @2027-06-01T09:30:00Z`, and give the same time in a resend. The event then has that time, and an exit that's sent late can't end a visit that began in a later second. A time that's malformed, or at all ahead of the gate's clock when it arrives, counts as not given, and the exit is dated on arrival. A late exit without a time still ends the present visit. A camera whose clock is slow can get `OPEN late` for a car that really left, which staff then have to clear. So keep the cameras' clocks in step with the gate's. `ENTER` takes no time.
+
+**Repeated readings.** A second `ENTER` of a plate that's inside is refused, however soon it comes. So that a lost answer doesn't strand a guest, a camera can give each reading a new tag, such as `#17`. The same plate and tag from the same camera within 2 minutes is the same reading, and gets `OPEN repeat`, unless the plate has left or been cleared since, when it's judged afresh. Exits of a plate within 2 minutes of its recorded exit count as that one, unless it's inside again. Those 2 minutes run between the exits' own times, but a repeat that arrives over 2 minutes after the first arrived may be recorded again.
 
 ### The office
 | Request | What it does |
@@ -58,7 +61,7 @@ A rejected request gets `ERR word` (src/rejection.stet lists them) and changes n
 
 Raise a reservation's revision with each change, including its cancellation. After a dropped link, send again whatever didn't get `OK`. A copy is harmless, and a message that a later one has overtaken gets `ERR stale`. Then repeat `EVENTS` and `ACK` until the reply is `OK 0`, and poll in the same way while connected.
 
-An event is `number time kind plate reservation reporter`. Its kind is `entry`, `exit`, `cleared` (by staff) or `withdrawn` (the plate's last entry was saved too late, so the gate didn't open). The reservation is `-` for a car that left with no entry on record.
+An event is `number time kind plate reservation reporter`. Its kind is `entry`, `exit`, `cleared` (by staff) or `withdrawn` (the plate's last entry was saved too late, so the gate didn't open). The reservation is `-` for a car that left with no entry on record. Events come in the order of their numbers, so a late exit may follow an event with a later time.
 
 ### Staff
 | Request | What it does |
@@ -76,8 +79,9 @@ These take the libraries' word for how the store's tables and changes behave, an
 - An entry is withdrawn only after its camera has stopped waiting for the answer, and that ends no visit but the one that the same reading began.
 
 **Leaving**
-- A signed-in client's line that's recognized as an exit is sent a reply that begins with `OPEN`, before its next line is read. It's `OPEN recorded` only once the change is saved.
-- A saved exit leaves the plate outside and adds an event, even with no entry on record, unless it repeats the plate's last exit within 2 minutes. For a plate that's inside, a repeat also needs the same camera and tag.
+- A signed-in client's line that's recognized as an exit is sent a reply that begins with `OPEN`, before its next line is read. It's `OPEN recorded` only once the change is saved, and `OPEN late` only if that was the decision on its reading.
+- An exit is late exactly when its time isn't ahead of the gate's clock on arrival, and its plate is inside from a later second. It then changes nothing.
+- Any other saved exit leaves the plate outside and adds an event, even with no entry on record, unless it's dated within 2 minutes of an exit of that plate that the gate remembers. For a plate that's inside, such a repeat also needs the same camera and tag. The event has the camera's time, or the time of arrival if that's earlier or none was given.
 - The code that answers connections never uses the saved data, or opens a file.
 - The backlog hands readings over in order. It takes each one unless it's full, and drops only entries whose cameras have stopped waiting.
 
@@ -106,9 +110,10 @@ These take the libraries' word for how the store's tables and changes behave, an
 - That an exit is answered promptly when the disk has failed or hangs (test/hung_disk.py, which needs strace) or the backlog is full, and also for a stranger or an overlong line.
 - That whatever was confirmed survives a crash or a power cut, and that the office's pages leave nothing out.
 - What happens when the clock is set back.
+- That data which was saved in the first layout still opens (src/first_layout/).
 - That a camera signs in within 3 seconds while strangers hold 12,000 connections, or all of the server's slots (test/strangers.py). A flood of new connections was only tried by hand, for 10 seconds at a time. A camera signed in within about a second, but on a full server may have to try again.
 
-src/main.tests runs the whole server under simulated faults and against a plain model, and test/run.py runs the built one. With 100,000 reservations of 20 plates each and 200,000 uncollected events, it peaked at 440 MB.
+src/main.tests runs the whole server under simulated faults and against two plain models, and test/run.py runs the built one. With 100,000 reservations of 20 plates each and 200,000 uncollected events, it peaked at 440 MB.
 
 ## How it's built
 **talk.stet** handles a connection, with **protocol.stet** and **access.stet**. **lanes.stet** puts a camera's reading in the **backlog**, and waits a short time for the **recorder** to save it. The office's and staff's commands go to the **desk**. The recorder and the desk run on one thread and the connections on another, so that a disk that hangs holds up no car. The rules are in **reservations.stet**, **gate.stet** and **events.stet**, none of which waits, and **state.stet** has those that every saved change follows. **main.stet** lists the only functions that may save a change, use the backlog or send a reply.

@@ -16,10 +16,16 @@ pub type Refusal =
   | unavailable  // The entry couldn't be saved.
 
 // Every one of these opens the gate. They only say what became of the record.
-pub type ExitAnswer = recorded | unsaved | unreadable | not_a_camera
+pub type ExitAnswer =
+  | recorded
+  | late  // It's from before the plate's present visit, so nothing has changed.
+  | unsaved
+  | unreadable
+  | not_a_camera
 
 pub fn ExitAnswer.line(self) -> Text {
   claim (result == "OPEN recorded") == (self is :recorded)
+  claim (result == "OPEN late") == (self is :late)
 
   "OPEN {@name}"
 }

@@ -1,6 +1,6 @@
 // The readings that are waiting to be saved, in the order that they arrived.
 import tasks
-import ./answers { EntryAnswer }
+import ./answers { EntryAnswer, ExitAnswer }
 import ./plates { Plate }
 import ./readings { Reading }
 
@@ -8,9 +8,9 @@ pub const job_added = tasks.Notify.new()
 pub const job_finished = tasks.Notify.new()
 
 pub type Ticket = distinct Int
-pub type Direction = entry | exit
+pub type Direction = entry | exit(left_at: Moment?)
 pub data Job { ticket: Ticket, direction: Direction, plate: Plate, reading: Reading }
-pub type Outcome = entry(EntryAnswer) | exit_saved
+pub type Outcome = entry(EntryAnswer) | exit(ExitAnswer)
 
 pub locked port Backlog = Jobs {
   add,
@@ -37,7 +37,7 @@ pub type Jobs {
   claim every ticket, _ in @outcomes { @awaited.has(ticket) }
 
   // The room is for exits, and for cars that are still waiting at the entrance.
-  claim every job in @queue.items() { job.direction is :exit or @awaited.has(job.ticket) }
+  claim every job in @queue.items() { job.direction is :exit(_) or @awaited.has(job.ticket) }
 
   // Only the recorder takes a job or gives an outcome, and only a camera's task ends its wait.
   claim every method except [add, next, collect] { identical(@queue.items(), (old @queue).items()) }
@@ -80,14 +80,14 @@ pub fn Jobs.collect(edit self, ticket: Ticket) -> Outcome? {
   claim result == (old @outcomes).get(ticket)
   claim not @awaited.has(ticket)
   claim @queue.items()
-    == (old @queue).items().filter(job => job.direction is :exit or job.ticket != ticket)
+    == (old @queue).items().filter(job => job.direction is :exit(_) or job.ticket != ticket)
   claim every other: Ticket {
     other == ticket
       or (@outcomes.get(other) == (old @outcomes).get(other)
         and @awaited.has(other) == (old @awaited).has(other))
   }
 
-  @queue.retain(job => job.direction is :exit or job.ticket != ticket)
+  @queue.retain(job => job.direction is :exit(_) or job.ticket != ticket)
   @awaited.swap_remove(ticket)
   @outcomes.swap_remove(ticket)
 }

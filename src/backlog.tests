@@ -6,11 +6,11 @@ fn Jobs.submit(edit self, direction: Direction) -> Ticket {
 
 test "100,000 readings wait, and come out in order" {
   var jobs = new()
-  tickets = List.filled_by(100_000, _ => jobs.submit(:exit))
-  expect jobs.add(each(:entry, :exit), "A1", reading) is none
+  tickets = List.filled_by(100_000, _ => jobs.submit(:exit(none)))
+  expect jobs.add(each(:entry, :exit(none)), "A1", reading) is none
 
   expect jobs.next()?.ticket == tickets[0]
-  late = jobs.submit(:exit)
+  late = jobs.submit(:exit(none))
   for ticket in tickets[1..] + [late] { expect jobs.next()?.ticket == ticket }
   expect jobs.next() is none
 }
@@ -18,9 +18,9 @@ test "100,000 readings wait, and come out in order" {
 test "once its camera has stopped waiting, an entry is dropped but an exit isn't" {
   var jobs = new()
   entry = jobs.submit(:entry)
-  exit = jobs.submit(:exit)
+  exit = jobs.submit(:exit(none))
   for ticket in [entry, exit] { expect jobs.collect(ticket) is none }
   expect jobs.next()?.ticket == exit
-  expect not jobs.finish(exit, :exit_saved)
+  expect not jobs.finish(exit, :exit(:recorded))
   expect jobs.is_empty() and jobs.awaited.is_empty() and jobs.outcomes.is_empty()
 }

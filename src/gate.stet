@@ -2,7 +2,7 @@
 // method runs as part of one saved change.
 import time
 import server/store
-import ./answers { EntryAnswer }
+import ./answers { EntryAnswer, ExitAnswer }
 import ./events { Event, Events, Kind }
 import ./plates { Plate }
 import ./readings { Reading, is_same_reading, is_within_two_minutes }
@@ -20,9 +20,24 @@ ExitIndexes is store.Indexes<Plate, Reading> {
   fn add_keys(edit self, _plate: Plate, reading: Reading) { @at.add(reading.at) }
 }
 
+// Its key is its plate and the camera's time, which may be long before it arrived.
+data TimedExit { camera: Text, tag: Text?, arrived: Moment }
+
+data TimedExitIndexes { arrived: store.Index<Moment> }
+
+TimedExitIndexes is store.Indexes<(Plate, Moment), TimedExit> {
+  fn add_keys(edit self, _key: (Plate, Moment), exit: TimedExit) { @arrived.add(exit.arrived) }
+}
+
 pub type Gate {
   pub readonly inside: store.Table<Plate, Visit> = store.Table(),
+
+  // The exits that may yet be repeated: each plate's last one with no time, and all that gave one,
+  // since those come in any order. Each is kept for at least 2 minutes after it arrives.
   recent_exits: store.Table<Plate, Reading, store.InMemory, ExitIndexes> = store.Table(),
+  timed_exits: store.Table<(Plate, Moment), TimedExit, store.InMemory, TimedExitIndexes> =
+    store.Table(),
+
   pub events: Events = Events(),
 }
 
@@ -67,7 +82,7 @@ pub fn Gate.enter(
   }
 
   claim @inside.differs_only_at(old @inside, plate)
-  claim identical(@recent_exits, old @recent_exits)
+  claim identical(@recent_exits, old @recent_exits) and identical(@timed_exits, old @timed_exits)
 
   if @inside.get(plate) is some(visit) {
     if reading.is_resend_of(visit.entry) { return :repeated(visit.reservation) }
@@ -83,51 +98,107 @@ pub fn Gate.enter(
   answer
 }
 
-// A car may leave with no entry on record, as when it followed another in.
-pub fn Gate.leave(edit self, plate: Plate, reading: Reading) {
+// A car may leave with no entry on record, as when it followed another in. `received` is dated by
+// the gate's clock as it arrived, and `left_at` is the time that the camera gave.
+pub fn Gate.leave(
+  edit self,
+  plate: Plate,
+  received: Reading,
+  left_at: Moment? = none,
+) -> ExitAnswer {
   spec visit = (old @inside).row(plate)
-  spec is_repeat = (old @recent_exits).row(plate) is some(earlier)
-    and is_within_two_minutes(earlier, reading)
-    and (visit is none or is_same_reading(earlier, reading))
+  spec exit = Reading { ..received, at: min(left_at else received.at, received.at) }
+  spec is_late = left_at is some(left)
+    and left <= received.at
+    and visit is some(present)
+    and left.seconds() < present.entry.at.seconds()
+  spec is_repeat = any earlier: Reading {
+    (old self).remembers_exit(plate, earlier)
+      and is_within_two_minutes(earlier, exit)
+      and (visit is none or is_same_reading(earlier, exit))
+  }
 
-  // Unless this repeats its last exit, the plate is outside and the office is told.
-  claim if is_repeat {
+  claim result == if is_late { :late } else { :recorded }
+
+  // Unless this is late or a repeat, the plate is outside and the office is told when it left.
+  claim if is_late or is_repeat {
     identical(self, old self)
   } else {
-    not @inside.has(plate)
-      and @recent_exits.row(plate) == some(reading)
-      and @events.adds_to(old @events, Event {
-        at: reading.at,
-        kind: :exit,
-        plate,
-        reservation: visit?.reservation,
-        reporter: reading.camera,
-      })
+    not @inside.has(plate) and @remembers_exit(plate, exit) and @events.adds_to(old @events, Event {
+      at: exit.at,
+      kind: :exit,
+      plate,
+      reservation: visit?.reservation,
+      reporter: received.camera,
+    })
   }
 
   claim @inside.differs_only_at(old @inside, plate)
 
-  // No other plate gains an exit, which could make its real one look like a repeat.
-  claim every other: Plate {
-    other == plate
-      or @recent_exits.row(other) is none
-      or @recent_exits.row(other) == (old @recent_exits).row(other)
+  // A car that came in a second or more after this one left is still inside.
+  claim if left_at is some(left) and left <= received.at and visit is some(present) {
+    present.entry.at - left < 1s or @inside.row(plate) == visit
   }
 
-  if @is_repeated_exit(plate, reading) { return }
+  // No other exit is remembered, which could make a real one look like a repeat.
+  claim every other: Plate {
+    every earlier: Reading {
+      if @remembers_exit(other, earlier) {
+        (old self).remembers_exit(other, earlier) or (other == plate and earlier == exit)
+      }
+    }
+  }
+
+  is_timed = left_at is some(given) and given <= received.at
+  reading = Reading { ..received, at: min(left_at else received.at, received.at) }
+  if is_timed
+      and @inside.get(plate) is some(current)
+      and reading.at.seconds() < current.entry.at.seconds() {
+    return :late
+  }
+
+  if @is_repeated_exit(plate, reading) { return :recorded }
 
   @report(:exit, plate, @inside.get(plate)?.reservation, reading)
   @inside.remove(plate)
-  cutoff = reading.at - readings.repeat_window
+  cutoff = received.at - readings.repeat_window
   _ = @recent_exits.remove_range_by(it => it.at, :before(cutoff), max_exits_forgotten_at_once)
-  @recent_exits.put(plate, reading)
+  _ = @timed_exits.remove_range_by(it => it.arrived, :before(cutoff), max_exits_forgotten_at_once)
+  if is_timed {
+    @timed_exits.put((plate, reading.at), TimedExit {
+      camera: reading.camera,
+      tag: reading.tag,
+      arrived: received.at,
+    })
+  } else {
+    @recent_exits.put(plate, reading)
+  }
+
+  :recorded
+}
+
+spec fn Gate.remembers_exit(self, plate: Plate, exit: Reading) -> Bool {
+  @recent_exits.row(plate) == some(exit)
+    or (@timed_exits.row((plate, exit.at)) is some(timed)
+      and timed.camera == exit.camera
+      and timed.tag == exit.tag)
 }
 
 fn Gate.is_repeated_exit(self, plate: Plate, reading: Reading) -> Bool {
-  earlier = @recent_exits.get(plate) else return false
+  var candidates = @timed_exits.all()
+    .from((plate, reading.at - readings.repeat_window))
+    .through((plate, reading.at + readings.repeat_window))
+    .to_list()
+    .map((((_, at), exit)) => Reading { camera: exit.camera, tag: exit.tag, at })
+  if @recent_exits.get(plate) is some(last) { candidates.push(last) }
 
   // A car that has come back in since may really be leaving again.
-  if @inside.has(plate) { reading.is_resend_of(earlier) } else { reading.is_close_to(earlier) }
+  is_inside = @inside.has(plate)
+  candidates.any(earlier => if is_inside {
+    reading.is_resend_of(earlier)
+  } else {
+    reading.is_close_to(earlier)
+  })
 }
 
 // Corrects a missed exit.
@@ -145,7 +216,7 @@ pub fn Gate.clear(edit self, plate: Plate, staff: Str, now: Moment) {
   }
 
   claim @inside.differs_only_at(old @inside, plate)
-  claim identical(@recent_exits, old @recent_exits)
+  claim identical(@recent_exits, old @recent_exits) and identical(@timed_exits, old @timed_exits)
 
   visit = @inside.get(plate) else fail Rejection.not_inside
   @events.add(Event {
@@ -175,7 +246,7 @@ pub fn Gate.withdraw_entry(edit self, plate: Plate, reading: Reading) {
   }
 
   claim @inside.differs_only_at(old @inside, plate)
-  claim identical(@recent_exits, old @recent_exits)
+  claim identical(@recent_exits, old @recent_exits) and identical(@timed_exits, old @timed_exits)
 
   visit = @inside.get(plate) else return
   if visit.entry != reading { return }

@@ -40,47 +40,71 @@ test "any other reading of a plate that's inside is refused" {
 test "a car that's read several times as it leaves has one exit" {
   var gate = Gate()
   _ = gate.enter(booked(), "A1", north(0s))
-  for delay in [0s, 0s, 1s, 2m, -2m] { gate.leave("A1", north(1h + delay)) }
+  for delay in [0s, 0s, 1s, 2m, -2m] { _ = gate.leave("A1", north(1h + delay)) }
   expect gate.kinds() == [:entry, :exit]
 
-  gate.leave("A1", north(2h))
+  _ = gate.leave("A1", north(2h))
   expect gate.kinds() == [:entry, :exit, :exit]
 }
 
 test "a resent exit doesn't end the visit after it, but a new exit does" {
   var gate = Gate()
-  gate.leave("A1", north(0s, "7"))
+  _ = gate.leave("A1", north(0s, "7"))
   _ = gate.enter(booked(), "A1", north(10s))
-  gate.leave("A1", north(20s, "7"))
+  _ = gate.leave("A1", north(20s, "7"))
   expect gate.inside.has("A1")
 
-  gate.leave("A1", each(north(30s), north(30s, "8")))
+  _ = gate.leave("A1", each(north(30s), north(30s, "8")))
   expect not gate.inside.has("A1")
 }
 
 test "an exit with an old tag ends the visit, if it's from another camera or comes later" {
   var gate = Gate()
-  gate.leave("A1", north(0s, "7"))
+  _ = gate.leave("A1", north(0s, "7"))
   _ = gate.enter(booked(), "A1", north(10s))
-  gate.leave("A1", each(Reading { ..north(20s, "7"), camera: "south" }, north(2m + 1us, "7")))
+  _ = gate.leave("A1", each(Reading { ..north(20s, "7"), camera: "south" }, north(2m + 1us, "7")))
   expect not gate.inside.has("A1")
   expect gate.kinds() == [:exit, :entry, :exit]
 }
 
 test "another car's exit doesn't stop a repeat from being recognized" {
   var gate = Gate()
-  gate.leave("A1", north(0s))
-  gate.leave("B2", north(2m))
-  gate.leave("A1", north(2m))
+  _ = gate.leave("A1", north(0s))
+  _ = gate.leave("B2", north(2m))
+  _ = gate.leave("A1", north(2m))
   expect gate.kinds() == [:exit, :exit]
 }
 
 test "an exit is forgotten once it can't be repeated" {
   var gate = Gate()
-  gate.leave("A1", north(0s))
-  gate.leave("B2", north(1m))
-  gate.leave("C3", north(3m))
+  _ = gate.leave("A1", north(0s))
+  _ = gate.leave("B2", north(1m))
+  _ = gate.leave("C3", north(3m))
   expect gate.recent_exits.all().keys() == ["B2", "C3"]
+}
+
+test "an exit with a time is remembered for 2 minutes from its arrival" {
+  var gate = Gate()
+  left = Moment.epoch()
+  _ = gate.leave("A1", north(5h), left)
+  _ = gate.leave("B2", north(5h + 2m), each(none, some(left + 5h)))
+  _ = gate.leave("A1", north(5h + 2m), left + each(-2m, 0s, 2m))
+  expect gate.kinds() == [:exit, :exit]
+
+  _ = gate.leave("A1", north(5h + 2m), left + each(-2m - 1us, 2m + 1us))
+  expect gate.kinds() == [:exit, :exit, :exit]
+
+  _ = gate.leave("C3", north(5h + 5m))
+  expect gate.timed_exits.size() == 0
+}
+
+test "a resent exit is late if it's from an earlier second than the next visit, and else a repeat" {
+  var gate = Gate()
+  (returned, answer) = each<(Duration, ExitAnswer)>((1s - 1us, :recorded), (1s, :late))
+  _ = gate.leave("A1", north(0s, "7"), Moment.epoch())
+  _ = gate.enter(booked(), "A1", north(returned))
+  expect gate.leave("A1", north(20s, "7"), Moment.epoch()) == answer
+  expect gate.kinds() == [:exit, :entry]
 }
 
 test "a withdrawal only ends the visit that its reading began, and only once" {

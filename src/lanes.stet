@@ -3,7 +3,7 @@
 import ./access { Client }
 import ./answers { EntryAnswer, ExitAnswer }
 import ./backlog { Backlog, Direction, Outcome }
-import ./readings { Reading, Sighting }
+import ./readings { Departure, Reading, Sighting }
 
 const max_entry_wait = 2s
 const max_exit_wait = 500ms
@@ -28,18 +28,22 @@ pub fn enter(camera: Client, seen: Sighting?) -> EntryAnswer {
   answer
 }
 
-pub fn leave(client: Client, seen: Sighting?) -> ExitAnswer {
+pub fn leave(client: Client, seen: Departure?) -> ExitAnswer {
   claim if client.role is not :camera { Backlog.add never called }
-  claim result is not :recorded or submit returned some(:exit_saved)
+  claim if result is :recorded | :late { submit returned some(:exit(result)) }
   claim before submit(sender, direction, sighting, _) {
-    sender == client and direction is :exit and seen == some(sighting)
+    sender == client
+      and direction is :exit(left_at)
+      and seen == some(Departure { sighting, left_at })
   }
 
   claim client.role is not :camera or seen is none or submit called
 
   if client.role is not :camera { return :not_a_camera }
-  sighting = seen else return :unreadable
-  if submit(client, :exit, sighting, max_exit_wait) is some(:exit_saved) { return :recorded }
+  Departure { sighting, left_at } = seen else return :unreadable
+  if submit(client, :exit(left_at), sighting, max_exit_wait) is some(:exit(answer)) {
+    return answer
+  }
 
   Log.line("{sighting.plate} has left, but that isn't saved yet")
   :unsaved

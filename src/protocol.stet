@@ -2,7 +2,7 @@
 import time
 import ./access { Role }
 import ./plates { Plate }
-import ./readings { Sighting }
+import ./readings { Departure, Sighting }
 import ./rejection { Rejection }
 import ./reservations { PlateList, Reservation, ReservationId, Version }
 
@@ -32,11 +32,17 @@ pub fn is_exit(line: [u8]) -> Bool {
   line.words().first() is some(command) and command.equals_no_case_ascii("EXIT")
 }
 
-// Returns none if the plate in an exit's line is unreadable.
-pub fn parse_exit(line: [u8]) -> Sighting? {
-  words = (try line.utf8()).words().list()
-  if words.is_empty() { return none }
-  parse_sighting(words[1..])
+// Returns none if the plate in an exit's line is unreadable. A malformed time counts as not given.
+pub fn parse_exit(line: [u8]) -> Departure? {
+  var words = (try line.utf8()).words().list()
+  if words.size < 2 { return none }
+
+  // The time comes last, or just before the tag.
+  place = words.size - if words[words.size - 1].starts_with("#") { 2 } else { 1 }
+  given = words[place].strip_prefix("@")
+  if given is not none { _ = words.remove(place) }
+  left_at = if given is some(word) { time.parse(word) } else { none }
+  Departure { sighting: try parse_sighting(words[1..]), left_at }
 }
 
 pub fn parse(line: [u8]) -> Request {

@@ -28,8 +28,22 @@ test "a malformed reservation is rejected, with what's wrong" {
 test "a camera's line has a plate, and may end with a tag" {
   expect parse("ENTER abc 123") == :enter(Sighting { plate: "ABC123", tag: none })
   expect parse("ENTER abc 123 #17") == :enter(Sighting { plate: "ABC123", tag: "17" })
-  expect parse_exit("EXIT abc 123 #17") == Sighting { plate: "ABC123", tag: "17" }
+  expect parse_exit("EXIT abc 123 #17")?.sighting == Sighting { plate: "ABC123", tag: "17" }
   expect parse(each("ENTER #17", "ENTER ABC#17", "ENTER ABC #")) == :enter(none)
+}
+
+test "an exit may have one time, on either side of its tag, and an entry has none" {
+  given = "@1970-01-01T01:00:00+01:00"
+  sighting = Sighting { plate: "A1", tag: "7" }
+  expect parse_exit(each("EXIT A 1 #7 {given}", "EXIT A 1 {given} #7"))
+    == Departure { sighting, left_at: Moment.epoch() }
+  expect parse_exit(each("EXIT A1 #7", "EXIT A1 #7 @", "EXIT A1 @soon #7"))
+    == Departure { sighting, left_at: none }
+  for rest in ["{given}", "{given} #7", "{given} A1", "A1{given}", "A1 {given} #7 {given}"] {
+    expect parse_exit("EXIT {rest}") is none
+  }
+
+  expect parse(each("ENTER A1 #7 {given}", "ENTER A1 {given} #7")) == :enter(none)
 }
 
 test "no line makes the parser panic" (line: List<u8>) {

@@ -6,6 +6,9 @@ pub const repeat_window = 2m
 // What a camera's line says. The tag is the camera's own name for this reading, if it gave one.
 pub data Sighting { plate: Plate, tag: Text? }
 
+// An exit's line may also say when the car left.
+pub data Departure { sighting: Sighting, left_at: Moment? }
+
 pub data Reading { camera: Text, tag: Text?, at: Moment }
 
 // The rules for repeats in README.md's words, apart from the code that applies them.

@@ -3,7 +3,7 @@
 import tasks
 import server/rules
 import server/saved_state
-import ./answers { EntryAnswer }
+import ./answers { EntryAnswer, ExitAnswer }
 import ./backlog { Backlog, Job }
 import ./gate { Gate }
 import ./state { State, database }
@@ -33,8 +33,8 @@ fn record(job: Job) {
     job.direction is :entry and plate == job.plate and reading == job.reading
   }
 
-  claim before Gate.leave(_, plate, reading) {
-    job.direction is :exit and plate == job.plate and reading == job.reading
+  claim before Gate.leave(_, plate, reading, left_at) {
+    job.direction == :exit(left_at) and plate == job.plate and reading == job.reading
   }
 
   // **Withdrawing.** An entry is taken back only if it's this job's, and its camera didn't get
@@ -51,7 +51,7 @@ fn record(job: Job) {
   claim before Backlog.finish(ticket, outcome) {
     ticket == job.ticket and match outcome {
       :entry(answer) => save_entry(job) returned answer
-      :exit_saved => keep_trying returned true and Gate.leave called
+      :exit(answer) => keep_trying<ExitAnswer> returned some(answer) and Gate.leave returned answer
     }
   }
 
@@ -65,8 +65,9 @@ fn record(job: Job) {
         _ = keep_trying(gate => gate.withdraw_entry(job.plate, job.reading))
       }
     }
-    :exit => if keep_trying(gate => gate.leave(job.plate, job.reading)) {
-      _ = Backlog.finish(job.ticket, :exit_saved)
+    :exit(left_at) => {
+      answer = keep_trying(gate => gate.leave(job.plate, job.reading, left_at)) else return
+      _ = Backlog.finish(job.ticket, :exit(answer))
     }
   }
 }
@@ -86,20 +87,20 @@ fn save_entry(job: Job) -> EntryAnswer {
 }
 
 // Saves something that has already happened. Later readings wait for it, so it's safe to repeat if
-// it may have been saved. Returns false only if the server stops first.
-fn keep_trying(make_edit: pure fn(edit Gate) uses nothing) -> Bool {
-  claim not result or saved_state.Database.change returned _
+// it may have been saved. Returns none only if the server stops first.
+fn keep_trying<T: Copy + Owned>(make_edit: pure fn(edit Gate) -> T uses nothing) -> T? {
+  claim result is none or saved_state.Database.change returned _
 
   loop {
-    database.change(rules.no_caller(), (state, tx) => {
+    outcome = database.change(rules.no_caller(), (state, tx) => {
       tx.allow_when_full()
       make_edit(edit state.gate)
     }) catch e {
       Log.line("can't save that a car is outside: {e}")
-      if Backlog.is_closed() or tasks.sleep(retry_delay) is not :woke { return false }
+      if Backlog.is_closed() or tasks.sleep(retry_delay) is not :woke { return none }
       continue
     }
 
-    return true
+    return outcome
   }
 }

@@ -27,7 +27,7 @@ fn broken_rule(before: State, after: State) -> Text? {
 test "a visit can't be replaced" {
   before = entered_at("north")
   var after = copy before
-  after.gate.leave("A1", seen_by("south"))
+  _ = after.gate.leave("A1", seen_by("south"))
   expect broken_rule(before, after) is none
 
   _ = after.gate.enter(after.reservations, "A1", seen_by("south"))
@@ -44,7 +44,7 @@ test "an event can't be dropped before it's acknowledged" {
 test "a car can't leave without an event" {
   before = entered_at("north")
   var after = copy before
-  after.gate.leave("A1", seen_by("south"))
+  _ = after.gate.leave("A1", seen_by("south"))
   after.gate.events = copy before.gate.events
   expect broken_rule(before, after) == "each arrival and departure adds its event"
 }
@@ -60,7 +60,7 @@ test "the numbers of acknowledged events can't be used again" {
 test "a number can't be used up without its event" {
   before = State {}
   var after = copy before
-  after.gate.leave("B2", seen_by("south"))
+  _ = after.gate.leave("B2", seen_by("south"))
   expect broken_rule(before, after) is none
 
   expect after.gate.events.acknowledge(1)
@@ -73,7 +73,7 @@ test "the change that adds an event can't also acknowledge one" {
   expect after.gate.events.acknowledge(1)
   expect broken_rule(before, after) is none
 
-  after.gate.leave("A1", seen_by("south"))
+  _ = after.gate.leave("A1", seen_by("south"))
   expect broken_rule(before, after) == "only events that were already saved are acknowledged"
 }
 
