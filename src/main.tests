@@ -749,6 +749,45 @@ test "a car leaves whatever time its camera gives" {
   })
 }
 
+test "a clearing that's sent again doesn't end the car's next visit" {
+  with_guests_in_june(() => {
+    enter_at("13:00:00.4", "B2")
+    set_clock(june("14:00:00"))
+    clear = "CLEAR B2 @{each("2027-06-01T13:00:00Z", "2027-06-01T06:00:00-07:00")}"
+    expect send("ranger", clear) == "OK"
+    expect send("ranger", clear) == "ERR not_inside"
+    expect events_after(1) == ["2 {june("14:00:00")} cleared B2 r1 ranger"]
+
+    enter_at("14:01:00", "B2")
+    if each(true, false) { cut_power_and_restart() }
+    expect send("ranger", clear) == "ERR stale"
+    expect send("ranger", "CLEAR B2 @soon") == "ERR bad_time"
+    expect send("north", "ENTER B2") == "REFUSE already_inside"
+    expect send("ranger", "CLEAR B2") == "OK"
+  })
+}
+
+test "when a late exit, a clearing and the car's return overlap, only the old visit ends" {
+  with_guests_in_june(() => {
+    enter_at("09:00:00", "A1")
+    set_clock(june("10:00:00"))
+    (left, cleared, entered) = simulate(
+      only: [],
+      () => tasks.all(
+        () => send("south", "EXIT A1 @{june("09:30:00")}"),
+        () => send("ranger", "CLEAR A1 @{june("09:00:00")}"),
+        () => send("north", "ENTER A1"),
+      ),
+    )
+
+    expect left is "OPEN recorded" | "OPEN late"
+    expect cleared is "OK" | "ERR not_inside" | "ERR stale"
+    expect entered is "OPEN reserved r1" | "REFUSE already_inside"
+    expect send("ranger", "INSIDE")
+      == if entered == "OPEN reserved r1" { "OK 1\nA1 {june("10:00:00")} r1 north" } else { "OK 0" }
+  })
+}
+
 // ## Older data
 
 // The server wrote this folder when saved/ had only its first layout.
