@@ -1047,7 +1047,11 @@ table Shift          | by: Duration {
 type Given = nothing | malformed | near_now(Shift) | near_entry(Shift) | as_last_time
 type Tag = one | two
 
-type Move = enter(Car) | exit(car: Car, tag: Tag?, given: Given) | restart
+type Move =
+  | enter(Car)
+  | exit(car: Car, tag: Tag?, given: Given)
+  | clear(car: Car, given: Given)
+  | restart
 
 type Moves = List<(Pause, Move)> where it.size <= 30
 
@@ -1122,6 +1126,23 @@ fn TimeModel.exit(edit self, car: Car, tag: Tag?, how: Given) {
   @exits.push(Left { car, tag, given, arrived: @now })
 }
 
+fn TimeModel.clear(edit self, car: Car, how: Given) {
+  plate = plate_of(car)
+  (word, sent) = @give(car, how)
+  reply = send("ranger", "CLEAR {plate} {word}")
+  expect reply == match @entries.get(plate) {
+    _ if how is :malformed => "ERR bad_time"
+    none => "ERR not_inside"
+    some(entered) if sent is some(named) and not (entered <= named < entered + 1s) => "ERR stale"
+    else => "OK"
+  }
+
+  if reply == "OK" {
+    @entries.swap_remove(plate)
+    @note(@now, "cleared {plate} r1 ranger")
+  }
+}
+
 test "however late a message is, it ends only the visit that its time belongs to" (moves: Moves) {
   set_time_limit(120s)
   with_server(() => {
@@ -1134,6 +1155,7 @@ test "however late a message is, it ends only the visit that its time belongs to
       match move {
         :enter(car) => model.enter(car)
         :exit(car, tag, given) => model.exit(car, tag, given)
+        :clear(car, given) => model.clear(car, given)
         :restart => cut_power_and_restart()
       }
 
