@@ -3,7 +3,6 @@
 ## Open questions
 - **May a guest drive in at or after checkout?** The spec doesn't say. They're refused from the checkout time on, even to fetch their things.
 - **Should the entrance open when the gate can't save?** It stays shut, since an entry that isn't saved would allow a second one. The exit opens regardless.
-- **Should a `CLEAR` say which visit it ends?** It ends the plate's present visit. So one that's sent again, after the car has come back in, lets that plate enter a second time.
 - **What about a plate with a symbol, such as `M&M` or `I♥NY`, or of over 48 bytes, as a full Bengali or Thai one can be?** It's unreadable, and a `RESERVE` that lists it is rejected whole, so the guest's other cars don't get in either. The alternative is to ignore symbols, which would make `M&M` and `MM` one plate, and to raise the limit.
 
 ## Rules that must always hold
@@ -13,7 +12,7 @@
 4. **The office gets every entry and exit that was recorded, in order,** however long it was away.
 5. **A reservation or cancellation that the gate has confirmed isn't lost,** or undone by an older message.
 6. **Only the office changes reservations, and only a camera or staff can say that a car has left.**
-7. **An exit that gives a usable time never ends a visit that began in a later second,** even across a restart.
+7. **An exit or a clearing that gives a usable time never ends a visit that began in a later second,** even across a restart.
 8. **Data that an earlier version saved opens with the same reservations, cars inside and events.**
 
 ## Other rules
@@ -24,6 +23,7 @@
 - If several reservations admit a plate, the entry names the one whose id sorts first.
 - Refusals and unreadable plates aren't events.
 - An exit's time is one word. An `EXIT` with two times, or with any word but the tag after its time, is unreadable.
+- A time can't tell apart two visits of a plate that began in the same second.
 - An exit can repeat the plate's last exit with no time, or any of its exits that gave one, so a camera may send a whole batch again.
 - Ended and canceled reservations are kept for good, so that an old message can't bring one back.
 - While an exit is waiting for a failed disk, entries get `REFUSE unavailable`. Up to 100,000 readings wait, in memory. Beyond that an entry is refused at once. An exit beyond that, or one that's still unsaved when the server dies, is lost unless the camera sends it again. The log names each plate that got `OPEN unsaved`.

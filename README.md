@@ -26,7 +26,7 @@ After the first run, set `DATA_THERE=1`, so that the server won't start empty if
 ## The protocol
 A request is a line of UTF-8, up to 2,048 bytes, and replies come in the same order, so give each lane its own connection, or an exit may wait behind an entry. The first line is `HELLO role token`, where the role is `camera`, `office` or `staff`. It gets `OK name`, and anything else closes the connection. After that, `PING` gets `OK`.
 
-A rejected request gets `ERR word` (src/rejection.stet lists them) and changes nothing. After `ERR unavailable` or no reply, it may or may not have been saved, so send it again, but before repeating a `CLEAR`, check `INSIDE` in case the car has come back in. A listing is `OK n` and then n lines, 500 at most. Times are RFC 3339, with an offset. In a plate, case, spaces, hyphens and dots don't count.
+A rejected request gets `ERR word` (src/rejection.stet lists them) and changes nothing. After `ERR unavailable` or no reply, it may or may not have been saved, so send it again, but before repeating a `CLEAR` that gave no time, check `INSIDE` in case the car has come back in. A listing is `OK n` and then n lines, 500 at most. Times are RFC 3339, with an offset. In a plate, case, spaces, hyphens and dots don't count.
 
 ### Cameras
 | Request | Reply | Meaning |
@@ -67,7 +67,9 @@ An event is `number time kind plate reservation reporter`. Its kind is `entry`, 
 | Request | What it does |
 |-|-|
 | `INSIDE [plate]` | Lists the cars inside, or those after that plate, as `plate time reservation camera`. The office may ask too. |
-| `CLEAR plate` | Corrects a missed exit, so that the plate can enter again. |
+| `CLEAR plate [@time]` | Corrects a missed exit, so that the plate can enter again. |
+
+Give `CLEAR` the entry's time as `INSIDE` shows it, in any offset, so that it can be sent again. It then ends only a visit that began in that second. It gets `ERR stale` if the plate is inside from any other time, `ERR not_inside` if it's outside, and `ERR bad_time` if the time is malformed. With no time, it ends the present visit.
 
 ## What's proved
 These take the libraries' word for how the store's tables and changes behave, and for carrying a command to the desk and its answer back. They're about the server while it runs, and not about crashes or how long anything takes.
@@ -82,6 +84,7 @@ These take the libraries' word for how the store's tables and changes behave, an
 - A signed-in client's line that's recognized as an exit is sent a reply that begins with `OPEN`, before its next line is read. It's `OPEN recorded` only once the change is saved, and `OPEN late` only if that was the decision on its reading.
 - An exit is late exactly when its time isn't ahead of the gate's clock on arrival, and its plate is inside from a later second. It then changes nothing.
 - Any other saved exit leaves the plate outside and adds an event, even with no entry on record, unless it's dated within 2 minutes of an exit of that plate that the gate remembers. For a plate that's inside, such a repeat also needs the same camera and tag. The event has the camera's time, or the time of arrival if that's earlier or none was given.
+- A clearing succeeds exactly when the plate is inside and, if a time is given, entered in that second. Otherwise it changes nothing.
 - The code that answers connections never uses the saved data, or opens a file.
 - The backlog hands readings over in order. It takes each one unless it's full, and drops only entries whose cameras have stopped waiting.
 

@@ -84,10 +84,12 @@ fn run(errand: Errand) -> Answer {
   // What's changed is what was asked for.
   claim before Reservations.update(_, id, version) { command == :update(id, version) }
   claim before Events.acknowledge(_, number) { command == :acknowledge(number) }
-  claim before Gate.clear(_, plate, staff, _) { command == :clear(plate) and staff == client.name }
+  claim before Gate.clear(_, plate, entered_at, staff, _) {
+    command == :clear(plate, entered_at) and staff == client.name
+  }
 
   // None of them is confirmed unless it was saved.
-  claim if succeeds and command is :update(_, _) | :acknowledge(_) | :clear(_) {
+  claim if succeeds and command is :update(_, _) | :acknowledge(_) | :clear(_, _) {
     saved_state.Database.change returned _
       and (Reservations.update returned _
         or Events.acknowledge returned true
@@ -111,10 +113,10 @@ fn run(errand: Errand) -> Answer {
       page = database.state().gate.visits(after)
       :listing(page.map(((plate, visit)) => visit.line(plate)))
     }
-    :clear(plate) => {
+    :clear(plate, entered_at) => {
       database.change(rules.no_caller(), (state, tx) => {
         tx.allow_when_full()
-        state.gate.clear(plate, errand.client.name, tx.now)
+        state.gate.clear(plate, entered_at, errand.client.name, tx.now)
       })
 
       :done

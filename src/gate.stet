@@ -201,9 +201,10 @@ fn Gate.is_repeated_exit(self, plate: Plate, reading: Reading) -> Bool {
   })
 }
 
-// Corrects a missed exit.
-pub fn Gate.clear(edit self, plate: Plate, staff: Str, now: Moment) {
-  claim if (old @inside).row(plate) is some(visit) {
+// Corrects a missed exit. `entered_at` names the visit, to the second.
+pub fn Gate.clear(edit self, plate: Plate, entered_at: Moment?, staff: Str, now: Moment) {
+  claim if (old @inside).row(plate) is some(visit)
+      and (entered_at else visit.entry.at).seconds() == visit.entry.at.seconds() {
     succeeds and not @inside.has(plate) and @events.adds_to(old @events, Event {
       at: now,
       kind: :cleared,
@@ -218,7 +219,16 @@ pub fn Gate.clear(edit self, plate: Plate, staff: Str, now: Moment) {
   claim @inside.differs_only_at(old @inside, plate)
   claim identical(@recent_exits, old @recent_exits) and identical(@timed_exits, old @timed_exits)
 
+  // A car that came in a second or more after the named visit began is still inside.
+  claim if entered_at is some(named) and (old @inside).row(plate) is some(present) {
+    present.entry.at - named < 1s or @inside.row(plate) == some(present)
+  }
+
   visit = @inside.get(plate) else fail Rejection.not_inside
+  if entered_at is some(named) and named.seconds() != visit.entry.at.seconds() {
+    fail Rejection.stale
+  }
+
   @events.add(Event {
     at: now,
     kind: :cleared,

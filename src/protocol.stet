@@ -17,7 +17,7 @@ pub type Command =
   | events(after: Int)
   | acknowledge(through: Int)
   | inside(after: Plate?)
-  | clear(plate: Plate)
+  | clear(plate: Plate, entered_at: Moment?)
 
 // Parses a connection's first line into a role and a token.
 pub fn parse_hello(line: [u8]) -> (Role, Text)? {
@@ -64,7 +64,7 @@ fn parse_command(name: Str, arguments: [Str]) -> Command {
     "EVENTS" => :events(if arguments.is_empty() { 0 } else { parse_number(only(arguments)) })
     "ACK" => :acknowledge(parse_number(only(arguments)))
     "INSIDE" => :inside(if arguments.is_empty() { none } else { parse_plate(arguments.join(" ")) })
-    "CLEAR" => :clear(parse_plate(arguments.join(" ")))
+    "CLEAR" => parse_clear(arguments)
     else => fail Rejection.unknown_command
   }
 }
@@ -102,6 +102,14 @@ fn parse_reserve(arguments: [Str]) -> Command {
 fn parse_cancel(arguments: [Str]) -> Command {
   [id, revision] = arguments else fail Rejection.bad_arguments
   :update(parse_id(id), Version { revision: parse_number(revision), reservation: none })
+}
+
+fn parse_clear(arguments: [Str]) -> Command {
+  if arguments.last()?.strip_prefix("@") is some(given) {
+    :clear(parse_plate(arguments[..arguments.size - 1].join(" ")), parse_time(given))
+  } else {
+    :clear(parse_plate(arguments.join(" ")), none)
+  }
 }
 
 fn parse_plates(text: Str) -> PlateList {

@@ -46,6 +46,14 @@ test "an exit may have one time, on either side of its tag, and an entry has non
   expect parse(each("ENTER A1 #7 {given}", "ENTER A1 {given} #7")) == :enter(none)
 }
 
+test "a clearing has a plate, and may end with a time" {
+  given = "@1970-01-01T01:00:00+01:00"
+  expect parse("CLEAR a 1") == :command(:clear("A1", none))
+  expect parse("CLEAR a 1 {given}") == :command(:clear("A1", Moment.epoch()))
+  expect parse(each("CLEAR A1 @", "CLEAR A1 @1970-01-01T00:00:00")) fails :bad_time
+  expect parse(each("CLEAR", "CLEAR {given}", "CLEAR A1{given}")) fails :bad_plate
+}
+
 test "no line makes the parser panic" (line: List<u8>) {
   _ = parse_hello(line)
   _ = parse_exit(line)

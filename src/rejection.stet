@@ -15,6 +15,8 @@ pub type Rejection =
   | too_many_plates
   | not_inside
   | no_such_event
-  | stale  // The gate has a later revision, or a different one with the same number.
+  // The gate has a later revision, a different one with the same number, or for CLEAR another
+  // visit.
+  | stale
 
 pub fn Rejection.line(self) -> Text { "ERR {@name}" }
