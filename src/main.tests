@@ -220,6 +220,37 @@ test "a guest gets in with a plate in another script, or with a typeset hyphen o
   })
 }
 
+test "a guest gets in and out with a plate that has symbols" {
+  with_server(() => {
+    expect send("office", "RESERVE r2 1 {today} 0 RV9,M&M,I♥NY") == "OK"
+    for seen in ["RV9", "m&m", "I NY"] {
+      expect send("north", "ENTER {seen}") == "OPEN reserved r2"
+    }
+
+    expect list("ranger", "INSIDE") == ["INY r2 north", "MM r2 north", "RV9 r2 north"]
+    expect send("north", "ENTER MM") == "REFUSE already_inside"
+    for seen in ["A?1", "A*1", "A,1", "&♥"] {
+      expect send("north", "ENTER {seen}") == "REFUSE unreadable"
+    }
+
+    expect list("ranger", "INSIDE M&M") == ["RV9 r2 north"]
+    expect send("south", "EXIT I❤\u{fe0f}NY") == "OPEN recorded"
+    expect send("ranger", "CLEAR M+M") == "OK"
+    expect list("ranger", "INSIDE") == ["RV9 r2 north"]
+  })
+}
+
+test "a guest gets in with a plate of up to 96 bytes, and a longer one is rejected with the rest" {
+  with_server(() => {
+    long: List<Text> = ["ঢাকা মেট্রো-গ ১২-৩৪৫৬", "1กข 1234 กรุงเทพมหานคร", "A".repeat(96)]
+    expect send("office", "RESERVE r3 1 {today} 0 {long.join(",")}") == "OK"
+    for seen in long { expect send("north", "ENTER {seen}") == "OPEN reserved r3" }
+
+    expect send("office", "RESERVE r4 1 {today} 0 D4,{"A".repeat(97)}") == "ERR bad_plate"
+    expect send("north", "ENTER D4") == "REFUSE no_reservation"
+  })
+}
+
 test "any other car is refused, with the reason" {
   with_server(() => {
     expect send("office", "RESERVE r1 1 2027-02-01T15:00:00Z 2027-02-04T11:00:00Z 0 A1") == "OK"
