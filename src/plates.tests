@@ -9,7 +9,28 @@ fn characters() -> List<Char> {
   found
 }
 
+// How plates were read when the first layout was saved. This mustn't change with `parse`.
+fn first_spelling(text: Str) -> Plate? {
+  var plate = "", follows_letter = false
+  for character in unicode.upper(unicode.lower(unicode.nfkd(text))).chars {
+    if unicode.is_default_ignorable(character) { continue }
+
+    kind = unicode.category(character).label
+    follows_letter = kind.starts_with("L") or (follows_letter and kind is "Mn" | "Mc")
+    if follows_letter or kind == "Nd" {
+      plate.push_char(character)
+    } else if kind is not "Zs" | "Pd" and character is not '.' | '·' | '•' | '・' {
+      return none
+    }
+  }
+
+  Plate.of(unicode.nfc(plate))
+}
+
 fn check_spellings(text: Str) {
+  // Saved plates aren't respelled, so a camera has to go on finding them.
+  if first_spelling(text) is some(saved) { expect parse(text) == saved }
+
   plate = parse(text) else return
 
   // Staff and the office send a plate back as the gate listed it.
@@ -28,7 +49,24 @@ test "a plate with any character is the same as it's listed, and in either case"
 }
 
 test "so is one whose characters combine, or are kept apart by a separator" {
-  pieces: List<Text> = ["", "a", "º", "ẞ", "ΐ", "ᄀ", "ᅡ", "\u{301}", "\u{345}", "-", "\u{200d}"]
+  pieces: List<Text> = [
+    "",
+    "a",
+    "º",
+    "ẞ",
+    "ΐ",
+    "ᄀ",
+    "ᅡ",
+    "\u{301}",
+    "\u{345}",
+    "-",
+    "\u{200d}",
+    "=",
+    "\u{338}",
+    "´",
+    "℃",
+    "™",
+  ]
   for first in pieces {
     for second in pieces {
       for third in pieces { check_spellings("{first}{second}{third}") }
@@ -51,4 +89,25 @@ test "every script's letters, marks and digits count, and no space or dash does"
       else => expect plate is none or plate == "A1"
     }
   }
+}
+
+test "no symbol or punctuation counts, unless it's a form of the six or has always been letters" {
+  set_time_limit(120s)
+  for character in characters() {
+    if unicode.category(character).label[0] is not 'P' | 'S' { continue }
+
+    text = "A{character}1"
+    if ["?", "*", "\u{fffd}", "#", "@", ","].any(sign => unicode.nfkc(text).contains(sign)) {
+      expect parse(text) is none
+    } else {
+      expect parse(text) == (first_spelling(text) else "A1")
+    }
+  }
+}
+
+test "a plate has up to 96 bytes in any script, and what doesn't count takes none of them" {
+  letter = each("A", "Ü", "ก", "ঢ", "𠮷")
+  padded = "{unicode.nfd(letter)}{each("", "-", "♥")}".repeat(96 / letter.size)
+  expect parse(padded)?.size == 96
+  expect parse("{padded}1") is none
 }
