@@ -3,7 +3,7 @@
 ## Open questions
 - **May a guest drive in at or after checkout?** The spec doesn't say. They're refused from the checkout time on, even to fetch their things.
 - **Should the entrance open when the gate can't save?** It stays shut, since an entry that isn't saved would allow a second one. The exit opens regardless.
-- **What about a plate with a symbol, such as `M&M` or `I♥NY`, or of over 48 bytes, as a full Bengali or Thai one can be?** It's unreadable, and a `RESERVE` that lists it is rejected whole, so the guest's other cars don't get in either. The alternative is to ignore symbols, which would make `M&M` and `MM` one plate, and to raise the limit.
+- **Do other forms of the six characters that make a plate unreadable count as those?** They do, as with `？`, `，` and `⁉`, just as `Ａ` counts as `A`. Ignoring them would admit `A？1` as A1, and book `A1，B2` as one plate.
 
 ## Rules that must always hold
 1. **A guest gets in from the start of their early-arrival window until checkout, and nobody else does,** whether or not the office is connected.
@@ -16,7 +16,9 @@
 8. **Data that an earlier version saved opens with the same reservations, cars inside and events.**
 
 ## Other rules
-- A plate has up to 48 bytes of letters (with their accents and vowel signs) and digits, in any script. Invisible characters don't count. Look-alikes such as O and 0 are different.
+- A plate has up to 96 bytes of letters (with their accents and vowel signs) and digits, in any script. Invisible characters don't count. Look-alikes such as O and 0 are different.
+- A symbol that's only a way to write letters or digits, such as `Ⓐ`, `№` or `™`, is read as those, so that saved plates keep their spelling. Any other, such as `℃`, is ignored whole, with any mark on it. A fraction such as `½` is read as `1/2` is.
+- 20 plates of 96 bytes may not fit in one `RESERVE`, which then gets `ERR too_long`.
 - A reservation's id is up to 64 printable ASCII characters, and isn't `-`.
 - Each of a reservation's plates may be inside at the same time, and may come and go throughout the stay.
 - A plate stays inside past checkout or a cancellation, and into its next reservation, until it exits or staff clear it.

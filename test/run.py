@@ -6,6 +6,7 @@ import os
 import socket
 import subprocess
 from concurrent.futures import ThreadPoolExecutor
+from datetime import datetime, timezone
 
 PORT = int(os.environ["PORT"])
 GUESTS = int(os.environ.get("GUESTS", 6_000))  # Their events take two batches to acknowledge.
@@ -67,12 +68,13 @@ def for_each_guest(role, act, connections):
 
 
 def plate(guest, car=0):
-    return f"G{guest}C{car}".ljust(48, "X")
+    return f"G{guest}C{car}".ljust(96, "X")
 
 
 def reserve(office, guest):
     plates = ",".join(plate(guest, car) for car in range(20))
-    check(office.ask(f"RESERVE {guest:064} 1 {STAY} {plates}"), "OK")
+    longest = f"RESERVE {guest:064} 1 {STAY} {plates}"[:2048]  # This shortens the last plate.
+    check(office.ask(longest), "OK")
 
 
 def enter(camera, guest):
@@ -81,7 +83,8 @@ def enter(camera, guest):
 
 def leave(camera, guest):
     check(camera.ask(f"ENTER {plate(guest)}"), "REFUSE already_inside")
-    check(camera.ask(f"EXIT {plate(guest)}").split()[0], "OPEN")
+    given = f"@{datetime.now(timezone.utc).isoformat()}" if guest % 2 else ""
+    check(camera.ask(f"EXIT {plate(guest)} {given}").split()[0], "OPEN")
 
 
 server = start()
