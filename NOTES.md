@@ -1,8 +1,6 @@
 # Notes
 
 ## Open questions
-- **May a guest drive in at or after checkout?** The spec doesn't say. They're refused from the checkout time on, even to fetch their things.
-- **Should the entrance open when the gate can't save?** It stays shut, since an entry that isn't saved would allow a second one. The exit opens regardless.
 - **Do other forms of the six characters that make a plate unreadable count as those?** They do, as with `？`, `，` and `⁉`, just as `Ａ` counts as `A`. Ignoring them would admit `A？1` as A1, and book `A1，B2` as one plate.
 
 ## Rules that must always hold
@@ -21,6 +19,7 @@
 - 20 plates of 96 bytes may not fit in one `RESERVE`, which then gets `ERR too_long`.
 - A reservation's id is up to 64 printable ASCII characters, and isn't `-`.
 - Each of a reservation's plates may be inside at the same time, and may come and go throughout the stay.
+- A guest is refused from the checkout time on, even to fetch their things.
 - A plate stays inside past checkout or a cancellation, and into its next reservation, until it exits or staff clear it.
 - If several reservations admit a plate, the entry names the one whose id sorts first.
 - Refusals and unreadable plates aren't events.
@@ -28,7 +27,9 @@
 - A time can't tell apart two visits of a plate that began in the same second.
 - An exit can repeat the plate's last exit with no time, or any of its exits that gave one, so a camera may send a whole batch again.
 - Ended and canceled reservations are kept for good, so that an old message can't bring one back.
+- The entrance stays shut when the gate can't save, since an entry that isn't saved would allow a second one.
 - While an exit is waiting for a failed disk, entries get `REFUSE unavailable`. Up to 100,000 readings wait, in memory. Beyond that an entry is refused at once. An exit beyond that, or one that's still unsaved when the server dies, is lost unless the camera sends it again. The log names each plate that got `OPEN unsaved`.
-- If the server dies between saving an entry and answering or withdrawing it, the plate counts as inside. So may one that got `REFUSE unavailable`, if the server stops before the disk has recovered. The camera's tag gets it in for 2 minutes, and after that staff clear it.
+- If the server dies between saving an entry and answering or withdrawing it, the plate counts as inside. The camera's tag gets it in for 2 minutes, and after that staff clear it.
+- An entry that got `REFUSE unavailable` may come back as inside, if the server stops before a failed disk has recovered. Staff clear it.
 - If the clock is set back, windows follow it and events keep the order of their numbers, whatever their times. The 2 minutes for a repeat count in both directions. If the clock jumps further than that, a resent `ENTER` is refused, and a resent `EXIT` is recorded again. An entry keeps the time that the clock had then, so a car that entered under a fast clock may get `OPEN late`, and need clearing.
 - Until it has signed in, a client may be silent for 10 seconds, and take 30 over its first line. After that it may be silent for any time. When the server is full, a newcomer takes the place of a client that hasn't finished its first line.
