@@ -32,6 +32,8 @@ pub fn parse(text: Str) -> Plate? {
 // Taking ℃ or ´ apart would leave a C or a stray accent, so a + takes its place. Symbols that are
 // only a way to write letters, such as Ⓐ, № and ㏂, are read as those.
 fn with_simple_symbols(text: Str) -> Text {
+  if text.is_ascii() { return text }
+
   var simple = ""
   for character in text.chars {
     simple.push_char(if is_compound_symbol(character) { '+' } else { character })
