@@ -25,7 +25,7 @@
 - Refusals and unreadable plates aren't events.
 - An exit's time is one word. An `EXIT` with two times, or with any word but the tag after its time, is unreadable.
 - A time can't tell apart two visits of a plate that began in the same second.
-- An exit can repeat the plate's last exit with no time, or any of its exits that gave one, so a camera may send a whole batch again.
+- An exit can repeat the plate's last exit with no time, or any of its exits that gave one, so a camera may send a whole batch again within 2 minutes.
 - Ended and canceled reservations are kept for good, so that an old message can't bring one back.
 - The entrance stays shut when the gate can't save, since an entry that isn't saved would allow a second one.
 - While an exit is waiting for a failed disk, entries get `REFUSE unavailable`. Up to 100,000 readings wait, in memory. Beyond that an entry is refused at once. An exit beyond that, or one that's still unsaved when the server dies, is lost unless the camera sends it again. The log names each plate that got `OPEN unsaved`.

@@ -21,7 +21,7 @@ Then, in bash:
     ask 'HELLO office office-0123456789abcdef' 'EVENTS' 'ACK 2'
     # OK office, OK 2, 1 <time> entry ABC123 r1 north, 2 <time> exit ABC123 r1 north, OK
 
-After the first run, set `DATA_THERE=1`, so that the server won't start empty if its folder is missing. The connection isn't encrypted, so run the office's link through a VPN or a tunnel. Windows are judged by this machine's clock, which has to keep time without the link. Send the log (standard error) to a pipe or to journald, since a log file on a disk that hangs would hold up the cars.
+After the first run, set `DATA_THERE=1`, so that the server won't start empty if its folder is missing. Copy that folder before an upgrade, since an earlier version may refuse what a later one has saved. The connection isn't encrypted, so run the office's link through a VPN or a tunnel. Windows are judged by this machine's clock, which has to keep time without the link. Send the log (standard error) to a pipe or to journald, since a log file on a disk that hangs would hold up the cars.
 
 ## The protocol
 A request is a line of UTF-8, up to 2,048 bytes, and replies come in the same order, so give each lane its own connection, or an exit may wait behind an entry. The first line is `HELLO role token`, where the role is `camera`, `office` or `staff`. It gets `OK name`, and anything else closes the connection. After that, `PING` gets `OK`.
@@ -106,9 +106,9 @@ These take the libraries' word for how the store's tables and changes behave, an
 - No reservation or cancellation is removed, or replaced except by a higher revision.
 
 ## What's only tested
-- Parsing, which includes recognizing an exit and matching a plate's spellings, and checking tokens.
+- Parsing, which includes recognizing an exit, reading the time in an `EXIT` or a `CLEAR`, and matching a plate's spellings, and checking tokens.
 - That a valid request is carried out, that a late entry does get withdrawn, and that an unsaved exit is retried.
-- The reason for a refusal, the wording of events and listings, and who may ask for `INSIDE`.
+- The reason for a refusal or a rejection, the wording of events and listings, and who may ask for `INSIDE`.
 - That an exit is remembered for the whole 2 minutes, so that its repeats count once.
 - That an exit is answered promptly when the disk has failed or hangs (test/hung_disk.py, which needs strace) or the backlog is full, and also for a stranger or an overlong line.
 - That whatever was confirmed survives a crash or a power cut, and that the office's pages leave nothing out.
@@ -116,7 +116,7 @@ These take the libraries' word for how the store's tables and changes behave, an
 - That data which was saved in the first layout still opens (src/first_layout/).
 - That a camera signs in within 3 seconds while strangers hold 12,000 connections, or all of the server's slots (test/strangers.py). A flood of new connections was only tried by hand, for 10 seconds at a time. A camera signed in within about a second, but on a full server may have to try again.
 
-src/main.tests runs the whole server under simulated faults and against two plain models, and test/run.py runs the built one. With 100,000 reservations of 20 plates each and 200,000 uncollected events, it peaked at 440 MB.
+src/main.tests runs the whole server under simulated faults and against two plain models, and test/run.py runs the built one. With 100,000 reservations of 20 plates each, as long as a line allows, and 200,000 uncollected events, it peaked at 730 MB.
 
 ## How it's built
 **talk.stet** handles a connection, with **protocol.stet** and **access.stet**. **lanes.stet** puts a camera's reading in the **backlog**, and waits a short time for the **recorder** to save it. The office's and staff's commands go to the **desk**. The recorder and the desk run on one thread and the connections on another, so that a disk that hangs holds up no car. The rules are in **reservations.stet**, **gate.stet** and **events.stet**, none of which waits, and **state.stet** has those that every saved change follows. **main.stet** lists the only functions that may save a change, use the backlog or send a reply.
