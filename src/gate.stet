@@ -107,21 +107,15 @@ pub fn Gate.leave(
   left_at: Moment? = none,
 ) -> ExitAnswer {
   spec visit = (old @inside).row(plate)
-  spec exit = Reading { ..received, at: min(left_at else received.at, received.at) }
-  spec is_late = left_at is some(left)
-    and left <= received.at
-    and visit is some(present)
-    and left.seconds() < present.entry.at.seconds()
-  spec is_repeat = any earlier: Reading {
-    (old self).remembers_exit(plate, earlier)
-      and is_within_two_minutes(earlier, exit)
-      and (visit is none or is_same_reading(earlier, exit))
-  }
+  spec usable = if left_at is some(left) and left <= received.at { left_at } else { none }
+  spec exit = Reading { ..received, at: usable else received.at }
+  spec is_late =
+    usable is some(left) and visit is some(present) and left.seconds() < present.entry.at.seconds()
 
   claim result == if is_late { :late } else { :recorded }
 
   // Unless this is late or a repeat, the plate is outside and the office is told when it left.
-  claim if is_late or is_repeat {
+  claim if is_late or (old self).has_had_exit(plate, exit) {
     identical(self, old self)
   } else {
     not @inside.has(plate) and @remembers_exit(plate, exit) and @events.adds_to(old @events, Event {
@@ -136,7 +130,7 @@ pub fn Gate.leave(
   claim @inside.differs_only_at(old @inside, plate)
 
   // A car that came in a second or more after this one left is still inside.
-  claim if left_at is some(left) and left <= received.at and visit is some(present) {
+  claim if usable is some(left) and visit is some(present) {
     present.entry.at - left < 1s or @inside.row(plate) == visit
   }
 
@@ -184,7 +178,17 @@ spec fn Gate.remembers_exit(self, plate: Plate, exit: Reading) -> Bool {
       and timed.tag == exit.tag)
 }
 
+spec fn Gate.has_had_exit(self, plate: Plate, exit: Reading) -> Bool {
+  any earlier: Reading {
+    @remembers_exit(plate, earlier)
+      and is_within_two_minutes(earlier, exit)
+      and (@inside.row(plate) is none or is_same_reading(earlier, exit))
+  }
+}
+
 fn Gate.is_repeated_exit(self, plate: Plate, reading: Reading) -> Bool {
+  claim result == @has_had_exit(plate, reading)
+
   var candidates = @timed_exits.all()
     .from((plate, reading.at - readings.repeat_window))
     .through((plate, reading.at + readings.repeat_window))
