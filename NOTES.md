@@ -1,10 +1,11 @@
 # Notes
 
 ## Open questions
-- **Do other forms of the six characters that make a plate unreadable count as those?** They do, as with `？`, `，` and `⁉`, just as `Ａ` counts as `A`. Ignoring them would admit `A？1` as A1, and book `A1，B2` as one plate.
+- **Does a pass follow the clock when that's set back?** It does, as a reservation's window does. It admits only from the second in which it was issued, and one that had ended works again if the clock goes back into its time. Otherwise a clock that ran fast for a moment would end every pass for good. A revoked pass never works again.
+- **Does a resent reading still get `OPEN repeat` once its pass has ended or been revoked?** It does, for the usual 2 minutes, as after a cancellation. The entry was made while the pass was good, and the car is on record as inside.
 
 ## Rules that must always hold
-1. **A guest gets in from the start of their early-arrival window until checkout, and nobody else does,** whether or not the office is connected.
+1. **A guest gets in from the start of their early-arrival window until checkout, and nobody else does without a pass,** whether or not the office is connected.
 2. **A plate that has entered doesn't enter again until its exit is recorded,** even if the server restarts.
 3. **Nobody is ever kept from leaving,** whatever time the camera gives.
 4. **The office gets every entry and exit that was recorded, in order,** however long it was away.
@@ -12,14 +13,17 @@
 6. **Only the office changes reservations, and only a camera or staff can say that a car has left.**
 7. **An exit or a clearing that gives a usable time never ends a visit that began in a later second,** even across a restart.
 8. **Data that an earlier version saved opens with the same reservations, cars inside and events.**
+9. **A pass admits only its own plate, never once it has ended or been revoked, and never more often than it allows,** whatever is resent or restarted.
+10. **The office is told of every pass before any entry on it, and passes change no reservation.**
 
 ## Other rules
 - A plate has up to 96 bytes of letters (with their accents and vowel signs) and digits, in any script. Invisible characters don't count. Look-alikes such as O and 0 are different.
+- Other forms of the six characters that make a plate unreadable, such as `？`, `，` and `⁉`, count as those.
 - A symbol that's only a way to write letters or digits, such as `Ⓐ`, `№` or `™`, is read as those, so that saved plates keep their spelling. Any other, such as `℃`, is ignored whole, with any mark on it. A fraction such as `½` is read as `1/2` is.
 - 20 plates of 96 bytes may not fit in one `RESERVE`, which then gets `ERR too_long`.
 - A reservation's id is up to 64 printable ASCII characters, and isn't `-`.
 - Each of a reservation's plates may be inside at the same time, and may come and go throughout the stay.
-- A guest is refused from the checkout time on, even to fetch their things.
+- A guest with no pass is refused from the checkout time on, even to fetch their things.
 - A plate stays inside past checkout or a cancellation, and into its next reservation, until it exits or staff clear it.
 - If several reservations admit a plate, the entry names the one whose id sorts first.
 - Refusals and unreadable plates aren't events.
@@ -27,9 +31,16 @@
 - A time can't tell apart two visits of a plate that began in the same second.
 - An exit can repeat the plate's last exit with no time, or any of its exits that gave one, so a camera may send a whole batch again within 2 minutes.
 - Ended and canceled reservations are kept for good, so that an old message can't bring one back.
+- Passes are kept for good too, so a pass's id can never be used for another.
+- In a `PASS`, `any` may be in capitals, as a command or a role may. The first malformed word decides the error.
+- A pass's `until` counts to the microsecond, though it's shown in whole seconds. A copy has the entries that the pass was issued with, and not those that are left.
+- The 12 hours before a window are only checked as a pass is issued. They apply even while another reservation admits the plate, and a pass that's issued sooner admits it right up to the window.
+- A pass that has ended or is used up can still be revoked, with an event.
+- A reading that's resent after its car has left or been cleared is judged afresh, so it uses another of the pass's entries.
 - The entrance stays shut when the gate can't save, since an entry that isn't saved would allow a second one.
 - While an exit is waiting for a failed disk, entries get `REFUSE unavailable`. Up to 100,000 readings wait, in memory. Beyond that an entry is refused at once. An exit beyond that, or one that's still unsaved when the server dies, is lost unless the camera sends it again. The log names each plate that got `OPEN unsaved`.
 - If the server dies between saving an entry and answering or withdrawing it, the plate counts as inside. The camera's tag gets it in for 2 minutes, and after that staff clear it.
 - An entry that got `REFUSE unavailable` may come back as inside, if the server stops before a failed disk has recovered. Staff clear it.
+- In both of those cases, an entry on a pass stays used, so staff may have to issue another.
 - If the clock is set back, windows follow it and events keep the order of their numbers, whatever their times. The 2 minutes for a repeat count in both directions. If the clock jumps further than that, a resent `ENTER` is refused, and a resent `EXIT` is recorded again. An entry keeps the time that the clock had then, so a car that entered under a fast clock may get `OPEN late`, and need clearing.
 - Until it has signed in, a client may be silent for 10 seconds, and take 30 over its first line. After that it may be silent for any time. When the server is full, a newcomer takes the place of a client that hasn't finished its first line.
