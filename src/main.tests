@@ -849,6 +849,36 @@ test "data in the first layout opens with the same reservations, cars inside and
   })
 }
 
+// The server wrote this one in the third layout, which was the last without passes.
+const third_layout = embed "third_layout/"
+
+test "data from before passes opens with the same reservations, cars inside and events" {
+  files = [("data/state.0", third_layout[0].1), ("data/state.1", third_layout[1].1)]
+  scenarios.run(main, settings: settings, files: files, () => {
+    saved = "2027-01-06T09:26:44Z"
+    long = "L".repeat(96)
+    set_clock(saved)
+    sign_in_everyone()
+    expect send("north", "ENTER A1 #1") == "OPEN repeat r1"
+    for plate in ["B2", "X9"] { expect send("south", "EXIT {plate}") == "OPEN recorded" }
+    expect send("ranger", "INSIDE") == "OK 2\nA1 {saved} r1 north\n{long} {saved} r1 north"
+    expect send("office", "EVENTS") == """
+      OK 6
+      2 {saved} entry B2 r1 north
+      3 {saved} entry C3 r1 north
+      4 {saved} entry {long} r1 north
+      5 {saved} exit B2 r1 south
+      6 {saved} exit X9 - south
+      7 {saved} cleared C3 r1 ranger
+      """
+
+    expect send("south", "EXIT A1") == "OPEN recorded"
+    expect send("north", "ENTER B2") == "OPEN reserved r1"
+    expect events()[6..] == ["8 exit A1 r1 south", "9 entry B2 r1 north"]
+    expect send("office", "RESERVE r2 1 {today} 0 D4") == "ERR stale"
+  })
+}
+
 // ## Failures
 // Each of these runs many times, with a different crash, power cut or disk fault inside `simulate`.
 
