@@ -18,9 +18,11 @@ pub data Event {
   at: Moment,
   kind: Kind,
   plate: Plate,
-  reservation: ReservationId?,  // This is none for a car that left with no entry on record.
-  reporter: Text,               // The name of the camera, or of the member of staff.
+  basis_id: ReservationId?,  // This is none for a car that left with no entry on record.
+  reporter: Text,            // The name of the camera, or of the member of staff.
 }
+
+pub Event is store.Row { basis_id as "reservation" }
 
 // Events are numbered from 1 with no gaps, and a number is never used again.
 pub type Events {
@@ -77,5 +79,5 @@ fn Events.check_exists(self, number: Int) {
 
 pub fn Event.line(self, number: Int) -> Text {
   at = time.Timestamp.of(@at.round_down(1s))
-  "{number} {at} {@kind.name} {@plate} {@reservation else "-"} {@reporter}"
+  "{number} {at} {@kind.name} {@plate} {@basis_id else "-"} {@reporter}"
 }

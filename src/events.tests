@@ -5,7 +5,7 @@ fn events_up_to(count: Int) -> Events {
       at: Moment.epoch(),
       kind: :exit,
       plate: "A1",
-      reservation: none,
+      basis_id: none,
       reporter: "x",
     })
   }

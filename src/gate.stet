@@ -12,7 +12,10 @@ import ./reservations { ReservationId, Reservations }
 const page_size = 500
 const max_exits_forgotten_at_once = 100
 
-pub data Visit { reservation: ReservationId, entry: Reading }
+// `basis_id` names what the car was admitted on.
+pub data Visit { basis_id: ReservationId, entry: Reading }
+
+pub Visit is store.Row { basis_id as "reservation" }
 
 data ExitIndexes { at: store.Index<Moment> }
 
@@ -65,16 +68,16 @@ pub fn Gate.enter(
   // The gate opens for a plate that's inside exactly when it's the reading that admitted it.
   claim (result is :repeated(_))
     == (earlier is some(visit) and is_same_reading(visit.entry, reading))
-  claim if result is :repeated(id) { earlier?.reservation == some(id) }
+  claim if result is :repeated(id) { earlier?.basis_id == some(id) }
 
   // An admission is recorded with its reading, and nothing else is.
   claim if result is :admitted(id) {
-    @inside.row(plate) == some(Visit { reservation: id, entry: reading })
+    @inside.row(plate) == some(Visit { basis_id: id, entry: reading })
       and @events.adds_to(old @events, Event {
         at: reading.at,
         kind: :entry,
         plate,
-        reservation: id,
+        basis_id: id,
         reporter: reading.camera,
       })
   } else {
@@ -85,14 +88,14 @@ pub fn Gate.enter(
   claim identical(@recent_exits, old @recent_exits) and identical(@timed_exits, old @timed_exits)
 
   if @inside.get(plate) is some(visit) {
-    if reading.is_resend_of(visit.entry) { return :repeated(visit.reservation) }
+    if reading.is_resend_of(visit.entry) { return :repeated(visit.basis_id) }
     return :refused(:already_inside)
   }
 
   answer = reservations.decide(plate, reading.at)
-  if answer is :admitted(reservation) {
-    @inside.insert(plate, Visit { reservation, entry: reading })
-    @report(:entry, plate, reservation, reading)
+  if answer is :admitted(id) {
+    @inside.insert(plate, Visit { basis_id: id, entry: reading })
+    @report(:entry, plate, id, reading)
   }
 
   answer
@@ -122,7 +125,7 @@ pub fn Gate.leave(
       at: exit.at,
       kind: :exit,
       plate,
-      reservation: visit?.reservation,
+      basis_id: visit?.basis_id,
       reporter: received.camera,
     })
   }
@@ -153,7 +156,7 @@ pub fn Gate.leave(
 
   if @is_repeated_exit(plate, reading) { return :recorded }
 
-  @report(:exit, plate, @inside.get(plate)?.reservation, reading)
+  @report(:exit, plate, @inside.get(plate)?.basis_id, reading)
   @inside.remove(plate)
   cutoff = received.at - readings.repeat_window
   _ = @recent_exits.remove_range_by(it => it.at, :before(cutoff), max_exits_forgotten_at_once)
@@ -213,7 +216,7 @@ pub fn Gate.clear(edit self, plate: Plate, entered_at: Moment?, staff: Str, now:
       at: now,
       kind: :cleared,
       plate,
-      reservation: visit.reservation,
+      basis_id: visit.basis_id,
       reporter: staff,
     })
   } else {
@@ -233,13 +236,7 @@ pub fn Gate.clear(edit self, plate: Plate, entered_at: Moment?, staff: Str, now:
     fail Rejection.stale
   }
 
-  @events.add(Event {
-    at: now,
-    kind: :cleared,
-    plate,
-    reservation: visit.reservation,
-    reporter: staff,
-  })
+  @events.add(Event { at: now, kind: :cleared, plate, basis_id: visit.basis_id, reporter: staff })
 
   @inside.remove(plate)
 }
@@ -252,7 +249,7 @@ pub fn Gate.withdraw_entry(edit self, plate: Plate, reading: Reading) {
       at: reading.at,
       kind: :withdrawn,
       plate,
-      reservation: visit.reservation,
+      basis_id: visit.basis_id,
       reporter: reading.camera,
     })
   } else {
@@ -264,12 +261,12 @@ pub fn Gate.withdraw_entry(edit self, plate: Plate, reading: Reading) {
 
   visit = @inside.get(plate) else return
   if visit.entry != reading { return }
-  @report(:withdrawn, plate, visit.reservation, reading)
+  @report(:withdrawn, plate, visit.basis_id, reading)
   @inside.remove(plate)
 }
 
-fn Gate.report(edit self, kind: Kind, plate: Plate, reservation: ReservationId?, reading: Reading) {
-  @events.add(Event { at: reading.at, kind, plate, reservation, reporter: reading.camera })
+fn Gate.report(edit self, kind: Kind, plate: Plate, basis_id: ReservationId?, reading: Reading) {
+  @events.add(Event { at: reading.at, kind, plate, basis_id, reporter: reading.camera })
 }
 
 // Returns one page of the cars that are inside, in the order of their plates.
@@ -279,5 +276,5 @@ pub fn Gate.visits(self, after: Plate?) -> List<(Plate, Visit)> {
 }
 
 pub fn Visit.line(self, plate: Plate) -> Text {
-  "{plate} {time.Timestamp.of(@entry.at.round_down(1s))} {@reservation} {@entry.camera}"
+  "{plate} {time.Timestamp.of(@entry.at.round_down(1s))} {@basis_id} {@entry.camera}"
 }

@@ -88,7 +88,7 @@ pub State is saved_state.Stored {
 
 // This shares no code with the decision that it checks.
 fn State.expects(self, plate: Plate, visit: Visit) -> Bool {
-  reservation = @reservations.versions.get(visit.reservation)?.reservation else return false
+  reservation = @reservations.versions.get(visit.basis_id)?.reservation else return false
   reservation.plates.has(plate)
     and reservation.check_in - visit.entry.at <= reservation.early_arrival
     and visit.entry.at < reservation.checkout
