@@ -47,6 +47,6 @@ pub fn Role.may(self, request: Request) -> Bool {
     :enter(_) => self is :camera
     :command(:update(_, _) | :events(_) | :acknowledge(_)) => self is :office
     :command(:inside(_)) => self is :office | :staff
-    :command(:clear(_, _)) => self is :staff
+    :command(:clear(_, _) | :issue(_, _)) => self is :staff
   }
 }

@@ -121,6 +121,14 @@ fn run(errand: Errand) -> Answer {
 
       :done
     }
+    :issue(id, terms) => {
+      // After the clock steps back, `tx.now` is ahead of the readings that the pass has to admit.
+      database.change(rules.no_caller(), (state, _) => {
+        state.gate.issue_pass(state.reservations, id, terms, errand.client.name, Clock.now())
+      })
+
+      :done
+    }
   }
 }
 

@@ -1,6 +1,7 @@
-// The entries and exits that the office hasn't yet acknowledged.
+// The entries, exits and passes that the office hasn't yet acknowledged.
 import time
 import server/store
+import ./passes { Terms }
 import ./plates { Plate }
 import ./rejection { Rejection }
 import ./reservations { ReservationId }
@@ -11,8 +12,9 @@ const removal_batch_size = 10_000
 pub type Kind =
   | entry
   | exit
-  | cleared    // Staff recorded an exit that no camera had.
-  | withdrawn  // The entry before it was saved too late, so the gate didn't open.
+  | cleared        // Staff recorded an exit that no camera had.
+  | withdrawn      // The entry before it was saved too late, so the gate didn't open.
+  | issued(Terms)  // Staff issued a pass.
 
 pub data Event {
   at: Moment,
@@ -79,5 +81,14 @@ fn Events.check_exists(self, number: Int) {
 
 pub fn Event.line(self, number: Int) -> Text {
   at = time.Timestamp.of(@at.round_down(1s))
-  "{number} {at} {@kind.name} {@plate} {@basis_id else "-"} {@reporter}"
+  subject = "{@plate} {@basis_id else "-"} {@reporter}"
+  what = match @kind {
+    :entry => "entry {subject}"
+    :exit => "exit {subject}"
+    :cleared => "cleared {subject}"
+    :withdrawn => "withdrawn {subject}"
+    :issued(terms) => "pass {subject} {terms.line()}"
+  }
+
+  "{number} {at} {what}"
 }

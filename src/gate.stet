@@ -4,6 +4,7 @@ import time
 import server/store
 import ./answers { EntryAnswer, ExitAnswer }
 import ./events { Event, Events, Kind }
+import ./passes { Pass, PassId, Passes, Terms }
 import ./plates { Plate }
 import ./readings { Reading, is_same_reading, is_within_two_minutes }
 import ./rejection { Rejection }
@@ -41,6 +42,7 @@ pub type Gate {
   timed_exits: store.Table<(Plate, Moment), TimedExit, store.InMemory, TimedExitIndexes> =
     store.Table(),
 
+  pub readonly passes: Passes = Passes(),
   pub events: Events = Events(),
 }
 
@@ -263,6 +265,26 @@ pub fn Gate.withdraw_entry(edit self, plate: Plate, reading: Reading) {
   if visit.entry != reading { return }
   @report(:withdrawn, plate, visit.basis_id, reading)
   @inside.remove(plate)
+}
+
+// A copy of a known pass changes nothing.
+pub fn Gate.issue_pass(
+  edit self,
+  reservations: Reservations,
+  id: PassId,
+  terms: Terms,
+  staff: Str,
+  now: Moment,
+) {
+  is_new = @passes.issue(reservations, id, Pass { terms, issuer: staff, issued: now })
+  if not is_new { return }
+  @events.add(Event {
+    at: now,
+    kind: :issued(terms),
+    plate: terms.plate,
+    basis_id: id,
+    reporter: staff,
+  })
 }
 
 fn Gate.report(edit self, kind: Kind, plate: Plate, basis_id: ReservationId?, reading: Reading) {

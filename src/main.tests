@@ -15,7 +15,7 @@ const settings: List<Text> = [
   "127.0.0.1:8090",
   "CAMERA_TOKENS=north:north-0123456789abcdef,south:south-0123456789abcdef",
   "OFFICE_TOKENS=office:office-0123456789abcdef",
-  "STAFF_TOKENS=ranger:ranger-0123456789abcdef",
+  "STAFF_TOKENS=ranger:ranger-0123456789abcdef,warden:warden-0123456789abcdef",
 ]
 
 fn with_server(scenario: fn()) {
@@ -816,6 +816,66 @@ test "when a late exit, a clearing and the car's return overlap, only the old vi
     expect entered is "OPEN reserved r1" | "REFUSE already_inside"
     expect send("ranger", "INSIDE")
       == if entered == "OPEN reserved r1" { "OK 1\nA1 {june("10:00:00")} r1 north" } else { "OK 0" }
+  })
+}
+
+// ## Passes
+
+const evening = "2027-03-01T18:00:00Z"
+
+fn issue(id: Str, entries: Str, plate: Str) {
+  expect send("ranger", "PASS {id} {evening} {entries} visit {plate}") == "OK"
+}
+
+fn sign_in_warden() {
+  expect send("warden", "HELLO staff warden-0123456789abcdef") == "OK warden"
+}
+
+test "only staff issue a pass, and the office is told of it" {
+  with_server(() => {
+    line = "PASS p1 2027-03-01T10:00:00.5-08:00 2 propane t 1"
+    for name in ["office", "north"] { expect send(name, line) == "ERR forbidden" }
+    expect send("ranger", line) == "OK"
+    cut_power_and_restart()
+    expect events() == ["1 pass T1 p1 ranger {evening} 2 propane"]
+  })
+}
+
+test "a copy of a pass changes nothing, whoever sends it and when, and any other is stale" {
+  with_server(() => {
+    issue("p1", "2", "T1")
+    expect send("office", "ACK 1") == "OK"
+    move_clock(each(0s, 9h, 24h * 3_650))
+    cut_power_and_restart()
+    sign_in_warden()
+    expect send("warden", "PASS p1 2027-03-01T10:00:00-08:00 2 visit t-1") == "OK"
+    others: List<Text> = [
+      "2027-03-01T18:00:00.1Z 2 visit T1",
+      "2000-01-01T00:00:00Z 2 visit T1",
+      "{evening} any visit T1",
+      "{evening} 2 Visit T1",
+      "{evening} 2 visit T2",
+    ]
+
+    for other in others { expect send("ranger", "PASS p1 {other}") == "ERR stale" }
+    expect events().is_empty()
+  })
+}
+
+test "when two of the staff use an id at once, one pass is issued" {
+  plate = each("T1", "T2")
+  with_server(() => {
+    sign_in_warden()
+    (ranger, warden) = simulate(
+      only: [],
+      () => tasks.all(
+        () => send("ranger", "PASS p1 {evening} 2 visit T1"),
+        () => send("warden", "PASS p1 {evening} 2 visit {plate}"),
+      ),
+    )
+
+    expect [ranger, warden].sorted() == [if plate == "T1" { "OK" } else { "ERR stale" }, "OK"]
+    expect events().size == 1
   })
 }
 

@@ -1,6 +1,7 @@
 // Parses the lines that clients send. README.md describes them.
 import time
 import ./access { Role }
+import ./passes { EntryCount, PassId, Terms }
 import ./plates { Plate }
 import ./readings { Departure, Sighting }
 import ./rejection { Rejection }
@@ -18,6 +19,7 @@ pub type Command =
   | acknowledge(through: Int)
   | inside(after: Plate?)
   | clear(plate: Plate, entered_at: Moment?)
+  | issue(id: PassId, terms: Terms)
 
 // Parses a connection's first line into a role and a token.
 pub fn parse_hello(line: [u8]) -> (Role, Text)? {
@@ -65,6 +67,7 @@ fn parse_command(name: Str, arguments: [Str]) -> Command {
     "ACK" => :acknowledge(parse_number(only(arguments)))
     "INSIDE" => :inside(if arguments.is_empty() { none } else { parse_plate(arguments.join(" ")) })
     "CLEAR" => parse_clear(arguments)
+    "PASS" => parse_pass(arguments)
     else => fail Rejection.unknown_command
   }
 }
@@ -110,6 +113,22 @@ fn parse_clear(arguments: [Str]) -> Command {
   } else {
     :clear(parse_plate(arguments.join(" ")), none)
   }
+}
+
+fn parse_pass(arguments: [Str]) -> Command {
+  [id, until, entries, note, _, ..] = arguments else fail Rejection.bad_arguments
+  :issue(parse_id(id), Terms {
+    until: parse_time(until),
+    entries: parse_entries(entries),
+    note: parse_id(note),
+    plate: parse_plate(arguments[4..].join(" ")),
+  })
+}
+
+fn parse_entries(word: Str) -> EntryCount? {
+  if word.equals_no_case_ascii("any") { return none }
+  count = EntryCount.of(parse_number(word)) else fail Rejection.bad_number
+  count
 }
 
 fn parse_plates(text: Str) -> PlateList {

@@ -11,12 +11,13 @@ pub type Rejection =
   | bad_number
   | bad_time
   | bad_plate
-  | bad_stay  // Checkout isn't after check-in.
+  | bad_stay   // Checkout isn't after check-in, or a pass wouldn't end within the next 72 hours.
+  | too_early  // The pass is for a plate whose window opens within 12 hours.
   | too_many_plates
   | not_inside
   | no_such_event
-  // The gate has a later revision, a different one with the same number, or for CLEAR another
-  // visit.
+  // The gate has a later revision, a different one with the same number, for CLEAR another
+  // visit, or for PASS another pass with that id.
   | stale
 
 pub fn Rejection.line(self) -> Text { "ERR {@name}" }

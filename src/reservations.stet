@@ -110,6 +110,11 @@ pub fn Reservations.decide(self, plate: Plate, now: Moment) -> EntryAnswer {
   :refused(if held.is_empty() { :no_reservation } else { :stay_over })
 }
 
+// Whether one of a plate's windows is yet to open, and will in this time or less.
+pub fn Reservations.opens_within(self, span: Duration, plate: Plate, now: Moment) -> Bool {
+  @held_by(plate).any(((_, reservation)) => now < reservation.opens() <= now + span)
+}
+
 fn Reservations.held_by(self, plate: Plate) -> List<(ReservationId, Reservation)> {
   rows = @versions.all_with_key(it => it.plate, plate).to_list()
   rows.map(((id, version)) => (id, version.reservation else panic("canceled rows aren't indexed")))

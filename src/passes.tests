@@ -1,0 +1,35 @@
+import ./reservations { Reservation, Version }
+
+const start = Moment.epoch()
+
+fn pass_for(plate: Plate, length: Duration, entries: EntryCount? = none) -> Pass {
+  terms = Terms { plate, until: start + length, entries, note: "visit" }
+  Pass { terms, issuer: "ranger", issued: start }
+}
+
+// Gives A1 a window that opens this long after `start`, 3 hours before its check-in.
+fn Reservations.book(edit self, id: ReservationId, opens_in: Duration) {
+  check_in = start + opens_in + 3h
+  reservation = Reservation { plates: ["A1"], check_in, checkout: check_in + 1h, early_arrival: 3h }
+  @update(id, Version { revision: 1, reservation })
+}
+
+test "a pass has to end in the next 72 hours, which is checked before the plate's windows" {
+  var passes = Passes(), booked = Reservations()
+  booked.book("r1", 1h)
+  expect passes.issue(booked, "p1", pass_for("A1", each(-1h, 0s, 72h + 1us))) fails :bad_stay
+  expect passes.issue(booked, "p1", pass_for("B2", each(1us, 72h)))
+}
+
+test "a pass is refused in the 12 hours before a window, whatever the plate's other ones" {
+  var passes = Passes(), booked = Reservations()
+  booked.book("a", each(-10h, -1h, 0s, 12h + 1us))
+  expect passes.issue(booked, "p1", pass_for("A1", 1h))
+
+  booked.book("b", each(1us, 12h))
+  expect passes.issue(booked, "p2", pass_for("A1", 1h)) fails :too_early
+  expect not passes.issue(booked, "p1", pass_for("A1", 1h))
+
+  booked.update("b", Version { revision: 2, reservation: none })
+  expect passes.issue(booked, "p2", pass_for("A1", 1h))
+}
