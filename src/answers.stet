@@ -2,8 +2,19 @@
 import time
 import ./reservations { ReservationId }
 
+// What a car is admitted on. An id alone doesn't say, since a pass may share a reservation's.
+pub type Basis = reservation | pass
+
+// Returns what ends each line about a visit.
+pub fn Basis.suffix(self) -> Str {
+  match self {
+    :reservation => ""
+    :pass => " pass"
+  }
+}
+
 pub type EntryAnswer =
-  | admitted(ReservationId)
+  | admitted(Basis, ReservationId)
   | repeated(ReservationId)  // This very reading was admitted a moment ago.
   | refused(Refusal)
 
@@ -31,10 +42,11 @@ pub fn ExitAnswer.line(self) -> Text {
 }
 
 pub fn EntryAnswer.line(self) -> Text {
-  claim result.starts_with("OPEN") == (self is :admitted(_) | :repeated(_))
+  claim result.starts_with("OPEN") == (self is :admitted(_, _) | :repeated(_))
 
   match self {
-    :admitted(id) => "OPEN reserved {id}"
+    :admitted(:reservation, id) => "OPEN reserved {id}"
+    :admitted(:pass, id) => "OPEN pass {id}"
     :repeated(id) => "OPEN repeat {id}"
     :refused(refusal) => "REFUSE {refusal.reason()}"
   }

@@ -1,6 +1,7 @@
 // The entries, exits and passes that the office hasn't yet acknowledged.
 import time
 import server/store
+import ./answers { Basis }
 import ./passes { Terms }
 import ./plates { Plate }
 import ./rejection { Rejection }
@@ -20,8 +21,9 @@ pub data Event {
   at: Moment,
   kind: Kind,
   plate: Plate,
-  basis_id: ReservationId?,  // This is none for a car that left with no entry on record.
-  reporter: Text,            // The name of the camera, or of the member of staff.
+  basis_id: ReservationId?,     // This is none for a car that left with no entry on record.
+  reporter: Text,               // The name of the camera, or of the member of staff.
+  basis: Basis = :reservation,  // What `basis_id` is the id of.
 }
 
 pub Event is store.Row { basis_id as "reservation" }
@@ -82,11 +84,12 @@ fn Events.check_exists(self, number: Int) {
 pub fn Event.line(self, number: Int) -> Text {
   at = time.Timestamp.of(@at.round_down(1s))
   subject = "{@plate} {@basis_id else "-"} {@reporter}"
+  visit = "{subject}{@basis.suffix()}"
   what = match @kind {
-    :entry => "entry {subject}"
-    :exit => "exit {subject}"
-    :cleared => "cleared {subject}"
-    :withdrawn => "withdrawn {subject}"
+    :entry => "entry {visit}"
+    :exit => "exit {visit}"
+    :cleared => "cleared {visit}"
+    :withdrawn => "withdrawn {visit}"
     :issued(terms) => "pass {subject} {terms.line()}"
   }
 

@@ -2,7 +2,7 @@
 // method runs as part of one saved change.
 import time
 import server/store
-import ./answers { EntryAnswer, ExitAnswer }
+import ./answers { Basis, EntryAnswer, ExitAnswer }
 import ./events { Event, Events, Kind }
 import ./passes { Pass, PassId, Passes, Terms }
 import ./plates { Plate }
@@ -13,8 +13,7 @@ import ./reservations { ReservationId, Reservations }
 const page_size = 500
 const max_exits_forgotten_at_once = 100
 
-// `basis_id` names what the car was admitted on.
-pub data Visit { basis_id: ReservationId, entry: Reading }
+pub data Visit { basis: Basis = :reservation, basis_id: ReservationId, entry: Reading }
 
 pub Visit is store.Row { basis_id as "reservation" }
 
@@ -58,13 +57,25 @@ pub fn Gate.enter(
 ) -> EntryAnswer {
   spec earlier = (old @inside).row(plate)
 
-  // A plate is admitted exactly when it's outside and has a reservation for this time.
-  claim if result is :admitted(id) {
-    earlier is none and reservations.entitles(id, plate, reading.at)
+  // A plate is admitted exactly when it's outside and has a reservation or a pass for this time.
+  claim if result is :admitted(basis, id) {
+    earlier is none and match basis {
+      :reservation => reservations.entitles(id, plate, reading.at)
+      :pass => (old @passes).entitles(id, plate, reading.at)
+    }
   }
 
+  claim every id: PassId {
+    if earlier is none and (old @passes).entitles(id, plate, reading.at) {
+      result is :admitted(_, _)
+    }
+  }
+
+  // A reservation comes first.
   claim every id: ReservationId {
-    if earlier is none and reservations.entitles(id, plate, reading.at) { result is :admitted(_) }
+    if earlier is none and reservations.entitles(id, plate, reading.at) {
+      result is :admitted(:reservation, _)
+    }
   }
 
   // The gate opens for a plate that's inside exactly when it's the reading that admitted it.
@@ -73,12 +84,13 @@ pub fn Gate.enter(
   claim if result is :repeated(id) { earlier?.basis_id == some(id) }
 
   // An admission is recorded with its reading, and nothing else is.
-  claim if result is :admitted(id) {
-    @inside.row(plate) == some(Visit { basis_id: id, entry: reading })
+  claim if result is :admitted(basis, id) {
+    @inside.row(plate) == some(Visit { basis, basis_id: id, entry: reading })
       and @events.adds_to(old @events, Event {
         at: reading.at,
         kind: :entry,
         plate,
+        basis,
         basis_id: id,
         reporter: reading.camera,
       })
@@ -94,10 +106,16 @@ pub fn Gate.enter(
     return :refused(:already_inside)
   }
 
-  answer = reservations.decide(plate, reading.at)
-  if answer is :admitted(id) {
-    @inside.insert(plate, Visit { basis_id: id, entry: reading })
-    @report(:entry, plate, id, reading)
+  var answer = reservations.decide(plate, reading.at)
+  if answer is :refused(_) and @passes.admitting(plate, reading.at) is some(id) {
+    @passes.use_entry(id)
+    answer = :admitted(:pass, id)
+  }
+
+  if answer is :admitted(basis, basis_id) {
+    visit = Visit { basis, basis_id, entry: reading }
+    @inside.insert(plate, visit)
+    @report(:entry, plate, visit, reading)
   }
 
   answer
@@ -127,6 +145,7 @@ pub fn Gate.leave(
       at: exit.at,
       kind: :exit,
       plate,
+      basis: visit?.basis else :reservation,
       basis_id: visit?.basis_id,
       reporter: received.camera,
     })
@@ -158,7 +177,7 @@ pub fn Gate.leave(
 
   if @is_repeated_exit(plate, reading) { return :recorded }
 
-  @report(:exit, plate, @inside.get(plate)?.basis_id, reading)
+  @report(:exit, plate, @inside.get(plate), reading)
   @inside.remove(plate)
   cutoff = received.at - readings.repeat_window
   _ = @recent_exits.remove_range_by(it => it.at, :before(cutoff), max_exits_forgotten_at_once)
@@ -218,6 +237,7 @@ pub fn Gate.clear(edit self, plate: Plate, entered_at: Moment?, staff: Str, now:
       at: now,
       kind: :cleared,
       plate,
+      basis: visit.basis,
       basis_id: visit.basis_id,
       reporter: staff,
     })
@@ -238,7 +258,14 @@ pub fn Gate.clear(edit self, plate: Plate, entered_at: Moment?, staff: Str, now:
     fail Rejection.stale
   }
 
-  @events.add(Event { at: now, kind: :cleared, plate, basis_id: visit.basis_id, reporter: staff })
+  @events.add(Event {
+    at: now,
+    kind: :cleared,
+    plate,
+    basis: visit.basis,
+    basis_id: visit.basis_id,
+    reporter: staff,
+  })
 
   @inside.remove(plate)
 }
@@ -251,6 +278,7 @@ pub fn Gate.withdraw_entry(edit self, plate: Plate, reading: Reading) {
       at: reading.at,
       kind: :withdrawn,
       plate,
+      basis: visit.basis,
       basis_id: visit.basis_id,
       reporter: reading.camera,
     })
@@ -263,7 +291,8 @@ pub fn Gate.withdraw_entry(edit self, plate: Plate, reading: Reading) {
 
   visit = @inside.get(plate) else return
   if visit.entry != reading { return }
-  @report(:withdrawn, plate, visit.basis_id, reading)
+  if visit.basis is :pass { @passes.give_back_entry(visit.basis_id) }
+  @report(:withdrawn, plate, visit, reading)
   @inside.remove(plate)
 }
 
@@ -282,13 +311,21 @@ pub fn Gate.issue_pass(
     at: now,
     kind: :issued(terms),
     plate: terms.plate,
+    basis: :pass,
     basis_id: id,
     reporter: staff,
   })
 }
 
-fn Gate.report(edit self, kind: Kind, plate: Plate, basis_id: ReservationId?, reading: Reading) {
-  @events.add(Event { at: reading.at, kind, plate, basis_id, reporter: reading.camera })
+fn Gate.report(edit self, kind: Kind, plate: Plate, visit: Visit?, reading: Reading) {
+  @events.add(Event {
+    at: reading.at,
+    kind,
+    plate,
+    basis: visit?.basis else :reservation,
+    basis_id: visit?.basis_id,
+    reporter: reading.camera,
+  })
 }
 
 // Returns one page of the cars that are inside, in the order of their plates.
@@ -298,5 +335,6 @@ pub fn Gate.visits(self, after: Plate?) -> List<(Plate, Visit)> {
 }
 
 pub fn Visit.line(self, plate: Plate) -> Text {
-  "{plate} {time.Timestamp.of(@entry.at.round_down(1s))} {@basis_id} {@entry.camera}"
+  at = time.Timestamp.of(@entry.at.round_down(1s))
+  "{plate} {at} {@basis_id} {@entry.camera}{@basis.suffix()}"
 }

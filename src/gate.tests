@@ -21,14 +21,14 @@ fn Gate.kinds(self) -> List<Kind> { @events.after(0).map(((_, event)) => event.k
 
 test "a resent entry gets OPEN again, and is one entry" {
   var gate = Gate()
-  expect gate.enter(booked(), "A1", north(0s, "7")) == :admitted("r1")
+  expect gate.enter(booked(), "A1", north(0s, "7")) == :admitted(:reservation, "r1")
   expect gate.enter(booked(), "A1", north(each(0s, 2m, -1s, -2m), "7")) == :repeated("r1")
   expect gate.kinds() == [:entry]
 }
 
 test "any other reading of a plate that's inside is refused" {
   var gate = Gate()
-  expect gate.enter(booked(), "A1", north(0s, "7")) == :admitted("r1")
+  expect gate.enter(booked(), "A1", north(0s, "7")) == :admitted(:reservation, "r1")
   reading = each(north(1s), north(1s, "8"), north(2m + 1us, "7"), north(-2m - 1us, "7"), Reading {
     ..north(1s, "7"),
     camera: "south",

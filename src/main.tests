@@ -879,6 +879,99 @@ test "when two of the staff use an id at once, one pass is issued" {
   })
 }
 
+test "a pass admits as often as it allows, and a resend, an exit or a clearing doesn't change that" {
+  with_server(() => {
+    issue("p1", "2", "T1")
+    expect send("north", "ENTER T1 #1") == "OPEN pass p1"
+    cut_power_and_restart()
+    expect send("north", "ENTER T1 #1") == "OPEN repeat p1"
+    expect send("north", "ENTER T1 #2") == "REFUSE already_inside"
+    expect list("ranger", "INSIDE") == ["T1 p1 north pass"]
+    expect send("south", "EXIT T1") == "OPEN recorded"
+
+    expect send("north", "ENTER T1 #3") == "OPEN pass p1"
+    expect send("ranger", "CLEAR T1") == "OK"
+    cut_power_and_restart()
+    issue("p1", "2", "T1")
+    expect send("north", "ENTER T1 #3") == "REFUSE no_reservation"
+    expect events()[1..] == [
+      "2 entry T1 p1 north pass",
+      "3 exit T1 p1 south pass",
+      "4 entry T1 p1 north pass",
+      "5 cleared T1 p1 ranger pass",
+    ]
+  })
+}
+
+test "a reservation comes before a pass with the same id, and its withdrawal gives that nothing" {
+  with_server(() => {
+    issue("r1", "1", "A1")
+    reserve("A1")
+    set_disk_fault(:slow(3s))
+    expect send("north", "ENTER A1") == "REFUSE unavailable"
+    set_disk_fault(:ok)
+    expect send("north", "ENTER A1") == "OPEN reserved r1"
+    expect send("office", "CANCEL r1 2") == "OK"
+    for expected in ["OPEN pass r1", "REFUSE no_reservation"] {
+      expect send("south", "EXIT A1") == "OPEN recorded"
+      expect send("north", "ENTER A1") == expected
+    }
+
+    expect events()[1..] == [
+      "2 entry A1 r1 north",
+      "3 withdrawn A1 r1 north",
+      "4 entry A1 r1 north",
+      "5 exit A1 r1 south",
+      "6 entry A1 r1 north pass",
+      "7 exit A1 r1 south pass",
+    ]
+  })
+}
+
+test "a reservation that arrives later doesn't affect a pass, and gives the refusal after it" {
+  with_server(() => {
+    issue("p1", "1", "A1")
+    expect send("office", "RESERVE r1 1 2027-03-01T10:00:00Z {evening} 0 A1") == "OK"
+    expect send("north", "ENTER A1") == "OPEN pass p1"
+    expect send("south", "EXIT A1") == "OPEN recorded"
+    expect send("north", "ENTER A1") == "REFUSE too_early 2027-03-01T10:00:00Z"
+    set_clock(evening)
+    expect send("north", "ENTER A1") == "REFUSE stay_over"
+  })
+}
+
+test "an entry that a failed disk refused costs its pass nothing" {
+  with_server(() => {
+    issue("p1", "1", "D1")
+    set_disk_fault(each(:full, :error, :slow(1m)))
+    for name in ["north", "south"] { expect send(name, "ENTER D1") == "REFUSE unavailable" }
+
+    set_disk_fault(:ok)
+    wait(2m)
+    cut_power_and_restart()
+    expect send("north", "ENTER D1") == "OPEN pass p1"
+    expect send("south", "EXIT D1") == "OPEN recorded"
+    expect send("north", "ENTER D1") == "REFUSE no_reservation"
+  })
+}
+
+test "a pass follows the clock, and works at once though that has just stepped back" {
+  with_server(() => {
+    reserve("A1")
+    move_clock(-30s)
+    issue("p1", "any", "T1")
+    expect send("north", "ENTER T1") == "OPEN pass p1"
+    expect send("south", "EXIT T1") == "OPEN recorded"
+
+    move_clock(-1h)
+    expect send("north", "ENTER T1") == "REFUSE no_reservation"
+    set_clock(evening)
+    expect send("north", "ENTER T1") == "REFUSE no_reservation"
+    move_clock(-1h)
+    expect send("north", "ENTER T1") == "OPEN pass p1"
+  })
+}
+
 // ## Older data
 
 // The server wrote this folder when saved/ had only its first layout.

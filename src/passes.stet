@@ -22,10 +22,25 @@ pub data Terms {
   note: Note,
 }
 
-pub data Pass { terms: Terms, issuer: Text, issued: Moment }
+pub data Pass { terms: Terms, issuer: Text, issued: Moment, entries_used: Size = 0 }
+
+fn Pass.entries_left(self) -> Int? { @terms.entries.map(entries => entries - @entries_used) }
+
+fn Pass.admits_at(self, now: Moment) -> Bool {
+  has_entry = if @entries_left() is some(left) { left > 0 } else { true }
+  has_entry and @issued.round_down(1s) <= now < @terms.until
+}
+
+data Indexes { plate: store.Index<Plate> }
+
+Indexes is store.Indexes<PassId, Pass> {
+  fn add_keys(edit self, _id: PassId, pass: Pass) { @plate.add(pass.terms.plate) }
+}
 
 // No pass is ever removed, so that a delayed message can't bring one back.
-pub type Passes { pub readonly rows: store.Table<PassId, Pass> = store.Table() }
+pub type Passes {
+  pub readonly rows: store.Table<PassId, Pass, store.InMemory, Indexes> = store.Table(),
+}
 
 pub Passes is store.Tables
 
@@ -46,6 +61,33 @@ pub fn Passes.issue(edit self, reservations: Reservations, id: PassId, pass: Pas
 
   @rows.insert(id, pass)
   true
+}
+
+// The rule in the ticket's words, apart from the code that applies it.
+pub spec fn Passes.entitles(self, id: PassId, plate: Plate, now: Moment) -> Bool {
+  @rows.row(id) is some(pass)
+    and pass.terms.plate == plate
+    and pass.issued.seconds() <= now.seconds()
+    and now < pass.terms.until
+    and if pass.terms.entries is some(allowed) { pass.entries_used < allowed } else { true }
+}
+
+// Returns the first of a plate's passes that lets it in at this time.
+pub fn Passes.admitting(self, plate: Plate, now: Moment) -> PassId? {
+  (id, _) = try @held_by(plate).first_where(((_, pass)) => pass.admits_at(now))
+  id
+}
+
+pub fn Passes.use_entry(edit self, id: PassId) {
+  if not @rows.update(id, pass => { pass.entries_used += 1 }) { panic("no pass is removed") }
+}
+
+pub fn Passes.give_back_entry(edit self, id: PassId) {
+  if not @rows.update(id, pass => { pass.entries_used -= 1 }) { panic("no pass is removed") }
+}
+
+fn Passes.held_by(self, plate: Plate) -> List<(PassId, Pass)> {
+  @rows.all_with_key(it => it.plate, plate).to_list()
 }
 
 // Returns the end of the line for a pass's event.

@@ -33,3 +33,26 @@ test "a pass is refused in the 12 hours before a window, whatever the plate's ot
   booked.update("b", Version { revision: 2, reservation: none })
   expect passes.issue(booked, "p2", pass_for("A1", 1h))
 }
+
+test "a pass admits its own plate, from the second of its issue until just before its end" {
+  var passes = Passes()
+  expect passes.issue(Reservations(), "p1", Pass { ..pass_for("A1", 1h), issued: start + 700ms })
+  expect passes.admitting("A1", start + each(0s, 1h - 1us)) == "p1"
+  expect passes.admitting("A1", start + each(-1us, 1h, 24h * 36_500)) is none
+  expect passes.admitting(each("A", "A11"), start) is none
+}
+
+test "of the passes that admit a plate, the one whose id sorts first is used" {
+  var passes = Passes()
+  for id in ["p9", "p10", "q"] {
+    expect passes.issue(Reservations(), id, pass_for("A1", 1h, 1))
+  }
+
+  expect passes.issue(Reservations(), "a", pass_for("A1", 1m))
+  for id in ["p10", "p9", "q"] {
+    expect passes.admitting("A1", start + 1m) == id
+    passes.use_entry(id)
+  }
+
+  expect passes.admitting("A1", start + 1m) is none
+}

@@ -42,7 +42,7 @@ fn record(job: Job) {
   claim before Gate.withdraw_entry(_, plate, reading) {
     plate == job.plate
       and reading == job.reading
-      and save_entry(job) returned :admitted(_)
+      and save_entry(job) returned :admitted(_, _)
       and Backlog.finish(job.ticket) returned false
   }
 
@@ -61,7 +61,7 @@ fn record(job: Job) {
       was_answered = Backlog.finish(job.ticket, :entry(answer))
 
       // The camera has refused this car already, so it isn't inside after all.
-      if answer is :admitted(_) and not was_answered {
+      if answer is :admitted(_, _) and not was_answered {
         _ = keep_trying(gate => gate.withdraw_entry(job.plate, job.reading))
       }
     }

@@ -90,9 +90,9 @@ pub spec fn Reservations.entitles(self, id: ReservationId, plate: Plate, now: Mo
 
 // Whether a plate's reservations let it in at this time.
 pub fn Reservations.decide(self, plate: Plate, now: Moment) -> EntryAnswer {
-  claim if result is :admitted(id) { @entitles(id, plate, now) }
+  claim if result is :admitted(basis, id) { basis is :reservation and @entitles(id, plate, now) }
   claim every id: ReservationId {
-    if @entitles(id, plate, now) { result is :admitted(_) }
+    if @entitles(id, plate, now) { result is :admitted(_, _) }
   }
 
   claim result is not :repeated(_)
@@ -102,7 +102,7 @@ pub fn Reservations.decide(self, plate: Plate, now: Moment) -> EntryAnswer {
 
   held = @held_by(plate)
   if held.first_where(((_, reservation)) => reservation.admits_at(now)) is some((id, _)) {
-    return :admitted(id)
+    return :admitted(:reservation, id)
   }
 
   openings = held.map(((_, reservation)) => reservation.opens())

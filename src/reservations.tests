@@ -16,7 +16,8 @@ test "each of a guest's plates gets in from the start of the early window until 
   saved.book("r1", 15, 35, 2h)
   plate: Plate = each("CAR", "TRAILER")
   expect saved.decide(plate, hour(13) - 1us) == :refused(:too_early(hour(13)))
-  expect saved.decide(plate, each(hour(13), hour(15), hour(35) - 1us)) == :admitted("r1")
+  expect saved.decide(plate, each(hour(13), hour(15), hour(35) - 1us))
+    == :admitted(:reservation, "r1")
   expect saved.decide(plate, hour(35)) == :refused(:stay_over)
   expect saved.decide("CA", hour(15)) == :refused(:no_reservation)
 }
@@ -26,7 +27,7 @@ test "between stays, a guest is told when the next window opens" {
   saved.book("past", 10, 20, 0s)
   saved.book("a", 50, 60, 0s)
   saved.book("b", 55, 70, 10h)
-  expect saved.decide("CAR", hour(15)) == :admitted("past")
+  expect saved.decide("CAR", hour(15)) == :admitted(:reservation, "past")
   expect saved.decide("CAR", hour(30)) == :refused(:too_early(hour(45)))
-  expect saved.decide("CAR", hour(46)) == :admitted("b")
+  expect saved.decide("CAR", hour(46)) == :admitted(:reservation, "b")
 }

@@ -81,13 +81,28 @@ pub State is saved_state.Stored {
       },
     )
     kept_only_guests =
-      tx.keeps_rule("a plate only enters during its reservation", only_guests_enter)
+      tx.keeps_rule("a plate only enters during its reservation or pass", only_guests_enter)
     proved require kept_only_guests
   }
 }
 
-// This shares no code with the decision that it checks.
+// These share no code with the decision that they check.
 fn State.expects(self, plate: Plate, visit: Visit) -> Bool {
+  match visit.basis {
+    :reservation => @has_reservation_for(plate, visit)
+    :pass => @has_pass_for(plate, visit)
+  }
+}
+
+fn State.has_pass_for(self, plate: Plate, visit: Visit) -> Bool {
+  pass = @gate.passes.rows.get(visit.basis_id) else return false
+  if pass.terms.entries is some(allowed) and pass.entries_used >= allowed { return false }
+  pass.terms.plate == plate
+    and pass.issued.seconds() <= visit.entry.at.seconds()
+    and visit.entry.at < pass.terms.until
+}
+
+fn State.has_reservation_for(self, plate: Plate, visit: Visit) -> Bool {
   reservation = @reservations.versions.get(visit.basis_id)?.reservation else return false
   reservation.plates.has(plate)
     and reservation.check_in - visit.entry.at <= reservation.early_arrival

@@ -14,7 +14,8 @@ fn entered_at(camera: Str) -> State {
   }
 
   state.reservations.update("r1", Version { revision: 1, reservation })
-  expect state.gate.enter(state.reservations, "A1", seen_by(camera)) == :admitted("r1")
+  expect state.gate.enter(state.reservations, "A1", seen_by(camera))
+    == :admitted(:reservation, "r1")
   state
 }
 
@@ -113,5 +114,5 @@ test "a plate can't enter unless the saved reservation is for that plate and tim
   before.reservations.update("r1", Version { revision: 1, reservation })
   after = State { ..copy before, gate: entered_at("north").gate }
   expect broken_rule(before, after)
-    == if is_allowed { none } else { some("a plate only enters during its reservation") }
+    == if is_allowed { none } else { some("a plate only enters during its reservation or pass") }
 }

@@ -128,7 +128,7 @@ fn respond(client: Client, line: [u8]) -> Text {
     or any lanes.enter(camera, seen) returned answer {
       camera == client
         and protocol.parse(line) returned :enter(seen)
-        and answer is :admitted(_) | :repeated(_)
+        and answer is :admitted(_, _) | :repeated(_)
     }
 
   claim every lanes.enter(_, _) returned answer { result == answer.line() }
