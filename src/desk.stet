@@ -69,7 +69,7 @@ fn run(errand: Errand) -> Answer {
   claim before State.rules(was, now, _) {
     match client.role {
       :office => identical(now.gate.inside, was.gate.inside)
-        and now.gate.events.last_number == was.gate.events.last_number
+        and (command is :revoke(_) or now.gate.events.last_number == was.gate.events.last_number)
       :staff => identical(now.reservations, was.reservations)
       :camera => false  // Its readings are saved by the recorder.
     }
@@ -125,6 +125,14 @@ fn run(errand: Errand) -> Answer {
       // After the clock steps back, `tx.now` is ahead of the readings that the pass has to admit.
       database.change(rules.no_caller(), (state, _) => {
         state.gate.issue_pass(state.reservations, id, terms, errand.client.name, Clock.now())
+      })
+
+      :done
+    }
+    :revoke(id) => {
+      database.change(rules.no_caller(), (state, tx) => {
+        tx.allow_when_full()
+        state.gate.revoke_pass(id, errand.client.name, tx.now)
       })
 
       :done

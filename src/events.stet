@@ -16,13 +16,14 @@ pub type Kind =
   | cleared        // Staff recorded an exit that no camera had.
   | withdrawn      // The entry before it was saved too late, so the gate didn't open.
   | issued(Terms)  // Staff issued a pass.
+  | revoked        // Staff or the office ended a pass.
 
 pub data Event {
   at: Moment,
   kind: Kind,
   plate: Plate,
   basis_id: ReservationId?,     // This is none for a car that left with no entry on record.
-  reporter: Text,               // The name of the camera, or of the member of staff.
+  reporter: Text,               // The name of the camera, the member of staff or the office.
   basis: Basis = :reservation,  // What `basis_id` is the id of.
 }
 
@@ -91,6 +92,7 @@ pub fn Event.line(self, number: Int) -> Text {
     :cleared => "cleared {visit}"
     :withdrawn => "withdrawn {visit}"
     :issued(terms) => "pass {subject} {terms.line()}"
+    :revoked => "revoked {subject}"
   }
 
   "{number} {at} {what}"

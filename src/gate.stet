@@ -317,6 +317,19 @@ pub fn Gate.issue_pass(
   })
 }
 
+// A car that's inside on the pass stays inside. A repeat changes nothing.
+pub fn Gate.revoke_pass(edit self, id: PassId, revoker: Str, now: Moment) {
+  plate = @passes.revoke(id) else return
+  @events.add(Event {
+    at: now,
+    kind: :revoked,
+    plate,
+    basis: :pass,
+    basis_id: id,
+    reporter: revoker,
+  })
+}
+
 fn Gate.report(edit self, kind: Kind, plate: Plate, visit: Visit?, reading: Reading) {
   @events.add(Event {
     at: reading.at,

@@ -972,6 +972,51 @@ test "a pass follows the clock, and works at once though that has just stepped b
   })
 }
 
+test "staff or the office revoke a pass for good, which ends no visit and no reservation" {
+  revoker = each("ranger", "office")
+  with_server(() => {
+    reserve("A1")
+    expect send(revoker, "REVOKE r1") == "ERR no_such_pass"
+    issue("r1", "any", "T1")
+    expect send("north", "ENTER T1 #1") == "OPEN pass r1"
+    expect send("north", "REVOKE r1") == "ERR forbidden"
+    for name in [revoker, "office", "ranger"] { expect send(name, "REVOKE r1") == "OK" }
+
+    cut_power_and_restart()
+    expect send("north", "ENTER T1 #1") == "OPEN repeat r1"
+    expect send("south", "EXIT T1") == "OPEN recorded"
+    issue("r1", "any", "T1")
+    expect send("north", "ENTER T1 #1") == "REFUSE no_reservation"
+    expect send("north", "ENTER A1") == "OPEN reserved r1"
+    expect events()[2..]
+      == ["3 revoked T1 r1 {revoker}", "4 exit T1 r1 south pass", "5 entry A1 r1 north"]
+  })
+}
+
+test "a pass that's revoked after its end stays so when the clock is set back" {
+  with_server(() => {
+    issue("p1", "any", "T1")
+    set_clock(evening)
+    expect send("ranger", "REVOKE p1") == "OK"
+    move_clock(-1h)
+    expect send("north", "ENTER T1") == "REFUSE no_reservation"
+    expect events()[1..] == ["2 revoked T1 p1 ranger"]
+  })
+}
+
+test "a pass that's revoked while its entry is being withdrawn stays revoked" {
+  with_server(() => {
+    issue("p1", "1", "T1")
+    set_disk_fault(:slow(3s))
+    expect send("north", "ENTER T1") == "REFUSE unavailable"
+    set_disk_fault(:ok)
+    expect send("office", "REVOKE p1") == "OK"
+    expect send("north", "ENTER T1") == "REFUSE no_reservation"
+    expect events()[1..]
+      == ["2 entry T1 p1 north pass", "3 revoked T1 p1 office", "4 withdrawn T1 p1 north pass"]
+  })
+}
+
 // ## Older data
 
 // The server wrote this folder when saved/ had only its first layout.

@@ -22,13 +22,22 @@ pub data Terms {
   note: Note,
 }
 
-pub data Pass { terms: Terms, issuer: Text, issued: Moment, entries_used: Size = 0 }
+pub data Pass {
+  terms: Terms,
+  issuer: Text,
+  issued: Moment,
+  entries_used: Size = 0,
+  is_revoked: Bool = false,
+}
 
 fn Pass.entries_left(self) -> Int? { @terms.entries.map(entries => entries - @entries_used) }
 
+// Such a pass may have no entries left.
+fn Pass.is_current(self, now: Moment) -> Bool { not @is_revoked and now < @terms.until }
+
 fn Pass.admits_at(self, now: Moment) -> Bool {
   has_entry = if @entries_left() is some(left) { left > 0 } else { true }
-  has_entry and @issued.round_down(1s) <= now < @terms.until
+  has_entry and @is_current(now) and @issued.round_down(1s) <= now
 }
 
 data Indexes { plate: store.Index<Plate> }
@@ -63,10 +72,19 @@ pub fn Passes.issue(edit self, reservations: Reservations, id: PassId, pass: Pas
   true
 }
 
+// Returns the pass's plate, or none if it was revoked already.
+pub fn Passes.revoke(edit self, id: PassId) -> Plate? {
+  pass = @rows.get(id) else fail Rejection.no_such_pass
+  if pass.is_revoked { return none }
+  @rows.put(id, Pass { ..pass, is_revoked: true })
+  pass.terms.plate
+}
+
 // The rule in the ticket's words, apart from the code that applies it.
 pub spec fn Passes.entitles(self, id: PassId, plate: Plate, now: Moment) -> Bool {
   @rows.row(id) is some(pass)
     and pass.terms.plate == plate
+    and not pass.is_revoked
     and pass.issued.seconds() <= now.seconds()
     and now < pass.terms.until
     and if pass.terms.entries is some(allowed) { pass.entries_used < allowed } else { true }

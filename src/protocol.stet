@@ -20,6 +20,7 @@ pub type Command =
   | inside(after: Plate?)
   | clear(plate: Plate, entered_at: Moment?)
   | issue(id: PassId, terms: Terms)
+  | revoke(id: PassId)
 
 // Parses a connection's first line into a role and a token.
 pub fn parse_hello(line: [u8]) -> (Role, Text)? {
@@ -68,6 +69,7 @@ fn parse_command(name: Str, arguments: [Str]) -> Command {
     "INSIDE" => :inside(if arguments.is_empty() { none } else { parse_plate(arguments.join(" ")) })
     "CLEAR" => parse_clear(arguments)
     "PASS" => parse_pass(arguments)
+    "REVOKE" => :revoke(parse_id(only(arguments)))
     else => fail Rejection.unknown_command
   }
 }

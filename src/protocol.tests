@@ -78,6 +78,12 @@ test "a malformed pass is rejected, with the first thing that's wrong" {
   }
 }
 
+test "a revocation has just an id" {
+  expect parse("revoke p1") == :command(:revoke("p1"))
+  expect parse(each("REVOKE", "REVOKE p1 p2")) fails :bad_arguments
+  expect parse("REVOKE -") fails :bad_id
+}
+
 test "no line makes the parser panic" (line: List<u8>) {
   _ = parse_hello(line)
   _ = parse_exit(line)

@@ -16,6 +16,7 @@ pub type Rejection =
   | too_many_plates
   | not_inside
   | no_such_event
+  | no_such_pass
   // The gate has a later revision, a different one with the same number, for CLEAR another
   // visit, or for PASS another pass with that id.
   | stale

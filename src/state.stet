@@ -98,6 +98,7 @@ fn State.has_pass_for(self, plate: Plate, visit: Visit) -> Bool {
   pass = @gate.passes.rows.get(visit.basis_id) else return false
   if pass.terms.entries is some(allowed) and pass.entries_used >= allowed { return false }
   pass.terms.plate == plate
+    and not pass.is_revoked
     and pass.issued.seconds() <= visit.entry.at.seconds()
     and visit.entry.at < pass.terms.until
 }
