@@ -46,7 +46,7 @@ pub fn Role.may(self, request: Request) -> Bool {
     :ping => true
     :enter(_) => self is :camera
     :command(:update(_, _) | :events(_) | :acknowledge(_)) => self is :office
-    :command(:inside(_) | :revoke(_)) => self is :office | :staff
+    :command(:inside(_) | :revoke(_) | :passes(_) | :overdue(_)) => self is :office | :staff
     :command(:clear(_, _) | :issue(_, _)) => self is :staff
   }
 }

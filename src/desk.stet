@@ -137,6 +137,15 @@ fn run(errand: Errand) -> Answer {
 
       :done
     }
+    :passes(after) => {
+      page = database.state().gate.passes.current(after, Clock.now())
+      :listing(page.map(((id, pass)) => pass.line(id)))
+    }
+    :overdue(after) => {
+      state = database.state()
+      page = state.gate.overdue(state.reservations, after, Clock.now())
+      :listing(page.map(((plate, visit)) => visit.line(plate)))
+    }
   }
 }
 

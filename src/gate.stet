@@ -347,6 +347,24 @@ pub fn Gate.visits(self, after: Plate?) -> List<(Plate, Visit)> {
   walk.limit(page_size).to_list()
 }
 
+// Returns one page of the cars inside that no reservation or pass covers now.
+pub fn Gate.overdue(
+  self,
+  reservations: Reservations,
+  after: Plate?,
+  now: Moment,
+) -> List<(Plate, Visit)> {
+  var page = List<(Plate, Visit)>()
+  for row in @inside.all().after(after) {
+    plate = row.key()
+    if reservations.decide(plate, now) is :admitted(_, _) or @passes.covers(plate, now) { continue }
+    page.push((plate, row.value()))
+    if page.size == page_size { break }
+  }
+
+  page
+}
+
 pub fn Visit.line(self, plate: Plate) -> Text {
   at = time.Timestamp.of(@entry.at.round_down(1s))
   "{plate} {at} {@basis_id} {@entry.camera}{@basis.suffix()}"

@@ -121,3 +121,20 @@ test "a withdrawal only ends the visit that its reading began, and only once" {
   expect not gate.inside.has("A1")
   expect gate.kinds() == [:entry, :withdrawn]
 }
+
+test "a page of overdue cars is full, however many that are covered come among them" {
+  var gate = Gate(), overdue = List<Plate>()
+  for number in 0..2 * (page_size + 2) {
+    plate: Plate = number.zero_pad(4)
+    until = Moment.epoch() + if number % 2 == 0 { 2h } else { 1h }
+    terms = Terms { plate, until, entries: 1, note: "visit" }
+    gate.issue_pass(Reservations(), "{number}", terms, "ranger", Moment.epoch())
+    expect gate.enter(Reservations(), plate, north(0s)) == :admitted(:pass, "{number}")
+    if number % 2 == 1 { overdue.push(plate) }
+  }
+
+  now = Moment.epoch() + 1h
+  expect gate.overdue(Reservations(), none, now).map(row => row.0) == overdue[..page_size]
+  expect gate.overdue(Reservations(), overdue[page_size - 1], now).map(row => row.0)
+    == overdue[page_size..]
+}

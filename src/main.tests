@@ -1017,6 +1017,46 @@ test "a pass that's revoked while its entry is being withdrawn stays revoked" {
   })
 }
 
+test "staff and the office see the passes that haven't ended or been revoked" {
+  asker = each("ranger", "office")
+  with_server(() => {
+    for (id, entries) in [("p3", "any"), ("p2", "5"), ("p1", "1")] { issue(id, entries, "T1") }
+    expect send("north", "ENTER T1") == "OPEN pass p1"
+    expect send("ranger", "REVOKE p2") == "OK"
+    last = "p3 T1 {evening} any ranger visit"
+    expect send(asker, "PASSES") == "OK 2\np1 T1 {evening} 0 ranger visit\n{last}"
+    for id in ["p1", "p25"] { expect send(asker, "PASSES {id}") == "OK 1\n{last}" }
+    expect send("north", "PASSES") == "ERR forbidden"
+
+    set_clock(evening)
+    expect send(asker, "PASSES") == "OK 0"
+  })
+}
+
+test "a car is overdue while nothing covers it, whatever it came in on" {
+  asker = each("ranger", "office")
+  with_server(() => {
+    reserve("A1,B2")
+    issue("p1", "1", "T1")
+    for plate in ["A1", "B2"] { expect send("north", "ENTER {plate}") == "OPEN reserved r1" }
+    expect send("north", "ENTER T1") == "OPEN pass p1"
+    expect send(asker, "OVERDUE") == "OK 0"
+
+    expect send("office", "CANCEL r1 2") == "OK"
+    issue("p2", "1", "B2")
+    expect list(asker, "OVERDUE") == ["A1 r1 north"]
+
+    expect send("office", "RESERVE r2 1 2027-03-01T20:00:00Z 2027-03-01T21:00:00Z 60 T1") == "OK"
+    set_clock(evening)
+    expect list(asker, "OVERDUE a-1") == ["B2 r1 north", "T1 p1 north pass"]
+    move_clock(1h)
+    expect list(asker, "OVERDUE B2").is_empty()
+    move_clock(2h)
+    expect list(asker, "OVERDUE B2") == ["T1 p1 north pass"]
+    expect send("north", "OVERDUE") == "ERR forbidden"
+  })
+}
+
 // ## Older data
 
 // The server wrote this folder when saved/ had only its first layout.

@@ -5,6 +5,7 @@ import ./plates { Plate }
 import ./rejection { Rejection }
 import ./reservations { ReservationId, Reservations }
 
+const page_size = 500
 const max_length = 72h
 const min_time_before_window = 12h
 
@@ -104,8 +105,30 @@ pub fn Passes.give_back_entry(edit self, id: PassId) {
   if not @rows.update(id, pass => { pass.entries_used -= 1 }) { panic("no pass is removed") }
 }
 
+// Whether a plate has a pass that `current` would list.
+pub fn Passes.covers(self, plate: Plate, now: Moment) -> Bool {
+  @held_by(plate).any(((_, pass)) => pass.is_current(now))
+}
+
+// Returns one page of the passes that have neither ended nor been revoked, in the order of their
+// ids.
+pub fn Passes.current(self, after: PassId?, now: Moment) -> List<(PassId, Pass)> {
+  var page = List<(PassId, Pass)>()
+  for row in @rows.all().after(after) {
+    if row.value().is_current(now) { page.push((row.key(), row.value())) }
+    if page.size == page_size { break }
+  }
+
+  page
+}
+
 fn Passes.held_by(self, plate: Plate) -> List<(PassId, Pass)> {
   @rows.all_with_key(it => it.plate, plate).to_list()
+}
+
+pub fn Pass.line(self, id: PassId) -> Text {
+  left = shown_count(@entries_left())
+  "{id} {@terms.plate} {@terms.shown_until()} {left} {@issuer} {@terms.note}"
 }
 
 // Returns the end of the line for a pass's event.

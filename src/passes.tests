@@ -56,3 +56,16 @@ test "of the passes that admit a plate, the one whose id sorts first is used" {
 
   expect passes.admitting("A1", start + 1m) is none
 }
+
+test "a page of passes is full, however many that have ended come among them" {
+  var passes = Passes(), current = List<PassId>()
+  for number in 0..2 * (page_size + 2) {
+    id: PassId = number.zero_pad(4)
+    expect passes.issue(Reservations(), id, pass_for("A1", if number % 2 == 0 { 1h } else { 2h }))
+    if number % 2 == 1 { current.push(id) }
+  }
+
+  expect passes.current(none, start + 1h).map(row => row.0) == current[..page_size]
+  expect passes.current(current[page_size - 1], start + 1h).map(row => row.0)
+    == current[page_size..]
+}

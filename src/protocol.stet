@@ -21,6 +21,8 @@ pub type Command =
   | clear(plate: Plate, entered_at: Moment?)
   | issue(id: PassId, terms: Terms)
   | revoke(id: PassId)
+  | passes(after: PassId?)
+  | overdue(after: Plate?)
 
 // Parses a connection's first line into a role and a token.
 pub fn parse_hello(line: [u8]) -> (Role, Text)? {
@@ -66,10 +68,12 @@ fn parse_command(name: Str, arguments: [Str]) -> Command {
     "CANCEL" => parse_cancel(arguments)
     "EVENTS" => :events(if arguments.is_empty() { 0 } else { parse_number(only(arguments)) })
     "ACK" => :acknowledge(parse_number(only(arguments)))
-    "INSIDE" => :inside(if arguments.is_empty() { none } else { parse_plate(arguments.join(" ")) })
+    "INSIDE" => :inside(parse_optional_plate(arguments))
     "CLEAR" => parse_clear(arguments)
     "PASS" => parse_pass(arguments)
     "REVOKE" => :revoke(parse_id(only(arguments)))
+    "PASSES" => :passes(if arguments.is_empty() { none } else { parse_id(only(arguments)) })
+    "OVERDUE" => :overdue(parse_optional_plate(arguments))
     else => fail Rejection.unknown_command
   }
 }
@@ -137,6 +141,10 @@ fn parse_plates(text: Str) -> PlateList {
   var found = List<Plate>()
   for spelling in text.split(',') { found.push_unique(parse_plate(spelling)) }
   PlateList.of(found) else fail Rejection.too_many_plates
+}
+
+fn parse_optional_plate(words: [Str]) -> Plate? {
+  if words.is_empty() { none } else { parse_plate(words.join(" ")) }
 }
 
 fn parse_plate(text: Str) -> Plate { plates.parse(text) else fail Rejection.bad_plate }

@@ -84,6 +84,15 @@ test "a revocation has just an id" {
   expect parse("REVOKE -") fails :bad_id
 }
 
+test "the listings of passes and overdue cars may say where to start" {
+  expect parse("PASSES") == :command(:passes(none)) and parse("OVERDUE") == :command(:overdue(none))
+  expect parse("PASSES p1") == :command(:passes("p1"))
+  expect parse("OVERDUE a 1") == :command(:overdue("A1"))
+  expect parse("PASSES p1 p2") fails :bad_arguments
+  expect parse("PASSES -") fails :bad_id
+  expect parse("OVERDUE A?") fails :bad_plate
+}
+
 test "no line makes the parser panic" (line: List<u8>) {
   _ = parse_hello(line)
   _ = parse_exit(line)
