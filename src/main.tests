@@ -1057,6 +1057,166 @@ test "a car is overdue while nothing covers it, whatever it came in on" {
   })
 }
 
+// ## A day of passes
+
+// Writes out each word such as 09:00:00 as that time on 2027-06-02.
+fn dated(line: Str) -> Text {
+  line.words()
+    .map(word => if word.count(":") == 2 and word.size == 8 {
+      "2027-06-02T{word}Z"
+    } else {
+      "{word}"
+    })
+    .join(" ")
+}
+
+fn gets(connection: Str, line: Str, reply: Str) {
+  expect send(connection, dated(line)) == dated(reply)
+}
+
+fn lists(connection: Str, line: Str, rows: List<Text>) {
+  expect send(connection, line) == (["OK {rows.size}"] + rows.map(dated)).join("\n")
+}
+
+fn admit_a_walk_in() {
+  set_clock(dated("09:00:00"))
+  gets("north", "ENTER W1", "REFUSE no_reservation")
+  gets("ranger", "PASS p1 18:00:00 any walk-in w-1", "OK")
+  gets("north", "ENTER W1 #1", "OPEN pass p1")
+  gets("north", "ENTER W1 #1", "OPEN repeat p1")
+  gets("north", "ENTER W1", "REFUSE already_inside")
+  lists("ranger", "INSIDE", ["W1 09:00:00 p1 north pass"])
+  lists("office", "EVENTS", [
+    "1 09:00:00 pass W1 p1 ranger 18:00:00 any walk-in",
+    "2 09:00:00 entry W1 p1 north pass",
+  ])
+}
+
+fn admit_the_propane_truck_twice() {
+  set_clock(dated("09:30:00"))
+  gets("ranger", "PASS p2 12:00:00 2 propane T1", "OK")
+  gets("north", "ENTER T1 #2", "OPEN pass p2")
+  gets("north", "ENTER T1 #2", "OPEN repeat p2")
+  lists("ranger", "PASSES", [
+    "p1 W1 18:00:00 any ranger walk-in",
+    "p2 T1 12:00:00 1 ranger propane",
+  ])
+  gets("south", "EXIT T1", "OPEN recorded")
+  lists("office", "EVENTS 4", ["5 09:30:00 exit T1 p2 south pass"])
+
+  set_clock(dated("09:40:00"))
+  gets("north", "ENTER T1", "OPEN pass p2")
+  gets("ranger", "CLEAR T1", "OK")
+  cut_power_and_restart()
+  gets("ranger", "PASS p2 12:00:00 2 propane T1", "OK")
+  lists("office", "EVENTS 7", [])
+  gets("north", "ENTER T1", "REFUSE no_reservation")
+  gets("ranger", "PASS p2 12:00:00 3 propane T1", "ERR stale")
+  lists("ranger", "PASSES p1", ["p2 T1 12:00:00 0 ranger propane"])
+}
+
+fn allow_a_late_checkout() {
+  set_clock(dated("10:00:00"))
+  gets("ranger", "PASS p3 14:00:00 1 late-checkout L1", "OK")
+  gets("north", "ENTER L1", "OPEN reserved r5")
+  lists("office", "EVENTS 8", ["9 10:00:00 entry L1 r5 north"])
+  gets("south", "EXIT L1", "OPEN recorded")
+
+  set_clock(dated("11:00:00"))
+  gets("north", "ENTER L1", "OPEN pass p3")
+  lists("ranger", "OVERDUE", [])
+}
+
+fn refuse_an_early_arrival() {
+  gets("ranger", "PASS p4 12:00:00 any visit G1", "ERR too_early")
+  gets("north", "ENTER G1", "REFUSE too_early 13:00:00")
+  gets("ranger", "PASS p4 12:00:00 any visit H1", "OK")
+
+  set_clock(dated("11:00:01"))
+  gets("ranger", "PASS p4 12:00:00 any visit H1", "OK")
+  gets("ranger", "PASS p5 12:00:00 any visit H1", "ERR too_early")
+
+  set_clock(dated("11:59:59"))
+  gets("north", "ENTER H1", "OPEN pass p4")
+  gets("south", "EXIT H1", "OPEN recorded")
+  set_clock(dated("12:00:00"))
+  gets("north", "ENTER H1", "REFUSE too_early 23:00:01")
+}
+
+fn revoke_the_walk_in() {
+  set_clock(dated("13:00:00"))
+  for _ in 0..2 { gets("office", "REVOKE p1", "OK") }
+  lists("office", "EVENTS 14", ["15 13:00:00 revoked W1 p1 office"])
+  lists("ranger", "OVERDUE", ["W1 09:00:00 p1 north pass"])
+  gets("south", "EXIT W1", "OPEN recorded")
+  gets("ranger", "PASS p1 18:00:00 any walk-in w-1", "OK")
+  gets("north", "ENTER W1", "REFUSE no_reservation")
+  gets("office", "REVOKE r4", "ERR no_such_pass")
+}
+
+fn cover_an_overstay_with_a_reservation() {
+  set_clock(dated("14:00:00"))
+  lists("ranger", "PASSES", [])
+  lists("ranger", "OVERDUE", ["L1 11:00:00 p3 north pass"])
+  gets("office", "RESERVE p3 1 12:00:00 20:00:00 0 L1", "OK")
+  lists("ranger", "OVERDUE", [])
+  lists("ranger", "INSIDE", ["L1 11:00:00 p3 north pass"])
+  gets("office", "CANCEL p3 2", "OK")
+  lists("ranger", "OVERDUE", ["L1 11:00:00 p3 north pass"])
+}
+
+fn reject_bad_passes() {
+  for until in ["14:00:00", "2027-06-05T14:00:01Z"] {
+    gets("ranger", "PASS p6 {until} 1 delivery D1", "ERR bad_stay")
+  }
+
+  latest = "2027-06-05T14:00:00Z"
+  gets("ranger", "PASS p6 {latest} 1 delivery D1", "OK")
+  for entries in [0, 100] {
+    gets("ranger", "PASS p7 {latest} {entries} delivery D1", "ERR bad_number")
+  }
+
+  gets("ranger", "PASS p7 {latest} 1 delivery D?1", "ERR bad_plate")
+  gets("ranger", "PASS p7 {latest} 1 delivery", "ERR bad_arguments")
+  for name in ["office", "north"] {
+    gets(name, "PASS p7 {latest} 1 delivery D1", "ERR forbidden")
+  }
+
+  for line in ["REVOKE p6", "PASSES", "OVERDUE"] { gets("north", line, "ERR forbidden") }
+}
+
+fn give_back_a_withdrawn_entry() {
+  set_clock(dated("15:00:00"))
+  set_disk_fault(:slow(3s))
+  gets("north", "ENTER D1", "REFUSE unavailable")
+  wait(10s)
+  lists("office", "EVENTS 17", [
+    "18 15:00:00 entry D1 p6 north pass",
+    "19 15:00:00 withdrawn D1 p6 north pass",
+  ])
+
+  set_disk_fault(:ok)
+  gets("north", "ENTER D1", "OPEN pass p6")
+  gets("south", "EXIT D1", "OPEN recorded")
+  gets("north", "ENTER D1", "REFUSE no_reservation")
+}
+
+test "a day of passes" {
+  with_server(() => {
+    gets("office", "RESERVE r4 1 15:00:00 2027-06-04T11:00:00Z 120 G1", "OK")
+    gets("office", "RESERVE r5 1 2027-06-01T15:00:00Z 11:00:00 0 L1", "OK")
+    gets("office", "RESERVE r6 1 23:00:01 2027-06-04T11:00:00Z 0 H1", "OK")
+    admit_a_walk_in()
+    admit_the_propane_truck_twice()
+    allow_a_late_checkout()
+    refuse_an_early_arrival()
+    revoke_the_walk_in()
+    cover_an_overstay_with_a_reservation()
+    reject_bad_passes()
+    give_back_a_withdrawn_entry()
+  })
+}
+
 // ## Older data
 
 // The server wrote this folder when saved/ had only its first layout.
