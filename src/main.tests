@@ -1355,16 +1355,19 @@ test "whatever fails, an acknowledgment doesn't remove an entry that's made at t
 
 // ## A model
 // This follows README.md's rules with plain lists, and shares no code with the server. Its times
-// are whole hours from 09:00, and all the other steps together take under a minute.
+// are whole hours from 09:00, and all the other steps together take under 2 minutes.
 
 type Car = a | b
-type Booking = first | second
+type Booking = first | second  // Passes have these ids too.
 type Few = Int where 0 <= it <= 2
 
 type Step =
   | reserve(booking: Booking, revision: Few, car: Car, check_in: Few, length: Few, early: Few)
   | cancel(booking: Booking, revision: Few)
+  | issue(booking: Booking, car: Car, length: Few, entries: Few)  // 0 entries stands for any.
+  | revoke(Booking)
   | enter(Car)
+  | enter_while_stalled(Car)
   | exit(Car)
   | clear(Car)
   | collect
@@ -1376,11 +1379,14 @@ type Steps = List<Step> where it.size <= 30
 
 data Stay { car: Car, opens: Int, ends: Int }
 data Told { revision: Int, line: Text, stay: Stay? }
+data Issued { line: Text, stay: Stay, left: Int?, is_revoked: Bool = false }
+data Stop { id: Text, is_on_pass: Bool }
 
 type Model {
   hour: Int = 0,
   told: Map<Text, Told> = Map(),
-  inside: Map<Text, Text> = Map(),     // From a plate to its booking.
+  passes: Map<Text, Issued> = Map(),
+  inside: Map<Text, Stop> = Map(),     // From a plate to what it came in on.
   last_exits: Map<Text, Int> = Map(),  // From a plate to an hour.
   events: List<Text> = [],
   collected: Size = 0,
@@ -1402,6 +1408,87 @@ fn Model.tell(edit self, booking: Booking, told: Told) {
 
 fn Model.note(edit self, text: Str) { @events.push("{@events.size + 1} {text}") }
 
+fn Stop.words(self, reporter: Str) -> Text {
+  "{@id} {reporter}{if @is_on_pass { " pass" } else { "" }}"
+}
+
+fn count_word(entries: Int?) -> Text { entries.map(count => "{count}") else "any" }
+
+fn Model.stays_of(self, car: Car) -> List<Stay> {
+  @told.values().filter_map(told => told.stay).filter(stay => stay.car == car)
+}
+
+fn Model.issue(edit self, id: Str, car: Car, length: Few, entries: Int?) {
+  stay = Stay { car, opens: @hour, ends: @hour + length }
+  terms = "{clock_time(stay.ends)} {count_word(entries)} visit"
+  line = "PASS {id} {terms} {car.name}"
+  reply = send("ranger", line)
+  if @passes.get(id) is some(known) {
+    expect reply == if known.line == line { "OK" } else { "ERR stale" }
+  } else if length == 0 {
+    expect reply == "ERR bad_stay"
+  } else if @stays_of(car).any(booked => 0 < booked.opens - @hour <= 12) {
+    expect reply == "ERR too_early"
+  } else {
+    expect reply == "OK"
+    @passes[id] = Issued { line, stay, left: entries }
+    @note("pass {plate_of(car)} {id} ranger {terms}")
+  }
+}
+
+fn Model.revoke(edit self, id: Str) {
+  expect send("office", "REVOKE {id}") == if @passes.has(id) { "OK" } else { "ERR no_such_pass" }
+  pass = @passes.get(id) else return
+  if not pass.is_revoked { @note("revoked {plate_of(pass.stay.car)} {id} office") }
+  @passes[id] = Issued { ..pass, is_revoked: true }
+}
+
+fn Model.listed_passes(self) -> List<(Text, Issued)> {
+  @passes
+    .map((id, pass) => (id, pass))
+    .filter(((_, pass)) => not pass.is_revoked and @hour < pass.stay.ends)
+    .sorted_by(row => row.0)
+}
+
+fn Model.check_listings(self) {
+  listed = @listed_passes()
+  lists(
+    "ranger",
+    "PASSES",
+    listed.map(
+      ((
+        id,
+        pass,
+      )) => "{id} {plate_of(pass.stay.car)} {clock_time(pass.stay.ends)} {count_word(pass.left)} ranger visit"
+    ),
+  )
+
+  var overdue = List<Text>()
+  for car in Car.all {
+    stop = @inside.get(plate_of(car)) else continue
+    is_covered = @stays_of(car).any(stay => stay.opens <= @hour < stay.ends)
+      or listed.any(((_, pass)) => pass.stay.car == car)
+    if not is_covered { overdue.push("{plate_of(car)} {stop.words("north")}") }
+  }
+
+  expect list("ranger", "OVERDUE") == overdue
+}
+
+// Only an entry that would be admitted has to wait for the disk, and it leaves just its events.
+fn Model.enter_while_stalled(edit self, car: Car) {
+  set_disk_fault(:slow(2.5s))
+  reply = send("north", "ENTER {car.name}")
+  set_disk_fault(:ok)
+  wait(1s)
+
+  var admitted = copy self
+  answer = admitted.enter(car)
+  expect reply == if answer.starts_with("OPEN") { "REFUSE unavailable" } else { answer }
+  if answer.starts_with("OPEN") and admitted.inside.get(plate_of(car)) is some(stop) {
+    for kind in ["entry", "withdrawn"] { @note("{kind} {plate_of(car)} {stop.words("north")}") }
+  }
+}
+
 fn Model.enter(edit self, car: Car) -> Text {
   plate = plate_of(car)
   if @inside.has(plate) { return "REFUSE already_inside" }
@@ -1415,10 +1502,18 @@ fn Model.enter(edit self, car: Car) -> Text {
     } else if @hour >= stay.ends {
       has_stayed = true
     } else {
-      @inside[plate] = booking.name
+      @inside[plate] = Stop { id: booking.name, is_on_pass: false }
       @note("entry {plate} {booking.name} north")
       return "OPEN reserved {booking.name}"
     }
+  }
+
+  for (id, pass) in @listed_passes() {
+    if pass.stay.car != car or @hour < pass.stay.opens or pass.left == some(0) { continue }
+    @passes[id] = Issued { ..pass, left: pass.left.map(left => left - 1) }
+    @inside[plate] = Stop { id, is_on_pass: true }
+    @note("entry {plate} {id} north pass")
+    return "OPEN pass {id}"
   }
 
   if openings.min() is some(hour) { return "REFUSE too_early {clock_time(hour)}" }
@@ -1436,13 +1531,17 @@ fn Model.try_step(edit self, step: Step) {
     }
     :cancel(booking, revision) =>
       @tell(booking, Told { revision, line: "CANCEL {booking.name} {revision}", stay: none })
+    :issue(booking, car, length, entries) =>
+      @issue(booking.name, car, length, if entries == 0 { none } else { some(entries) })
+    :revoke(booking) => @revoke(booking.name)
     :enter(car) => expect send("north", "ENTER {car.name}") == @enter(car)
+    :enter_while_stalled(car) => @enter_while_stalled(car)
     :exit(car) => {
       expect send("south", "EXIT {car.name}") == "OPEN recorded"
       plate = plate_of(car)
-      booking = @inside.swap_remove(plate)
-      if booking is not none or @last_exits.get(plate) != some(@hour) {
-        @note("exit {plate} {booking else "-"} south")
+      stop = @inside.swap_remove(plate)
+      if stop is not none or @last_exits.get(plate) != some(@hour) {
+        @note("exit {plate} {stop?.words("south") else "- south"}")
         now = @hour
         @last_exits.retain((_, hour) => hour >= now)
         @last_exits[plate] = now
@@ -1450,9 +1549,9 @@ fn Model.try_step(edit self, step: Step) {
     }
     :clear(car) => {
       reply = send("ranger", "CLEAR {car.name}")
-      booking = @inside.swap_remove(plate_of(car))
-      expect reply == if booking is none { "ERR not_inside" } else { "OK" }
-      if booking is some(id) { @note("cleared {plate_of(car)} {id} ranger") }
+      stop = @inside.swap_remove(plate_of(car))
+      expect reply == if stop is none { "ERR not_inside" } else { "OK" }
+      if stop is some(ended) { @note("cleared {plate_of(car)} {ended.words("ranger")}") }
     }
     :collect => {
       expect events() == @events[@collected..]
@@ -1476,7 +1575,12 @@ test "the server agrees with a plain model" (steps: Steps) {
   with_server(() => {
     var model = Model {}
     model.try_step(:reserve(:first, 0, :a, 1, 1, 1))  // so that short runs have entries too
-    for step in steps { model.try_step(step) }
+    model.try_step(:issue(:first, :b, 2, 2))
+    for step in steps {
+      model.try_step(step)
+      model.check_listings()
+    }
+
     model.try_step(:collect)
   })
 }
