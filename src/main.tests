@@ -1353,6 +1353,65 @@ test "whatever fails, an acknowledgment doesn't remove an entry that's made at t
   })
 }
 
+test "whatever fails, a pass that got OK is kept, and a resend issues it just once" {
+  with_server(() => {
+    reply = simulate(() => send("ranger", "PASS p1 {evening} 1 visit T1"))
+    reconnect()
+    if reply != "OK" { issue("p1", "1", "T1") }
+
+    cut_power_and_restart()
+    expect send("north", "ENTER T1") == "OPEN pass p1"
+    expect events() == ["1 pass T1 p1 ranger {evening} 1 visit", "2 entry T1 p1 north pass"]
+  })
+}
+
+test "whatever fails, a pass for one entry that two cameras race for admits just once" {
+  with_server(() => {
+    issue("p1", "1", "T1")
+    cameras = ["north", "south"]
+    replies = simulate(() => tasks.map(cameras, name => send(name, "ENTER T1 #1")))
+    expect replies.count(reply => reply.starts_with("OPEN")) <= 1
+    reconnect()
+
+    resent = cameras.map(name => send(name, "ENTER T1 #1")).sorted()
+    expect resent[0] is "OPEN pass p1" | "OPEN repeat p1"
+    expect resent[1] == "REFUSE already_inside"
+    if replies.has("OPEN pass p1") { expect resent[0] == "OPEN repeat p1" }
+
+    expect send("south", "EXIT T1") == "OPEN recorded"
+    cut_power_and_restart()
+    expect send("north", "ENTER T1") == "REFUSE no_reservation"
+  })
+}
+
+test "whatever fails, a revocation that got OK is kept, and no entry is saved after it" {
+  with_server(() => {
+    issue("p1", "any", "T1")
+    (reply, _) =
+      simulate(() => tasks.all(() => send("office", "REVOKE p1"), () => send("north", "ENTER T1")))
+    reconnect()
+    if reply != "OK" { expect send("office", "REVOKE p1") == "OK" }
+
+    cut_power_and_restart()
+    kinds = events().map(event => "{event.words().list()[1]}").filter(kind => kind != "withdrawn")
+    expect kinds == ["pass", "revoked"] or kinds == ["pass", "entry", "revoked"]
+    expect send("south", "EXIT T1") == "OPEN recorded"
+    expect send("north", "ENTER T1") == "REFUSE no_reservation"
+  })
+}
+
+test "a copy of a pass or a revocation doesn't get OK while the first is still unsaved" {
+  line = each("PASS p2 {evening} 1 visit T1", "REVOKE p1")
+  with_server(() => {
+    issue("p1", "1", "T1")
+    sign_in_warden()
+    set_disk_fault(:slow(5s))
+    for name in ["ranger", "warden"] { expect write_bytes(name, "{line}\n", 1s).bytes().is_empty() }
+    for name in ["ranger", "warden"] { expect write_bytes(name, "", 10s).bytes() == "OK\n" }
+    expect events().size == 2
+  })
+}
+
 // ## A model
 // This follows README.md's rules with plain lists, and shares no code with the server. Its times
 // are whole hours from 09:00, and all the other steps together take under 2 minutes.
