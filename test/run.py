@@ -1,12 +1,12 @@
 #!/usr/bin/env python3
 # Runs the built server on real sockets and a real disk: a busy season with the office away, a kill,
-# and the ways that starting can fail. The test runner sets PROGRAM and PORT.
+# passes, and the ways that starting can fail. The test runner sets PROGRAM and PORT.
 import atexit
 import os
 import socket
 import subprocess
 from concurrent.futures import ThreadPoolExecutor
-from datetime import datetime, timezone
+from datetime import datetime, timedelta, timezone
 
 PORT = int(os.environ["PORT"])
 GUESTS = int(os.environ.get("GUESTS", 6_000))  # Their events take two batches to acknowledge.
@@ -87,6 +87,20 @@ def leave(camera, guest):
     check(camera.ask(f"EXIT {plate(guest)} {given}").split()[0], "OPEN")
 
 
+def issue(staff, guest):
+    start = f"PASS {guest:064} {until} 99 {'n' * 64} "
+    check(staff.ask(start + plate(guest, "PASS").ljust(2048 - len(start), "-")), "OK")
+
+
+def enter_on_pass(camera, guest):
+    check(camera.ask(f"ENTER {plate(guest, 'PASS')}"), f"OPEN pass {guest:064}")
+
+
+def revoke_odd(office, guest):
+    if guest % 2:
+        check(office.ask(f"REVOKE {guest:064}"), "OK")
+
+
 server = start()
 check(launch(port=PORT + 1).wait(60), 3)  # The data is in use.
 check(launch(data="other").wait(60), 1)  # The port is in use.
@@ -114,5 +128,20 @@ for kind, rows in [("entry", events[:GUESTS]), ("exit", events[GUESTS:])]:
 check(office.ask(f"ACK {2 * GUESTS}"), "OK")
 check(office.ask("EVENTS"), "OK 0")
 check(office.ask("INSIDE"), "OK 0")
+
+until = (datetime.now(timezone.utc) + timedelta(hours=71)).strftime("%Y-%m-%dT%H:%M:%SZ")
+for_each_guest("staff", issue, CONNECTIONS)
+for_each_guest("camera", enter_on_pass, 4)
+for_each_guest("office", revoke_odd, CONNECTIONS)
+server.kill()
+server.wait()
+
+server = start()
+staff = Client("staff")
+check(staff.read_all_pages("PASSES"),
+      [[f"{guest:064}", plate(guest, "PASS"), until, "98", "staff", "n" * 64]
+       for guest in range(0, GUESTS, 2)])
+check([row[0] for row in staff.read_all_pages("OVERDUE")],
+      sorted(plate(guest, "PASS") for guest in range(1, GUESTS, 2)))
 server.terminate()
 check(server.wait(60), 0)
