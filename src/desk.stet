@@ -1,5 +1,6 @@
 // Carries out the office's and staff's commands. A connection's task sends one here and waits for
 // its answer, since only this core may use the disk.
+import cores
 import error
 import server/mailbox
 import server/rules
@@ -143,7 +144,11 @@ fn run(errand: Errand) -> Answer {
     }
     :overdue(after) => {
       state = database.state()
-      page = state.gate.overdue(state.reservations, after, Clock.now())
+      now = Clock.now()
+
+      // This may look at every car that's inside, and the recorder has to go on meanwhile.
+      page = cores.compute(() => state.gate.overdue(state.reservations, after, now))
+        else return :unavailable
       :listing(page.map(((plate, visit)) => visit.line(plate)))
     }
   }
