@@ -76,6 +76,16 @@ fn run(errand: Errand) -> Answer {
     }
   }
 
+  // Only staff's PASS makes a pass, and only REVOKE alters one.
+  claim before State.rules(was, now, _) {
+    match command {
+      :issue(_, _) => client.role is :staff and identical(now.gate.inside, was.gate.inside)
+      :revoke(_) => identical(now.reservations, was.reservations)
+        and identical(now.gate.inside, was.gate.inside)
+      else => identical(now.gate.passes, was.gate.passes)
+    }
+  }
+
   // Nothing but the office's ACK lets an event be removed.
   claim before State.rules(was, now, _) {
     now.gate.events.acknowledged == was.gate.events.acknowledged
@@ -89,12 +99,23 @@ fn run(errand: Errand) -> Answer {
     command == :clear(plate, entered_at) and staff == client.name
   }
 
+  claim before Gate.issue_pass(_, _, id, terms, staff, now) {
+    command == :issue(id, terms) and staff == client.name and Clock.now returned now
+  }
+
+  claim before Gate.revoke_pass(_, id, revoker, _) {
+    command == :revoke(id) and revoker == client.name
+  }
+
   // None of them is confirmed unless it was saved.
-  claim if succeeds and command is :update(_, _) | :acknowledge(_) | :clear(_, _) {
+  claim if succeeds
+      and command is :update(_, _) | :acknowledge(_) | :clear(_, _) | :issue(_, _) | :revoke(_) {
     saved_state.Database.change returned _
       and (Reservations.update returned _
         or Events.acknowledge returned true
-        or Gate.clear returned _)
+        or Gate.clear returned _
+        or Gate.issue_pass returned _
+        or Gate.revoke_pass returned _)
   }
 
   match errand.command {

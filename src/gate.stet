@@ -78,6 +78,13 @@ pub fn Gate.enter(
     }
   }
 
+  // An entry on a pass uses one of its entries, and nothing else does.
+  claim if result is :admitted(:pass, id) {
+    @passes.counts_entries(old @passes, id, 1)
+  } else {
+    identical(@passes, old @passes)
+  }
+
   // The gate opens for a plate that's inside exactly when it's the reading that admitted it.
   claim (result is :repeated(_))
     == (earlier is some(visit) and is_same_reading(visit.entry, reading))
@@ -152,6 +159,7 @@ pub fn Gate.leave(
   }
 
   claim @inside.differs_only_at(old @inside, plate)
+  claim identical(@passes, old @passes)
 
   // A car that came in a second or more after this one left is still inside.
   claim if usable is some(left) and visit is some(present) {
@@ -247,6 +255,7 @@ pub fn Gate.clear(edit self, plate: Plate, entered_at: Moment?, staff: Str, now:
 
   claim @inside.differs_only_at(old @inside, plate)
   claim identical(@recent_exits, old @recent_exits) and identical(@timed_exits, old @timed_exits)
+  claim identical(@passes, old @passes)
 
   // A car that came in a second or more after the named visit began is still inside.
   claim if entered_at is some(named) and (old @inside).row(plate) is some(present) {
@@ -272,6 +281,15 @@ pub fn Gate.clear(edit self, plate: Plate, entered_at: Moment?, staff: Str, now:
 
 // Takes back an entry that was saved too late for the gate to open.
 pub fn Gate.withdraw_entry(edit self, plate: Plate, reading: Reading) {
+  // A pass gets back the entry that this reading used, and no other.
+  claim if (old @inside).row(plate) is some(visit)
+      and visit.entry == reading
+      and visit.basis is :pass {
+    @passes.counts_entries(old @passes, visit.basis_id, -1)
+  } else {
+    identical(@passes, old @passes)
+  }
+
   // It only ends the visit that this very reading began.
   claim if (old @inside).row(plate) is some(visit) and visit.entry == reading {
     not @inside.has(plate) and @events.adds_to(old @events, Event {
@@ -305,6 +323,37 @@ pub fn Gate.issue_pass(
   staff: Str,
   now: Moment,
 ) {
+  spec earlier = (old @passes).rows.row(id)
+  spec is_early = any booking: ReservationId {
+    reservations.time_to_window(booking, terms.plate, now) is some(wait)
+      and 0 < wait <= 12h.micros()
+  }
+
+  claim succeeds
+    == if earlier is some(known) {
+      known.terms == terms
+    } else {
+      0 < terms.until.micros() - now.micros() <= 72h.micros() and not is_early
+    }
+
+  // The office is told of a new pass as it's saved, and nothing else changes.
+  claim if succeeds and earlier is none {
+    @passes.rows.row(id)
+        == some(Pass { terms, issuer: staff, issued: now, entries_used: 0, is_revoked: false })
+      and @events.adds_to(old @events, Event {
+        at: now,
+        kind: :issued(terms),
+        plate: terms.plate,
+        basis: :pass,
+        basis_id: id,
+        reporter: staff,
+      })
+  } else {
+    identical(self, old self)
+  }
+
+  claim @passes.rows.differs_only_at((old @passes).rows, id) and identical(@inside, old @inside)
+
   is_new = @passes.issue(reservations, id, Pass { terms, issuer: staff, issued: now })
   if not is_new { return }
   @events.add(Event {
@@ -319,6 +368,28 @@ pub fn Gate.issue_pass(
 
 // A car that's inside on the pass stays inside. A repeat changes nothing.
 pub fn Gate.revoke_pass(edit self, id: PassId, revoker: Str, now: Moment) {
+  claim succeeds == (old @passes).rows.has(id)
+  claim if (old @passes).rows.row(id) is some(pass) and not pass.is_revoked {
+    @passes.rows.row(id) == some(Pass { ..pass, is_revoked: true })
+      and @events.adds_to(old @events, Event {
+        at: now,
+        kind: :revoked,
+        plate: pass.terms.plate,
+        basis: :pass,
+        basis_id: id,
+        reporter: revoker,
+      })
+  } else {
+    identical(self, old self)
+  }
+
+  claim @passes.rows.differs_only_at((old @passes).rows, id) and identical(@inside, old @inside)
+
+  // Whatever the clock says later, it lets nobody in.
+  claim every car: Plate {
+    every at: Moment { not @passes.entitles(id, car, at) }
+  }
+
   plate = @passes.revoke(id) else return
   @events.add(Event {
     at: now,

@@ -24,6 +24,8 @@ claim never uses Gate.enter except [recorder.record]
 claim never uses Gate.leave except [recorder.record]
 claim never uses Gate.withdraw_entry except [recorder.record]
 claim never uses Gate.clear except [desk.run]
+claim never uses Gate.issue_pass except [desk.run]
+claim never uses Gate.revoke_pass except [desk.run]
 claim never uses State.rules except [desk.run, recorder.record]
 claim never uses desk.run except [desk.answer]
 claim never uses desk.answer except [desk.serve]

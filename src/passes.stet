@@ -91,6 +91,15 @@ pub spec fn Passes.entitles(self, id: PassId, plate: Plate, now: Moment) -> Bool
     and if pass.terms.entries is some(allowed) { pass.entries_used < allowed } else { true }
 }
 
+// Whether these are the earlier passes, but with this many more entries used on one of them.
+pub spec fn Passes.counts_entries(self, earlier: Passes, id: PassId, more: Int) -> Bool {
+  @rows.differs_only_at(earlier.rows, id)
+    and earlier.rows.row(id) is some(was)
+    and @rows.row(id) is some(pass)
+    and pass.entries_used == was.entries_used + more
+    and Pass { ..pass, entries_used: was.entries_used } == was
+}
+
 // Returns the first of a plate's passes that lets it in at this time.
 pub fn Passes.admitting(self, plate: Plate, now: Moment) -> PassId? {
   (id, _) = try @held_by(plate).first_where(((_, pass)) => pass.admits_at(now))

@@ -110,6 +110,18 @@ pub fn Reservations.decide(self, plate: Plate, now: Moment) -> EntryAnswer {
   :refused(if held.is_empty() { :no_reservation } else { :stay_over })
 }
 
+// How long it is until a reservation's window opens for a plate, in microseconds.
+pub spec fn Reservations.time_to_window(
+  self,
+  id: ReservationId,
+  plate: Plate,
+  now: Moment,
+) -> Int? {
+  reservation = try @versions.row(id)?.reservation
+  if not reservation.plates.has(plate) { return none }
+  reservation.check_in.micros() - reservation.early_arrival.micros() - now.micros()
+}
+
 // Whether one of a plate's windows is yet to open, and will in this time or less.
 pub fn Reservations.opens_within(self, span: Duration, plate: Plate, now: Moment) -> Bool {
   @held_by(plate).any(((_, reservation)) => now < reservation.opens() <= now + span)

@@ -154,7 +154,10 @@ fn run(client: Client, request: Request) -> Text {
   }
 
   claim if succeeds and request is :enter(_) { client.role is :camera }
-  claim if succeeds and request is :command(:clear(_, _)) { client.role is :staff }
+  claim if succeeds and request is :command(:clear(_, _) | :issue(_, _)) { client.role is :staff }
+  claim if succeeds and request is :command(:revoke(_) | :passes(_) | :overdue(_)) {
+    client.role is :office | :staff
+  }
 
   // The desk gets just this client's command.
   claim before desk.ask(errand) {
