@@ -1,7 +1,9 @@
 // All that the gate saves, and the rules that every change to it has to follow.
 import server/saved_state
 import server/store
+import ./events { Kind }
 import ./gate { Gate, Visit }
+import ./passes { Pass }
 import ./plates { Plate }
 import ./reservations { Reservations }
 
@@ -83,7 +85,47 @@ pub State is saved_state.Stored {
     kept_only_guests =
       tx.keeps_rule("a plate only enters during its reservation or pass", only_guests_enter)
     proved require kept_only_guests
+
+    passes = after.gate.passes.rows
+    passes_before = before.gate.passes.rows
+    entries_are_counted = after.gate.inside.all_changes(
+      before.gate.inside,
+      (_, _, new_visit) => if new_visit is some(visit) and visit.basis is :pass {
+        passes_before.get(visit.basis_id) is some(was)
+          and passes.get(visit.basis_id) is some(pass)
+          and pass.entries_used - was.entries_used == 1
+      } else {
+        true
+      },
+    )
+    kept_count = tx.keeps_rule("each entry on a pass is counted", entries_are_counted)
+    proved require kept_count
+
+    passes_follow_events = passes.all_changes(
+      passes_before,
+      (id, old_pass, new_pass) => new_pass is some(pass)
+        and log.last_number > last_before
+        and log.rows.get(log.last_number) is some(event)
+        and event.basis is :pass
+        and event.basis_id == some(id)
+        and explains(event.kind, old_pass, pass),
+    )
+    kept_passes = tx.keeps_rule("a pass only changes as its new event says", passes_follow_events)
+    proved require kept_passes
   }
+}
+
+// Whether an event of this kind accounts for all that has happened to its pass.
+fn explains(kind: Kind, earlier: Pass?, pass: Pass) -> Bool {
+  was = earlier else return kind == :issued(pass.terms) and pass.entries_used == 0
+  more_used = pass.entries_used - was.entries_used
+  Pass { ..was, entries_used: pass.entries_used, is_revoked: pass.is_revoked } == pass
+    and match kind {
+      :entry => more_used == 1 and pass.is_revoked == was.is_revoked
+      :withdrawn => more_used == -1 and pass.is_revoked == was.is_revoked
+      :revoked => more_used == 0 and pass.is_revoked
+      :issued(_) | :exit | :cleared => false
+    }
 }
 
 // These share no code with the decision that they check.

@@ -1,4 +1,5 @@
 // These tests break each rule in `State.rules` on purpose, which the server never does.
+import ./passes { Terms }
 import ./readings { Reading }
 import ./reservations { Reservation, Version }
 
@@ -115,4 +116,106 @@ test "a plate can't enter unless the saved reservation is for that plate and tim
   after = State { ..copy before, gate: entered_at("north").gate }
   expect broken_rule(before, after)
     == if is_allowed { none } else { some("a plate only enters during its reservation or pass") }
+}
+
+const one_entry = Terms { plate: "T1", until: Moment.epoch() + 1h, entries: 1, note: "visit" }
+
+fn with_pass(terms: Terms, issued: Moment = Moment.epoch()) -> State {
+  var state = State {}
+  state.gate.issue_pass(Reservations(), "p1", terms, "ranger", issued)
+  state
+}
+
+fn State.admit_on_pass(edit self) {
+  expect @gate.enter(Reservations(), "T1", seen_by("north")) == :admitted(:pass, "p1")
+}
+
+// Returns a gate that has let T1 in on p1, with an event that follows these.
+fn entry_after(before: State) -> State {
+  var after = with_pass(one_entry)
+  after.gate.events = copy before.gate.events
+  after.admit_on_pass()
+  after
+}
+
+test "a plate can't enter unless the saved pass is for that plate and time, with an entry left" {
+  now = Moment.epoch()
+  var revoked = with_pass(one_entry), used_up = with_pass(one_entry)
+  revoked.gate.revoke_pass("p1", "office", now)
+  used_up.admit_on_pass()
+  _ = used_up.gate.leave("T1", seen_by("south"))
+  expect broken_rule(with_pass(one_entry), entry_after(with_pass(one_entry))) is none
+
+  befores = [
+    State {},
+    revoked,
+    used_up,
+    with_pass(Terms { ..one_entry, plate: "T2" }),
+    with_pass(Terms { ..one_entry, until: now }, now - 1h),
+    with_pass(one_entry, now + 1s),
+  ]
+
+  for before in befores {
+    expect broken_rule(before, entry_after(before))
+      == "a plate only enters during its reservation or pass"
+  }
+}
+
+test "an entry on a pass can't go uncounted" {
+  var before = with_pass(Terms { ..one_entry, entries: 2 })
+  before.admit_on_pass()
+  _ = before.gate.leave("T1", seen_by("south"))
+  expect broken_rule(before, entry_after(before)) == "each entry on a pass is counted"
+}
+
+test "a pass can't be issued, altered, revoked, restored or lost without the event for that" {
+  issued = with_pass(one_entry)
+  var revoked = copy issued, used_up = copy issued
+  revoked.gate.revoke_pass("p1", "office", Moment.epoch())
+  used_up.admit_on_pass()
+  _ = used_up.gate.leave("T1", seen_by("south"))
+  expect broken_rule(State {}, issued) is none and broken_rule(issued, revoked) is none
+
+  changes = [
+    (State {}, copy issued),
+    (copy issued, with_pass(Terms { ..one_entry, entries: 2 })),
+    (copy issued, copy revoked),
+    (copy revoked, copy issued),
+    (used_up, copy issued),
+    (copy issued, State {}),
+  ]
+
+  for (before, changed) in changes {
+    var after = copy changed
+    after.gate.events = copy before.gate.events
+    if each(false, true) { _ = after.gate.leave("B2", seen_by("south")) }
+    expect broken_rule(before, after) == "a pass only changes as its new event says"
+  }
+}
+
+test "an event about a pass doesn't account for any other change to it" {
+  was = Pass {
+    terms: one_entry,
+    issuer: "ranger",
+    issued: Moment.epoch(),
+    entries_used: 1,
+    is_revoked: true,
+  }
+
+  expect explains(:withdrawn, was, Pass { ..was, entries_used: 0 })
+  for kind in [Kind.issued(one_entry), :entry, :exit, :cleared, :revoked] {
+    expect not explains(kind, was, Pass { ..was, entries_used: 0 })
+  }
+
+  expect not explains(:withdrawn, was, Pass { ..was, entries_used: 0, is_revoked: false })
+  expect not explains(:entry, was, Pass {
+    ..was,
+    entries_used: 2,
+    terms: Terms { ..one_entry, entries: 2 },
+  })
+
+  expect not explains(:issued(Terms { ..one_entry, plate: "T2" }), none, Pass {
+    ..was,
+    entries_used: 0,
+  })
 }
