@@ -1,20 +1,23 @@
 # Notes
 
 ## Open questions
-- **Does a pass follow the clock when that's set back?** It does, as a reservation's window does. It admits only from the second in which it was issued, and one that had ended works again if the clock goes back into its time. Otherwise a clock that ran fast for a moment would end every pass for good. A revoked pass never works again.
-- **Does a resent reading still get `OPEN repeat` once its pass has ended or been revoked?** It does, for the usual 2 minutes, as after a cancellation. The entry was made while the pass was good, and the car is on record as inside.
+- **May the gate keep the id of what it has forgotten?** It keeps a reservation's id and revision, and a pass's id, for good, with no plate, note or time. Without them, a delayed `RESERVE` could undo a later one (rule 5), and a resent `PASS` could bring back a revoked pass (rule 9). So an id shouldn't hold a guest's name or plate.
+- **What does a copy of a forgotten `RESERVE` or `PASS` get?** `ERR stale`, and it changes nothing. With the plates gone, the gate can't tell it from a different message, and `OK` would confirm something that admits nobody.
+- **Should `FORGET` also drop old exits from the memory of recent exits?** It doesn't, as the ticket says. But that memory is only pruned when another exit is recorded, so the plates of the season's last cars stay in the data folder until then.
 
 ## Rules that must always hold
 1. **A guest gets in from the start of their early-arrival window until checkout, and nobody else does without a pass,** whether or not the office is connected.
 2. **A plate that has entered doesn't enter again until its exit is recorded,** even if the server restarts.
 3. **Nobody is ever kept from leaving,** whatever time the camera gives.
 4. **The office gets every entry and exit that was recorded, in order,** however long it was away.
-5. **A reservation or cancellation that the gate has confirmed isn't lost,** or undone by an older message.
+5. **A reservation or cancellation that the gate has confirmed isn't lost,** or undone by an older message, even once the office has had it forgotten.
 6. **Only the office changes reservations, and only a camera or staff can say that a car has left.**
 7. **An exit or a clearing that gives a usable time never ends a visit that began in a later second,** even across a restart.
 8. **Data that an earlier version saved opens with the same reservations, cars inside and events.**
-9. **A pass admits only its own plate, never once it has ended or been revoked, and never more often than it allows,** whatever is resent or restarted.
+9. **A pass admits only its own plate, never once it has ended or been revoked, and never more often than it allows,** whatever is resent, restarted or forgotten.
 10. **The office is told of every pass before any entry on it, and passes change no reservation.**
+11. **`FORGET` never takes away a reservation or a pass that could admit a car, now or later.**
+12. **Once `FORGET` has got `OK`, what it forgot is gone from the data folder, even after a restart,** except where something that's kept still names it.
 
 ## Other rules
 - A plate has up to 96 bytes of letters (with their accents and vowel signs) and digits, in any script. Invisible characters don't count. Look-alikes such as O and 0 are different.
@@ -30,12 +33,17 @@
 - An exit's time is one word. An `EXIT` with two times, or with any word but the tag after its time, is unreadable.
 - A time can't tell apart two visits of a plate that began in the same second.
 - An exit can repeat the plate's last exit with no time, or any of its exits that gave one, so a camera may send a whole batch again within 2 minutes.
-- Ended and canceled reservations are kept for good, so that an old message can't bring one back.
-- Passes are kept for good too, so a pass's id can never be used for another.
+- A forgotten reservation counts as canceled at its own revision, so a `CANCEL` with that revision gets `OK`.
+- A pass's id can never be used for another, even once it's forgotten.
+- `FORGET` sets no lasting limit. An ended reservation that arrives afterward is saved, and gives `REFUSE stay_over` until the next `FORGET`.
+- An `ENTER` that arrived before a `FORGET` is judged before anything is forgotten.
+- If the clock is set back, what was forgotten stays forgotten. A `FORGET` that's still at work may then stop, with `ERR unavailable`.
+- A pass follows the clock, as a window does. It admits only from the second in which it was issued, and one that had ended works again if the clock goes back into its time, unless it's revoked or forgotten.
+- A resent reading still gets `OPEN repeat` for the usual 2 minutes after its reservation or pass has ended, or been canceled, revoked or forgotten.
 - In a `PASS`, `any` may be in capitals, as a command or a role may. The first malformed word decides the error.
 - A pass's `until` counts to the microsecond, though it's shown in whole seconds. A copy has the entries that the pass was issued with, and not those that are left.
 - The 12 hours before a window are only checked as a pass is issued. They apply even while another reservation admits the plate, and a pass that's issued sooner admits it right up to the window.
-- A pass that has ended or is used up can still be revoked, with an event.
+- A pass that has ended or is used up can still be revoked, with an event, until it's forgotten.
 - A reading that's resent after its car has left or been cleared is judged afresh, so it uses another of the pass's entries.
 - The entrance stays shut when the gate can't save, since an entry that isn't saved would allow a second one.
 - While an exit is waiting for a failed disk, entries get `REFUSE unavailable`. Up to 100,000 readings wait, in memory. Beyond that an entry is refused at once. An exit beyond that, or one that's still unsaved when the server dies, is lost unless the camera sends it again. The log names each plate that got `OPEN unsaved`.
