@@ -1277,6 +1277,46 @@ test "data from before passes opens with the same reservations, cars inside and 
   })
 }
 
+// The fourth layout was the last in which nothing could be forgotten.
+const fourth_layout = embed "fourth_layout/"
+
+fn with_fourth_layout(scenario: fn()) {
+  files = [("data/state.0", fourth_layout[0].1), ("data/state.1", fourth_layout[1].1)]
+  scenarios.run(main, settings: settings, files: files, () => {
+    set_clock("2027-01-06T10:22:02Z")
+    sign_in_everyone()
+    scenario()
+  })
+}
+
+fn check_what_the_fourth_layout_keeps() {
+  saved = "2027-01-06T10:22:02Z"
+  until = "2027-01-07T11:00:00Z"
+  lists("ranger", "INSIDE", ["A1 {saved} r1 north", "T1 {saved} p1 north pass"])
+  lists("ranger", "PASSES", ["p1 T1 {until} 1 ranger propane", "p3 W1 {until} any ranger walk-in"])
+  lists("office", "EVENTS", [
+    "4 {saved} entry A1 r1 north",
+    "5 {saved} entry T1 p1 north pass",
+    "6 {saved} pass W1 p3 ranger {until} any walk-in",
+  ])
+
+  gets("north", "ENTER A1 #1", "OPEN repeat r1")
+  gets("north", "ENTER B2", "OPEN reserved r1")
+  gets("north", "ENTER VISITOR7", "REFUSE no_reservation")
+  gets("office", "RESERVE r3 1 {today} 0 D4", "ERR stale")
+}
+
+test "data from before FORGET opens with the same reservations, passes, cars inside and events" {
+  with_fourth_layout(() => {
+    check_what_the_fourth_layout_keeps()
+    gets("north", "ENTER SUMMER1", "REFUSE stay_over")
+    gets("office", "RESERVE r2 2 2026-07-01T15:00:00Z 2026-07-04T11:00:00Z 0 SUMMER1", "OK")
+    gets("ranger", "PASS p2 2027-01-07T11:00:00Z any grandmother VISITOR7", "OK")
+    gets("ranger", "REVOKE p2", "OK")
+    lists("office", "EVENTS 7", [])
+  })
+}
+
 // ## Failures
 // Each of these runs many times, with a different crash, power cut or disk fault inside `simulate`.
 
