@@ -45,7 +45,7 @@ pub fn Role.may(self, request: Request) -> Bool {
   match request {
     :ping => true
     :enter(_) => self is :camera
-    :command(:update(_, _) | :events(_) | :acknowledge(_)) => self is :office
+    :command(:update(_, _) | :events(_) | :acknowledge(_) | :forget(_)) => self is :office
     :command(:inside(_) | :revoke(_) | :passes(_) | :overdue(_)) => self is :office | :staff
     :command(:clear(_, _) | :issue(_, _)) => self is :staff
   }

@@ -10,8 +10,10 @@ import ./events { Events }
 import ./gate { Gate }
 import ./protocol { Command }
 import ./rejection { Rejection }
-import ./reservations { Reservations }
-import ./state { State, database }
+import ./reservations { ReservationId, Reservations }
+import ./state { State, database, has_come }
+
+const forgetting_batch_size = 1_000
 
 pub data Errand { client: Client, command: Command } where client.role.may(:command(command))
 
@@ -172,6 +174,7 @@ fn run(errand: Errand) -> Answer {
         else return :unavailable
       :listing(page.map(((plate, visit)) => visit.line(plate)))
     }
+    :forget(through) => forget(through)
   }
 }
 
@@ -181,5 +184,36 @@ fn acknowledge_batch(number: Int) -> Bool {
 
     tx.allow_when_full()
     state.gate.events.acknowledge(number)
+  })
+}
+
+// The recorder has to go on meanwhile, so this searches outside any change, and forgets in batches.
+fn forget(through: Moment) -> Answer {
+  if through > Clock.now() { fail Rejection.bad_time }
+
+  stays = find_forgettable(through) else return :unavailable
+  for ids in stays.chunks(forgetting_batch_size) {
+    if not forget_batch(through, state => state.reservations.forget(ids, through)) {
+      return :unavailable
+    }
+  }
+
+  // Even if nothing was found, an earlier FORGET may have been cut short before it got this far.
+  database.erase_removed_data()
+  :done
+}
+
+fn find_forgettable(through: Moment) -> List<ReservationId>? {
+  state = database.state()
+  cores.compute(() => state.reservations.ended_by(through))
+}
+
+// Returns false, and changes nothing, if the clock has been set back to before this time.
+fn forget_batch(through: Moment, make_edit: pure fn(edit State) uses nothing) -> Bool {
+  database.change(rules.no_caller(), (state, tx) => {
+    if not has_come(through, tx.now) { return false }
+    tx.allow_when_full()
+    make_edit(edit state)
+    true
   })
 }

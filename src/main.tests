@@ -2,8 +2,8 @@
 // 09:00 UTC on 2027-03-01.
 import time
 import server/scenarios {
-  checkpoint, close, kill, move_clock, power_loss, send_sigterm, set_disk_fault, start, wait,
-  write_bytes,
+  checkpoint, close, count_files_containing, kill, move_clock, power_loss, send_sigterm,
+  set_disk_fault, start, wait, write_bytes,
 }
 
 with scenarios
@@ -1214,6 +1214,84 @@ test "a day of passes" {
     cover_an_overstay_with_a_reservation()
     reject_bad_passes()
     give_back_a_withdrawn_entry()
+  })
+}
+
+// ## Forgetting
+
+const last_month = "2027-02-01T15:00:00Z 2027-02-04T11:00:00Z"
+const this_morning = "2027-03-01T09:00:00Z"
+
+fn forget(through: Str) { expect send("office", "FORGET {through}") == "OK" }
+
+fn is_on_disk(text: Str) -> Bool { count_files_containing(text) > 0 }
+
+test "only the office has a stay forgotten, which takes its plates off the disk for good" {
+  with_server(() => {
+    gets("office", "RESERVE r1 1 {last_month} 0 OLDCAR1", "OK")
+    for name in ["north", "ranger"] { gets(name, "FORGET {this_morning}", "ERR forbidden") }
+    gets("office", "FORGET 2027-03-01T09:01:00Z", "ERR bad_time")
+    forget("2027-02-04T10:59:59.999999Z")
+    gets("north", "ENTER OLDCAR1", "REFUSE stay_over")
+    expect is_on_disk("OLDCAR1")
+
+    forget("2027-02-04T11:00:00Z")
+    expect not is_on_disk("OLDCAR1")
+    cut_power_and_restart()
+    expect not is_on_disk("OLDCAR1")
+    gets("north", "ENTER OLDCAR1", "REFUSE no_reservation")
+    expect events().is_empty()
+  })
+}
+
+test "no old message brings back a forgotten stay, but its next revision does" {
+  with_server(() => {
+    gets("office", "RESERVE r1 2 {last_month} 0 OLDCAR1", "OK")
+    forget(this_morning)
+    cut_power_and_restart()
+    for old_version in ["1 {today}", "2 {today}", "2 {last_month}"] {
+      gets("office", "RESERVE r1 {old_version} 0 OLDCAR1", "ERR stale")
+    }
+
+    gets("office", "CANCEL r1 1", "ERR stale")
+    gets("office", "CANCEL r1 2", "OK")
+    gets("north", "ENTER OLDCAR1", "REFUSE no_reservation")
+    expect not is_on_disk("OLDCAR1")
+
+    gets("office", "RESERVE r1 3 {today} 0 OLDCAR1", "OK")
+    gets("north", "ENTER OLDCAR1", "OPEN reserved r1")
+  })
+}
+
+test "a cancellation still stands after a FORGET, which erases the plates that it replaced" {
+  with_server(() => {
+    reserve("OLDCAR1")
+    gets("office", "CANCEL r1 2", "OK")
+    forget(this_morning)
+    expect not is_on_disk("OLDCAR1")
+    gets("office", "RESERVE r1 1 {today} 0 OLDCAR1", "ERR stale")
+  })
+}
+
+test "an ended stay that arrives after a FORGET is kept until the next" {
+  with_server(() => {
+    forget(this_morning)
+    gets("office", "RESERVE r1 1 {last_month} 0 OLDCAR1", "OK")
+    gets("north", "ENTER OLDCAR1", "REFUSE stay_over")
+    forget(this_morning)
+    gets("north", "ENTER OLDCAR1", "REFUSE no_reservation")
+  })
+}
+
+test "FORGET goes by the clock that the cameras do, though that has just stepped back" {
+  with_server(() => {
+    checkout = "2027-03-01T09:30:00Z"
+    gets("office", "RESERVE r1 1 {this_morning} {checkout} 0 A1", "OK")
+    set_clock("2027-03-01T09:30:01Z")
+    issue("p1", "1", "T1")
+    move_clock(-30s)
+    gets("office", "FORGET {checkout}", "ERR bad_time")
+    gets("north", "ENTER A1", "OPEN reserved r1")
   })
 }
 

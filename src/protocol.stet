@@ -23,6 +23,7 @@ pub type Command =
   | revoke(id: PassId)
   | passes(after: PassId?)
   | overdue(after: Plate?)
+  | forget(through: Moment)
 
 // Parses a connection's first line into a role and a token.
 pub fn parse_hello(line: [u8]) -> (Role, Text)? {
@@ -74,6 +75,7 @@ fn parse_command(name: Str, arguments: [Str]) -> Command {
     "REVOKE" => :revoke(parse_id(only(arguments)))
     "PASSES" => :passes(if arguments.is_empty() { none } else { parse_id(only(arguments)) })
     "OVERDUE" => :overdue(parse_optional_plate(arguments))
+    "FORGET" => :forget(parse_time(only(arguments)))
     else => fail Rejection.unknown_command
   }
 }

@@ -93,6 +93,12 @@ test "the listings of passes and overdue cars may say where to start" {
   expect parse("OVERDUE A?") fails :bad_plate
 }
 
+test "FORGET has just a time, in any zone" {
+  expect parse("forget {noon}") == :command(:forget(Moment.epoch() + 12h))
+  expect parse(each("FORGET", "FORGET {noon} {noon}", "FORGET very soon")) fails :bad_arguments
+  expect parse(each("FORGET soon", "FORGET 1970-01-01T00:00:00", "FORGET @{noon}")) fails :bad_time
+}
+
 test "no line makes the parser panic" (line: List<u8>) {
   _ = parse_hello(line)
   _ = parse_exit(line)

@@ -9,7 +9,7 @@ pub type Rejection =
   | bad_arguments  // There are too many or too few.
   | bad_id
   | bad_number
-  | bad_time
+  | bad_time  // It's malformed, or for FORGET it's ahead of the gate's clock.
   | bad_plate
   | bad_stay   // Checkout isn't after check-in, or a pass wouldn't end within the next 72 hours.
   | too_early  // The pass is for a plate whose window opens within 12 hours.

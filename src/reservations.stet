@@ -21,8 +21,12 @@ fn Reservation.opens(self) -> Moment { @check_in - @early_arrival }
 fn Reservation.admits_at(self, now: Moment) -> Bool { @opens() <= now < @checkout }
 
 // What the office has said about one reservation. It raises `revision` with each change. A canceled
-// reservation is none, and its Version is kept so that a delayed message can't bring it back.
+// or forgotten one is none, and its Version is kept so that a delayed message can't bring it back.
 pub data Version { revision: Int, reservation: Reservation? }
+
+fn Version.has_ended_by(self, through: Moment) -> Bool {
+  @reservation is some(reservation) and reservation.checkout <= through
+}
 
 spec fn Version.lists(self, plate: Plate) -> Bool {
   @reservation is some(reservation) and reservation.plates.has(plate)
@@ -78,6 +82,25 @@ pub fn Reservations.update(edit self, id: ReservationId, version: Version) {
   }
 
   @versions.put(id, version)
+}
+
+// Returns the ids of the reservations whose checkout is at or before this time.
+pub fn Reservations.ended_by(self, through: Moment) -> List<ReservationId> {
+  var ids = List<ReservationId>()
+  for row in @versions.all() {
+    if row.value().has_ended_by(through) { ids.push(row.key()) }
+  }
+
+  ids
+}
+
+// Leaves just the revision of each of these, unless it has been extended since it was listed.
+pub fn Reservations.forget(edit self, ids: [ReservationId], through: Moment) {
+  for id in ids {
+    if @versions.get(id) is some(known) and known.has_ended_by(through) {
+      @versions.put(id, Version { revision: known.revision, reservation: none })
+    }
+  }
 }
 
 // The rule in the spec's words, apart from the code that applies it.

@@ -31,3 +31,24 @@ test "between stays, a guest is told when the next window opens" {
   expect saved.decide("CAR", hour(30)) == :refused(:too_early(hour(45)))
   expect saved.decide("CAR", hour(46)) == :admitted(:reservation, "b")
 }
+
+test "a stay is forgotten from its checkout on, unless it was extended after it was listed" {
+  var saved = Reservations()
+  for id in ["a", "b"] { saved.book(id, 10, 20, 0s) }
+  expect saved.ended_by(hour(20) - 1us).is_empty()
+  ended = saved.ended_by(hour(20))
+  expect ended == ["a", "b"]
+
+  longer = Reservation {
+    plates: ["CAR"],
+    check_in: hour(10),
+    checkout: hour(30),
+    early_arrival: 0s,
+  }
+
+  saved.update("b", Version { revision: 2, reservation: longer })
+  saved.forget(ended, hour(20))
+  expect saved.decide("CAR", hour(20)) == :admitted(:reservation, "b")
+  expect saved.decide("TRAILER", hour(20)) == :refused(:no_reservation)
+  expect saved.ended_by(hour(20)).is_empty()
+}

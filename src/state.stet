@@ -5,7 +5,7 @@ import ./events { Kind }
 import ./gate { Gate, Visit }
 import ./passes { Pass }
 import ./plates { Plate }
-import ./reservations { Reservations }
+import ./reservations { Reservations, Version }
 
 pub type State { pub reservations: Reservations = Reservations(), pub gate: Gate = Gate() }
 
@@ -64,14 +64,17 @@ pub State is saved_state.Stored {
       tx.keeps_rule("only events that were already saved are acknowledged", acknowledges_old_events)
     proved require kept_acknowledged
 
+    now: Moment = tx.now
     revisions_rise = after.reservations.versions.all_changes(
       before.reservations.versions,
       (_, old_version, new_version) => new_version is some(newer)
         and (old_version is none
-          or (old_version is some(older) and older.revision < newer.revision)),
+          or (old_version is some(older) and may_replace(newer, older, now))),
     )
-    kept_revisions =
-      tx.keeps_rule("a reservation only gives way to a later revision", revisions_rise)
+    kept_revisions = tx.keeps_rule(
+      "a reservation only gives way to a later revision, or is forgotten once over",
+      revisions_rise,
+    )
     proved require kept_revisions
 
     only_guests_enter = after.gate.inside.all_changes(
@@ -113,6 +116,16 @@ pub State is saved_state.Stored {
     kept_passes = tx.keeps_rule("a pass only changes as its new event says", passes_follow_events)
     proved require kept_passes
   }
+}
+
+// A change's time is in whole milliseconds.
+pub fn has_come(moment: Moment, change_time: Moment) -> Bool { moment - change_time < 1ms }
+
+fn may_replace(newer: Version, older: Version, now: Moment) -> Bool {
+  if older.revision < newer.revision { return true }
+  newer == Version { revision: older.revision, reservation: none }
+    and older.reservation is some(stay)
+    and has_come(stay.checkout, now)
 }
 
 // Whether an event of this kind accounts for all that has happened to its pass.

@@ -20,8 +20,8 @@ fn entered_at(camera: Str) -> State {
   state
 }
 
-fn broken_rule(before: State, after: State) -> Text? {
-  var tx = saved_state.fake_tx("", Moment.epoch())
+fn broken_rule(before: State, after: State, now: Moment = Moment.epoch()) -> Text? {
+  var tx = saved_state.fake_tx("", now)
   saved_state.run_rules(before, after, edit tx)
   "{(try tx.broken_rule).text()}"
 }
@@ -79,6 +79,8 @@ test "the change that adds an event can't also acknowledge one" {
   expect broken_rule(before, after) == "only events that were already saved are acknowledged"
 }
 
+const revision_rule = "a reservation only gives way to a later revision, or is forgotten once over"
+
 fn canceled(revision: Int) -> Reservations {
   var saved = Reservations()
   saved.update("r1", Version { revision, reservation: none })
@@ -92,7 +94,20 @@ test "a reservation can't be lost, or replaced unless by a later revision" {
   expect broken_rule(before, after) is none
 
   after.reservations = each(Reservations(), canceled(0), canceled(1))
-  expect broken_rule(before, after) == "a reservation only gives way to a later revision"
+  expect broken_rule(before, after) == revision_rule
+}
+
+test "a reservation can't be forgotten before its checkout, or along with its revision" {
+  checkout = Moment.epoch() + 1h
+  before = entered_at("north")
+  var after = copy before
+  after.reservations.forget(["r1"], checkout)
+  expect broken_rule(before, after, checkout) is none
+  expect broken_rule(before, after, checkout - 1ms) == revision_rule
+  expect broken_rule(after, before, checkout) == revision_rule
+
+  after.reservations = each(Reservations(), canceled(0))
+  expect broken_rule(before, after, checkout) == revision_rule
 }
 
 test "a plate can't enter unless the saved reservation is for that plate and time" {
