@@ -8,6 +8,7 @@ import server/saved_state
 import ./access { Client }
 import ./events { Events }
 import ./gate { Gate }
+import ./passes { PassId }
 import ./protocol { Command }
 import ./rejection { Rejection }
 import ./reservations { ReservationId, Reservations }
@@ -78,12 +79,13 @@ fn run(errand: Errand) -> Answer {
     }
   }
 
-  // Only staff's PASS makes a pass, and only REVOKE alters one.
+  // Only staff's PASS makes a pass, only REVOKE alters one, and only FORGET removes one.
   claim before State.rules(was, now, _) {
     match command {
       :issue(_, _) => client.role is :staff and identical(now.gate.inside, was.gate.inside)
       :revoke(_) => identical(now.reservations, was.reservations)
         and identical(now.gate.inside, was.gate.inside)
+      :forget(_) => client.role is :office
       else => identical(now.gate.passes, was.gate.passes)
     }
   }
@@ -191,9 +193,15 @@ fn acknowledge_batch(number: Int) -> Bool {
 fn forget(through: Moment) -> Answer {
   if through > Clock.now() { fail Rejection.bad_time }
 
-  stays = find_forgettable(through) else return :unavailable
+  (stays, passes) = find_forgettable(through) else return :unavailable
   for ids in stays.chunks(forgetting_batch_size) {
     if not forget_batch(through, state => state.reservations.forget(ids, through)) {
+      return :unavailable
+    }
+  }
+
+  for ids in passes.chunks(forgetting_batch_size) {
+    if not forget_batch(through, state => state.gate.forget_passes(ids, through)) {
       return :unavailable
     }
   }
@@ -203,9 +211,9 @@ fn forget(through: Moment) -> Answer {
   :done
 }
 
-fn find_forgettable(through: Moment) -> List<ReservationId>? {
+fn find_forgettable(through: Moment) -> (List<ReservationId>, List<PassId>)? {
   state = database.state()
-  cores.compute(() => state.reservations.ended_by(through))
+  cores.compute(() => (state.reservations.ended_by(through), state.gate.passes.over_by(through)))
 }
 
 // Returns false, and changes nothing, if the clock has been set back to before this time.

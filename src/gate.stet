@@ -281,10 +281,11 @@ pub fn Gate.clear(edit self, plate: Plate, entered_at: Moment?, staff: Str, now:
 
 // Takes back an entry that was saved too late for the gate to open.
 pub fn Gate.withdraw_entry(edit self, plate: Plate, reading: Reading) {
-  // A pass gets back the entry that this reading used, and no other.
+  // A pass gets back the entry that this reading used, and no other, unless it's been forgotten.
   claim if (old @inside).row(plate) is some(visit)
       and visit.entry == reading
-      and visit.basis is :pass {
+      and visit.basis is :pass
+      and (old @passes).rows.has(visit.basis_id) {
     @passes.counts_entries(old @passes, visit.basis_id, -1)
   } else {
     identical(@passes, old @passes)
@@ -333,7 +334,9 @@ pub fn Gate.issue_pass(
     == if earlier is some(known) {
       known.terms == terms
     } else {
-      0 < terms.until.micros() - now.micros() <= 72h.micros() and not is_early
+      not (old @passes).forgotten.has(id)
+        and 0 < terms.until.micros() - now.micros() <= 72h.micros()
+        and not is_early
     }
 
   // The office is told of a new pass as it's saved, and nothing else changes.
@@ -399,6 +402,11 @@ pub fn Gate.revoke_pass(edit self, id: PassId, revoker: Str, now: Moment) {
     basis_id: id,
     reporter: revoker,
   })
+}
+
+// A car that's inside on one of these stays inside, and still has its id.
+pub fn Gate.forget_passes(edit self, ids: [PassId], through: Moment) {
+  @passes.forget(ids, through)
 }
 
 fn Gate.report(edit self, kind: Kind, plate: Plate, visit: Visit?, reading: Reading) {

@@ -1295,6 +1295,80 @@ test "FORGET goes by the clock that the cameras do, though that has just stepped
   })
 }
 
+test "a revoked pass that's forgotten doesn't come back when it's resent, and its id stays taken" {
+  with_server(() => {
+    line = "PASS p1 {evening} any grandmother VISITOR7"
+    gets("ranger", line, "OK")
+    gets("ranger", "REVOKE p1", "OK")
+    gets("office", "ACK 2", "OK")
+    forget("2000-01-01T00:00:00Z")
+    cut_power_and_restart()
+
+    gets("ranger", line, "ERR stale")
+    gets("ranger", "PASS p1 {evening} 1 visit T1", "ERR stale")
+    gets("ranger", "REVOKE p1", "ERR no_such_pass")
+    gets("north", "ENTER VISITOR7", "REFUSE no_reservation")
+    expect events().is_empty() and not is_on_disk("VISITOR7") and not is_on_disk("grandmother")
+  })
+}
+
+test "a car that's inside on a forgotten pass is listed, repeated and let out as before" {
+  (reporter, line, reply, kind) = each(
+    ("south", "EXIT VISITOR7", "OPEN recorded", "exit"),
+    ("ranger", "CLEAR VISITOR7", "OK", "cleared"),
+  )
+  with_server(() => {
+    issue("p1", "any", "VISITOR7")
+    gets("north", "ENTER VISITOR7 #1", "OPEN pass p1")
+    gets("ranger", "REVOKE p1", "OK")
+    uncollected = events()
+    forget(this_morning)
+    expect events() == uncollected
+    expect list("ranger", each("INSIDE", "OVERDUE")) == ["VISITOR7 p1 north pass"]
+    gets("north", "ENTER VISITOR7 #1", "OPEN repeat p1")
+
+    gets(reporter, line, reply)
+    expect events()[3..] == ["4 {kind} VISITOR7 p1 {reporter} pass"]
+  })
+}
+
+test "an entry is withdrawn though its pass was forgotten while it was being saved" {
+  with_server(() => {
+    issue("p1", "1", "T1")
+    set_clock("2027-03-01T17:59:59Z")
+    set_disk_fault(:slow(3s))
+    expect send("north", "ENTER T1") == "REFUSE unavailable"
+    set_disk_fault(:ok)
+    forget(evening)
+    expect send("north", "ENTER T1") == "REFUSE no_reservation"
+    expect events()[1..] == ["2 entry T1 p1 north pass", "3 withdrawn T1 p1 north pass"]
+  })
+}
+
+test "the plate and note of a forgotten pass go at the first FORGET after its event has" {
+  with_server(() => {
+    gets("ranger", "PASS p1 {evening} any grandmother VISITOR7", "OK")
+    set_clock(evening)
+    forget(evening)
+    expect events() == ["1 pass VISITOR7 p1 ranger {evening} any grandmother"]
+    gets("office", "ACK 1", "OK")
+    forget(evening)
+    expect not is_on_disk("VISITOR7") and not is_on_disk("grandmother")
+  })
+}
+
+test "data from before FORGET can have its old stays and passes forgotten" {
+  with_fourth_layout(() => {
+    details = ["SUMMER1", "VISITOR7", "grandmother"]
+    expect details.all(text => is_on_disk(text))
+    forget("2027-01-06T00:00:00Z")
+    expect not details.any(text => is_on_disk(text))
+    cut_power_and_restart()
+    check_what_the_fourth_layout_keeps()
+    gets("north", "ENTER SUMMER1", "REFUSE no_reservation")
+  })
+}
+
 // ## Older data
 
 // The server wrote this folder when saved/ had only its first layout.

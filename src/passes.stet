@@ -41,15 +41,19 @@ fn Pass.admits_at(self, now: Moment) -> Bool {
   has_entry and @is_current(now) and @issued.round_down(1s) <= now
 }
 
+fn Pass.is_over_by(self, through: Moment) -> Bool { @is_revoked or @terms.until <= through }
+
 data Indexes { plate: store.Index<Plate> }
 
 Indexes is store.Indexes<PassId, Pass> {
   fn add_keys(edit self, _id: PassId, pass: Pass) { @plate.add(pass.terms.plate) }
 }
 
-// No pass is ever removed, so that a delayed message can't bring one back.
 pub type Passes {
   pub readonly rows: store.Table<PassId, Pass, store.InMemory, Indexes> = store.Table(),
+
+  // A forgotten pass leaves its id, so that a delayed message can't bring it back.
+  pub readonly forgotten: store.Table<PassId, ()> = store.Table(),
 }
 
 pub Passes is store.Tables
@@ -62,6 +66,8 @@ pub fn Passes.issue(edit self, reservations: Reservations, id: PassId, pass: Pas
     if known.terms != pass.terms { fail Rejection.stale }
     return false
   }
+
+  if @forgotten.has(id) { fail Rejection.stale }
 
   now = pass.issued
   if not (now < pass.terms.until <= now + max_length) { fail Rejection.bad_stay }
@@ -79,6 +85,26 @@ pub fn Passes.revoke(edit self, id: PassId) -> Plate? {
   if pass.is_revoked { return none }
   @rows.put(id, Pass { ..pass, is_revoked: true })
   pass.terms.plate
+}
+
+// Returns the ids of the passes that are revoked, or that end at or before this time.
+pub fn Passes.over_by(self, through: Moment) -> List<PassId> {
+  var ids = List<PassId>()
+  for row in @rows.all() {
+    if row.value().is_over_by(through) { ids.push(row.key()) }
+  }
+
+  ids
+}
+
+// Leaves just the id of each of these that's over.
+pub fn Passes.forget(edit self, ids: [PassId], through: Moment) {
+  for id in ids {
+    if @rows.get(id) is some(pass) and pass.is_over_by(through) {
+      @rows.remove(id)
+      @forgotten.put(id, ())
+    }
+  }
 }
 
 // The rule in the ticket's words, apart from the code that applies it.
@@ -107,11 +133,13 @@ pub fn Passes.admitting(self, plate: Plate, now: Moment) -> PassId? {
 }
 
 pub fn Passes.use_entry(edit self, id: PassId) {
-  if not @rows.update(id, pass => { pass.entries_used += 1 }) { panic("no pass is removed") }
+  if not @rows.update(id, pass => { pass.entries_used += 1 }) { panic("it was just found") }
 }
 
+// The pass may have been forgotten since the entry was saved.
 pub fn Passes.give_back_entry(edit self, id: PassId) {
-  if not @rows.update(id, pass => { pass.entries_used -= 1 }) { panic("no pass is removed") }
+  was_found = @rows.update(id, pass => { pass.entries_used -= 1 })
+  if not was_found and not @forgotten.has(id) { panic("a pass is only removed by forgetting it") }
 }
 
 // Whether a plate has a pass that `current` would list.

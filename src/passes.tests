@@ -69,3 +69,21 @@ test "a page of passes is full, however many that have ended come among them" {
   expect passes.current(current[page_size - 1], start + 1h).map(row => row.0)
     == current[page_size..]
 }
+
+test "a pass is forgotten from its end on, or once it's revoked, but not for being used up" {
+  var passes = Passes()
+  for id in ["revoked", "unused", "used"] {
+    expect passes.issue(Reservations(), id, pass_for("A1", 1h, 1))
+  }
+
+  passes.use_entry("used")
+  expect passes.revoke("revoked") == "A1"
+  expect passes.over_by(start + each(-24h * 36_500, 1h - 1us)) == ["revoked"]
+  all_ids = passes.over_by(start + 1h)
+  expect all_ids == ["revoked", "unused", "used"]
+
+  passes.forget(all_ids, start + 1h - 1us)
+  expect passes.rows.all().keys() == ["unused", "used"]
+  passes.forget(all_ids, start + 1h)
+  expect passes.rows.size() == 0 and passes.forgotten.all().keys() == all_ids
+}

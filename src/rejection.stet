@@ -18,7 +18,7 @@ pub type Rejection =
   | no_such_event
   | no_such_pass
   // The gate has a later revision, a different one with the same number, for CLEAR another
-  // visit, or for PASS another pass with that id.
+  // visit, or for PASS another pass with that id. What it has forgotten counts as different.
   | stale
 
 pub fn Rejection.line(self) -> Text { "ERR {@name}" }

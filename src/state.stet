@@ -106,15 +106,35 @@ pub State is saved_state.Stored {
 
     passes_follow_events = passes.all_changes(
       passes_before,
-      (id, old_pass, new_pass) => new_pass is some(pass)
-        and log.last_number > last_before
-        and log.rows.get(log.last_number) is some(event)
-        and event.basis is :pass
-        and event.basis_id == some(id)
-        and explains(event.kind, old_pass, pass),
+      (id, old_pass, new_pass) => if new_pass is some(pass) {
+        log.last_number > last_before
+          and log.rows.get(log.last_number) is some(event)
+          and event.basis is :pass
+          and event.basis_id == some(id)
+          and explains(event.kind, old_pass, pass)
+      } else {
+        old_pass is some(was) and (was.is_revoked or has_come(was.terms.until, now))
+      },
     )
-    kept_passes = tx.keeps_rule("a pass only changes as its new event says", passes_follow_events)
+    kept_passes = tx.keeps_rule(
+      "a pass only changes as its new event says, or is forgotten once over",
+      passes_follow_events,
+    )
     proved require kept_passes
+
+    forgotten = after.gate.passes.forgotten
+    ids_are_kept = forgotten.all_changes(
+      before.gate.passes.forgotten,
+      (_, old_mark, _) => old_mark is none,
+    )
+      and passes.all_changes(passes_before, (id, old_pass, new_pass) => if new_pass is none {
+        forgotten.has(id)
+      } else {
+        old_pass is not none or not forgotten.has(id)
+      })
+
+    kept_ids = tx.keeps_rule("a forgotten pass's id is kept, and never used again", ids_are_kept)
+    proved require kept_ids
   }
 }
 

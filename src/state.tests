@@ -183,6 +183,8 @@ test "an entry on a pass can't go uncounted" {
   expect broken_rule(before, entry_after(before)) == "each entry on a pass is counted"
 }
 
+const pass_rule = "a pass only changes as its new event says, or is forgotten once over"
+
 test "a pass can't be issued, altered, revoked, restored or lost without the event for that" {
   issued = with_pass(one_entry)
   var revoked = copy issued, used_up = copy issued
@@ -204,7 +206,7 @@ test "a pass can't be issued, altered, revoked, restored or lost without the eve
     var after = copy changed
     after.gate.events = copy before.gate.events
     if each(false, true) { _ = after.gate.leave("B2", seen_by("south")) }
-    expect broken_rule(before, after) == "a pass only changes as its new event says"
+    expect broken_rule(before, after) == pass_rule
   }
 }
 
@@ -233,4 +235,33 @@ test "an event about a pass doesn't account for any other change to it" {
     ..was,
     entries_used: 0,
   })
+}
+
+test "a pass can't be forgotten before its end, unless it was revoked" {
+  var before = with_pass(one_entry)
+  is_revoked = each(false, true)
+  if is_revoked { before.gate.revoke_pass("p1", "office", Moment.epoch()) }
+  var after = copy before
+  after.gate.forget_passes(["p1"], one_entry.until)
+  expect broken_rule(before, after, one_entry.until) is none
+  expect broken_rule(before, after, one_entry.until - 1ms)
+    == if is_revoked { none } else { some(pass_rule) }
+}
+
+test "a forgotten pass's id can't be left out, dropped or used again" {
+  issued = with_pass(one_entry)
+  var forgotten = copy issued, emptied = State {}, reissued = State {}
+  forgotten.gate.forget_passes(["p1"], one_entry.until)
+  emptied.gate.events = copy issued.gate.events
+  reissued.gate.events = copy issued.gate.events
+  reissued.gate.issue_pass(Reservations(), "p1", one_entry, "ranger", Moment.epoch())
+
+  for (before, after) in [
+    (issued, copy emptied),
+    (copy forgotten, emptied),
+    (forgotten, reissued),
+  ] {
+    expect broken_rule(before, after, one_entry.until)
+      == "a forgotten pass's id is kept, and never used again"
+  }
 }
