@@ -21,6 +21,8 @@ pub locked port Backlog = Jobs {
   close,
   is_closed,
   is_empty,
+  awaited_tickets,
+  is_undecided,
 }
 
 pub type Jobs {
@@ -127,3 +129,11 @@ pub fn Jobs.close(edit self) {
 }
 
 pub fn Jobs.is_closed(self) -> Bool { @was_closed }
+
+// ## For a task that lets the readings go first
+
+pub fn Jobs.awaited_tickets(self) -> List<Ticket> { @awaited.keys() }
+
+pub fn Jobs.is_undecided(self, ticket: Ticket) -> Bool {
+  @awaited.has(ticket) and not @outcomes.has(ticket)
+}

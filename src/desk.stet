@@ -8,6 +8,7 @@ import server/saved_state
 import ./access { Client }
 import ./events { Events }
 import ./gate { Gate }
+import ./lanes
 import ./passes { PassId }
 import ./protocol { Command }
 import ./rejection { Rejection }
@@ -192,6 +193,9 @@ fn acknowledge_batch(number: Int) -> Bool {
 // The recorder has to go on meanwhile, so this searches outside any change, and forgets in batches.
 fn forget(through: Moment) -> Answer {
   if through > Clock.now() { fail Rejection.bad_time }
+
+  // A car that came just before its checkout may still be waiting for its answer.
+  lanes.wait_for_earlier_readings()
 
   (stays, passes) = find_forgettable(through) else return :unavailable
   for ids in stays.chunks(forgetting_batch_size) {

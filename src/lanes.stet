@@ -49,6 +49,15 @@ pub fn leave(client: Client, seen: Departure?) -> ExitAnswer {
   :unsaved
 }
 
+// Returns once each reading that has arrived by now is decided, or its camera has stopped waiting.
+pub fn wait_for_earlier_readings() {
+  tickets = Backlog.awaited_tickets()
+  _ = backlog.job_finished.wait_until(
+    max_entry_wait,
+    () => not tickets.any(ticket => Backlog.is_undecided(ticket)),
+  )
+}
+
 // Returns none if the recorder hasn't dealt with the reading in time.
 fn submit(
   camera: Client,

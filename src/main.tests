@@ -1345,6 +1345,24 @@ test "an entry is withdrawn though its pass was forgotten while it was being sav
   })
 }
 
+test "a car that came just before its time ran out gets in, though a FORGET overtakes its reading" {
+  (name, line, reply) = each<(Text, Text, Text)>(
+    ("office", "RESERVE r1 1 {this_morning} {evening} 0 A1", "OPEN reserved r1"),
+    ("ranger", "PASS p1 {evening} 1 visit A1", "OPEN pass p1"),
+  )
+  with_server(() => {
+    gets(name, line, "OK")
+    set_clock("2027-03-01T17:59:59.8Z")
+
+    // The entry waits in the backlog while this exit is saved.
+    set_disk_fault(:slow(400ms))
+    expect write_bytes("south", "EXIT B2\n", 50ms).bytes().is_empty()
+    expect write_bytes("north", "ENTER A1\n", 200ms).bytes().is_empty()
+    forget(evening)
+    expect write_bytes("north", "", 1s).bytes() == "{reply}\n"
+  })
+}
+
 test "the plate and note of a forgotten pass go at the first FORGET after its event has" {
   with_server(() => {
     gets("ranger", "PASS p1 {evening} any grandmother VISITOR7", "OK")
