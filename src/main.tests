@@ -1387,6 +1387,103 @@ test "data from before FORGET can have its old stays and passes forgotten" {
   })
 }
 
+// ## A day of forgetting
+
+fn forget_a_stay_from_may() {
+  set_clock(dated("09:00:00"))
+  gets("north", "ENTER OLDCAR1", "REFUSE stay_over")
+  forget("2027-05-01T04:00:00-07:00")
+  expect not is_on_disk("OLDCAR1")
+
+  kill()
+  start([])
+  reconnect()
+  gets("north", "ENTER OLDCAR1", "REFUSE no_reservation")
+  gets("north", "ENTER EDGECAR3", "REFUSE stay_over")
+  gets("north", "ENTER BOTHCAR2", "OPEN reserved r2")
+  forget("2027-05-01T04:00:00-07:00")
+}
+
+fn reject_bad_requests_to_forget() {
+  set_clock(dated("09:10:00"))
+  for line in ["FORGET 09:10:01", "FORGET soon"] { gets("office", line, "ERR bad_time") }
+  gets("office", "FORGET", "ERR bad_arguments")
+  for name in ["ranger", "north"] { gets(name, "FORGET 09:00:00", "ERR forbidden") }
+  gets("north", "ENTER EDGECAR3", "REFUSE stay_over")
+}
+
+fn forget_a_stay_whose_car_is_inside() {
+  set_clock(dated("09:30:00"))
+  gets("north", "ENTER LATECAR4", "OPEN reserved r4")
+  set_clock(dated("10:00:00"))
+  gets("office", "FORGET 10:00:00", "OK")
+  lists("ranger", "OVERDUE", ["LATECAR4 09:30:00 r4 north"])
+  gets("north", "ENTER LATECAR4", "REFUSE already_inside")
+  gets("south", "EXIT LATECAR4", "OPEN recorded")
+  gets("north", "ENTER LATECAR4", "REFUSE no_reservation")
+  expect events().size == 3
+  lists("office", "EVENTS 2", ["3 10:00:00 exit LATECAR4 r4 south"])
+}
+
+fn extend_a_forgotten_stay() {
+  set_clock(dated("10:10:00"))
+  gets("office", "RESERVE r4 2 09:00:00 20:00:00 0 LATECAR4", "OK")
+  gets("north", "ENTER LATECAR4", "OPEN reserved r4")
+}
+
+fn forget_two_passes_of_three() {
+  set_clock(dated("10:20:00"))
+  gets("ranger", "PASS p1 11:00:00 any walk-in WALKIN5", "OK")
+  gets("ranger", "PASS p2 18:00:00 1 propane TRUCK6", "OK")
+  gets("ranger", "PASS p3 18:00:00 any grandmother VISITOR7", "OK")
+  gets("ranger", "REVOKE p3", "OK")
+  gets("north", "ENTER TRUCK6", "OPEN pass p2")
+  gets("office", "ACK 9", "OK")
+
+  set_clock(dated("11:00:00"))
+  gets("office", "FORGET 11:00:00", "OK")
+  for text in ["WALKIN5", "VISITOR7", "grandmother"] { expect not is_on_disk(text) }
+  lists("ranger", "PASSES", ["p2 TRUCK6 18:00:00 0 ranger propane"])
+  gets("ranger", "REVOKE p1", "ERR no_such_pass")
+  lists("office", "EVENTS", [])
+}
+
+// test/forget.py does this with 100,000, on the built server.
+fn forget_many_stays_as_a_car_leaves() {
+  set_clock(dated("12:00:00"))
+  for guest in 0..50 {
+    gets(
+      "office",
+      "RESERVE m{guest} 1 2027-05-01T15:00:00Z 2027-05-04T11:00:00Z 0 MAY{guest}",
+      "OK",
+    )
+  }
+
+  set_disk_fault(:slow(100ms))
+  expect write_bytes("office", "FORGET {dated("12:00:00")}\n", 50ms).bytes().is_empty()
+  expect write_bytes("south", "EXIT TRUCK6\n", 1s).bytes() == "OPEN recorded\n"
+  set_disk_fault(:ok)
+  expect write_bytes("office", "", 10s).bytes() == "OK\n"
+  for guest in 0..50 { gets("north", "ENTER MAY{guest}", "REFUSE no_reservation") }
+  expect events() == ["10 exit TRUCK6 p2 south pass"]
+}
+
+test "a day of forgetting" {
+  with_server(() => {
+    april = "2027-04-20T15:00:00Z"
+    gets("office", "RESERVE r1 1 {april} 2027-05-01T11:00:00Z 0 OLDCAR1,BOTHCAR2", "OK")
+    gets("office", "RESERVE r2 1 {april} 2027-06-03T11:00:00Z 0 BOTHCAR2", "OK")
+    gets("office", "RESERVE r3 1 {april} 2027-05-01T11:00:01Z 0 EDGECAR3", "OK")
+    gets("office", "RESERVE r4 1 {april} 10:00:00 0 LATECAR4", "OK")
+    forget_a_stay_from_may()
+    reject_bad_requests_to_forget()
+    forget_a_stay_whose_car_is_inside()
+    extend_a_forgotten_stay()
+    forget_two_passes_of_three()
+    forget_many_stays_as_a_car_leaves()
+  })
+}
+
 // ## Older data
 
 // The server wrote this folder when saved/ had only its first layout.
