@@ -1719,6 +1719,101 @@ test "a copy of a pass or a revocation doesn't get OK while the first is still u
   })
 }
 
+fn save_an_old_stay_and_a_revoked_pass() {
+  gets("office", "RESERVE r2 1 {last_month} 0 OLDCAR1", "OK")
+  issue("p1", "any", "VISITOR7")
+  gets("office", "REVOKE p1", "OK")
+  gets("office", "ACK 2", "OK")
+}
+
+fn check_that_both_are_forgotten() {
+  expect not is_on_disk("OLDCAR1") and not is_on_disk("VISITOR7")
+  cut_power_and_restart()
+  expect not is_on_disk("OLDCAR1") and not is_on_disk("VISITOR7")
+  gets("north", "ENTER OLDCAR1", "REFUSE no_reservation")
+  gets("ranger", "PASS p1 {evening} any visit VISITOR7", "ERR stale")
+}
+
+test "whatever fails, what a FORGET that got OK took stays gone, and the rest is kept" {
+  with_server(() => {
+    reserve("A1")
+    save_an_old_stay_and_a_revoked_pass()
+    reply = simulate(() => send("office", "FORGET {this_morning}"))
+    expect reply is "OK" | "ERR unavailable" | ""
+    reconnect()
+    if reply != "OK" { forget(this_morning) }
+
+    check_that_both_are_forgotten()
+    gets("north", "ENTER A1", "OPEN reserved r1")
+  })
+}
+
+test "whatever fails, an extension and an exit that race with a FORGET are kept" {
+  with_server(() => {
+    gets("office", "RESERVE r1 1 {last_month} 0 A1", "OK")
+    gets("redial", "HELLO office office-0123456789abcdef", "OK office")
+    extension = "RESERVE r1 2 {today} 0 A1"
+    (_, extended, left) = simulate(
+      () => tasks.all(
+        () => send("office", "FORGET {this_morning}"),
+        () => send("redial", extension),
+        () => send("south", "EXIT B2"),
+      )
+    )
+    expect left is "OPEN recorded" | "OPEN unsaved" | ""
+    reconnect()
+    if extended != "OK" { gets("office", extension, "OK") }
+    if left != "OPEN recorded" {
+      wait(2s)
+      gets("south", "EXIT B2", "OPEN recorded")
+    }
+
+    cut_power_and_restart()
+    gets("north", "ENTER A1", "OPEN reserved r1")
+    expect events() == ["1 exit B2 - south", "2 entry A1 r1 north"]
+  })
+}
+
+test "a FORGET doesn't get OK while the disk has failed, and can be sent again afterward" {
+  with_server(() => {
+    save_an_old_stay_and_a_revoked_pass()
+    set_disk_fault(each(:full, :error))
+    for _ in 0..2 { gets("office", "FORGET {this_morning}", "ERR unavailable") }
+
+    set_disk_fault(:ok)
+    wait(1m)
+    forget(this_morning)
+    check_that_both_are_forgotten()
+  })
+}
+
+test "a copy of a FORGET that's still at work only gets OK once the plates are gone" {
+  head_start = 500ms * each(1..12)
+  with_server(() => {
+    save_an_old_stay_and_a_revoked_pass()
+    gets("redial", "HELLO office office-0123456789abcdef", "OK office")
+    set_disk_fault(:slow(1s))
+    _ = write_bytes("office", "FORGET {this_morning}\n", head_start)
+    expect write_bytes("redial", "FORGET {this_morning}\n", 1m).bytes() == "OK\n"
+    set_disk_fault(:ok)
+    check_that_both_are_forgotten()
+  })
+}
+
+test "a FORGET stops if the clock is set back while it's at work" {
+  with_server(() => {
+    gets("office", "RESERVE r1 1 {last_month} 0 OLDCAR1", "OK")
+    issue("p1", "any", "T1")
+    set_clock(evening)
+    set_disk_fault(:slow(1s))
+    expect write_bytes("office", "FORGET {evening}\n", 500ms).bytes().is_empty()
+    move_clock(-1h)
+    set_disk_fault(:ok)
+    expect write_bytes("office", "", 10s).bytes() == "ERR unavailable\n"
+    gets("north", "ENTER T1", "OPEN pass p1")
+  })
+}
+
 // ## A model
 // This follows README.md's rules with plain lists, and shares no code with the server. Its times
 // are whole hours from 09:00, and all the other steps together take under 2 minutes.
