@@ -15,7 +15,8 @@ import ./rejection { Rejection }
 import ./reservations { ReservationId, Reservations }
 import ./state { State, database, has_come }
 
-const forgetting_batch_size = 1_000
+// Each plate has a row in an index too, and the store asks for under 10,000 rows in a change.
+const forgetting_batch_size = 400
 
 pub data Errand { client: Client, command: Command } where client.role.may(:command(command))
 

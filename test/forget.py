@@ -12,7 +12,7 @@ from datetime import datetime, timezone
 
 PORT = int(os.environ["PORT"])
 GUESTS = 100_000
-PASSES = 2_500  # These take three batches.
+PASSES = 2_500  # These take several batches too.
 CONNECTIONS = 100
 TOKENS = {f"{role.upper()}_TOKENS": f"{role}:{role}-0123456789abcdef"
           for role in ["camera", "office", "staff"]}
