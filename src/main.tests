@@ -1827,6 +1827,8 @@ type Step =
   | cancel(booking: Booking, revision: Few)
   | issue(booking: Booking, car: Car, length: Few, entries: Few)  // 0 entries stands for any.
   | revoke(Booking)
+  | forget(hours_ago: Few)
+  | forget_too_soon
   | enter(Car)
   | enter_while_stalled(Car)
   | exit(Car)
@@ -1847,6 +1849,7 @@ type Model {
   hour: Int = 0,
   told: Map<Text, Told> = Map(),
   passes: Map<Text, Issued> = Map(),
+  forgotten_passes: Set<Text> = Set(),
   inside: Map<Text, Stop> = Map(),     // From a plate to what it came in on.
   last_exits: Map<Text, Int> = Map(),  // From a plate to an hour.
   events: List<Text> = [],
@@ -1886,6 +1889,8 @@ fn Model.issue(edit self, id: Str, car: Car, length: Few, entries: Int?) {
   reply = send("ranger", line)
   if @passes.get(id) is some(known) {
     expect reply == if known.line == line { "OK" } else { "ERR stale" }
+  } else if @forgotten_passes.has(id) {
+    expect reply == "ERR stale"
   } else if length == 0 {
     expect reply == "ERR bad_stay"
   } else if @stays_of(car).any(booked => 0 < booked.opens - @hour <= 12) {
@@ -1902,6 +1907,22 @@ fn Model.revoke(edit self, id: Str) {
   pass = @passes.get(id) else return
   if not pass.is_revoked { @note("revoked {plate_of(pass.stay.car)} {id} office") }
   @passes[id] = Issued { ..pass, is_revoked: true }
+}
+
+fn Model.forget(edit self, hour: Int) {
+  expect send("office", "FORGET {clock_time(hour)}") == "OK"
+  for id, told in copy @told {
+    if told.stay is some(stay) and stay.ends <= hour {
+      @told[id] = Told { ..told, line: "CANCEL {id} {told.revision}", stay: none }
+    }
+  }
+
+  for id, pass in copy @passes {
+    if pass.is_revoked or pass.stay.ends <= hour {
+      @passes.swap_remove(id)
+      @forgotten_passes.add(id)
+    }
+  }
 }
 
 fn Model.listed_passes(self) -> List<(Text, Issued)> {
@@ -1995,6 +2016,8 @@ fn Model.try_step(edit self, step: Step) {
     :issue(booking, car, length, entries) =>
       @issue(booking.name, car, length, if entries == 0 { none } else { some(entries) })
     :revoke(booking) => @revoke(booking.name)
+    :forget(hours_ago) => @forget(max(@hour - hours_ago, -9))  // `clock_time` starts at midnight.
+    :forget_too_soon => expect send("office", "FORGET {clock_time(@hour + 1)}") == "ERR bad_time"
     :enter(car) => expect send("north", "ENTER {car.name}") == @enter(car)
     :enter_while_stalled(car) => @enter_while_stalled(car)
     :exit(car) => {
