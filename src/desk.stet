@@ -9,7 +9,7 @@ import ./access { Client }
 import ./events { Events }
 import ./gate { Gate }
 import ./lanes
-import ./passes { PassId }
+import ./passes { PassId, Passes }
 import ./protocol { Command }
 import ./rejection { Rejection }
 import ./reservations { ReservationId, Reservations }
@@ -87,7 +87,7 @@ fn run(errand: Errand) -> Answer {
       :issue(_, _) => client.role is :staff and identical(now.gate.inside, was.gate.inside)
       :revoke(_) => identical(now.reservations, was.reservations)
         and identical(now.gate.inside, was.gate.inside)
-      :forget(_) => client.role is :office
+      :forget(_) => client.role is :office and identical(now.gate.events, was.gate.events)
       else => identical(now.gate.passes, was.gate.passes)
     }
   }
@@ -113,6 +113,8 @@ fn run(errand: Errand) -> Answer {
     command == :revoke(id) and revoker == client.name
   }
 
+  claim before forget(through) { command == :forget(through) }
+
   // None of them is confirmed unless it was saved.
   claim if succeeds
       and command is :update(_, _) | :acknowledge(_) | :clear(_, _) | :issue(_, _) | :revoke(_) {
@@ -123,6 +125,8 @@ fn run(errand: Errand) -> Answer {
         or Gate.issue_pass returned _
         or Gate.revoke_pass returned _)
   }
+
+  claim if succeeds and command is :forget(_) { forget returned result }
 
   match errand.command {
     :update(id, version) => {
@@ -193,22 +197,31 @@ fn acknowledge_batch(number: Int) -> Bool {
 
 // The recorder has to go on meanwhile, so this searches outside any change, and forgets in batches.
 fn forget(through: Moment) -> Answer {
+  // It only goes by the time that was given, and only if the clock has reached that.
+  claim before Reservations.forget(_, _, given) {
+    given == through and any Clock.now() returned now { through <= now }
+  }
+
+  claim before Passes.forget(_, _, given) {
+    given == through and any Clock.now() returned now { through <= now }
+  }
+
+  // It's only confirmed once every batch is saved, and the files have been rewritten since.
+  claim if succeeds { result is :done | :unavailable }
+  claim if succeeds and result is :done { saved_state.Database.erase_removed_data returned _ }
+  claim before forget_batch(_, _) { saved_state.Database.erase_removed_data never called }
+  claim every forget_batch(_, _) returned was_saved {
+    was_saved or (succeeds and result is :unavailable)
+  }
+
   if through > Clock.now() { fail Rejection.bad_time }
 
   // A car that came just before its checkout may still be waiting for its answer.
   lanes.wait_for_earlier_readings()
 
-  (stays, passes) = find_forgettable(through) else return :unavailable
-  for ids in stays.chunks(forgetting_batch_size) {
-    if not forget_batch(through, state => state.reservations.forget(ids, through)) {
-      return :unavailable
-    }
-  }
-
-  for ids in passes.chunks(forgetting_batch_size) {
-    if not forget_batch(through, state => state.gate.forget_passes(ids, through)) {
-      return :unavailable
-    }
+  batches = find_forgettable(through) else return :unavailable
+  for batch in batches {
+    if not forget_batch(batch, through) { return :unavailable }
   }
 
   // Even if nothing was found, an earlier FORGET may have been cut short before it got this far.
@@ -216,17 +229,28 @@ fn forget(through: Moment) -> Answer {
   :done
 }
 
-fn find_forgettable(through: Moment) -> (List<ReservationId>, List<PassId>)? {
+type Batch = stays(List<ReservationId>) | passes(List<PassId>)
+
+fn find_forgettable(through: Moment) -> List<Batch>? {
   state = database.state()
-  cores.compute(() => (state.reservations.ended_by(through), state.gate.passes.over_by(through)))
+  cores.compute(() => {
+    stays = state.reservations.ended_by(through)
+    passes = state.gate.passes.over_by(through)
+    stays.chunks(forgetting_batch_size).map(ids => Batch.stays(ids))
+      + passes.chunks(forgetting_batch_size).map(ids => Batch.passes(ids))
+  })
 }
 
 // Returns false, and changes nothing, if the clock has been set back to before this time.
-fn forget_batch(through: Moment, make_edit: pure fn(edit State) uses nothing) -> Bool {
+fn forget_batch(batch: Batch, through: Moment) -> Bool {
   database.change(rules.no_caller(), (state, tx) => {
     if not has_come(through, tx.now) { return false }
     tx.allow_when_full()
-    make_edit(edit state)
+    match batch {
+      :stays(ids) => state.reservations.forget(ids, through)
+      :passes(ids) => state.gate.forget_passes(ids, through)
+    }
+
     true
   })
 }

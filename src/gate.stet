@@ -406,6 +406,9 @@ pub fn Gate.revoke_pass(edit self, id: PassId, revoker: Str, now: Moment) {
 
 // A car that's inside on one of these stays inside, and still has its id.
 pub fn Gate.forget_passes(edit self, ids: [PassId], through: Moment) {
+  claim identical(@inside, old @inside) and identical(@events, old @events)
+  claim identical(@recent_exits, old @recent_exits) and identical(@timed_exits, old @timed_exits)
+
   @passes.forget(ids, through)
 }
 

@@ -15,7 +15,9 @@ import ./backlog { Backlog }
 import ./desk { Desk }
 import ./gate { Gate }
 import ./lanes
+import ./passes { Passes }
 import ./recorder
+import ./reservations { Reservations }
 import ./state { State, database }
 import ./talk
 
@@ -26,6 +28,9 @@ claim never uses Gate.withdraw_entry except [recorder.record]
 claim never uses Gate.clear except [desk.run]
 claim never uses Gate.issue_pass except [desk.run]
 claim never uses Gate.revoke_pass except [desk.run]
+claim never uses Reservations.forget except [desk.forget]
+claim never uses Passes.forget except [desk.forget]
+claim never uses desk.forget except [desk.run]
 claim never uses State.rules except [desk.run, recorder.record]
 claim never uses desk.run except [desk.answer]
 claim never uses desk.answer except [desk.serve]

@@ -87,8 +87,15 @@ pub fn Passes.revoke(edit self, id: PassId) -> Plate? {
   pass.terms.plate
 }
 
+// The ticket's words, apart from the code that applies them.
+spec fn Passes.is_forgettable(self, id: PassId, through: Moment) -> Bool {
+  @rows.row(id) is some(pass) and (pass.terms.until <= through or pass.is_revoked)
+}
+
 // Returns the ids of the passes that are revoked, or that end at or before this time.
 pub fn Passes.over_by(self, through: Moment) -> List<PassId> {
+  claim every id: PassId { result.has(id) == @is_forgettable(id, through) }
+
   var ids = List<PassId>()
   for row in @rows.all() {
     if row.value().is_over_by(through) { ids.push(row.key()) }
@@ -99,6 +106,23 @@ pub fn Passes.over_by(self, through: Moment) -> List<PassId> {
 
 // Leaves just the id of each of these that's over.
 pub fn Passes.forget(edit self, ids: [PassId], through: Moment) {
+  claim every id: PassId {
+    if ids.has(id) and (old self).is_forgettable(id, through) {
+      not @rows.has(id) and @forgotten.has(id)
+    } else {
+      @rows.row(id) == (old @rows).row(id) and @forgotten.row(id) == (old @forgotten).row(id)
+    }
+  }
+
+  // From that time on, every car gets in just as it would have.
+  claim every id: PassId {
+    every plate: Plate {
+      every at: Moment {
+        at < through or @entitles(id, plate, at) == (old self).entitles(id, plate, at)
+      }
+    }
+  }
+
   for id in ids {
     if @rows.get(id) is some(pass) and pass.is_over_by(through) {
       @rows.remove(id)

@@ -84,8 +84,15 @@ pub fn Reservations.update(edit self, id: ReservationId, version: Version) {
   @versions.put(id, version)
 }
 
+// The ticket's words, apart from the code that applies them.
+spec fn Reservations.is_forgettable(self, id: ReservationId, through: Moment) -> Bool {
+  @versions.row(id)?.reservation is some(reservation) and reservation.checkout <= through
+}
+
 // Returns the ids of the reservations whose checkout is at or before this time.
 pub fn Reservations.ended_by(self, through: Moment) -> List<ReservationId> {
+  claim every id: ReservationId { result.has(id) == @is_forgettable(id, through) }
+
   var ids = List<ReservationId>()
   for row in @versions.all() {
     if row.value().has_ended_by(through) { ids.push(row.key()) }
@@ -96,6 +103,24 @@ pub fn Reservations.ended_by(self, through: Moment) -> List<ReservationId> {
 
 // Leaves just the revision of each of these, unless it has been extended since it was listed.
 pub fn Reservations.forget(edit self, ids: [ReservationId], through: Moment) {
+  claim every id: ReservationId {
+    @versions.row(id)
+      == if ids.has(id) and (old self).is_forgettable(id, through) {
+        (old @versions).row(id).map(was => Version { revision: was.revision, reservation: none })
+      } else {
+        (old @versions).row(id)
+      }
+  }
+
+  // From that time on, every guest gets in just as they would have.
+  claim every id: ReservationId {
+    every plate: Plate {
+      every at: Moment {
+        at < through or @entitles(id, plate, at) == (old self).entitles(id, plate, at)
+      }
+    }
+  }
+
   for id in ids {
     if @versions.get(id) is some(known) and known.has_ended_by(through) {
       @versions.put(id, Version { revision: known.revision, reservation: none })

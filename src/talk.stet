@@ -149,7 +149,8 @@ fn respond(client: Client, line: [u8]) -> Text {
 }
 
 fn run(client: Client, request: Request) -> Text {
-  claim if succeeds and request is :command(:update(_, _) | :events(_) | :acknowledge(_)) {
+  claim if succeeds
+      and request is :command(:update(_, _) | :events(_) | :acknowledge(_) | :forget(_)) {
     client.role is :office
   }
 
