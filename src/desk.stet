@@ -243,6 +243,11 @@ fn find_forgettable(through: Moment) -> List<Batch>? {
 
 // Returns false, and changes nothing, if the clock has been set back to before this time.
 fn forget_batch(batch: Batch, through: Moment) -> Bool {
+  claim if succeeds and result {
+    saved_state.Database.change returned _
+      and (Reservations.forget returned _ or Passes.forget returned _)
+  }
+
   database.change(rules.no_caller(), (state, tx) => {
     if not has_come(through, tx.now) { return false }
     tx.allow_when_full()

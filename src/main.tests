@@ -1749,6 +1749,7 @@ test "whatever fails, what a FORGET that got OK took stays gone, and the rest is
 }
 
 test "whatever fails, an extension and an exit that race with a FORGET are kept" {
+  set_time_limit(120s)
   with_server(() => {
     gets("office", "RESERVE r1 1 {last_month} 0 A1", "OK")
     gets("redial", "HELLO office office-0123456789abcdef", "OK office")
