@@ -1,5 +1,5 @@
 # Campsite arrival gate
-A TCP server that tells a campground's gate cameras whether to admit each license plate. It answers from its own saved copy of the reservations, so it works while the link to the booking office is down. Staff can admit other cars by issuing passes.
+A TCP server that tells a campground's gate cameras whether to admit each license plate. It answers from its own saved copy of the reservations, so it works while the link to the booking office is down. Staff can admit other cars by issuing passes, and the office can have old stays forgotten.
 
 ## Running it
 `stet build` writes tmp/main. Each role has a list of `name:token` pairs, separated by commas. Use random tokens in place of these, as from `openssl rand -hex 16`.
@@ -59,6 +59,7 @@ A rejected request gets `ERR word` (src/rejection.stet lists them) and changes n
 | `CANCEL id revision` | Cancels one. A car that's inside can still leave. |
 | `EVENTS [number]` | Lists the unacknowledged events, or those after that number. |
 | `ACK number` | Says that the office has stored the events up to that number, so the gate removes them. |
+| `FORGET time` | Forgets the stays and passes that were over by then, as described below. |
 
 Raise a reservation's revision with each change, including its cancellation. After a dropped link, send again whatever didn't get `OK`. A copy is harmless, and a message that a later one has overtaken gets `ERR stale`. Then repeat `EVENTS` and `ACK` until the reply is `OK 0`, and poll in the same way while connected.
 
@@ -76,18 +77,25 @@ Give `CLEAR` the entry's time as `INSIDE` shows it, in any offset, so that it ca
 | Request | Who | What it does |
 |-|-|-|
 | `PASS id until entries note plate` | Staff | Admits the plate from now until just before `until`, for 1 to 99 entries or `any`. The id and the note each have the form of a reservation's id, and a pass may share its id with a reservation. |
-| `REVOKE id` | Staff, office | Ends a pass for good, but ends no visit. A repeat is harmless, and an unknown id gets `ERR no_such_pass`. |
+| `REVOKE id` | Staff, office | Ends a pass for good, but ends no visit. A repeat is harmless, and an unknown or forgotten id gets `ERR no_such_pass`. |
 | `PASSES [id]` | Staff, office | Lists the passes that have neither ended nor been revoked, or those after that id, as `id plate until entries-left issuer note`. That includes those with 0 left. |
 | `OVERDUE [plate]` | Staff, office | Lists the cars inside that nothing covers now, as `INSIDE` does. A reservation covers its plates from its window's opening until checkout, and so does a pass that `PASSES` would list. |
 
 A well-formed `PASS` is checked in this order:
-1. A copy of a known pass gets `OK` and changes nothing, whoever sends it, even once it's ended, used up or revoked. Anything else with that id gets `ERR stale`.
+1. A copy of a known pass gets `OK` and changes nothing, whoever sends it, even once it's ended, used up or revoked. Anything else with that id gets `ERR stale`, and so does a copy once the pass is forgotten.
 2. An `until` that isn't in the future, or is over 72 hours ahead, gets `ERR bad_stay`.
 3. If one of the plate's reservations has a window that's yet to open, and opens in 12 hours or less, it gets `ERR too_early`. Reservations that arrive later don't affect a pass.
 
 At the gate, a reservation that admits the plate comes first, and uses up nothing. Otherwise the pass whose id sorts first, of those that admit it, gives one entry. If none does, the refusal is the one that the plate would get without passes. `OPEN repeat` uses no entry, and a withdrawn entry is given back, but an exit or a clearing gives nothing back.
 
 The office gets the event `number time pass plate id issuer until entries note` for a new pass, and `number time revoked plate id revoker` for its first `REVOKE`. For a visit that began on a pass, its events and its lines in `INSIDE` and `OVERDUE` have the pass's id in place of the reservation's, and end with one more word, `pass`.
+
+### Forgetting
+The office's `FORGET time` makes the gate forget each reservation whose checkout is at or before that time, each pass whose `until` is, and every revoked pass. It gets `OK` once their plates and notes are gone from the data folder, or `ERR bad_time` if the time is malformed or ahead of the gate's clock. It adds no event, and is safe to send again. After `ERR unavailable` or no reply, it may be partly done. It rewrites the data each time, so the disk needs room for a second copy, and cars are answered meanwhile.
+
+At the gate, what's forgotten counts for nothing. Only its id is kept, with a reservation's revision, so that an old message can't bring it back. A `RESERVE` with that revision or a lower one gets `ERR stale`, even if it's a copy, and a higher one extends the stay.
+
+The cars inside, the unacknowledged events and the memory of recent exits are left as they are, and may still name a plate or a note. So `ACK` first. Once they no longer name it, the next `FORGET` erases it. `FORGET` doesn't touch the log or copies of the folder, and doesn't wipe the blocks that the files no longer use, so encrypt the disk.
 
 ## What's proved
 These take the libraries' word for how the store's tables and changes behave, and for carrying a command to the desk and its answer back. They're about the server while it runs, and not about crashes or how long anything takes.
@@ -108,8 +116,8 @@ These take the libraries' word for how the store's tables and changes behave, an
 
 **Passes**
 - A pass admits exactly when it's for that plate, isn't revoked and has an entry left, with the time in or after the second of its issue and before `until`. It's used only if no reservation admits the plate.
-- An entry on a pass uses one of its entries, and withdrawing that entry gives it back. No other entry, repeat or withdrawal changes a pass, and nor does an exit or a clearing.
-- The decision on a `PASS` accepts it exactly when it's a copy of a known pass, or has a new id, ends within the next 72 hours, and has no window for its plate opening within the next 12. A copy or a rejected one changes nothing.
+- An entry on a pass uses one of its entries, and withdrawing that entry gives it back, unless the pass has been forgotten. No other entry, repeat or withdrawal changes a pass, and nor does an exit or a clearing.
+- The decision on a `PASS` accepts it exactly when it's a copy of a known pass, or has an id that's neither known nor forgotten, ends within the next 72 hours, and has no window for its plate opening within the next 12. A copy or a rejected one changes nothing.
 - A `REVOKE` is accepted exactly when the pass is known, which then admits nobody at any time. A repeat changes nothing.
 - A new pass and a first revocation each add one event, with the right kind, time, plate, id and name. Neither changes another pass, a reservation or who is inside.
 
@@ -119,17 +127,24 @@ These take the libraries' word for how the store's tables and changes behave, an
 - A reservation or a cancellation is accepted exactly when it's the first for its id, has a higher revision or is a copy of the latest, and it changes no other reservation.
 - `RESERVE`, `CANCEL`, `ACK`, `CLEAR`, `PASS` and `REVOKE` get `OK` only once their change is saved.
 
+**Forgetting**
+- The search for what to forget finds exactly the reservations and passes that had ended by the given time, and the revoked passes. Each batch forgets exactly those of its ids for which that's still so, and keeps their ids and revisions.
+- Nothing is forgotten unless the clock has reached that time, and for any reading from that time on, each reservation and pass admits just as it did.
+- `FORGET` changes neither the cars inside nor the events, and nothing else forgets anything.
+- It gets `OK` only if each batch that it began was saved, and the store then reported that it had erased what was removed.
+
 **Roles**
-- `RESERVE`, `CANCEL`, `EVENTS` and `ACK` succeed only for the office, `ENTER` only for a camera, `CLEAR` and `PASS` only for staff, and `REVOKE`, `PASSES` and `OVERDUE` only for staff or the office. Only a camera's readings are passed on to be recorded, and under its own name.
+- `RESERVE`, `CANCEL`, `EVENTS`, `ACK` and `FORGET` succeed only for the office, `ENTER` only for a camera, `CLEAR` and `PASS` only for staff, and `REVOKE`, `PASSES` and `OVERDUE` only for staff or the office. Only a camera's readings are passed on to be recorded, and under its own name.
 - Whatever the request, the office's changes leave the cars inside as they were and add no event except for a `REVOKE`, and a camera's or staff's leave the reservations as they were. No other code saves a change.
 - Until a client has signed in, the code that answers it can't reach the saved data, the backlog or the desk.
 
 **Every saved change** follows these rules, which are also checked as it's made:
 - No visit is replaced, and a plate is put inside only with a reservation for that plate and time, or with such a pass that was already saved, isn't revoked and has an entry left. That entry is counted.
-- A pass is only saved along with its event, so that comes before any entry on it. It's never removed, its terms never change and it's never restored once revoked. Its count of entries only moves by one, with the event for an entry or a withdrawal on it.
+- A pass is only saved along with its event, so that comes before any entry on it. Its terms never change, and it's never restored once revoked. Its count of entries only moves by one, with the event for an entry or a withdrawal on it.
+- A pass is only removed once it's revoked or its `until` has come. Its id is then kept for good, and no pass is issued with it.
 - A change that puts a plate inside or takes it out adds an event for that plate.
 - No event is altered, and no event's number is skipped or used again.
-- No reservation or cancellation is removed, or replaced except by a higher revision.
+- No reservation or cancellation is removed, or replaced except by a higher revision. But once its checkout has come, a reservation may be reduced to its revision. Here and for a pass, the time is the store's, which is in whole milliseconds and stands still if the clock steps back by a minute or less.
 
 ## What's only tested
 - Parsing, which includes recognizing an exit, reading the time in an `EXIT` or a `CLEAR`, reading a `PASS`, and matching a plate's spellings, and checking tokens.
@@ -140,11 +155,12 @@ These take the libraries' word for how the store's tables and changes behave, an
 - That an exit is remembered for the whole 2 minutes, so that its repeats count once.
 - That an exit is answered promptly when the disk has failed or hangs (test/hung_disk.py, which needs strace) or the backlog is full, and also for a stranger or an overlong line.
 - That whatever was confirmed survives a crash or a power cut, and that the office's pages leave nothing out.
+- That `FORGET` puts all that it found into batches, that the plates and notes are then gone from the files, even after a crash, and that earlier readings are judged first.
 - What happens when the clock is set back.
-- That data which was saved in the first layout, or the last before passes, still opens (src/first_layout/ and src/third_layout/).
+- That data which was saved in the first layout, the last before passes or the last before `FORGET` still opens (src/first_layout/, src/third_layout/ and src/fourth_layout/).
 - That a camera signs in within 3 seconds while strangers hold 12,000 connections, or all of the server's slots (test/strangers.py). A flood of new connections was only tried by hand, for 10 seconds at a time. A camera signed in within about a second, but on a full server may have to try again.
 
-src/main.tests runs the whole server under simulated faults and against two plain models, and test/run.py runs the built one. With 100,000 reservations of 20 plates each, as long as a line allows, and 200,000 uncollected events, it peaked at 730 MB. With those reservations, 200,000 passes, 200,000 cars inside and 500,000 events, it peaked at 880 MB, and an `OVERDUE` that found nobody took 0.8 seconds, while readings went on being saved.
+src/main.tests runs the whole server under simulated faults and against two plain models, and test/run.py and test/forget.py run the built one. With 100,000 reservations of 20 plates each, as long as a line allows, and 200,000 uncollected events, it peaked at 730 MB. With those reservations, 200,000 passes, 200,000 cars inside and 500,000 events, it peaked at 880 MB, and an `OVERDUE` that found nobody took 0.8 seconds, while readings went on being saved. Forgetting those reservations and passes took 8 seconds, and no reading waited as long as 0.1 seconds.
 
 ## How it's built
 **talk.stet** handles a connection, with **protocol.stet** and **access.stet**. **lanes.stet** puts a camera's reading in the **backlog**, and waits a short time for the **recorder** to save it. The office's and staff's commands go to the **desk**. The recorder and the desk run on one thread and the connections on another, so that a disk that hangs holds up no car. The rules are in **reservations.stet**, **passes.stet**, **gate.stet** and **events.stet**, none of which waits, and **state.stet** has those that every saved change follows. **main.stet** lists the only functions that may save a change, use the backlog or send a reply.
