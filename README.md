@@ -98,12 +98,12 @@ At the gate, what's forgotten counts for nothing. Only its id is kept, with a re
 The cars inside, the unacknowledged events and the memory of recent exits are left as they are, and may still name a plate or a note. So `ACK` first. Once they no longer name it, the next `FORGET` erases it. `FORGET` doesn't touch the log or copies of the folder, and doesn't wipe the blocks that the files no longer use, so encrypt the disk.
 
 ## What's proved
-These take the libraries' word for how the store's tables and changes behave, and for carrying a command to the desk and its answer back. They're about the server while it runs, and not about crashes or how long anything takes.
+These rules are about the server while it runs, and not about crashes or how long anything takes. They trust the libraries that store the data and carry requests between threads. Where a rule says exactly when something is admitted or accepted, that's proved of the decision. That a valid request reaches its decision, with the saved reservations, is only tested.
 
 **Entering**
-- The decision on a reading admits a plate exactly when it isn't inside and a saved reservation lists it, with the time at or after the start of the early window and before checkout, or else it isn't inside and a pass admits it. It's then recorded as inside.
+- A plate is admitted exactly when it isn't inside, and a reservation or a pass admits it. It's then recorded as inside. A reservation admits its plates from the start of its early window until just before checkout.
 - The only other decision to open the entrance is for a plate that's inside, with the camera and the tag that admitted it, within 2 minutes.
-- Apart from an exit, a line gets `OPEN` only if it's a camera's `ENTER`, and the saved decision on that very reading admits or repeats. This is proved a step at a time, from the line that's read, through the backlog's ticket and the recorder, to the bytes that are sent. No single claim spans the two tasks.
+- Apart from an exit, a line gets `OPEN` only if it's a camera's `ENTER`, and the saved decision on that very reading admits or repeats. Each step from the line to its reply is proved, but no single claim covers them all.
 - An entry is withdrawn only after its camera has stopped waiting for the answer, and that ends no visit but the one that the same reading began.
 
 **Leaving**
@@ -112,34 +112,35 @@ These take the libraries' word for how the store's tables and changes behave, an
 - Any other saved exit leaves the plate outside and adds an event, even with no entry on record, unless it's dated within 2 minutes of an exit of that plate that the gate remembers. For a plate that's inside, such a repeat also needs the same camera and tag. The event has the camera's time, or the time of arrival if that's earlier or none was given.
 - A clearing succeeds exactly when the plate is inside and, if a time is given, entered in that second. Otherwise it changes nothing.
 - The code that answers connections never uses the saved data, or opens a file.
-- The backlog hands readings over in order. It takes each one unless it's full, and drops only entries whose cameras have stopped waiting.
+- Readings wait to be saved in a queue, the backlog, which keeps their order. It takes each one unless it's full, and drops only entries whose cameras have stopped waiting.
 
 **Passes**
 - A pass admits exactly when it's for that plate, isn't revoked and has an entry left, with the time in or after the second of its issue and before `until`. It's used only if no reservation admits the plate.
 - An entry on a pass uses one of its entries, and withdrawing that entry gives it back, unless the pass has been forgotten. No other entry, repeat or withdrawal changes a pass, and nor does an exit or a clearing.
-- The decision on a `PASS` accepts it exactly when it's a copy of a known pass, or has an id that's neither known nor forgotten, ends within the next 72 hours, and has no window for its plate opening within the next 12. A copy or a rejected one changes nothing.
+- A new `PASS` is accepted exactly when its id has never been used, it ends within the next 72 hours, and no window for its plate opens within the next 12. A copy is accepted until the pass is forgotten. A copy or a rejected one changes nothing.
 - A `REVOKE` is accepted exactly when the pass is known, which then admits nobody at any time. A repeat changes nothing.
-- A new pass and a first revocation each add one event, with the right kind, time, plate, id and name. Neither changes another pass, a reservation or who is inside.
+- A new pass and a first revocation each add one event, with the right kind, plate, id and name. Neither changes another pass, a reservation or who is inside.
 
 **Events and reservations**
-- An entry, an exit, a clearing and a withdrawal each add one event, with the right kind, time, plate, reservation or pass, and reporter, and move no other plate.
+- An entry, a clearing, a withdrawal and an exit that isn't late or a repeat each add one event, with the right kind, plate, reservation or pass, and reporter, and move no other plate.
+- An event has the right time, but for a clearing or a revocation that's only tested.
 - An event is removed only once it's acknowledged. Only the office's `ACK` does that, and only up to its number.
-- A reservation or a cancellation is accepted exactly when it's the first for its id, has a higher revision or is a copy of the latest, and it changes no other reservation.
+- A reservation or a cancellation is accepted exactly when it's the first for its id, has a higher revision or is a copy of the latest, and it changes no other reservation. A forgotten reservation counts as canceled at its own revision, so a copy of its `RESERVE` is rejected.
 - `RESERVE`, `CANCEL`, `ACK`, `CLEAR`, `PASS` and `REVOKE` get `OK` only once their change is saved.
 
 **Forgetting**
-- The search for what to forget finds exactly the reservations and passes that had ended by the given time, and the revoked passes. Each batch forgets exactly those of its ids for which that's still so, and keeps their ids and revisions.
-- Nothing is forgotten unless the clock has reached that time, and for any reading from that time on, each reservation and pass admits just as it did.
-- `FORGET` changes neither the cars inside nor the events, and nothing else forgets anything.
-- It gets `OK` only if each batch that it began was saved, and the store then reported that it had erased what was removed.
+- `FORGET` takes only revoked passes, and the reservations and passes that had ended by the given time. It keeps their ids and revisions. That it takes all of them is only tested.
+- Nothing is forgotten unless the clock has reached the given time. For any reading from that time on, each reservation and pass admits just as it did.
+- `FORGET` changes neither the cars inside nor the events, and no other request forgets a reservation or a pass.
+- It gets `OK` only once its changes are saved, and the store has then reported erasing what they removed. That the plates and notes are gone from the files is only tested.
 
 **Roles**
 - `RESERVE`, `CANCEL`, `EVENTS`, `ACK` and `FORGET` succeed only for the office, `ENTER` only for a camera, `CLEAR` and `PASS` only for staff, and `REVOKE`, `PASSES` and `OVERDUE` only for staff or the office. Only a camera's readings are passed on to be recorded, and under its own name.
 - Whatever the request, the office's changes leave the cars inside as they were and add no event except for a `REVOKE`, and a camera's or staff's leave the reservations as they were. No other code saves a change.
-- Until a client has signed in, the code that answers it can't reach the saved data, the backlog or the desk.
+- Until a client has signed in, the code that answers it can't reach the saved data, or pass on a reading or a command.
 
 **Every saved change** follows these rules, which are also checked as it's made:
-- No visit is replaced, and a plate is put inside only with a reservation for that plate and time, or with such a pass that was already saved, isn't revoked and has an entry left. That entry is counted.
+- No visit is replaced. A plate is put inside only if a saved reservation or pass admits it at that time, and an entry on a pass is counted.
 - A pass is only saved along with its event, so that comes before any entry on it. Its terms never change, and it's never restored once revoked. Its count of entries only moves by one, with the event for an entry or a withdrawal on it.
 - A pass is only removed once it's revoked or its `until` has come. Its id is then kept for good, and no pass is issued with it.
 - A change that puts a plate inside or takes it out adds an event for that plate.
@@ -148,14 +149,13 @@ These take the libraries' word for how the store's tables and changes behave, an
 
 ## What's only tested
 - Parsing, which includes recognizing an exit, reading the time in an `EXIT` or a `CLEAR`, reading a `PASS`, and matching a plate's spellings, and checking tokens.
-- That a valid request is carried out, that a late entry does get withdrawn, and that an unsaved exit is retried.
+- That a valid request is carried out, that an unsaved exit is retried, and that an entry that's saved too late does get withdrawn. It isn't if staff clear the plate first (REVIEWS.md).
 - The reason for a refusal or a rejection, the wording of events and listings, and who may ask for `INSIDE`.
-- That the decision on a `PASS` is given the saved reservations.
 - Which cars and passes `OVERDUE` and `PASSES` list, and which of several passes is used.
 - That an exit is remembered for the whole 2 minutes, so that its repeats count once.
 - That an exit is answered promptly when the disk has failed or hangs (test/hung_disk.py, which needs strace) or the backlog is full, and also for a stranger or an overlong line.
 - That whatever was confirmed survives a crash or a power cut, and that the office's pages leave nothing out.
-- That `FORGET` puts all that it found into batches, that the plates and notes are then gone from the files, even after a crash, and that earlier readings are judged first.
+- That earlier readings are judged before a `FORGET`, and that what it took is still gone after a crash.
 - What happens when the clock is set back.
 - That data which was saved in the first layout, the last before passes or the last before `FORGET` still opens (src/first_layout/, src/third_layout/ and src/fourth_layout/).
 - That a camera signs in within 3 seconds while strangers hold 12,000 connections, or all of the server's slots (test/strangers.py). A flood of new connections was only tried by hand, for 10 seconds at a time. A camera signed in within about a second, but on a full server may have to try again.
