@@ -1584,6 +1584,39 @@ test "data from before FORGET opens with the same reservations, passes, cars ins
   })
 }
 
+// This one is in the fifth layout. Only its memory of recent exits names LEFTCAR1 and LEFTCAR2.
+const fifth_layout = embed "fifth_layout/"
+
+fn with_fifth_layout(scenario: fn()) {
+  files = [("data/state.0", fifth_layout[0].1), ("data/state.1", fifth_layout[1].1)]
+  scenarios.run(main, settings: settings, files: files, () => {
+    set_clock("2027-01-06T14:11:10Z")
+    sign_in_everyone()
+    scenario()
+  })
+}
+
+test "data from after a FORGET opens with the same cars inside, events, exits and forgotten ids" {
+  with_fifth_layout(() => {
+    saved = "2027-01-06T14:11:09Z"
+    until = "2027-01-07T11:00:00Z"
+    for rest in ["LEFTCAR1", "LEFTCAR2 #2 @2027-01-06T08:00:00Z"] {
+      gets("south", "EXIT {rest}", "OPEN recorded")  // These are repeats, so they add no event.
+    }
+
+    lists("ranger", "INSIDE", ["A1 {saved} r1 north", "T1 {saved} p2 north pass"])
+    lists("ranger", "PASSES", ["p2 T1 {until} 1 ranger propane"])
+    lists("office", "EVENTS", [
+      "5 {saved} pass T1 p2 ranger {until} 2 propane",
+      "6 {saved} entry A1 r1 north",
+      "7 {saved} entry T1 p2 north pass",
+    ])
+
+    gets("office", "RESERVE r2 2 {today} 0 SUMMER1", "ERR stale")
+    gets("ranger", "PASS p1 {until} any visit V7", "ERR stale")
+  })
+}
+
 // ## Failures
 // Each of these runs many times, with a different crash, power cut or disk fault inside `simulate`.
 
