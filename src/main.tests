@@ -1387,6 +1387,35 @@ test "data from before FORGET can have its old stays and passes forgotten" {
   })
 }
 
+test "FORGET takes the plates of the season's last cars, and of one that left under a fast clock" {
+  with_server(() => {
+    move_clock(24h * 3_650)
+    gets("south", "EXIT FASTCAR", "OPEN recorded")
+    move_clock(-24h * 3_650)
+    for car in 0..30 {
+      gets(
+        "south",
+        "EXIT LASTCAR{car} {if car % 2 == 0 { "@{this_morning}" } else { "" }}",
+        "OPEN recorded",
+      )
+    }
+
+    gets("office", "ACK 31", "OK")
+    move_clock(2m)
+    forget(this_morning)
+    expect not is_on_disk("LASTCAR") and not is_on_disk("FASTCAR")
+  })
+}
+
+test "FORGET erases the exits that an earlier version remembered" {
+  with_fifth_layout(() => {
+    expect is_on_disk("LEFTCAR1") and is_on_disk("LEFTCAR2")
+    move_clock(2m)
+    forget("2000-01-01T00:00:00Z")
+    expect not is_on_disk("LEFTCAR")
+  })
+}
+
 // ## A day of forgetting
 
 fn forget_a_stay_from_may() {
