@@ -1986,6 +1986,9 @@ fn Model.forget(edit self, hour: Int) {
       @forgotten_passes.add(id)
     }
   }
+
+  now = @hour
+  @last_exits.retain((_, left) => left == now)
 }
 
 fn Model.listed_passes(self) -> List<(Text, Issued)> {
@@ -2273,5 +2276,75 @@ test "however late a message is, it ends only the visit that its time belongs to
       expect list("ranger", "INSIDE")
         == model.entries.keys().sorted().map(plate => "{plate} r1 north")
     }
+  })
+}
+
+// ## A model of the plates on disk
+// Each exit here has a plate of its own, which nothing else names once its event is acknowledged.
+
+// No sum of these times 35 seconds is 2 minutes, where a line's time in transit would decide.
+type Ticks = Int where -4 <= it <= 4
+
+type Happening =
+  | exit(seconds_ago: u16?)
+  | tick(Ticks)
+  | jump_ten_years(is_forward: Bool)
+  | forget(seconds_ago: u16)
+  | restart
+
+type Happenings = List<Happening> where it.size <= 20
+
+data Trace { plate: Text, line: Text, arrived: Moment, may_be_gone: Bool = false }
+
+fn Trace.is_near(self, now: Moment) -> Bool { -2m <= now - @arrived <= 2m }
+
+test "FORGET leaves a plate on disk just if its exit is within 2 minutes" (happenings: Happenings) {
+  set_time_limit(120s)
+  with_server(() => {
+    var now = time.parse(june("09:00:00")) else panic("it's a valid time")
+    var traces = List<Trace>()
+    first: Happenings = [:exit(none), :exit(600)]  // so that short runs have exits too
+    for happening in first + happenings + [:forget(0)] {
+      set_clock("{now}")
+      match happening {
+        :exit(seconds_ago) => {
+          plate = "CAR{traces.size}X"
+          line = "EXIT {plate} {seconds_ago.map(ago => "@{now - 1s * ago}") else ""}"
+          gets("south", line, "OPEN recorded")
+          for edit trace in traces {
+            if now - trace.arrived > 2m { trace.may_be_gone = true }
+          }
+
+          traces.push(Trace { plate, line, arrived: now })
+          gets("office", "ACK {traces.size}", "OK")
+        }
+        :tick(ticks) => now += 35s * ticks
+        :jump_ten_years(is_forward) => if is_forward {
+          now += 24h * 3_650
+        } else if now.seconds() > 1_000_000_000 {  // A machine's clock isn't set before 1970.
+          now -= 24h * 3_650
+        }
+        :forget(seconds_ago) => {
+          forget("{now - 1s * seconds_ago}")
+          for edit trace in traces {
+            if not trace.is_near(now) {
+              expect not is_on_disk(trace.plate)
+              trace.may_be_gone = true
+            } else if not trace.may_be_gone {
+              expect is_on_disk(trace.plate)
+            }
+          }
+        }
+        :restart => cut_power_and_restart()
+      }
+    }
+
+    // An exit that has stayed still counts once.
+    for trace in traces {
+      set_clock("{trace.arrived}")
+      if not trace.may_be_gone { gets("south", trace.line, "OPEN recorded") }
+    }
+
+    expect events().is_empty()
   })
 }
