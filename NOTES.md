@@ -3,7 +3,6 @@
 ## Open questions
 - **May the gate keep the id of what it has forgotten?** It keeps a reservation's id and revision, and a pass's id, for good, with no plate, note or time. Without them, a delayed `RESERVE` could undo a later one (rule 5), and a resent `PASS` could bring back a revoked pass (rule 9). So an id shouldn't hold a guest's name or plate.
 - **What does a copy of a forgotten `RESERVE` or `PASS` get?** `ERR stale`, and it changes nothing. With the plates gone, the gate can't tell it from a different message, and `OK` would confirm something that admits nobody.
-- **Should `FORGET` also drop old exits from the memory of recent exits?** It doesn't, as the ticket says. But that memory is only pruned when another exit is recorded, so the plates of the season's last cars stay in the data folder until then.
 
 ## Rules that must always hold
 1. **A guest gets in from the start of their early-arrival window until checkout, and nobody else does without a pass,** whether or not the office is connected.
@@ -18,6 +17,7 @@
 10. **The office is told of every pass before any entry on it, and passes change no reservation.**
 11. **`FORGET` never takes away a reservation or a pass that could admit a car, now or later.**
 12. **Once `FORGET` has got `OK`, what it forgot is gone from the data folder, even after a restart,** except where something that's kept still names it.
+13. **An exit that's resent within 2 minutes counts once,** with or without a `FORGET` between.
 
 ## Other rules
 - A plate has up to 96 bytes of letters (with their accents and vowel signs) and digits, in any script. Invisible characters don't count. Look-alikes such as O and 0 are different.
@@ -36,7 +36,8 @@
 - A forgotten reservation counts as canceled at its own revision, so a `CANCEL` with that revision gets `OK`.
 - A pass's id can never be used for another, even once it's forgotten.
 - `FORGET` sets no lasting limit. An ended reservation that arrives afterward is saved, and gives `REFUSE stay_over` until the next `FORGET`.
-- An `ENTER` that arrived before a `FORGET` is judged before anything is forgotten.
+- A reading that arrived before a `FORGET` is judged before anything is forgotten. So a `FORGET` waits for the exits that got `OPEN unsaved`, and gets `ERR unavailable` if they can't be saved.
+- An exit that's within 2 minutes of the clock as a `FORGET` begins, or that arrives while it's at work, stays until the next.
 - If the clock is set back, what was forgotten stays forgotten. A `FORGET` that's still at work may then stop, with `ERR unavailable`.
 - A pass follows the clock, as a window does. It admits only from the second in which it was issued, and one that had ended works again if the clock goes back into its time, unless it's revoked or forgotten.
 - A resent reading still gets `OPEN repeat` for the usual 2 minutes after its reservation or pass has ended, or been canceled, revoked or forgotten.

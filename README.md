@@ -91,11 +91,11 @@ At the gate, a reservation that admits the plate comes first, and uses up nothin
 The office gets the event `number time pass plate id issuer until entries note` for a new pass, and `number time revoked plate id revoker` for its first `REVOKE`. For a visit that began on a pass, its events and its lines in `INSIDE` and `OVERDUE` have the pass's id in place of the reservation's, and end with one more word, `pass`.
 
 ### Forgetting
-The office's `FORGET time` makes the gate forget each reservation whose checkout is at or before that time, each pass whose `until` is, and every revoked pass. It gets `OK` once their plates and notes are gone from the data folder, or `ERR bad_time` if the time is malformed or ahead of the gate's clock. It adds no event, and is safe to send again. After `ERR unavailable` or no reply, it may be partly done. It rewrites the data each time, so the disk needs room for a second copy, and cars are answered meanwhile.
+The office's `FORGET time` makes the gate forget each reservation whose checkout is at or before that time, each pass whose `until` is, and every revoked pass. Whatever the time, it also erases each remembered exit whose arrival is dated over 2 minutes before or after the gate's clock. It gets `OK` once their plates and notes are gone from the data folder, or `ERR bad_time` if the time is malformed or ahead of the gate's clock. It adds no event, and is safe to send again. After `ERR unavailable` or no reply, it may be partly done. It rewrites the data each time, so the disk needs room for a second copy, and cars are answered meanwhile.
 
 At the gate, what's forgotten counts for nothing. Only its id is kept, with a reservation's revision, so that an old message can't bring it back. A `RESERVE` with that revision or a lower one gets `ERR stale`, even if it's a copy, and a higher one extends the stay.
 
-The cars inside, the unacknowledged events and the memory of recent exits are left as they are, and may still name a plate or a note. So `ACK` first. Once they no longer name it, the next `FORGET` erases it. `FORGET` doesn't touch the log or copies of the folder, and doesn't wipe the blocks that the files no longer use, so encrypt the disk.
+The cars inside, the unacknowledged events and the exits of the last 2 minutes are left as they are, and may still name a plate or a note. So `ACK` first, and wait over 2 minutes after the last car has left. Once they no longer name it, the next `FORGET` erases it. `FORGET` doesn't touch the log or copies of the folder, and doesn't wipe the blocks that the files no longer use, so encrypt the disk.
 
 ## What's proved
 These rules are about the server while it runs, and not about crashes or how long anything takes. They trust the libraries that store the data and carry requests between threads. Where a rule says exactly when something is admitted or accepted, that's proved of the decision. That a valid request reaches its decision, with the saved reservations, is only tested.

@@ -7,6 +7,9 @@ import ./readings { Reading }
 pub const job_added = tasks.Notify.new()
 pub const job_finished = tasks.Notify.new()
 
+// The readings now have to wait for the disk to recover.
+pub const save_failed = tasks.Notify.new()
+
 pub type Ticket = distinct Int
 pub type Direction = entry | exit(left_at: Moment?)
 pub data Job { ticket: Ticket, direction: Direction, plate: Plate, reading: Reading }
@@ -23,12 +26,16 @@ pub locked port Backlog = Jobs {
   is_empty,
   awaited_tickets,
   is_undecided,
+  last_exit,
+  has_reached,
 }
 
 pub type Jobs {
   max_jobs: Int,
   queue: Deque<Job> = Deque(),
   last_ticket: Int = 0,
+  last_exit_ticket: Ticket = Ticket(0),
+  last_finished: Ticket = Ticket(0),
   awaited: Set<Ticket> = Set(),  // The jobs whose cameras haven't been answered yet.
   outcomes: Map<Ticket, Outcome> = Map(),
   was_closed: Bool = false,
@@ -70,6 +77,7 @@ pub fn Jobs.add(edit self, direction: Direction, plate: Plate, reading: Reading)
   ticket = Ticket(@last_ticket)
   @queue.push_back(Job { ticket, direction, plate, reading })
   @awaited.add(ticket)
+  if direction is :exit(_) { @last_exit_ticket = ticket }
   job_added.wake_all()
   ticket
 }
@@ -109,14 +117,20 @@ pub fn Jobs.next(edit self) -> Job? {
 // Returns false if it's too late for the camera to get this outcome.
 pub fn Jobs.finish(edit self, ticket: Ticket, outcome: Outcome) -> Bool {
   claim result == @awaited.has(ticket)
-  claim if result { @outcomes.get(ticket) == some(outcome) } else { identical(self, old self) }
+  claim if result {
+    @outcomes.get(ticket) == some(outcome)
+  } else {
+    identical(self, Jobs { ..old self, last_finished: ticket })
+  }
+
   claim every other: Ticket {
     other == ticket or @outcomes.get(other) == (old @outcomes).get(other)
   }
 
+  @last_finished = ticket
+  job_finished.wake_all()
   if not @awaited.has(ticket) { return false }
   @outcomes[ticket] = outcome
-  job_finished.wake_all()
   true
 }
 
@@ -137,3 +151,8 @@ pub fn Jobs.awaited_tickets(self) -> List<Ticket> { @awaited.keys() }
 pub fn Jobs.is_undecided(self, ticket: Ticket) -> Bool {
   @awaited.has(ticket) and not @outcomes.has(ticket)
 }
+
+pub fn Jobs.last_exit(self) -> Ticket { @last_exit_ticket }
+
+// Whether the recorder, which works in order, has finished this job or a later one.
+pub fn Jobs.has_reached(self, ticket: Ticket) -> Bool { Int(ticket) <= Int(@last_finished) }

@@ -7,7 +7,7 @@ import server/rules
 import server/saved_state
 import ./access { Client }
 import ./events { Events }
-import ./gate { Gate }
+import ./gate { ExitKey, Gate }
 import ./lanes
 import ./passes { PassId, Passes }
 import ./protocol { Command }
@@ -206,22 +206,33 @@ fn forget(through: Moment) -> Answer {
     given == through and any Clock.now() returned now { through <= now }
   }
 
+  // An exit is only forgotten by the gate's clock, and after the exits that had arrived are judged.
+  claim before Gate.forget_exits(_, _, since, now) {
+    Clock.now returned since
+      and Clock.now returned now
+      and lanes.wait_for_earlier_exits returned true
+  }
+
   // It's only confirmed once every batch is saved, and the files have been rewritten since.
   claim if succeeds { result is :done | :unavailable }
   claim if succeeds and result is :done { saved_state.Database.erase_removed_data returned _ }
-  claim before forget_batch(_, _) { saved_state.Database.erase_removed_data never called }
-  claim every forget_batch(_, _) returned was_saved {
+  claim before forget_batch(_, _, _) { saved_state.Database.erase_removed_data never called }
+  claim every forget_batch(_, _, _) returned was_saved {
     was_saved or (succeeds and result is :unavailable)
   }
 
-  if through > Clock.now() { fail Rejection.bad_time }
+  began = Clock.now()
+  if through > began { fail Rejection.bad_time }
 
   // A car that came just before its checkout may still be waiting for its answer.
   lanes.wait_for_earlier_readings()
 
-  batches = find_forgettable(through) else return :unavailable
+  // An exit that's still in line may repeat one that's over 2 minutes old by now.
+  if not lanes.wait_for_earlier_exits() { return :unavailable }
+
+  batches = find_forgettable(through, began) else return :unavailable
   for batch in batches {
-    if not forget_batch(batch, through) { return :unavailable }
+    if not forget_batch(batch, through, began) { return :unavailable }
   }
 
   // Even if nothing was found, an earlier FORGET may have been cut short before it got this far.
@@ -229,23 +240,27 @@ fn forget(through: Moment) -> Answer {
   :done
 }
 
-type Batch = stays(List<ReservationId>) | passes(List<PassId>)
+type Batch = stays(List<ReservationId>) | passes(List<PassId>) | exits(List<ExitKey>)
 
-fn find_forgettable(through: Moment) -> List<Batch>? {
+fn find_forgettable(through: Moment, began: Moment) -> List<Batch>? {
   state = database.state()
   cores.compute(() => {
     stays = state.reservations.ended_by(through)
     passes = state.gate.passes.over_by(through)
+    exits = state.gate.exits_far_from(began)
     stays.chunks(forgetting_batch_size).map(ids => Batch.stays(ids))
       + passes.chunks(forgetting_batch_size).map(ids => Batch.passes(ids))
+      + exits.chunks(forgetting_batch_size).map(keys => Batch.exits(keys))
   })
 }
 
 // Returns false, and changes nothing, if the clock has been set back to before this time.
-fn forget_batch(batch: Batch, through: Moment) -> Bool {
+fn forget_batch(batch: Batch, through: Moment, began: Moment) -> Bool {
   claim if succeeds and result {
     saved_state.Database.change returned _
-      and (Reservations.forget returned _ or Passes.forget returned _)
+      and (Reservations.forget returned _
+        or Passes.forget returned _
+        or Gate.forget_exits returned _)
   }
 
   database.change(rules.no_caller(), (state, tx) => {
@@ -254,6 +269,7 @@ fn forget_batch(batch: Batch, through: Moment) -> Bool {
     match batch {
       :stays(ids) => state.reservations.forget(ids, through)
       :passes(ids) => state.gate.forget_passes(ids, through)
+      :exits(keys) => state.gate.forget_exits(keys, began, Clock.now())
     }
 
     true

@@ -32,6 +32,9 @@ TimedExitIndexes is store.Indexes<(Plate, Moment), TimedExit> {
   fn add_keys(edit self, _key: (Plate, Moment), exit: TimedExit) { @arrived.add(exit.arrived) }
 }
 
+// Names an exit that the gate remembers.
+pub type ExitKey = untimed(Plate) | timed(Plate, Moment)
+
 pub type Gate {
   pub readonly inside: store.Table<Plate, Visit> = store.Table(),
 
@@ -410,6 +413,79 @@ pub fn Gate.forget_passes(edit self, ids: [PassId], through: Moment) {
   claim identical(@recent_exits, old @recent_exits) and identical(@timed_exits, old @timed_exits)
 
   @passes.forget(ids, through)
+}
+
+spec fn Gate.arrival_of(self, key: ExitKey) -> Moment? {
+  match key {
+    :untimed(plate) => @recent_exits.row(plate)?.at
+    :timed(plate, at) => @timed_exits.row((plate, at))?.arrived
+  }
+}
+
+// The ticket's words, apart from the code that applies them.
+spec fn Gate.is_far_exit(self, key: ExitKey, now: Moment) -> Bool {
+  @arrival_of(key) is some(arrived) and (arrived.micros() - now.micros()).abs() > 2m.micros()
+}
+
+// Returns the exits whose arrival is dated over 2 minutes before or after this time.
+pub fn Gate.exits_far_from(self, now: Moment) -> List<ExitKey> {
+  claim every key: ExitKey { result.has(key) == @is_far_exit(key, now) }
+
+  var keys = List<ExitKey>()
+  for row in @recent_exits.all() {
+    invariant every key: ExitKey {
+      keys.has(key)
+        == (key is :untimed(plate) and not _rest.rows_left().has(plate) and @is_far_exit(key, now))
+    }
+
+    if has_expired(row.value().at, now, now) { keys.push(:untimed(row.key())) }
+  }
+
+  for row in @timed_exits.all() {
+    invariant every key: ExitKey {
+      keys.has(key)
+        == (@is_far_exit(key, now)
+          and not (key is :timed(car, left) and _rest.rows_left().has((car, left))))
+    }
+
+    (plate, at) = row.key()
+    if has_expired(row.value().arrived, now, now) { keys.push(:timed(plate, at)) }
+  }
+
+  keys
+}
+
+// The readings that have arrived from `since` until `now` may still be waiting to be judged, so
+// this keeps any of these exits that one of them could repeat.
+pub fn Gate.forget_exits(edit self, keys: [ExitKey], since: Moment, now: Moment) {
+  claim every key: ExitKey {
+    every at: Moment {
+      if (at == now or since <= at <= now) and not (old self).is_far_exit(key, at) {
+        @arrival_of(key) == (old self).arrival_of(key)
+      }
+    }
+  }
+
+  claim identical(@inside, old @inside) and identical(@events, old @events)
+  claim identical(@passes, old @passes)
+
+  for key in keys {
+    match key {
+      :untimed(plate) => if @recent_exits.get(plate) is some(exit)
+          and has_expired(exit.at, since, now) {
+        @recent_exits.remove(plate)
+      }
+      :timed(plate, at) => if @timed_exits.get((plate, at)) is some(exit)
+          and has_expired(exit.arrived, since, now) {
+        @timed_exits.remove((plate, at))
+      }
+    }
+  }
+}
+
+// If the clock has been set back to before `since`, only `now` counts.
+fn has_expired(arrived: Moment, since: Moment, now: Moment) -> Bool {
+  min(since, now) - arrived > readings.repeat_window or arrived - now > readings.repeat_window
 }
 
 fn Gate.report(edit self, kind: Kind, plate: Plate, visit: Visit?, reading: Reading) {

@@ -1,5 +1,6 @@
 // Answers the cameras at the entrance and the exit. A car is waiting, so neither lane waits long
 // for the disk. If it fails, the entrance stays shut and the exit opens.
+import tasks
 import ./access { Client }
 import ./answers { EntryAnswer, ExitAnswer }
 import ./backlog { Backlog, Direction, Outcome }
@@ -55,6 +56,16 @@ pub fn wait_for_earlier_readings() {
   _ = backlog.job_finished.wait_until(
     max_entry_wait,
     () => not tickets.any(ticket => Backlog.is_undecided(ticket)),
+  )
+}
+
+// Waits until each exit that has arrived by now is judged, even if it got OPEN unsaved. Returns
+// false if the disk fails first.
+pub fn wait_for_earlier_exits() -> Bool {
+  last = Backlog.last_exit()
+  tasks.cancel_on_wake(
+    backlog.save_failed,
+    () => backlog.job_finished.wait_until(forever, () => Backlog.has_reached(last)),
   )
 }
 

@@ -1407,6 +1407,25 @@ test "FORGET takes the plates of the season's last cars, and of one that left un
   })
 }
 
+test "an exit that's resent in time counts once, though it's still in line when a FORGET comes" {
+  line = "EXIT LASTCAR1 #1 {each("", "@{this_morning}")}"
+  fault = each<scenarios.DiskFault>(:full, :error, :slow(1m))
+  with_server(() => {
+    gets("south", line, "OPEN recorded")
+    gets("office", "ACK 1", "OK")
+    wait(110s)
+    set_disk_fault(fault)
+    for waiting in ["EXIT B2", "EXIT C3", line] { gets("south", waiting, "OPEN unsaved") }
+    wait(20s)
+    if fault is not :slow(_) { gets("office", "FORGET {this_morning}", "ERR unavailable") }
+
+    set_disk_fault(:ok)
+    expect write_bytes("office", "FORGET {this_morning}\n", 1m).bytes() == "OK\n"
+    expect events() == ["2 exit B2 - south", "3 exit C3 - south"]
+    expect not is_on_disk("LASTCAR1")
+  })
+}
+
 test "FORGET erases the exits that an earlier version remembered" {
   with_fifth_layout(() => {
     expect is_on_disk("LEFTCAR1") and is_on_disk("LEFTCAR2")
@@ -1781,17 +1800,20 @@ test "a copy of a pass or a revocation doesn't get OK while the first is still u
   })
 }
 
-fn save_an_old_stay_and_a_revoked_pass() {
+fn save_an_old_stay_pass_and_exit() {
   gets("office", "RESERVE r2 1 {last_month} 0 OLDCAR1", "OK")
   issue("p1", "any", "VISITOR7")
   gets("office", "REVOKE p1", "OK")
-  gets("office", "ACK 2", "OK")
+  gets("south", "EXIT LASTCAR1", "OPEN recorded")
+  gets("office", "ACK 3", "OK")
+  move_clock(2m)
 }
 
-fn check_that_both_are_forgotten() {
-  expect not is_on_disk("OLDCAR1") and not is_on_disk("VISITOR7")
+fn check_that_all_are_forgotten() {
+  plates = ["OLDCAR1", "VISITOR7", "LASTCAR1"]
+  expect not plates.any(plate => is_on_disk(plate))
   cut_power_and_restart()
-  expect not is_on_disk("OLDCAR1") and not is_on_disk("VISITOR7")
+  expect not plates.any(plate => is_on_disk(plate))
   gets("north", "ENTER OLDCAR1", "REFUSE no_reservation")
   gets("ranger", "PASS p1 {evening} any visit VISITOR7", "ERR stale")
 }
@@ -1799,13 +1821,13 @@ fn check_that_both_are_forgotten() {
 test "whatever fails, what a FORGET that got OK took stays gone, and the rest is kept" {
   with_server(() => {
     reserve("A1")
-    save_an_old_stay_and_a_revoked_pass()
+    save_an_old_stay_pass_and_exit()
     reply = simulate(() => send("office", "FORGET {this_morning}"))
     expect reply is "OK" | "ERR unavailable" | ""
     reconnect()
     if reply != "OK" { forget(this_morning) }
 
-    check_that_both_are_forgotten()
+    check_that_all_are_forgotten()
     gets("north", "ENTER A1", "OPEN reserved r1")
   })
 }
@@ -1839,27 +1861,27 @@ test "whatever fails, an extension and an exit that race with a FORGET are kept"
 
 test "a FORGET doesn't get OK while the disk has failed, and can be sent again afterward" {
   with_server(() => {
-    save_an_old_stay_and_a_revoked_pass()
+    save_an_old_stay_pass_and_exit()
     set_disk_fault(each(:full, :error))
     for _ in 0..2 { gets("office", "FORGET {this_morning}", "ERR unavailable") }
 
     set_disk_fault(:ok)
     wait(1m)
     forget(this_morning)
-    check_that_both_are_forgotten()
+    check_that_all_are_forgotten()
   })
 }
 
 test "a copy of a FORGET that's still at work only gets OK once the plates are gone" {
   head_start = 500ms * each(1..12)
   with_server(() => {
-    save_an_old_stay_and_a_revoked_pass()
+    save_an_old_stay_pass_and_exit()
     gets("redial", "HELLO office office-0123456789abcdef", "OK office")
     set_disk_fault(:slow(1s))
     _ = write_bytes("office", "FORGET {this_morning}\n", head_start)
     expect write_bytes("redial", "FORGET {this_morning}\n", 1m).bytes() == "OK\n"
     set_disk_fault(:ok)
-    check_that_both_are_forgotten()
+    check_that_all_are_forgotten()
   })
 }
 

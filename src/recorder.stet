@@ -97,6 +97,7 @@ fn keep_trying<T: Copy + Owned>(make_edit: pure fn(edit Gate) -> T uses nothing)
       make_edit(edit state.gate)
     }) catch e {
       Log.line("can't save that a car is outside: {e}")
+      backlog.save_failed.wake_all()
       if Backlog.is_closed() or tasks.sleep(retry_delay) is not :woke { return none }
       continue
     }
