@@ -1,18 +1,21 @@
 #!/usr/bin/env python3
-# Has cameras use the built server while its writes to the disk hang. A scene can only slow a sync,
-# so strace holds each write until it's stopped. The test runner sets PROGRAM, PORT and SKIP_FILE.
+# Has cameras use the built server while its disk hangs, and the office and staff crowd it. strace
+# holds each write or sync until it's stopped. The test runner sets PROGRAM, PORT and SKIP_FILE.
 import os
+import resource
 import shutil
 import socket
 import subprocess
+import tempfile
 import time
-from contextlib import ExitStack
+from contextlib import ExitStack, suppress
 
 PORT = int(os.environ["PORT"])
 STAY = "2020-01-01T15:00:00Z 2999-01-01T11:00:00Z 120"
 TOKENS = {f"{role.upper()}_TOKENS": f"{role}:{role}-0123456789abcdef"
           for role in ["camera", "office", "staff"]}
 MAX_SECONDS = 10  # A write hangs for ten minutes.
+WRITES, SYNCS = "pwrite64", "fsync,fdatasync"
 
 
 def skip(reason):
@@ -47,23 +50,53 @@ class Client:
         self.expect(expected)
 
 
-def start(stack):
+def start(stack, files=1_024):
     server = stack.enter_context(subprocess.Popen(
-        [os.environ["PROGRAM"], "--listen", f"127.0.0.1:{PORT}", "--data", "data"],
-        env={**os.environ, **TOKENS}, stdout=subprocess.PIPE))
+        [os.environ["PROGRAM"], "--listen", f"127.0.0.1:{PORT}",
+         "--data", tempfile.mkdtemp(dir=".")],
+        env={**os.environ, **TOKENS}, stdout=subprocess.PIPE,
+        preexec_fn=lambda: resource.setrlimit(resource.RLIMIT_NOFILE, (files, files))))
     stack.callback(server.kill)
     server.stdout.readline()
     return server
 
 
-def hang_writes(stack, server):
+def hang(stack, server, calls):
     tracer = stack.enter_context(subprocess.Popen(
         ["strace", "-f", "-p", str(server.pid), "-o", os.devnull,
-         "-e", "trace=pwrite64", "-e", "inject=pwrite64:delay_enter=600s"],
+         "-e", f"trace={calls}", "-e", f"inject={calls}:delay_enter=600s"],
         stderr=subprocess.PIPE, text=True))
     stack.callback(tracer.terminate)
     if "attached" not in tracer.stderr.readline():
         skip("strace can't attach to the server here")
+
+
+def dial(role, request):
+    """Signs in and sends a request, unless it's turned away. It doesn't wait for the reply."""
+    link = socket.create_connection(("127.0.0.1", PORT), MAX_SECONDS)
+    with suppress(ConnectionError):
+        link.sendall(f"HELLO {role} {role}-0123456789abcdef\n".encode())
+        if link.recv(100).startswith(b"OK"):
+            link.sendall(request.encode())
+    return link
+
+
+def within(seconds, act):
+    began = time.monotonic()
+    result = act()
+    if time.monotonic() - began > seconds:
+        raise SystemExit(f"a camera waited over {seconds} s")
+    return result
+
+
+def wait_until_office_is_let_in():
+    deadline = time.monotonic() + MAX_SECONDS
+    while time.monotonic() < deadline:
+        with dial("office", "PING\n") as link, suppress(ConnectionError):
+            if link.recv(100) == b"OK\n":
+                return
+        time.sleep(0.05)
+    raise SystemExit("the office is still turned away")
 
 
 if not shutil.which("strace"):
@@ -76,7 +109,7 @@ with ExitStack() as running:
     camera.ask("ENTER A1", "OPEN reserved r1")
 
     with ExitStack() as hung:
-        hang_writes(hung, server)
+        hang(hung, server, WRITES)
         camera.ask("EXIT A1", "OPEN unsaved")
 
         # These two have to wait for the disk, but no car waits for them.
@@ -94,3 +127,22 @@ with ExitStack() as running:
     events = [" ".join(office.read().split()[2:4]) for _ in range(4)]
     if events != ["entry A1", "exit A1", "exit C3", "entry A1"]:
         raise SystemExit(f"the office got {events}")
+
+# The office keeps redialing, and each of its requests waits for the disk.
+with ExitStack() as running:
+    server = start(running)
+    reserve = f"RESERVE r3 1 {STAY} Z9"
+    with ExitStack() as hung:
+        hang(hung, server, SYNCS)
+        for _ in range(2_000):
+            dial("office", reserve + "\n").close()
+        camera = within(3, lambda: Client("camera"))
+        within(1, lambda: camera.ask("EXIT E5", "OPEN unsaved"))
+
+    wait_until_office_is_let_in()
+    camera.ask("ENTER E5", "REFUSE no_reservation")  # so the exit has been saved
+    office = Client("office")
+    office.ask(reserve, "OK")
+    office.ask("EVENTS", "OK 1")
+    if (event := office.read().split())[2:] != ["exit", "E5", "-", "camera"]:
+        raise SystemExit(f"the office got {event}")
