@@ -1,10 +1,13 @@
 #!/usr/bin/env python3
 # Has cameras use the built server while its disk hangs, and the office and staff crowd it. strace
 # holds each write or sync until it's stopped. The test runner sets PROGRAM, PORT and SKIP_FILE.
+import itertools
 import os
+import random
 import resource
 import shutil
 import socket
+import struct
 import subprocess
 import tempfile
 import time
@@ -146,3 +149,56 @@ with ExitStack() as running:
     office.ask("EVENTS", "OK 1")
     if (event := office.read().split())[2:] != ["exit", "E5", "-", "camera"]:
         raise SystemExit(f"the office got {event}")
+
+
+def try_crowd(calls, leaves, requests):
+    """Has the office and staff make more connections than there are slots, which is under 200."""
+    with ExitStack() as running:
+        server = start(running, files=256)
+        Client("office").ask(f"RESERVE r1 1 {STAY} A1", "OK")
+        with ExitStack() as crowded:
+            if calls:
+                hang(crowded, server, calls)
+            for _ in range(300):
+                link = crowded.enter_context(dial(*random.choice(requests)))
+                with suppress(OSError):
+                    leaves(link)
+
+            cameras = [within(3, lambda: Client("camera")) for _ in range(20)]
+            cameras[0].send("EXIT B2")
+            reply = within(1, cameras[0].read)
+            if reply != "OPEN unsaved" and (calls or reply != "OPEN recorded"):
+                raise SystemExit(f"an exit got {reply!r}")
+
+        wait_until_office_is_let_in()
+        cameras[1].ask("ENTER A1", "OPEN reserved r1")
+
+
+def reset(link):
+    link.setsockopt(socket.SOL_SOCKET, socket.SO_LINGER, struct.pack("ii", 1, 0))
+    link.close()
+
+
+# Whatever the disk, the office and staff are doing, cameras sign in and cars leave.
+WAYS_TO_LEAVE = {
+    "hang up": socket.socket.close,
+    "reset": reset,
+    "stop sending": lambda link: link.shutdown(socket.SHUT_WR),
+    "stay": lambda link: None,
+}
+REQUESTS = {
+    "changes": [("office", f"RESERVE r2 1 {STAY} Z9\n"), ("office", "CANCEL r3 1\n"),
+                ("office", "FORGET 2020-01-01T00:00:00Z\n"), ("office", "ACK 0\n"),
+                ("staff", "CLEAR Z9\n"), ("staff", "REVOKE p1\n")],
+    "little or nothing": [(role, request) for role in ["office", "staff"]
+                          for request in ["", "INSI", "INSIDE\n", "PING\n"]],
+}
+random.seed(1)
+for calls, way, sent in itertools.product([SYNCS, WRITES, None], WAYS_TO_LEAVE, REQUESTS):
+    try:
+        try_crowd(calls, WAYS_TO_LEAVE[way], REQUESTS[sent])
+    except SystemExit as failure:
+        if not failure.code:
+            raise
+        raise SystemExit(f"with {calls or 'nothing'} hung, and clients that send {sent} and {way}, "
+                         f"{failure}")
