@@ -18,6 +18,7 @@
 11. **`FORGET` never takes away a reservation or a pass that could admit a car, now or later.**
 12. **Once `FORGET` has got `OK`, what it forgot is gone from the data folder, even after a restart,** except where something that's kept still names it.
 13. **An exit that's resent within 2 minutes counts once,** with or without a `FORGET` between.
+14. **A camera can always sign in and have an exit opened,** whatever the disk, the office and staff are doing.
 
 ## Other rules
 - A plate has up to 96 bytes of letters (with their accents and vowel signs) and digits, in any script. Invisible characters don't count. Look-alikes such as O and 0 are different.

@@ -26,6 +26,8 @@ After the first run, set `DATA_THERE=1`, so that the server won't start empty if
 ## The protocol
 A request is a line of UTF-8, up to 2,048 bytes, and replies come in the same order, so give each lane its own connection, or an exit may wait behind an entry. The first line is `HELLO role token`, where the role is `camera`, `office` or `staff`. It gets `OK name`, and anything else closes the connection. After that, `PING` gets `OK`.
 
+So that cameras always have room, the office and staff together may hold only two thirds of the connections that the server has room for, which comes to 469 with 1,024 file descriptors. Beyond that, their `HELLO` gets `ERR unavailable`, and they should try again later. A connection counts while its request waits for the disk, even if its client has hung up.
+
 A rejected request gets `ERR word` (src/rejection.stet lists them) and changes nothing. After `ERR unavailable` or no reply, it may or may not have been saved, so send it again, but before repeating a `CLEAR` that gave no time, check `INSIDE` in case the car has come back in. A listing is `OK n` and then n lines, 500 at most. Times are RFC 3339, with an offset. In a plate, case, spaces, punctuation and symbols don't count, so `M&M` and `MM` are one plate, and what's left may have 96 bytes. A plate with `?`, `*`, U+FFFD, `#`, `@` or a comma is unreadable, and a `RESERVE` that lists an unreadable plate is rejected whole.
 
 ### Cameras

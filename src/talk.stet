@@ -2,6 +2,7 @@
 import net
 import server/listener
 import server/saved_state
+import server/slots
 import ./access { Client, Tokens }
 import ./answers { ExitAnswer }
 import ./backlog { Backlog }
@@ -23,6 +24,13 @@ pub const options: listener.Options = listener.Options {
 
   // If new clients waited in line, a camera would wait for the silent ones ahead to time out.
   queues_new_callers: false,
+}
+
+// A client that has signed in can't be evicted, and keeps its slot while its request waits for the
+// disk, even if it hangs up. So the office and staff only get a share of the slots. That's under
+// three quarters, where the listener starts to limit an address that cameras may have too.
+fn desk_connections() -> slots.Limit {
+  slots.Limit { name: "desk connections", max_per_key: options.effective_max_connections() * 2 / 3 }
 }
 
 pub fn handle_connection(edit connection: listener.Connection, tokens: Tokens) {
@@ -49,6 +57,16 @@ pub fn handle_connection(edit connection: listener.Connection, tokens: Tokens) {
   }
 
   client = greet(edit connection, tokens) else return
+  if client.role is :camera {
+    converse(edit connection, client)
+  } else if slots.try_run(desk_connections(), "", () => converse(edit connection, client)) is none {
+    send(edit connection, desk.Answer.unavailable.line())
+  }
+}
+
+// Confirms the sign-in, and then answers each line until the connection ends.
+fn converse(edit connection: listener.Connection, client: Client) {
+  send(edit connection, "OK {client.name}")
 
   // A gate can be quiet all night. TCP keepalive drops a connection that has died.
   connection.idle_timeout = forever
@@ -97,14 +115,11 @@ fn greet(edit connection: listener.Connection, tokens: Tokens) -> Client? {
     return none
   }
 
-  client = sign_in(connection.socket, tokens, line) catch reason {
+  sign_in(connection.socket, tokens, line) catch reason {
     is_exit = protocol.is_exit(line)
     send(edit connection, if is_exit { ExitAnswer.not_a_camera.line() } else { reason.line() })
     return none
   }
-
-  send(edit connection, "OK {client.name}")
-  client
 }
 
 fn sign_in(socket: net.Conn, tokens: Tokens, line: [u8]) -> Client {

@@ -28,9 +28,9 @@ def skip(reason):
 
 
 class Client:
-    def __init__(self, role):
+    def __init__(self, role, greeting=None):
         self.stream = socket.create_connection(("127.0.0.1", PORT), MAX_SECONDS).makefile("rw")
-        self.ask(f"HELLO {role} {role}-0123456789abcdef", f"OK {role}")
+        self.ask(f"HELLO {role} {role}-0123456789abcdef", greeting or f"OK {role}")
 
     def send(self, line):
         self.line = line
@@ -149,6 +149,15 @@ with ExitStack() as running:
     office.ask("EVENTS", "OK 1")
     if (event := office.read().split())[2:] != ["exit", "E5", "-", "camera"]:
         raise SystemExit(f"the office got {event}")
+
+# The office and staff have the share that README.md gives, and those beyond it are told why.
+with ExitStack() as running:
+    start(running)
+    crowd = [Client("office" if number % 2 else "staff") for number in range(469)]
+    for role in ["office", "staff"]:
+        Client(role, "ERR unavailable").expect("")  # The connection is closed.
+    crowd.pop().stream.close()
+    wait_until_office_is_let_in()
 
 
 def try_crowd(calls, leaves, requests):
