@@ -798,6 +798,15 @@ test "a clearing that's sent again doesn't end the car's next visit" {
   })
 }
 
+test "a time without its @ isn't taken for part of the plate" {
+  (name, command, reply) = each(("south", "EXIT", "OPEN recorded"), ("ranger", "CLEAR", "OK"))
+  with_guests_in_june(() => {
+    enter_at("10:00:00", "C3")
+    gets(name, "{command} C3 {june("10:00:00")}", reply)
+    enter_at("12:00:00", "C3")
+  })
+}
+
 test "when a late exit, a clearing and the car's return overlap, only the old visit ends" {
   with_guests_in_june(() => {
     enter_at("09:00:00", "A1")
@@ -838,6 +847,14 @@ test "only staff issue a pass, and the office is told of it" {
     expect send("ranger", line) == "OK"
     cut_power_and_restart()
     expect events() == ["1 pass T1 p1 ranger {evening} 2 propane"]
+  })
+}
+
+test "a pass with a note of two words is rejected, and isn't issued for some other plate" {
+  with_server(() => {
+    gets("ranger", "PASS p1 {evening} 1 propane truck TRK6", "ERR bad_arguments")
+    gets("ranger", "PASS p1 {evening} 1 propane-truck TRK-6", "OK")
+    gets("north", "ENTER TRK6", "OPEN pass p1")
   })
 }
 
