@@ -99,6 +99,58 @@ test "FORGET has just a time, in any zone" {
   expect parse(each("FORGET soon", "FORGET 1970-01-01T00:00:00", "FORGET @{noon}")) fails :bad_time
 }
 
+// ## Drawn lines
+
+table Word   | spelling: Str {
+  letters    | "rv"
+  digits     | "9"
+  hyphened   | "RV-9"
+  tag        | "#7"
+  date       | "2027-06-02"
+  local_time | "2027-06-02T11:30:00"
+  bad_time   | "@soon"
+  utc_time   | "2027-06-02T11:30:00Z"
+  zoned_time | "2027-06-02T04:30:00.25-07:00"
+  lower_time | "2027-06-02t11:30:00z"
+  marked     | "@2027-06-02T11:30:00Z"
+}
+
+type Words = List<Word> where it.size <= 4
+
+fn spelled(words: Words) -> Text { words.map(word => word.spelling).join(" ") }
+
+type Parsed = request(Request) | rejected(Rejection)
+
+fn parsed(line: [u8]) -> Parsed {
+  request = parse(line) catch reason { return :rejected(reason) }
+  :request(request)
+}
+
+test "an exit or a clearing means the same, whether or not its times have their @" (words: Words) {
+  marked = words
+    .map(
+      word => "{if word is :utc_time | :zoned_time | :lower_time { "@" } else { "" }}{word.spelling}"
+    )
+    .join(" ")
+  expect parse_exit("EXIT {spelled(words)}") == parse_exit("EXIT {marked}")
+  expect parsed("CLEAR {spelled(words)}") == parsed("CLEAR {marked}")
+}
+
+test "any other word of an exit or a clearing is still part of its plate" {
+  words = "C {each<Word>(:letters, :digits, :date, :local_time).spelling}"
+  plate = parse_plate(words)
+  expect parse_exit("EXIT {words}")?.sighting == Sighting { plate, tag: none }
+  expect parse("CLEAR {words}") == :command(:clear(plate, none))
+}
+
+test "a pass is only ever for the plate in its last word" (words: Words) {
+  answer = parsed("PASS p1 {noon} 1 {spelled(words)}")
+  expect (answer == :rejected(:bad_arguments)) == (words.size != 2)
+  if answer is :request(:command(:issue(_, terms))) {
+    expect terms.note == words[0].spelling and plates.parse(words[1].spelling) == terms.plate
+  }
+}
+
 test "no line makes the parser panic" (line: List<u8>) {
   _ = parse_hello(line)
   _ = parse_exit(line)
