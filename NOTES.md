@@ -31,7 +31,8 @@
 - A plate stays inside past checkout or a cancellation, and into its next reservation, until it exits or staff clear it.
 - If several reservations admit a plate, the entry names the one whose id sorts first.
 - Refusals and unreadable plates aren't events.
-- An exit's time is one word. An `EXIT` with two times, or with any word but the tag after its time, is unreadable.
+- An exit's time is one word. An `EXIT` with two times, or with any word but the tag after its time, is unreadable, and a `CLEAR` with any word after its time gets `ERR bad_plate`. That holds with or without the `@`.
+- A malformed time without its `@`, such as one with no offset, is part of the plate, and so is any time without its `@` in an `ENTER`.
 - A time can't tell apart two visits of a plate that began in the same second.
 - An exit can repeat the plate's last exit with no time, or any of its exits that gave one, so a camera may send a whole batch again within 2 minutes.
 - A forgotten reservation counts as canceled at its own revision, so a `CANCEL` with that revision gets `OK`.
@@ -42,7 +43,7 @@
 - If the clock is set back, what was forgotten stays forgotten. A `FORGET` that's still at work may then stop, with `ERR unavailable`.
 - A pass follows the clock, as a window does. It admits only from the second in which it was issued, and one that had ended works again if the clock goes back into its time, unless it's revoked or forgotten.
 - A resent reading still gets `OPEN repeat` for the usual 2 minutes after its reservation or pass has ended, or been canceled, revoked or forgotten.
-- In a `PASS`, `any` may be in capitals, as a command or a role may. The first malformed word decides the error.
+- In a `PASS`, `any` may be in capitals, as a command or a role may. The number of words is checked first, and then the first malformed one decides the error.
 - A pass's `until` counts to the microsecond, though it's shown in whole seconds. A copy has the entries that the pass was issued with, and not those that are left.
 - The 12 hours before a window are only checked as a pass is issued. They apply even while another reservation admits the plate, and a pass that's issued sooner admits it right up to the window.
 - A pass that has ended or is used up can still be revoked, with an event, until it's forgotten.

@@ -50,7 +50,7 @@ A rejected request gets `ERR word` (src/rejection.stet lists them) and changes n
 
 **An exit camera has to open the gate by itself if it can't sign in or gets no answer,** and send the `EXIT` once it can. `REFUSE` only means not to open, and never to close a gate that's open.
 
-**An exit camera should give the time of each reading,** before or after the tag, as in `EXIT ABC123 #17 @2027-06-01T09:30:00Z`, and give the same time in a resend. The event then has that time, and an exit that's sent late can't end a visit that began in a later second. A time that's malformed, or at all ahead of the gate's clock when it arrives, counts as not given, and the exit is dated on arrival. A late exit without a time still ends the present visit. A camera whose clock is slow can get `OPEN late` for a car that really left, which staff then have to clear. So keep the cameras' clocks in step with the gate's. `ENTER` takes no time.
+**An exit camera should give the time of each reading,** before or after the tag, as in `EXIT ABC123 #17 @2027-06-01T09:30:00Z`, and give the same time in a resend. Here and in `CLEAR`, a well-formed time may leave out its `@`. The event then has that time, and an exit that's sent late can't end a visit that began in a later second. A time that's malformed, or at all ahead of the gate's clock when it arrives, counts as not given, and the exit is dated on arrival. A late exit without a time still ends the present visit. A camera whose clock is slow can get `OPEN late` for a car that really left, which staff then have to clear. So keep the cameras' clocks in step with the gate's. `ENTER` takes no time.
 
 **Repeated readings.** A second `ENTER` of a plate that's inside is refused, however soon it comes. So that a lost answer doesn't strand a guest, a camera can give each reading a new tag, such as `#17`. The same plate and tag from the same camera within 2 minutes is the same reading, and gets `OPEN repeat`, unless the plate has left or been cleared since, when it's judged afresh. Exits of a plate within 2 minutes of its recorded exit count as that one, unless it's inside again. Those 2 minutes run between the exits' own times, but a repeat that arrives over 2 minutes after the first arrived may be recorded again.
 
@@ -78,7 +78,7 @@ Give `CLEAR` the entry's time as `INSIDE` shows it, in any offset, so that it ca
 ### Passes
 | Request | Who | What it does |
 |-|-|-|
-| `PASS id until entries note plate` | Staff | Admits the plate from now until just before `until`, for 1 to 99 entries or `any`. The id and the note each have the form of a reservation's id, and a pass may share its id with a reservation. |
+| `PASS id until entries note plate` | Staff | Admits the plate from now until just before `until`, for 1 to 99 entries or `any`. The id and the note each have the form of a reservation's id, and a pass may share its id with a reservation. Here the plate has to be one word, such as `RV9` or `RV-9`, and more words get `ERR bad_arguments`. |
 | `REVOKE id` | Staff, office | Ends a pass for good, but ends no visit. A repeat is harmless, and an unknown or forgotten id gets `ERR no_such_pass`. |
 | `PASSES [id]` | Staff, office | Lists the passes that have neither ended nor been revoked, or those after that id, as `id plate until entries-left issuer note`. That includes those with 0 left. |
 | `OVERDUE [plate]` | Staff, office | Lists the cars inside that nothing covers now, as `INSIDE` does. A reservation covers its plates from its window's opening until checkout, and so does a pass that `PASSES` would list. |

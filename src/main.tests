@@ -842,7 +842,7 @@ fn sign_in_warden() {
 
 test "only staff issue a pass, and the office is told of it" {
   with_server(() => {
-    line = "PASS p1 2027-03-01T10:00:00.5-08:00 2 propane t 1"
+    line = "PASS p1 2027-03-01T10:00:00.5-08:00 2 propane t-1"
     for name in ["office", "north"] { expect send(name, line) == "ERR forbidden" }
     expect send("ranger", line) == "OK"
     cut_power_and_restart()

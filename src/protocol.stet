@@ -45,10 +45,16 @@ pub fn parse_exit(line: [u8]) -> Departure? {
 
   // The time comes last, or just before the tag.
   place = words.size - if words[words.size - 1].starts_with("#") { 2 } else { 1 }
-  given = words[place].strip_prefix("@")
+  given = as_time(words[place])
   if given is not none { _ = words.remove(place) }
+  if words.any(word => as_time(word) is not none) { return none }
   left_at = if given is some(word) { time.parse(word) } else { none }
   Departure { sighting: try parse_sighting(words[1..]), left_at }
+}
+
+// Returns the time that a word of an EXIT or a CLEAR gives. Only a malformed one needs its @.
+fn as_time(word: Str) -> Str? {
+  if time.parse(word) is none { word.strip_prefix("@") } else { word }
 }
 
 pub fn parse(line: [u8]) -> Request {
@@ -116,20 +122,20 @@ fn parse_cancel(arguments: [Str]) -> Command {
 }
 
 fn parse_clear(arguments: [Str]) -> Command {
-  if arguments.last()?.strip_prefix("@") is some(given) {
-    :clear(parse_plate(arguments[..arguments.size - 1].join(" ")), parse_time(given))
-  } else {
-    :clear(parse_plate(arguments.join(" ")), none)
-  }
+  given = as_time(arguments.last() else fail Rejection.bad_plate)
+  plate_words = if given is none { arguments } else { arguments[..arguments.size - 1] }
+  if plate_words.any(word => as_time(word) is not none) { fail Rejection.bad_plate }
+  plate = parse_plate(plate_words.join(" "))
+  :clear(plate, if given is some(word) { parse_time(word) } else { none })
 }
 
 fn parse_pass(arguments: [Str]) -> Command {
-  [id, until, entries, note, _, ..] = arguments else fail Rejection.bad_arguments
+  [id, until, entries, note, plate] = arguments else fail Rejection.bad_arguments
   :issue(parse_id(id), Terms {
     until: parse_time(until),
     entries: parse_entries(entries),
     note: parse_id(note),
-    plate: parse_plate(arguments[4..].join(" ")),
+    plate: parse_plate(plate),
   })
 }
 

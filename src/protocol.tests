@@ -59,13 +59,12 @@ const noon = "1970-01-01T13:00:00+01:00"
 test "a pass has its end in any zone, its entries, a note, and a plate in any spelling" {
   (word, entries) = each<(Text, EntryCount?)>(("1", 1), ("99", 99), ("any", none), ("ANY", none))
   terms = Terms { plate: "W1", until: Moment.epoch() + 12h, entries, note: "walk-in" }
-  expect parse("PASS p1 {noon} {word} walk-in {each("W1", "w - 1")}")
-    == :command(:issue("p1", terms))
+  expect parse("PASS p1 {noon} {word} walk-in {each("W1", "w-1")}") == :command(:issue("p1", terms))
 }
 
 test "a malformed pass is rejected, with the first thing that's wrong" {
   bad_id = each("-", "é", "x".repeat(65))
-  expect parse(each("PASS", "PASS - soon 0 -")) fails :bad_arguments
+  expect parse(each("PASS", "PASS - soon 0 -", "PASS - soon 0 - A1 #7")) fails :bad_arguments
   expect parse("PASS {bad_id} soon 0 - D?1") fails :bad_id
   expect parse("PASS p1 soon 0 - D?1") fails :bad_time
   for entries in ["0", "100", "-1", "many", "99999999999999999999"] {
@@ -73,7 +72,7 @@ test "a malformed pass is rejected, with the first thing that's wrong" {
   }
 
   expect parse("PASS p1 {noon} 1 {bad_id} D?1") fails :bad_id
-  for plate in ["D?1", "D？1", "A1,B2", "A1 #7"] {
+  for plate in ["D?1", "D？1", "A1,B2", "A1#7"] {
     expect parse("PASS p1 {noon} 1 visit {plate}") fails :bad_plate
   }
 }
