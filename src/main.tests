@@ -1034,6 +1034,20 @@ test "a pass that's revoked while its entry is being withdrawn stays revoked" {
   })
 }
 
+test "a CLEAR during a stall doesn't make a refused entry use up its pass" {
+  with_server(() => {
+    issue("p1", "1", "T1")
+    set_disk_fault(:slow(10s))
+    gets("north", "ENTER T1 #1", "REFUSE unavailable")
+    _ = write_bytes("ranger", "CLEAR T1\n", 1s)
+    set_disk_fault(:ok)
+    expect write_bytes("ranger", "", 10s).bytes() == "ERR not_inside\n"
+    gets("north", "ENTER T1 #2", "OPEN pass p1")
+    expect events()[1..]
+      == ["2 entry T1 p1 north pass", "3 withdrawn T1 p1 north pass", "4 entry T1 p1 north pass"]
+  })
+}
+
 test "staff and the office see the passes that haven't ended or been revoked" {
   asker = each("ranger", "office")
   with_server(() => {
