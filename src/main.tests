@@ -1930,6 +1930,63 @@ test "a FORGET stops if the clock is set back while it's at work" {
   })
 }
 
+// ## Lines that are sent while an entry is stalled
+
+table Meanwhile | role: Str | sender: Str | line: Str {
+  clear         | "staff"   | "ranger"    | "CLEAR T1"
+  clear_by_time | "staff"   | "warden"    | "CLEAR T1 @2027-03-01T10:00:00Z"
+  clear_another | "staff"   | "ranger"    | "CLEAR B2"
+  issue_again   | "staff"   | "ranger"    | "PASS p1 2027-03-01T18:00:00Z 1 visit T1"
+  list_inside   | "staff"   | "ranger"    | "INSIDE"
+  reserve       | "office"  | "office"    | "RESERVE r2 1 2027-03-01T08:00:00Z 2027-03-04T11:00:00Z 0 B2"
+  acknowledge   | "office"  | "office"    | "ACK 0"
+  forget        | "office"  | "office"    | "FORGET 2027-03-01T09:00:00Z"
+  exit          | "camera"  | "south"     | "EXIT T1"
+  resend        | "camera"  | "north"     | "ENTER T1 #1"
+}
+
+// Each is sent after a pause, in quarters of a second. Together those are shorter than the stall.
+type Interruptions = List<(Quarters, Meanwhile)> where it.size <= 5
+type Quarters = Int where 0 <= it <= 6
+
+test "whatever is sent meanwhile, a refused entry is withdrawn and given back" (
+  sent: Interruptions,
+  is_on_pass: Bool,
+) {
+  set_time_limit(120s)
+  with_server(() => {
+    if is_on_pass { issue("p1", "1", "T1") } else { reserve("T1") }
+    for number, (_, what) in sent {
+      gets("{number}", "HELLO {what.role} {what.sender}-0123456789abcdef", "OK {what.sender}")
+    }
+
+    set_clock("2027-03-01T10:00:00Z")
+    set_disk_fault(:slow(12s))
+    expect write_bytes("north", "ENTER T1 #1\n", 50ms).bytes().is_empty()
+    for number, (pause, what) in sent {
+      wait(250ms * pause)
+      _ = write_bytes("{number}", "{what.line}\n", 1ms)
+    }
+
+    set_disk_fault(:ok)
+    wait(20s)
+    expect write_bytes("north", "", 1s).bytes() == "REFUSE unavailable\n"
+    for number, (_, what) in sent {
+      if what is :clear | :clear_by_time {
+        expect write_bytes("{number}", "", 1s).bytes() == "ERR not_inside\n"
+      }
+    }
+
+    gets("north", "ENTER T1 #2", if is_on_pass { "OPEN pass p1" } else { "OPEN reserved r1" })
+
+    // An exit has an event of its own, as that of a car with no entry on record.
+    kinds = events()
+      .filter(event => not event.ends_with("exit T1 - south"))
+      .map(event => "{event.words().list()[1]}")
+    expect kinds.filter(kind => kind != "pass") == ["entry", "withdrawn", "entry"]
+  })
+}
+
 // ## A model
 // This follows README.md's rules with plain lists, and shares no code with the server. Its times
 // are whole hours from 09:00, and all the other steps together take under 2 minutes.
