@@ -19,6 +19,7 @@
 12. **Once `FORGET` has got `OK`, what it forgot is gone from the data folder, even after a restart,** except where something that's kept still names it.
 13. **An exit that's resent within 2 minutes counts once,** with or without a `FORGET` between.
 14. **A camera can always sign in and have an exit opened,** whatever the disk, the office and staff are doing.
+15. **While the server runs, an entry that was saved but refused is withdrawn and given back,** whatever is sent meanwhile.
 
 ## Other rules
 - A plate has up to 96 bytes of letters (with their accents and vowel signs) and digits, in any script. Invisible characters don't count. Look-alikes such as O and 0 are different.
@@ -50,6 +51,7 @@
 - A reading that's resent after its car has left or been cleared is judged afresh, so it uses another of the pass's entries.
 - The entrance stays shut when the gate can't save, since an entry that isn't saved would allow a second one.
 - While an exit is waiting for a failed disk, entries get `REFUSE unavailable`. Up to 100,000 readings wait, in memory. Beyond that an entry is refused at once. An exit beyond that, or one that's still unsaved when the server dies, is lost unless the camera sends it again. The log names each plate that got `OPEN unsaved`.
+- A `CLEAR` waits while an entry of its plate is being saved or withdrawn, however long the disk takes. `INSIDE` may list the plate until then.
 - If the server dies between saving an entry and answering or withdrawing it, the plate counts as inside. The camera's tag gets it in for 2 minutes, and after that staff clear it.
 - An entry that got `REFUSE unavailable` may come back as inside, if the server stops before a failed disk has recovered. Staff clear it.
 - In both of those cases, an entry on a pass stays used, so staff may have to issue another.

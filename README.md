@@ -73,7 +73,7 @@ An event about a visit is `number time kind plate reservation reporter`. Its kin
 | `INSIDE [plate]` | Lists the cars inside, or those after that plate, as `plate time reservation camera`. The office may ask too. |
 | `CLEAR plate [@time]` | Corrects a missed exit, so that the plate can enter again. |
 
-Give `CLEAR` the entry's time as `INSIDE` shows it, in any offset, so that it can be sent again. It then ends only a visit that began in that second. It gets `ERR stale` if the plate is inside from any other time, `ERR not_inside` if it's outside, and `ERR bad_time` if the time is malformed. With no time, it ends the present visit.
+Give `CLEAR` the entry's time as `INSIDE` shows it, in any offset, so that it can be sent again. It then ends only a visit that began in that second. It gets `ERR stale` if the plate is inside from any other time, `ERR not_inside` if it's outside, and `ERR bad_time` if the time is malformed. With no time, it ends the present visit. A car that got `REFUSE unavailable` during a stall needs no clearing, since its entry is withdrawn, and the `CLEAR` then gets `ERR not_inside`.
 
 ### Passes
 | Request | Who | What it does |
@@ -151,7 +151,7 @@ These rules are about the server while it runs, and not about crashes or how lon
 
 ## What's only tested
 - Parsing, which includes recognizing an exit, reading the time in an `EXIT` or a `CLEAR`, reading a `PASS`, and matching a plate's spellings, and checking tokens.
-- That a valid request is carried out, that an unsaved exit is retried, and that an entry that's saved too late does get withdrawn. It isn't if staff clear the plate first (REVIEWS.md).
+- That a valid request is carried out, that an unsaved exit is retried, and that an entry that's saved too late does get withdrawn, even if staff clear the plate meanwhile.
 - The reason for a refusal or a rejection, the wording of events and listings, and who may ask for `INSIDE`.
 - Which cars and passes `OVERDUE` and `PASSES` list, and which of several passes is used.
 - That an exit is remembered for the whole 2 minutes, so that its repeats count once.

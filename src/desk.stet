@@ -11,6 +11,7 @@ import ./gate { ExitKey, Gate }
 import ./lanes
 import ./passes { PassId, Passes }
 import ./protocol { Command }
+import ./recorder
 import ./rejection { Rejection }
 import ./reservations { ReservationId, Reservations }
 import ./state { State, database, has_come }
@@ -117,6 +118,7 @@ fn run(errand: Errand) -> Answer {
 
   // None of them is confirmed unless it was saved.
   claim if succeeds
+      and result is not :unavailable
       and command is :update(_, _) | :acknowledge(_) | :clear(_, _) | :issue(_, _) | :revoke(_) {
     saved_state.Database.change returned _
       and (Reservations.update returned _
@@ -146,12 +148,14 @@ fn run(errand: Errand) -> Answer {
       :listing(page.map(((plate, visit)) => visit.line(plate)))
     }
     :clear(plate, entered_at) => {
-      database.change(rules.no_caller(), (state, tx) => {
-        tx.allow_when_full()
-        state.gate.clear(plate, entered_at, errand.client.name, tx.now)
+      had_turn = recorder.holding(plate, () => {
+        database.change(rules.no_caller(), (state, tx) => {
+          tx.allow_when_full()
+          state.gate.clear(plate, entered_at, errand.client.name, tx.now)
+        })
       })
 
-      :done
+      if had_turn { :done } else { :unavailable }
     }
     :issue(id, terms) => {
       // After the clock steps back, `tx.now` is ahead of the readings that the pass has to admit.

@@ -1048,6 +1048,32 @@ test "a CLEAR during a stall doesn't make a refused entry use up its pass" {
   })
 }
 
+test "a CLEAR that waited for a refused entry doesn't end the visit that's next in line" {
+  with_server(() => {
+    issue("p1", "1", "T1")
+    set_disk_fault(:slow(3.5s))
+    gets("north", "ENTER T1 #1", "REFUSE unavailable")
+    expect write_bytes("ranger", "CLEAR T1\n", 500ms).bytes().is_empty()
+    set_disk_fault(:ok)
+    gets("north", "ENTER T1 #2", "OPEN pass p1")
+    expect write_bytes("ranger", "", 1s).bytes() == "ERR not_inside\n"
+    expect list("ranger", "INSIDE") == ["T1 p1 north pass"]
+  })
+}
+
+test "a CLEAR doesn't get ahead of a withdrawal that's waiting for a failed disk" {
+  with_server(() => {
+    issue("p1", "1", "T1")
+    set_disk_fault(:slow(3s))
+    gets("north", "ENTER T1 #1", "REFUSE unavailable")
+    set_disk_fault(:full)
+    wait(5s)
+    set_disk_fault(:ok)
+    gets("ranger", "CLEAR T1", "ERR not_inside")
+    gets("north", "ENTER T1 #2", "OPEN pass p1")
+  })
+}
+
 test "staff and the office see the passes that haven't ended or been revoked" {
   asker = each("ranger", "office")
   with_server(() => {

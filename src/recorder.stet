@@ -3,9 +3,11 @@
 import tasks
 import server/rules
 import server/saved_state
+import server/slots
 import ./answers { EntryAnswer, ExitAnswer }
 import ./backlog { Backlog, Job }
 import ./gate { Gate }
+import ./plates { Plate }
 import ./state { State, database }
 
 const retry_delay = 1s
@@ -57,19 +59,28 @@ fn record(job: Job) {
 
   match job.direction {
     :entry => {
-      answer = save_entry(job)
-      was_answered = Backlog.finish(job.ticket, :entry(answer))
+      _ = holding(job.plate, () => {
+        answer = save_entry(job)
+        was_answered = Backlog.finish(job.ticket, :entry(answer))
 
-      // The camera has refused this car already, so it isn't inside after all.
-      if answer is :admitted(_, _) and not was_answered {
-        _ = keep_trying(gate => gate.withdraw_entry(job.plate, job.reading))
-      }
+        // The camera has refused this car already, so it isn't inside after all.
+        if answer is :admitted(_, _) and not was_answered {
+          _ = keep_trying(gate => gate.withdraw_entry(job.plate, job.reading))
+        }
+      })
     }
     :exit(left_at) => {
       answer = keep_trying(gate => gate.leave(job.plate, job.reading, left_at)) else return
       _ = Backlog.finish(job.ticket, :exit(answer))
     }
   }
+}
+
+// An entry holds its plate until it's answered or withdrawn, so any other task that would end the
+// visit has to hold the plate too. Tasks take turns in order. Returns false, without doing the
+// work, if this one is canceled first.
+pub fn holding<E>(plate: Plate, work: fn() fails E) -> Bool fails E {
+  slots.run_when_free(plate, () => 1, forever, work) is not none
 }
 
 fn save_entry(job: Job) -> EntryAnswer {
