@@ -51,8 +51,8 @@ fn cut_power_and_restart() {
 }
 
 // Sends a line on the named connection, which stays open. The reply is empty if there wasn't one.
-fn send(connection: Str, line: Str) -> Text {
-  write_bytes(connection, "{line}\n", 10s).bytes().utf8_lossy().trim_end()
+fn send(connection: Str, line: [u8]) -> Text {
+  write_bytes(connection, concat([line, "\n"]), 10s).bytes().utf8_lossy().trim_end()
 }
 
 fn reserve(plates: Str) {
@@ -116,6 +116,22 @@ test "a camera stays connected through bad lines and a quiet night" {
     expect send("north", "X".repeat(5_000)) == "ERR too_long"
     wait(12h)
     expect send("north", "ping\r") == "OK"
+  })
+}
+
+test "an entry with bytes that aren't UTF-8 is refused" {
+  with_server(() => {
+    reserve("M1")
+    expect send("north", concat(["ENTER M", [0xdc], "1"])) == "REFUSE unreadable"
+  })
+}
+
+test "a car leaves though its line has a byte-order mark or a no-break space" {
+  line = each("\u{feff}EXIT A1", "EXIT\u{a0}A1")
+  with_server(() => {
+    expect send("lane", "\u{feff}HELLO camera south-0123456789abcdef") == "OK south"
+    expect send("lane", line) == "OPEN recorded"
+    expect events() == ["1 exit A1 - south"]
   })
 }
 
