@@ -150,6 +150,58 @@ test "a pass is only ever for the plate in its last word" (words: Words) {
   }
 }
 
+table Opening | words: Str {
+  hello       | "HELLO camera north-0123456789abcdef"
+  enter       | "ENTER"
+  exit        | " exit"
+  ping        | "PING"
+  reserve     | "RESERVE r1 1 2027-07-01T15:00:00Z 2027-07-04T11:00:00Z 90"
+  clear       | "CLEAR"
+  pass        | "PASS p1 2027-07-01T15:00:00Z 1"
+  inside      | "INSIDE"
+}
+
+test "a byte-order mark and no-break spaces don't change what a line means" (
+  opening: Opening,
+  words: Words,
+  has_mark: Bool,
+  no_breaks: u16,
+) {
+  plain = "{opening.words} {spelled(words)}"
+  var odd = if has_mark { "\u{feff}" } else { "" }
+  for place, word in plain.split(' ').list() {
+    odd.add("{word}{if (no_breaks >> place) % 2 == 1 { "\u{a0}" } else { " " }}")
+  }
+
+  expect parse_hello(odd) == parse_hello(plain) and parsed(odd) == parsed(plain)
+  expect is_exit(odd) == (opening is :exit)
+  if opening is :exit { expect parse_exit(odd) == parse_exit(plain) }
+}
+
+test "whatever bytes follow ENTER or EXIT, the camera gets a decision" (
+  words: Words,
+  bytes: List<u8>,
+) {
+  rest = concat([" ", spelled(words), bytes])
+  expect parse(concat(["ENTER", rest])) is :enter(_)
+  expect is_exit(concat(["EXIT", rest]))
+}
+
+// These are Latin-1's no-break space and Ü, half of a UTF-8 no-break space, and a surrogate.
+const not_utf8: List<List<u8>> = [[0xa0], [0xdc], [0xc2], [0xed, 0xa0, 0x80]]
+
+test "a reading with bytes that aren't UTF-8 is unreadable, wherever they are" (
+  words: Words,
+  place: u8,
+) {
+  plain = " A1 {spelled(words)}"
+  split = place % (plain.size + 1)
+  rest = concat([plain[..split], each(not_utf8), plain[split..]])
+  expect parse(concat(["ENTER", rest])) == :enter(none)
+  expect is_exit(concat(["EXIT", rest])) and parse_exit(concat(["EXIT", rest])) is none
+  expect parse(concat([each("CLEAR", "INSIDE", "ENTERS"), rest])) fails :unknown_command
+}
+
 test "no line makes the parser panic" (line: List<u8>) {
   _ = parse_hello(line)
   _ = parse_exit(line)
