@@ -32,6 +32,8 @@
 - A plate stays inside past checkout or a cancellation, and into its next reservation, until it exits or staff clear it.
 - If several reservations admit a plate, the entry names the one whose id sorts first.
 - Refusals and unreadable plates aren't events.
+- A reading with bytes that aren't UTF-8 is unreadable, even if they're in its tag or touch the word `ENTER` or `EXIT`. Such an `ENTER` from the office or staff gets `ERR forbidden`, and any other such line gets `ERR unknown_command`.
+- A byte-order mark counts toward a line's 2,048 bytes.
 - An exit's time is one word. An `EXIT` with two times, or with any word but the tag after its time, is unreadable, and a `CLEAR` with any word after its time gets `ERR bad_plate`. That holds with or without the `@`.
 - A malformed time without its `@`, such as one with no offset, is part of the plate, and so is any time without its `@` in an `ENTER`.
 - A time can't tell apart two visits of a plate that began in the same second.

@@ -24,7 +24,7 @@ Then, in bash:
 After the first run, set `DATA_THERE=1`, so that the server won't start empty if its folder is missing. Copy that folder before an upgrade, since an earlier version may refuse what a later one has saved. The connection isn't encrypted, so run the office's link through a VPN or a tunnel. Windows are judged by this machine's clock, which has to keep time without the link. Send the log (standard error) to a pipe or to journald, since a log file on a disk that hangs would hold up the cars.
 
 ## The protocol
-A request is a line of UTF-8, up to 2,048 bytes, and replies come in the same order, so give each lane its own connection, or an exit may wait behind an entry. The first line is `HELLO role token`, where the role is `camera`, `office` or `staff`. It gets `OK name`, and anything else closes the connection. After that, `PING` gets `OK`.
+A request is a line of UTF-8, up to 2,048 bytes, and replies come in the same order, so give each lane its own connection, or an exit may wait behind an entry. A byte-order mark at the start of a line is ignored, and a no-break space (U+00A0) separates words as a space does. The first line is `HELLO role token`, where the role is `camera`, `office` or `staff`. It gets `OK name`, and anything else closes the connection. After that, `PING` gets `OK`.
 
 So that cameras always have room, the office and staff together may hold only two thirds of the connections that the server has room for, which comes to 469 with 1,024 file descriptors. Beyond that, their `HELLO` gets `ERR unavailable`, and they should try again later. A connection counts while its request waits for the disk, even if its client has hung up.
 
@@ -40,12 +40,12 @@ A rejected request gets `ERR word` (src/rejection.stet lists them) and changes n
 | | `REFUSE stay_over` | It's checkout time or later. |
 | | `REFUSE no_reservation` | The plate has none, or it was canceled. |
 | | `REFUSE already_inside` | The plate has entered, and no exit is recorded. |
-| | `REFUSE unreadable` | That isn't a plate. |
+| | `REFUSE unreadable` | That isn't a plate, or the line isn't UTF-8. |
 | | `REFUSE unavailable` | The entry couldn't be saved within 2 seconds. |
 | `EXIT plate [#tag] [@time]` | `OPEN recorded` | The exit is saved. |
 | | `OPEN late` | The plate is inside, and entered in a later second than that time, so nothing is recorded. |
 | | `OPEN unsaved` | It wasn't settled within half a second. The server keeps trying while it runs, by the same rules. |
-| | `OPEN unreadable` | That isn't a plate, so nothing is recorded. |
+| | `OPEN unreadable` | That isn't a plate, or the line isn't UTF-8, so nothing is recorded. |
 | | `OPEN not_a_camera` | The client hasn't signed in as a camera, so nothing is recorded. |
 
 **An exit camera has to open the gate by itself if it can't sign in or gets no answer,** and send the `EXIT` once it can. `REFUSE` only means not to open, and never to close a gate that's open.

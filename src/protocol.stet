@@ -25,22 +25,39 @@ pub type Command =
   | overdue(after: Plate?)
   | forget(through: Moment)
 
+// Drops a line's byte-order mark, and turns each no-break space into a space.
+fn plain(line: [u8]) -> List<u8> {
+  (line.strip_prefix("\u{feff}") else line).replace("\u{a0}", " ")
+}
+
+// Returns none if the line isn't UTF-8.
+fn text_of(line: [u8]) -> Text? { plain(line).into_text() }
+
+// Whether a line is for this command, whatever follows. Bytes that aren't UTF-8 may follow with no
+// space, since they may be one in another encoding.
+fn begins_with(line: [u8], command: Str) -> Bool {
+  bytes = plain(line)
+  word = bytes.words().first() else return false
+  end = if word.utf8() is none { word.find_where(byte => byte >= 0x80) } else { none }
+  word[..(end else word.size)].equals_no_case_ascii(command)
+}
+
 // Parses a connection's first line into a role and a token.
 pub fn parse_hello(line: [u8]) -> (Role, Text)? {
-  [command, role, token] = (try line.utf8()).words().list() else return none
+  text = try text_of(line)
+  [command, role, token] = text.words().list() else return none
   if command.upper_ascii() != "HELLO" { return none }
   (try Role.from_name(role.lower_ascii()), token)
 }
 
 // An exit isn't a Request, since a Request can be rejected. Any line that begins with the word
 // counts, whatever follows it.
-pub fn is_exit(line: [u8]) -> Bool {
-  line.words().first() is some(command) and command.equals_no_case_ascii("EXIT")
-}
+pub fn is_exit(line: [u8]) -> Bool { begins_with(line, "EXIT") }
 
 // Returns none if the plate in an exit's line is unreadable. A malformed time counts as not given.
 pub fn parse_exit(line: [u8]) -> Departure? {
-  var words = (try line.utf8()).words().list()
+  text = try text_of(line)
+  var words = text.words().list()
   if words.size < 2 { return none }
 
   // The time comes last, or just before the tag.
@@ -58,7 +75,11 @@ fn as_time(word: Str) -> Str? {
 }
 
 pub fn parse(line: [u8]) -> Request {
-  text = line.utf8() else fail Rejection.unknown_command
+  text = text_of(line) else {
+    if begins_with(line, "ENTER") { return :enter(none) }
+    fail Rejection.unknown_command
+  }
+
   words = text.words().list()
   name = (words.first() else fail Rejection.unknown_command).upper_ascii()
   arguments = words[1..]
