@@ -1605,6 +1605,123 @@ test "a day of forgetting" {
   })
 }
 
+// ## A day of mishaps
+
+fn forget_the_last_cars() {
+  set_clock(dated("08:00:00"))
+  for plate in ["LASTCAR1", "NEARCAR2"] { gets("north", "ENTER {plate}", "OPEN reserved r1") }
+  set_clock(dated("08:57:45"))
+  gets("south", "EXIT LASTCAR1", "OPEN recorded")
+  set_clock(dated("08:59:00"))
+  near_exit = "EXIT NEARCAR2 #1 @{dated("08:59:00")}"
+  gets("south", near_exit, "OPEN recorded")
+  gets("office", "ACK 4", "OK")
+
+  set_clock(dated("09:00:00"))
+  gets("office", "FORGET 09:00:00", "OK")
+  expect not is_on_disk("LASTCAR1")
+  gets("south", near_exit, "OPEN recorded")
+  gets("office", "EVENTS", "OK 0")
+
+  set_clock(dated("09:03:00"))
+  gets("office", "FORGET 09:00:00", "OK")
+  expect not is_on_disk("NEARCAR2")
+  kill()
+  start([])
+  reconnect()
+  expect not is_on_disk("NEARCAR2")
+}
+
+fn forget_an_exit_under_a_fast_clock() {
+  set_clock("2037-06-02T09:05:00Z")
+  gets("south", "EXIT FASTCAR3", "OPEN recorded")
+  set_clock(dated("09:10:00"))
+  gets("office", "ACK 5", "OK")
+  forget("2027-01-01T00:00:00Z")
+  expect not is_on_disk("FASTCAR3")
+}
+
+// test/hung_disk.py does this 2,000 times, on the built server.
+fn let_a_car_out_as_the_office_redials() {
+  set_clock(dated("09:20:00"))
+  line = "RESERVE r3 1 {dated("15:00:00")} 2027-06-04T11:00:00Z 0 Z9"
+  set_disk_fault(:slow(1m))
+  for _ in 0..20 {
+    gets("redial", "HELLO office office-0123456789abcdef", "OK office")
+    expect write_bytes("redial", "{line}\n", 10ms).bytes().is_empty()
+    close("redial")
+  }
+
+  close("south")
+  expect write_bytes("south", "HELLO camera south-0123456789abcdef\n", 3s).bytes() == "OK south\n"
+  expect write_bytes("south", "EXIT E5\n", 1s).bytes() == "OPEN unsaved\n"
+  set_disk_fault(:ok)
+  wait(1m)
+  gets("office", line, "OK")
+  expect events() == ["6 exit E5 - south"]
+}
+
+fn give_times_without_their_mark() {
+  set_clock(dated("10:00:00"))
+  gets("north", "ENTER C3", "OPEN reserved r2")
+  set_clock(dated("11:30:00"))
+  gets("south", "EXIT C3 #2 11:29:00", "OPEN recorded")
+  lists("office", "EVENTS 7", ["8 11:29:00 exit C3 r2 south"])
+  gets("north", "ENTER C3", "OPEN reserved r2")
+  gets("south", "EXIT C3 11:00:00 #3", "OPEN late")
+  gets("ranger", "CLEAR C3 10:00:00", "ERR stale")
+  gets("ranger", "CLEAR C 3 11:30:00", "OK")
+}
+
+fn issue_a_pass_at_the_second_try() {
+  set_clock(dated("12:00:00"))
+  gets("ranger", "PASS p1 18:00:00 1 propane truck TRK6", "ERR bad_arguments")
+  gets("ranger", "PASSES", "OK 0")
+  gets("ranger", "PASS p1 18:00:00 1 propane-truck TRK-6", "OK")
+  lists("office", "EVENTS 10", ["11 12:00:00 pass TRK6 p1 ranger 18:00:00 1 propane-truck"])
+}
+
+fn clear_a_truck_that_was_refused() {
+  set_clock(dated("12:10:00"))
+  set_disk_fault(:slow(5s))
+  gets("north", "ENTER TRK6 #1", "REFUSE unavailable")
+  expect write_bytes("ranger", "CLEAR TRK6\n", 1s).bytes().is_empty()
+  set_disk_fault(:ok)
+  expect write_bytes("ranger", "", 10s).bytes() == "ERR not_inside\n"
+  gets("north", "ENTER TRK6 #2", "OPEN pass p1")
+  expect list("office", "EVENTS 11") == [
+    "12 entry TRK6 p1 north pass",
+    "13 withdrawn TRK6 p1 north pass",
+    "14 entry TRK6 p1 north pass",
+  ]
+}
+
+fn send_odd_bytes() {
+  set_clock(dated("13:00:00"))
+  expect send("north", concat(["ENTER M", [0xdc], "1"])) == "REFUSE unreadable"
+  close("south")
+  gets("south", "\u{feff}HELLO camera south-0123456789abcdef", "OK south")
+  gets("south", "\u{feff}EXIT TRK6", "OPEN recorded")
+  gets("north", "ENTER D4", "OPEN reserved r2")
+  gets("south", "EXIT\u{a0}D4", "OPEN recorded")
+  gets("ranger", "INSIDE", "OK 0")
+}
+
+test "a day of mishaps" {
+  with_server(() => {
+    may = "2027-05-30T15:00:00Z"
+    gets("office", "RESERVE r1 1 {may} 09:00:00 0 LASTCAR1,NEARCAR2", "OK")
+    gets("office", "RESERVE r2 1 {may} 2027-06-09T09:00:00Z 0 C3,D4", "OK")
+    forget_the_last_cars()
+    forget_an_exit_under_a_fast_clock()
+    let_a_car_out_as_the_office_redials()
+    give_times_without_their_mark()
+    issue_a_pass_at_the_second_try()
+    clear_a_truck_that_was_refused()
+    send_odd_bytes()
+  })
+}
+
 // ## Older data
 
 // The server wrote this folder when saved/ had only its first layout.
