@@ -1,8 +1,7 @@
 # Notes
 
 ## Open questions
-- **May the gate keep the id of what it has forgotten?** It keeps a reservation's id and revision, and a pass's id, for good, with no plate, note or time. Without them, a delayed `RESERVE` could undo a later one (rule 5), and a resent `PASS` could bring back a revoked pass (rule 9). So an id shouldn't hold a guest's name or plate.
-- **What does a copy of a forgotten `RESERVE` or `PASS` get?** `ERR stale`, and it changes nothing. With the plates gone, the gate can't tell it from a different message, and `OK` would confirm something that admits nobody.
+- **May the office and staff be turned away while the disk is fine?** They are, once they hold two thirds of the server's connections. The owner only allowed that while the disk hangs, but enough idle connections would shut a camera out too (rule 14).
 
 ## Rules that must always hold
 1. **A guest gets in from the start of their early-arrival window until checkout, and nobody else does without a pass,** whether or not the office is connected.

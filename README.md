@@ -23,6 +23,8 @@ Then, in bash:
 
 After the first run, set `DATA_THERE=1`, so that the server won't start empty if its folder is missing. Copy that folder before an upgrade, since an earlier version may refuse what a later one has saved. The connection isn't encrypted, so run the office's link through a VPN or a tunnel. Windows are judged by this machine's clock, which has to keep time without the link. Send the log (standard error) to a pipe or to journald, since a log file on a disk that hangs would hold up the cars.
 
+**Don't move or edit the data folder,** since the server may not notice, and can lose what it has confirmed. **After a restore from a copy,** the office has to resend its reservations and cancellations, and discard its last event number. The gate uses those numbers again, so the office could otherwise skip or acknowledge new events unseen.
+
 ## The protocol
 A request is a line of UTF-8, up to 2,048 bytes, and replies come in the same order, so give each lane its own connection, or an exit may wait behind an entry. A byte-order mark at the start of a line is ignored, and a no-break space (U+00A0) separates words as a space does. The first line is `HELLO role token`, where the role is `camera`, `office` or `staff`. It gets `OK name`, and anything else closes the connection. After that, `PING` gets `OK`.
 
@@ -44,13 +46,13 @@ A rejected request gets `ERR word` (src/rejection.stet lists them) and changes n
 | | `REFUSE unavailable` | The entry couldn't be saved within 2 seconds. |
 | `EXIT plate [#tag] [@time]` | `OPEN recorded` | The exit is saved. |
 | | `OPEN late` | The plate is inside, and entered in a later second than that time, so nothing is recorded. |
-| | `OPEN unsaved` | It wasn't settled within half a second. The server keeps trying while it runs, by the same rules. |
+| | `OPEN unsaved` | It wasn't settled within half a second. The server keeps trying while it runs, by the same rules, but loses it if it stops first. So the camera should resend it, with its time. |
 | | `OPEN unreadable` | That isn't a plate, or the line isn't UTF-8, so nothing is recorded. |
 | | `OPEN not_a_camera` | The client hasn't signed in as a camera, so nothing is recorded. |
 
 **An exit camera has to open the gate by itself if it can't sign in or gets no answer,** and send the `EXIT` once it can. `REFUSE` only means not to open, and never to close a gate that's open.
 
-**An exit camera should give the time of each reading,** before or after the tag, as in `EXIT ABC123 #17 @2027-06-01T09:30:00Z`, and give the same time in a resend. Here and in `CLEAR`, a well-formed time may leave out its `@`. The event then has that time, and an exit that's sent late can't end a visit that began in a later second. A time that's malformed, or at all ahead of the gate's clock when it arrives, counts as not given, and the exit is dated on arrival. A late exit without a time still ends the present visit. A camera whose clock is slow can get `OPEN late` for a car that really left, which staff then have to clear. So keep the cameras' clocks in step with the gate's. `ENTER` takes no time.
+**An exit camera should give the time of each reading,** before or after the tag, as in `EXIT ABC123 #17 @2027-06-01T09:30:00Z`, and give the same time in a resend. Here and in `CLEAR`, a well-formed time may leave out its `@`. The event then has that time, and an exit that's sent late can't end a visit that began in a later second. A time that's malformed, or at all ahead of the gate's clock when it arrives, counts as not given, and the exit is dated on arrival. A late exit without a time still ends the present visit. A camera whose clock is slow can get `OPEN late` for a car that really left, which staff then have to clear. One whose clock is fast has its times ignored at first, so its resent exit can end a later visit. So keep the cameras' clocks in step with the gate's. `ENTER` takes no time.
 
 **Repeated readings.** A second `ENTER` of a plate that's inside is refused, however soon it comes. So that a lost answer doesn't strand a guest, a camera can give each reading a new tag, such as `#17`. The same plate and tag from the same camera within 2 minutes is the same reading, and gets `OPEN repeat`, unless the plate has left or been cleared since, when it's judged afresh. Exits of a plate within 2 minutes of its recorded exit count as that one, unless it's inside again. Those 2 minutes run between the exits' own times, but a repeat that arrives over 2 minutes after the first arrived may be recorded again.
 
@@ -63,7 +65,7 @@ A rejected request gets `ERR word` (src/rejection.stet lists them) and changes n
 | `ACK number` | Says that the office has stored the events up to that number, so the gate removes them. |
 | `FORGET time` | Forgets the stays and passes that were over by then, as described below. |
 
-Raise a reservation's revision with each change, including its cancellation. After a dropped link, send again whatever didn't get `OK`. A copy is harmless, and a message that a later one has overtaken gets `ERR stale`. Then repeat `EVENTS` and `ACK` until the reply is `OK 0`, and poll in the same way while connected.
+Raise a reservation's revision with each change, including its cancellation. After a dropped link, send again whatever didn't get `OK`. A copy is harmless, but a resent `RESERVE` has to list its plates in the same order, or it gets `ERR stale`. So does a message that a later one has overtaken. Then repeat `EVENTS` and `ACK` until the reply is `OK 0`, and poll in the same way while connected.
 
 An event about a visit is `number time kind plate reservation reporter`. Its kind is `entry`, `exit`, `cleared` (by staff) or `withdrawn` (the plate's last entry was saved too late, so the gate didn't open). The reservation is `-` for a car that left with no entry on record. Events come in the order of their numbers, so a late exit may follow an event with a later time. Passes add two more kinds, which are described below.
 
@@ -93,9 +95,9 @@ At the gate, a reservation that admits the plate comes first, and uses up nothin
 The office gets the event `number time pass plate id issuer until entries note` for a new pass, and `number time revoked plate id revoker` for its first `REVOKE`. For a visit that began on a pass, its events and its lines in `INSIDE` and `OVERDUE` have the pass's id in place of the reservation's, and end with one more word, `pass`.
 
 ### Forgetting
-The office's `FORGET time` makes the gate forget each reservation whose checkout is at or before that time, each pass whose `until` is, and every revoked pass. Whatever the time, it also erases each remembered exit whose arrival is dated over 2 minutes before or after the gate's clock. It gets `OK` once their plates and notes are gone from the data folder, or `ERR bad_time` if the time is malformed or ahead of the gate's clock. It adds no event, and is safe to send again. After `ERR unavailable` or no reply, it may be partly done. It rewrites the data each time, so the disk needs room for a second copy, and cars are answered meanwhile.
+The office's `FORGET time` makes the gate forget each reservation whose checkout is at or before that time, each pass whose `until` is, and every revoked pass. Whatever the time, it also erases each remembered exit whose arrival is dated over 2 minutes before or after the gate's clock. It gets `OK` once their plates and notes are gone from the data folder, or `ERR bad_time` if the time is malformed or ahead of the gate's clock. It adds no event, and is safe to send again. After `ERR unavailable` or no reply, it may be partly done. It rewrites the data each time, so the disk needs room for a second copy. It needs spare memory too, and may keep getting `ERR unavailable` if memory is full. Cars are answered meanwhile.
 
-At the gate, what's forgotten counts for nothing. Only its id is kept, with a reservation's revision, so that an old message can't bring it back. A `RESERVE` with that revision or a lower one gets `ERR stale`, even if it's a copy, and a higher one extends the stay.
+At the gate, what's forgotten counts for nothing. Only its id is kept, with a reservation's revision, so that an old message can't bring it back. A `RESERVE` with that revision or a lower one gets `ERR stale`, even if it's a copy, and a higher one extends the stay. **Ids are kept for good, so a reservation's or a pass's mustn't name a guest or a plate.**
 
 The cars inside, the unacknowledged events and the exits of the last 2 minutes are left as they are, and may still name a plate or a note. So `ACK` first, and wait over 2 minutes after the last car has left. Once they no longer name it, the next `FORGET` erases it. `FORGET` doesn't touch the log or copies of the folder, and doesn't wipe the blocks that the files no longer use, so encrypt the disk.
 
@@ -131,7 +133,8 @@ These rules are about the server while it runs, and not about crashes or how lon
 - `RESERVE`, `CANCEL`, `ACK`, `CLEAR`, `PASS` and `REVOKE` get `OK` only once their change is saved.
 
 **Forgetting**
-- `FORGET` takes only revoked passes, and the reservations and passes that had ended by the given time. It keeps their ids and revisions. That it takes all of them is only tested.
+- Of the passes and reservations, `FORGET` takes only revoked passes, and those that had ended by the given time. It keeps their ids and revisions. That it takes all of them is only tested.
+- It erases a remembered exit only if its arrival is dated over 2 minutes from the gate's clock, as that stood at some point in the `FORGET`. That it erases all that were so far off as it began is only tested.
 - Nothing is forgotten unless the clock has reached the given time. For any reading from that time on, each reservation and pass admits just as it did.
 - `FORGET` changes neither the cars inside nor the events, and no other request forgets a reservation or a pass.
 - It gets `OK` only once its changes are saved, and the store has then reported erasing what they removed. That the plates and notes are gone from the files is only tested.
@@ -150,19 +153,20 @@ These rules are about the server while it runs, and not about crashes or how lon
 - No reservation or cancellation is removed, or replaced except by a higher revision. But once its checkout has come, a reservation may be reduced to its revision. Here and for a pass, the time is the store's, which is in whole milliseconds and stands still if the clock steps back by a minute or less.
 
 ## What's only tested
-- Parsing, which includes recognizing an exit, reading the time in an `EXIT` or a `CLEAR`, reading a `PASS`, and matching a plate's spellings, and checking tokens.
+- Parsing, which includes recognizing an entry or an exit among odd bytes, reading the time in an `EXIT` or a `CLEAR`, reading a `PASS`, and matching a plate's spellings, and checking tokens.
 - That a valid request is carried out, that an unsaved exit is retried, and that an entry that's saved too late does get withdrawn, even if staff clear the plate meanwhile.
 - The reason for a refusal or a rejection, the wording of events and listings, and who may ask for `INSIDE`.
 - Which cars and passes `OVERDUE` and `PASSES` list, and which of several passes is used.
-- That an exit is remembered for the whole 2 minutes, so that its repeats count once.
+- That an exit is remembered for the whole 2 minutes, so that its repeats count once, even if one is still waiting for the disk when a `FORGET` comes.
 - That an exit is answered promptly when the disk has failed or hangs (test/hung_disk.py, which needs strace) or the backlog is full, and also for a stranger or an overlong line.
 - That whatever was confirmed survives a crash or a power cut, and that the office's pages leave nothing out.
 - That earlier readings are judged before a `FORGET`, and that what it took is still gone after a crash.
 - What happens when the clock is set back.
-- That data which was saved in the first layout, the last before passes or the last before `FORGET` still opens (src/first_layout/, src/third_layout/ and src/fourth_layout/).
-- That a camera signs in within 3 seconds while strangers hold 12,000 connections, or all of the server's slots (test/strangers.py). A flood of new connections was only tried by hand, for 10 seconds at a time. A camera signed in within about a second, but on a full server may have to try again.
+- That data which was saved in the first layout, the last before passes, the last before `FORGET` or the present one still opens (src/first_layout/, src/third_layout/, src/fourth_layout/ and src/fifth_layout/).
+- That a camera signs in within 3 seconds however many connections the office and staff make, whether or not the disk hangs (test/hung_disk.py).
+- That it does so while strangers hold 12,000 connections, or all of the server's slots (test/strangers.py). A flood of new connections was only tried by hand, for 10 seconds at a time. A camera signed in within about a second, but on a full server may have to try again.
 
-src/main.tests runs the whole server under simulated faults and against two plain models, and test/run.py and test/forget.py run the built one. With 100,000 reservations of 20 plates each, as long as a line allows, and 200,000 uncollected events, it peaked at 730 MB. With those reservations, 200,000 passes, 200,000 cars inside and 500,000 events, it peaked at 880 MB, and an `OVERDUE` that found nobody took 0.8 seconds, while readings went on being saved. Forgetting those reservations and passes took 8 seconds, and no reading waited as long as 0.1 seconds.
+src/main.tests runs the whole server under simulated faults and against three plain models, and test/run.py and test/forget.py run the built one. With 100,000 reservations of 20 plates each, as long as a line allows, and 200,000 uncollected events, it peaked at 730 MB. With those reservations, 200,000 passes, 200,000 cars inside and 500,000 events, it peaked at 880 MB, and an `OVERDUE` that found nobody took 0.8 seconds, while readings went on being saved. Forgetting those reservations and passes took 8 seconds, and no reading waited as long as 0.1 seconds. Forgetting 100,000 remembered exits took 1 second.
 
 ## How it's built
-**talk.stet** handles a connection, with **protocol.stet** and **access.stet**. **lanes.stet** puts a camera's reading in the **backlog**, and waits a short time for the **recorder** to save it. The office's and staff's commands go to the **desk**. The recorder and the desk run on one thread and the connections on another, so that a disk that hangs holds up no car. The rules are in **reservations.stet**, **passes.stet**, **gate.stet** and **events.stet**, none of which waits, and **state.stet** has those that every saved change follows. **main.stet** lists the only functions that may save a change, use the backlog or send a reply.
+**talk.stet** handles a connection, with **protocol.stet** and **access.stet**. **lanes.stet** puts a camera's reading in the **backlog**, and waits a short time for the **recorder** to save it. The office's and staff's commands go to the **desk**. The recorder and the desk run on one thread and the connections on another, so that a disk that hangs holds up no car. A `CLEAR` and an entry of the same plate take turns, so that a late entry can always be withdrawn. The rules are in **reservations.stet**, **passes.stet**, **gate.stet** and **events.stet**, none of which waits, and **state.stet** has those that every saved change follows. **main.stet** lists the only functions that may save a change, use the backlog or send a reply.
