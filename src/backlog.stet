@@ -128,10 +128,10 @@ pub fn Jobs.finish(edit self, ticket: Ticket, outcome: Outcome) -> Bool {
   }
 
   @last_finished = ticket
+  is_awaited = @awaited.has(ticket)
+  if is_awaited { @outcomes[ticket] = outcome }
   job_finished.wake_all()
-  if not @awaited.has(ticket) { return false }
-  @outcomes[ticket] = outcome
-  true
+  is_awaited
 }
 
 pub fn Jobs.is_empty(self) -> Bool { @queue.is_empty() }
