@@ -2009,6 +2009,7 @@ fn check_that_all_are_forgotten() {
 }
 
 test "whatever fails, what a FORGET that got OK took stays gone, and the rest is kept" {
+  set_time_limit(120s)
   with_server(() => {
     reserve("A1")
     save_an_old_stay_pass_and_exit()
