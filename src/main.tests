@@ -1,5 +1,5 @@
 // These tests run the real main on a simulated network, disk and clock. Each begins just after
-// 09:00 UTC on 2027-03-01.
+// 09:00 UTC on 2027-06-02, which is the day that `today` writes.
 import time
 import server/scenarios {
   checkpoint, close, count_files_containing, kill, move_clock, power_loss, send_sigterm,
@@ -8,7 +8,10 @@ import server/scenarios {
 
 with scenarios
 
-const today = "2027-03-01T08:00:00Z 2027-03-04T11:00:00Z"
+// Writes out a time such as 09:00:00 as the protocol does.
+fn today(time_of_day: Str) -> Text { "2027-06-02T{time_of_day}Z" }
+
+const current_stay = "{today("08:00:00")} 2027-06-05T11:00:00Z"
 
 const settings: List<Text> = [
   "--listen",
@@ -20,9 +23,14 @@ const settings: List<Text> = [
 
 fn with_server(scenario: fn()) {
   scenarios.run(main, settings: settings, () => {
-    sign_in_everyone()
+    begin_the_day()
     scenario()
   })
+}
+
+fn begin_the_day() {
+  set_clock(today("09:00:00"))
+  sign_in_everyone()
 }
 
 // Each client's connection has the client's name.
@@ -56,7 +64,7 @@ fn send(connection: Str, line: [u8]) -> Text {
 }
 
 fn reserve(plates: Str) {
-  expect send("office", "RESERVE r1 1 {today} 0 {plates}") == "OK"
+  expect send("office", "RESERVE r1 1 {current_stay} 0 {plates}") == "OK"
 }
 
 // Returns the lines of a listing without their second words, which are times.
@@ -85,10 +93,10 @@ test "a client that doesn't sign in is disconnected, and its later lines aren't 
     ("HELLO office north-0123456789abcdef", "ERR bad_token\n"),
   )
   with_server(() => {
-    reply = write_bytes("stranger", "{first_line}\nRESERVE r1 9 {today} 0 A1\n", 1s)
+    reply = write_bytes("stranger", "{first_line}\nRESERVE r1 9 {current_stay} 0 A1\n", 1s)
     expect reply.bytes() == expected
     expect reply.is_closed()
-    expect send("office", "RESERVE r1 1 {today} 0 B2") == "OK"
+    expect send("office", "RESERVE r1 1 {current_stay} 0 B2") == "OK"
   })
 }
 
@@ -137,9 +145,9 @@ test "a car leaves though its line has a byte-order mark or a no-break space" {
 
 test "half a line from a link that dropped isn't run" {
   with_server(() => {
-    _ = write_bytes("office", "RESERVE r1 1 {today} 0 A1", 1s)
+    _ = write_bytes("office", "RESERVE r1 1 {current_stay} 0 A1", 1s)
     reconnect()
-    expect send("office", "RESERVE r1 1 {today} 0 A123") == "OK"
+    expect send("office", "RESERVE r1 1 {current_stay} 0 A123") == "OK"
   })
 }
 
@@ -147,31 +155,34 @@ test "half a line from a link that dropped isn't run" {
 
 test "only the office changes reservations" {
   with_server(() => {
-    command = each("RESERVE r1 1 {today} 0 A1", "CANCEL r1 1")
+    command = each("RESERVE r1 1 {current_stay} 0 A1", "CANCEL r1 1")
     expect send(each("north", "ranger"), command) == "ERR forbidden"
   })
 }
 
 test "a reservation can be sent again, but not replaced by an older one, even after a power cut" {
   with_server(() => {
-    expect send("office", "RESERVE r1 2 {today} 0 A1") == "OK"
+    expect send("office", "RESERVE r1 2 {current_stay} 0 A1") == "OK"
     cut_power_and_restart()
-    expect send("office", "RESERVE r1 {each(1, 2)} {today} 0 B2") == "ERR stale"
-    expect send("office", "RESERVE r1 2 {today} 0 A1") == "OK"
-    expect send("office", "RESERVE r1 3 {today} 0 B2") == "OK"
+    expect send("office", "RESERVE r1 {each(1, 2)} {current_stay} 0 B2") == "ERR stale"
+    expect send("office", "RESERVE r1 2 {current_stay} 0 A1") == "OK"
+    expect send("office", "RESERVE r1 3 {current_stay} 0 B2") == "OK"
   })
 }
 
 test "a cancellation stands, even if it overtakes the reservation" {
   was_reserved = each(true, false)
   with_server(() => {
-    if was_reserved { expect send("office", "RESERVE r1 1 {today} 0 A1") == "OK" }
+    if was_reserved {
+      expect send("office", "RESERVE r1 1 {current_stay} 0 A1") == "OK"
+    }
+
     expect send("office", "CANCEL r1 2") == "OK"
     cut_power_and_restart()
-    expect send("office", "RESERVE r1 1 {today} 0 A1") == "ERR stale"
+    expect send("office", "RESERVE r1 1 {current_stay} 0 A1") == "ERR stale"
     expect send("north", "ENTER A1") == "REFUSE no_reservation"
 
-    expect send("office", "RESERVE r1 3 {today} 0 A1") == "OK"
+    expect send("office", "RESERVE r1 3 {current_stay} 0 A1") == "OK"
     expect send("office", "CANCEL r1 2") == "ERR stale"
     expect send("north", "ENTER A1") == "OPEN reserved r1"
   })
@@ -183,7 +194,7 @@ test "when commands overlap, each gets its own answer, and the higher revision s
     (older, newer, cleared) = simulate(
       only: [],
       () => tasks.all(
-        () => send("office", "RESERVE r1 1 {today} 0 A1"),
+        () => send("office", "RESERVE r1 1 {current_stay} 0 A1"),
         () => send("redial", "CANCEL r1 2"),
         () => send("ranger", "CLEAR A1"),
       ),
@@ -197,8 +208,8 @@ test "when commands overlap, each gets its own answer, and the higher revision s
 
 test "a plate that's taken off a reservation no longer gets in" {
   with_server(() => {
-    expect send("office", "RESERVE r1 1 {today} 0 A1,B2") == "OK"
-    expect send("office", "RESERVE r1 2 {today} 0 B2") == "OK"
+    expect send("office", "RESERVE r1 1 {current_stay} 0 A1,B2") == "OK"
+    expect send("office", "RESERVE r1 2 {current_stay} 0 B2") == "OK"
     expect send("north", "ENTER A1") == "REFUSE no_reservation"
     expect send("north", "ENTER B2") == "OPEN reserved r1"
   })
@@ -209,13 +220,13 @@ test "a plate that's taken off a reservation no longer gets in" {
 test "a guest gets in once the early window opens, whether or not the office is connected" {
   is_office_connected = each(true, false)
   with_server(() => {
-    expect send("office", "RESERVE r1 1 2027-03-01T15:00:00Z 2027-03-04T11:00:00Z 120 ABC-123")
+    expect send("office", "RESERVE r1 1 {today("15:00:00")} 2027-06-05T11:00:00Z 120 ABC-123")
       == "OK"
     cut_power_and_restart()
     if not is_office_connected { close("office") }
 
     move_clock(3h + 59m)
-    expect send("north", "ENTER abc 123") == "REFUSE too_early 2027-03-01T13:00:00Z"
+    expect send("north", "ENTER abc 123") == "REFUSE too_early {today("13:00:00")}"
     move_clock(1m)
     expect send("north", "ENTER abc 123") == "OPEN reserved r1"
   })
@@ -238,7 +249,7 @@ test "a guest gets in with a plate in another script, or with a typeset hyphen o
 
 test "a guest gets in and out with a plate that has symbols" {
   with_server(() => {
-    expect send("office", "RESERVE r2 1 {today} 0 RV9,M&M,I♥NY") == "OK"
+    expect send("office", "RESERVE r2 1 {current_stay} 0 RV9,M&M,I♥NY") == "OK"
     for seen in ["RV9", "m&m", "I NY"] {
       expect send("north", "ENTER {seen}") == "OPEN reserved r2"
     }
@@ -259,17 +270,17 @@ test "a guest gets in and out with a plate that has symbols" {
 test "a guest gets in with a plate of up to 96 bytes, and a longer one is rejected with the rest" {
   with_server(() => {
     long: List<Text> = ["ঢাকা মেট্রো-গ ১২-৩৪৫৬", "1กข 1234 กรุงเทพมหานคร", "A".repeat(96)]
-    expect send("office", "RESERVE r3 1 {today} 0 {long.join(",")}") == "OK"
+    expect send("office", "RESERVE r3 1 {current_stay} 0 {long.join(",")}") == "OK"
     for seen in long { expect send("north", "ENTER {seen}") == "OPEN reserved r3" }
 
-    expect send("office", "RESERVE r4 1 {today} 0 D4,{"A".repeat(97)}") == "ERR bad_plate"
+    expect send("office", "RESERVE r4 1 {current_stay} 0 D4,{"A".repeat(97)}") == "ERR bad_plate"
     expect send("north", "ENTER D4") == "REFUSE no_reservation"
   })
 }
 
 test "any other car is refused, with the reason" {
   with_server(() => {
-    expect send("office", "RESERVE r1 1 2027-02-01T15:00:00Z 2027-02-04T11:00:00Z 0 A1") == "OK"
+    expect send("office", "RESERVE r1 1 2027-05-05T15:00:00Z 2027-05-08T11:00:00Z 0 A1") == "OK"
     expect send("north", "ENTER A1") == "REFUSE stay_over"
     expect send("north", "ENTER B2") == "REFUSE no_reservation"
     expect send("north", "ENTER A?") == "REFUSE unreadable"
@@ -416,7 +427,7 @@ fn main_with_room_for_two() -> u8 {
 test "with the backlog full, cars still leave, none enters, and what was waiting is saved in order" {
   fault = each<scenarios.DiskFault>(:full, :error, :slow(1m))
   scenarios.run(main_with_room_for_two, settings: settings, () => {
-    sign_in_everyone()
+    begin_the_day()
     reserve("A1,B2,C3,D4,E5")
     inside = ["A1", "B2", "C3", "D4"]
     for plate in inside { expect send("north", "ENTER {plate}") == "OPEN reserved r1" }
@@ -442,7 +453,7 @@ test "with the backlog full, cars still leave, none enters, and what was waiting
 test "entries that were refused while the disk was out leave room in the backlog for an exit" {
   fault = each<scenarios.DiskFault>(:full, :error, :slow(1m))
   scenarios.run(main_with_room_for_two, settings: settings, () => {
-    sign_in_everyone()
+    begin_the_day()
     reserve("A1,B2,C3")
     for plate in ["A1", "B2"] { expect send("north", "ENTER {plate}") == "OPEN reserved r1" }
 
@@ -519,7 +530,7 @@ test "the office collects what it missed, and can ask again until it acknowledge
 
     missed: List<Text> = ["1 entry A1 r1 north", "2 exit A1 r1 south", "3 exit B2 - south"]
     expect events() == missed
-    expect send("office", "EVENTS 2").starts_with("OK 1\n3 2027-03-01T10:00:0")
+    expect send("office", "EVENTS 2").starts_with("OK 1\n3 2027-06-02T10:00:0")
     cut_power_and_restart()
     expect events() == missed
 
@@ -643,7 +654,7 @@ test "a window that had opened is shut while the clock is set back before it" {
     reserve("A1,B2")
     expect send("north", "ENTER A1") == "OPEN reserved r1"
     move_clock(-2h)
-    expect send("north", "ENTER B2") == "REFUSE too_early 2027-03-01T08:00:00Z"
+    expect send("north", "ENTER B2") == "REFUSE too_early {today("08:00:00")}"
     move_clock(1h)
     expect send("north", "ENTER B2") == "OPEN reserved r1"
   })
@@ -672,11 +683,9 @@ test "setting the clock back doesn't keep a car waiting for a stalled disk" {
 
 // ## Times that cameras and staff give
 
-fn june(time_of_day: Str) -> Text { "2027-06-01T{time_of_day}Z" }
+const whole_day = "{today("00:00:00")} 2027-06-03T00:00:00Z"
 
-const whole_day = "2027-06-01T00:00:00Z 2027-06-02T00:00:00Z"
-
-fn with_guests_in_june(scenario: fn()) {
+fn with_guests_all_day(scenario: fn()) {
   with_server(() => {
     expect send("office", "RESERVE r1 1 {whole_day} 0 A1,B2,C3") == "OK"
     scenario()
@@ -684,7 +693,7 @@ fn with_guests_in_june(scenario: fn()) {
 }
 
 fn enter_at(time_of_day: Str, plate: Str) {
-  set_clock(june(time_of_day))
+  set_clock(today(time_of_day))
   expect send("north", "ENTER {plate}") == "OPEN reserved r1"
 }
 
@@ -693,63 +702,63 @@ fn events_after(number: Int) -> List<Text> {
 }
 
 test "a day of late exits" {
-  with_guests_in_june(() => {
+  with_guests_all_day(() => {
     // An exit from an earlier visit changes nothing.
     enter_at("09:00:00", "A1")
-    set_clock(june("10:00:00"))
+    set_clock(today("10:00:00"))
     expect send("ranger", "CLEAR A1") == "OK"
     enter_at("10:01:00", "A1")
-    set_clock(june("10:30:00"))
-    expect send("south", "EXIT A1 #7 @{june("09:30:00")}") == "OPEN late"
+    set_clock(today("10:30:00"))
+    expect send("south", "EXIT A1 #7 @{today("09:30:00")}") == "OPEN late"
     cut_power_and_restart()
-    expect send("south", "EXIT A1 #7 @{june("09:30:00")}") == "OPEN late"
-    expect send("ranger", "INSIDE") == "OK 1\nA1 {june("10:01:00")} r1 north"
+    expect send("south", "EXIT A1 #7 @{today("09:30:00")}") == "OPEN late"
+    expect send("ranger", "INSIDE") == "OK 1\nA1 {today("10:01:00")} r1 north"
     expect send("north", "ENTER A1") == "REFUSE already_inside"
     expect events() == ["1 entry A1 r1 north", "2 cleared A1 r1 ranger", "3 entry A1 r1 north"]
 
     // One from this visit ends it, at the camera's time.
-    set_clock(june("11:00:00"))
-    expect send("south", "EXIT A1 @2027-06-01T03:45:00-07:00 #8") == "OPEN recorded"
+    set_clock(today("11:00:00"))
+    expect send("south", "EXIT A1 @2027-06-02T03:45:00-07:00 #8") == "OPEN recorded"
     expect send("ranger", "INSIDE") == "OK 0"
-    expect events_after(3) == ["4 2027-06-01T10:45:00Z exit A1 r1 south"]
+    expect events_after(3) == ["4 {today("10:45:00")} exit A1 r1 south"]
 
     // Only whole seconds count.
     enter_at("11:10:00.7", "B2")
-    set_clock(june("11:20:00"))
-    expect send("south", "EXIT B2 @{june("11:09:59")}") == "OPEN late"
-    expect send("south", "EXIT B2 @{june("11:10:00")}") == "OPEN recorded"
+    set_clock(today("11:20:00"))
+    expect send("south", "EXIT B2 @{today("11:09:59")}") == "OPEN late"
+    expect send("south", "EXIT B2 @{today("11:10:00")}") == "OPEN recorded"
     expect send("ranger", "INSIDE") == "OK 0"
 
     // Repeats go by the exits' own times.
-    set_clock(june("12:00:00"))
-    expect send("south", "EXIT X9 @{june("08:00:00")}") == "OPEN recorded"
+    set_clock(today("12:00:00"))
+    expect send("south", "EXIT X9 @{today("08:00:00")}") == "OPEN recorded"
     expect send("south", "EXIT Y9") == "OPEN recorded"
-    expect send("south", "EXIT X9 @{june("08:00:03")}") == "OPEN recorded"
-    expect send("south", "EXIT X9 @{june("09:00:00")}") == "OPEN recorded"
+    expect send("south", "EXIT X9 @{today("08:00:03")}") == "OPEN recorded"
+    expect send("south", "EXIT X9 @{today("09:00:00")}") == "OPEN recorded"
     expect events_after(6) == [
-      "7 {june("08:00:00")} exit X9 - south",
-      "8 {june("12:00:00")} exit Y9 - south",
-      "9 {june("09:00:00")} exit X9 - south",
+      "7 {today("08:00:00")} exit X9 - south",
+      "8 {today("12:00:00")} exit Y9 - south",
+      "9 {today("09:00:00")} exit X9 - south",
     ]
 
     // A time that's malformed or in the future counts as not given.
     enter_at("12:10:00", "C3")
-    set_clock(june("12:20:00"))
+    set_clock(today("12:20:00"))
     expect send("south", "EXIT C3 @soon") == "OPEN recorded"
-    expect events_after(10) == ["11 {june("12:20:00")} exit C3 r1 south"]
+    expect events_after(10) == ["11 {today("12:20:00")} exit C3 r1 south"]
     enter_at("12:30:00", "C3")
-    set_clock(june("12:40:00"))
+    set_clock(today("12:40:00"))
     expect send("south", "EXIT C3 @2099-01-01T00:00:00Z") == "OPEN recorded"
-    expect events_after(12) == ["13 {june("12:40:00")} exit C3 r1 south"]
-    expect send("north", "ENTER C3 @{june("12:40:00")}") == "REFUSE unreadable"
+    expect events_after(12) == ["13 {today("12:40:00")} exit C3 r1 south"]
+    expect send("north", "ENTER C3 @{today("12:40:00")}") == "REFUSE unreadable"
   })
 }
 
 test "a camera that sends all its late exits again has each recorded once" {
-  with_guests_in_june(() => {
-    set_clock(june("12:00:00"))
+  with_guests_all_day(() => {
+    set_clock(today("12:00:00"))
     for _ in 0..2 {
-      for given in ["@{june("08:00:00")}", "", "@{june("09:00:00")}"] {
+      for given in ["@{today("08:00:00")}", "", "@{today("09:00:00")}"] {
         expect send("south", "EXIT X9 {given}") == "OPEN recorded"
       }
 
@@ -761,12 +770,12 @@ test "a camera that sends all its late exits again has each recorded once" {
 }
 
 test "an exit that waits for the disk is judged by its time, as that stood when it arrived" {
-  with_guests_in_june(() => {
+  with_guests_all_day(() => {
     for plate in ["A1", "B2", "C3"] { enter_at("10:00:00", plate) }
-    set_clock(june("11:00:00"))
+    set_clock(today("11:00:00"))
     set_disk_fault(each(:full, :error, :slow(1m)))
     for (plate, at) in [("C3", "11:00:30"), ("A1", "09:59:59"), ("B2", "10:30:00")] {
-      expect write_bytes("south", "EXIT {plate} @{june(at)}\n", 1s).bytes() == "OPEN unsaved\n"
+      expect write_bytes("south", "EXIT {plate} @{today(at)}\n", 1s).bytes() == "OPEN unsaved\n"
     }
 
     wait(40s)
@@ -775,7 +784,7 @@ test "an exit that waits for the disk is judged by its time, as that stood when 
     cut_power_and_restart()
     expect list("ranger", "INSIDE") == ["A1 r1 north"]
     expect events_after(3)
-      == ["4 {june("11:00:00")} exit C3 r1 south", "5 {june("10:30:00")} exit B2 r1 south"]
+      == ["4 {today("11:00:00")} exit C3 r1 south", "5 {today("10:30:00")} exit B2 r1 south"]
   })
 }
 
@@ -783,13 +792,13 @@ test "a car leaves whatever time its camera gives" {
   (given, dated) = each<(Text, Text)>(
     ("0000-01-01T00:00:00Z", "0000-01-01T00:00:00Z"),
     ("1969-12-31T23:59:59.5Z", "1969-12-31T23:59:59Z"),
-    ("0000-01-01T00:00:00+23:59", june("12:00:00")),
-    ("9999-12-31T23:59:59Z", june("12:00:00")),
-    ("2027-06-01T08:00:00", june("12:00:00")),
-    ("", june("12:00:00")),
+    ("0000-01-01T00:00:00+23:59", today("12:00:00")),
+    ("9999-12-31T23:59:59Z", today("12:00:00")),
+    ("2027-06-02T08:00:00", today("12:00:00")),
+    ("", today("12:00:00")),
   )
-  with_guests_in_june(() => {
-    set_clock(june("12:00:00"))
+  with_guests_all_day(() => {
+    set_clock(today("12:00:00"))
     expect send("south", "EXIT X9 @{given}") == "OPEN recorded"
     cut_power_and_restart()
     expect events_after(0) == ["1 {dated} exit X9 - south"]
@@ -797,13 +806,13 @@ test "a car leaves whatever time its camera gives" {
 }
 
 test "a clearing that's sent again doesn't end the car's next visit" {
-  with_guests_in_june(() => {
+  with_guests_all_day(() => {
     enter_at("13:00:00.4", "B2")
-    set_clock(june("14:00:00"))
-    clear = "CLEAR B2 @{each("2027-06-01T13:00:00Z", "2027-06-01T06:00:00-07:00")}"
+    set_clock(today("14:00:00"))
+    clear = "CLEAR B2 @{each(today("13:00:00"), "2027-06-02T06:00:00-07:00")}"
     expect send("ranger", clear) == "OK"
     expect send("ranger", clear) == "ERR not_inside"
-    expect events_after(1) == ["2 {june("14:00:00")} cleared B2 r1 ranger"]
+    expect events_after(1) == ["2 {today("14:00:00")} cleared B2 r1 ranger"]
 
     enter_at("14:01:00", "B2")
     if each(true, false) { cut_power_and_restart() }
@@ -816,22 +825,22 @@ test "a clearing that's sent again doesn't end the car's next visit" {
 
 test "a time without its @ isn't taken for part of the plate" {
   (name, command, reply) = each(("south", "EXIT", "OPEN recorded"), ("ranger", "CLEAR", "OK"))
-  with_guests_in_june(() => {
+  with_guests_all_day(() => {
     enter_at("10:00:00", "C3")
-    gets(name, "{command} C3 {june("10:00:00")}", reply)
+    gets(name, "{command} C3 {today("10:00:00")}", reply)
     enter_at("12:00:00", "C3")
   })
 }
 
 test "when a late exit, a clearing and the car's return overlap, only the old visit ends" {
-  with_guests_in_june(() => {
+  with_guests_all_day(() => {
     enter_at("09:00:00", "A1")
-    set_clock(june("10:00:00"))
+    set_clock(today("10:00:00"))
     (left, cleared, entered) = simulate(
       only: [],
       () => tasks.all(
-        () => send("south", "EXIT A1 @{june("09:30:00")}"),
-        () => send("ranger", "CLEAR A1 @{june("09:00:00")}"),
+        () => send("south", "EXIT A1 @{today("09:30:00")}"),
+        () => send("ranger", "CLEAR A1 @{today("09:00:00")}"),
         () => send("north", "ENTER A1"),
       ),
     )
@@ -840,13 +849,17 @@ test "when a late exit, a clearing and the car's return overlap, only the old vi
     expect cleared is "OK" | "ERR not_inside" | "ERR stale"
     expect entered is "OPEN reserved r1" | "REFUSE already_inside"
     expect send("ranger", "INSIDE")
-      == if entered == "OPEN reserved r1" { "OK 1\nA1 {june("10:00:00")} r1 north" } else { "OK 0" }
+      == if entered == "OPEN reserved r1" {
+        "OK 1\nA1 {today("10:00:00")} r1 north"
+      } else {
+        "OK 0"
+      }
   })
 }
 
 // ## Passes
 
-const evening = "2027-03-01T18:00:00Z"
+const evening = today("18:00:00")
 
 fn issue(id: Str, entries: Str, plate: Str) {
   expect send("ranger", "PASS {id} {evening} {entries} visit {plate}") == "OK"
@@ -858,7 +871,7 @@ fn sign_in_warden() {
 
 test "only staff issue a pass, and the office is told of it" {
   with_server(() => {
-    line = "PASS p1 2027-03-01T10:00:00.5-08:00 2 propane t-1"
+    line = "PASS p1 2027-06-02T10:00:00.5-08:00 2 propane t-1"
     for name in ["office", "north"] { expect send(name, line) == "ERR forbidden" }
     expect send("ranger", line) == "OK"
     cut_power_and_restart()
@@ -881,9 +894,9 @@ test "a copy of a pass changes nothing, whoever sends it and when, and any other
     move_clock(each(0s, 9h, 24h * 3_650))
     cut_power_and_restart()
     sign_in_warden()
-    expect send("warden", "PASS p1 2027-03-01T10:00:00-08:00 2 visit t-1") == "OK"
+    expect send("warden", "PASS p1 2027-06-02T10:00:00-08:00 2 visit t-1") == "OK"
     others: List<Text> = [
-      "2027-03-01T18:00:00.1Z 2 visit T1",
+      "{today("18:00:00.1")} 2 visit T1",
       "2000-01-01T00:00:00Z 2 visit T1",
       "{evening} any visit T1",
       "{evening} 2 Visit T1",
@@ -964,10 +977,10 @@ test "a reservation comes before a pass with the same id, and its withdrawal giv
 test "a reservation that arrives later doesn't affect a pass, and gives the refusal after it" {
   with_server(() => {
     issue("p1", "1", "A1")
-    expect send("office", "RESERVE r1 1 2027-03-01T10:00:00Z {evening} 0 A1") == "OK"
+    expect send("office", "RESERVE r1 1 {today("10:00:00")} {evening} 0 A1") == "OK"
     expect send("north", "ENTER A1") == "OPEN pass p1"
     expect send("south", "EXIT A1") == "OPEN recorded"
-    expect send("north", "ENTER A1") == "REFUSE too_early 2027-03-01T10:00:00Z"
+    expect send("north", "ENTER A1") == "REFUSE too_early {today("10:00:00")}"
     set_clock(evening)
     expect send("north", "ENTER A1") == "REFUSE stay_over"
   })
@@ -1119,7 +1132,7 @@ test "a car is overdue while nothing covers it, whatever it came in on" {
     issue("p2", "1", "B2")
     expect list(asker, "OVERDUE") == ["A1 r1 north"]
 
-    expect send("office", "RESERVE r2 1 2027-03-01T20:00:00Z 2027-03-01T21:00:00Z 60 T1") == "OK"
+    expect send("office", "RESERVE r2 1 {today("20:00:00")} {today("21:00:00")} 60 T1") == "OK"
     set_clock(evening)
     expect list(asker, "OVERDUE a-1") == ["B2 r1 north", "T1 p1 north pass"]
     move_clock(1h)
@@ -1132,114 +1145,101 @@ test "a car is overdue while nothing covers it, whatever it came in on" {
 
 // ## A day of passes
 
-// Writes out each word such as 09:00:00 as that time on 2027-06-02.
-fn dated(line: Str) -> Text {
-  line.words()
-    .map(word => if word.count(":") == 2 and word.size == 8 {
-      "2027-06-02T{word}Z"
-    } else {
-      "{word}"
-    })
-    .join(" ")
-}
-
-fn gets(connection: Str, line: Str, reply: Str) {
-  expect send(connection, dated(line)) == dated(reply)
-}
+fn gets(connection: Str, line: Str, reply: Str) { expect send(connection, line) == reply }
 
 fn lists(connection: Str, line: Str, rows: List<Text>) {
-  expect send(connection, line) == (["OK {rows.size}"] + rows.map(dated)).join("\n")
+  expect send(connection, line) == (["OK {rows.size}"] + rows).join("\n")
 }
 
 fn admit_a_walk_in() {
-  set_clock(dated("09:00:00"))
+  set_clock(today("09:00:00"))
   gets("north", "ENTER W1", "REFUSE no_reservation")
-  gets("ranger", "PASS p1 18:00:00 any walk-in w-1", "OK")
+  gets("ranger", "PASS p1 {today("18:00:00")} any walk-in w-1", "OK")
   gets("north", "ENTER W1 #1", "OPEN pass p1")
   gets("north", "ENTER W1 #1", "OPEN repeat p1")
   gets("north", "ENTER W1", "REFUSE already_inside")
-  lists("ranger", "INSIDE", ["W1 09:00:00 p1 north pass"])
+  lists("ranger", "INSIDE", ["W1 {today("09:00:00")} p1 north pass"])
   lists("office", "EVENTS", [
-    "1 09:00:00 pass W1 p1 ranger 18:00:00 any walk-in",
-    "2 09:00:00 entry W1 p1 north pass",
+    "1 {today("09:00:00")} pass W1 p1 ranger {today("18:00:00")} any walk-in",
+    "2 {today("09:00:00")} entry W1 p1 north pass",
   ])
 }
 
 fn admit_the_propane_truck_twice() {
-  set_clock(dated("09:30:00"))
-  gets("ranger", "PASS p2 12:00:00 2 propane T1", "OK")
+  set_clock(today("09:30:00"))
+  gets("ranger", "PASS p2 {today("12:00:00")} 2 propane T1", "OK")
   gets("north", "ENTER T1 #2", "OPEN pass p2")
   gets("north", "ENTER T1 #2", "OPEN repeat p2")
   lists("ranger", "PASSES", [
-    "p1 W1 18:00:00 any ranger walk-in",
-    "p2 T1 12:00:00 1 ranger propane",
+    "p1 W1 {today("18:00:00")} any ranger walk-in",
+    "p2 T1 {today("12:00:00")} 1 ranger propane",
   ])
   gets("south", "EXIT T1", "OPEN recorded")
-  lists("office", "EVENTS 4", ["5 09:30:00 exit T1 p2 south pass"])
+  lists("office", "EVENTS 4", ["5 {today("09:30:00")} exit T1 p2 south pass"])
 
-  set_clock(dated("09:40:00"))
+  set_clock(today("09:40:00"))
   gets("north", "ENTER T1", "OPEN pass p2")
   gets("ranger", "CLEAR T1", "OK")
   cut_power_and_restart()
-  gets("ranger", "PASS p2 12:00:00 2 propane T1", "OK")
+  gets("ranger", "PASS p2 {today("12:00:00")} 2 propane T1", "OK")
   lists("office", "EVENTS 7", [])
   gets("north", "ENTER T1", "REFUSE no_reservation")
-  gets("ranger", "PASS p2 12:00:00 3 propane T1", "ERR stale")
-  lists("ranger", "PASSES p1", ["p2 T1 12:00:00 0 ranger propane"])
+  gets("ranger", "PASS p2 {today("12:00:00")} 3 propane T1", "ERR stale")
+  lists("ranger", "PASSES p1", ["p2 T1 {today("12:00:00")} 0 ranger propane"])
 }
 
 fn allow_a_late_checkout() {
-  set_clock(dated("10:00:00"))
-  gets("ranger", "PASS p3 14:00:00 1 late-checkout L1", "OK")
+  set_clock(today("10:00:00"))
+  gets("ranger", "PASS p3 {today("14:00:00")} 1 late-checkout L1", "OK")
   gets("north", "ENTER L1", "OPEN reserved r5")
-  lists("office", "EVENTS 8", ["9 10:00:00 entry L1 r5 north"])
+  lists("office", "EVENTS 8", ["9 {today("10:00:00")} entry L1 r5 north"])
   gets("south", "EXIT L1", "OPEN recorded")
 
-  set_clock(dated("11:00:00"))
+  set_clock(today("11:00:00"))
   gets("north", "ENTER L1", "OPEN pass p3")
   lists("ranger", "OVERDUE", [])
 }
 
 fn refuse_an_early_arrival() {
-  gets("ranger", "PASS p4 12:00:00 any visit G1", "ERR too_early")
-  gets("north", "ENTER G1", "REFUSE too_early 13:00:00")
-  gets("ranger", "PASS p4 12:00:00 any visit H1", "OK")
+  gets("ranger", "PASS p4 {today("12:00:00")} any visit G1", "ERR too_early")
+  gets("north", "ENTER G1", "REFUSE too_early {today("13:00:00")}")
+  gets("ranger", "PASS p4 {today("12:00:00")} any visit H1", "OK")
 
-  set_clock(dated("11:00:01"))
-  gets("ranger", "PASS p4 12:00:00 any visit H1", "OK")
-  gets("ranger", "PASS p5 12:00:00 any visit H1", "ERR too_early")
+  set_clock(today("11:00:01"))
+  gets("ranger", "PASS p4 {today("12:00:00")} any visit H1", "OK")
+  gets("ranger", "PASS p5 {today("12:00:00")} any visit H1", "ERR too_early")
 
-  set_clock(dated("11:59:59"))
+  set_clock(today("11:59:59"))
   gets("north", "ENTER H1", "OPEN pass p4")
   gets("south", "EXIT H1", "OPEN recorded")
-  set_clock(dated("12:00:00"))
-  gets("north", "ENTER H1", "REFUSE too_early 23:00:01")
+  set_clock(today("12:00:00"))
+  gets("north", "ENTER H1", "REFUSE too_early {today("23:00:01")}")
 }
 
 fn revoke_the_walk_in() {
-  set_clock(dated("13:00:00"))
+  set_clock(today("13:00:00"))
   for _ in 0..2 { gets("office", "REVOKE p1", "OK") }
-  lists("office", "EVENTS 14", ["15 13:00:00 revoked W1 p1 office"])
-  lists("ranger", "OVERDUE", ["W1 09:00:00 p1 north pass"])
+  lists("office", "EVENTS 14", ["15 {today("13:00:00")} revoked W1 p1 office"])
+  lists("ranger", "OVERDUE", ["W1 {today("09:00:00")} p1 north pass"])
   gets("south", "EXIT W1", "OPEN recorded")
-  gets("ranger", "PASS p1 18:00:00 any walk-in w-1", "OK")
+  gets("ranger", "PASS p1 {today("18:00:00")} any walk-in w-1", "OK")
   gets("north", "ENTER W1", "REFUSE no_reservation")
   gets("office", "REVOKE r4", "ERR no_such_pass")
 }
 
 fn cover_an_overstay_with_a_reservation() {
-  set_clock(dated("14:00:00"))
+  set_clock(today("14:00:00"))
   lists("ranger", "PASSES", [])
-  lists("ranger", "OVERDUE", ["L1 11:00:00 p3 north pass"])
-  gets("office", "RESERVE p3 1 12:00:00 20:00:00 0 L1", "OK")
+  lists("ranger", "OVERDUE", ["L1 {today("11:00:00")} p3 north pass"])
+  gets("office", "RESERVE p3 1 {today("12:00:00")} {today("20:00:00")} 0 L1", "OK")
   lists("ranger", "OVERDUE", [])
-  lists("ranger", "INSIDE", ["L1 11:00:00 p3 north pass"])
+  lists("ranger", "INSIDE", ["L1 {today("11:00:00")} p3 north pass"])
   gets("office", "CANCEL p3 2", "OK")
-  lists("ranger", "OVERDUE", ["L1 11:00:00 p3 north pass"])
+  lists("ranger", "OVERDUE", ["L1 {today("11:00:00")} p3 north pass"])
 }
 
 fn reject_bad_passes() {
-  for until in ["14:00:00", "2027-06-05T14:00:01Z"] {
+  for until in [today("14:00:00"), "2027-06-05T14:00:01Z"] {
     gets("ranger", "PASS p6 {until} 1 delivery D1", "ERR bad_stay")
   }
 
@@ -1259,13 +1259,13 @@ fn reject_bad_passes() {
 }
 
 fn give_back_a_withdrawn_entry() {
-  set_clock(dated("15:00:00"))
+  set_clock(today("15:00:00"))
   set_disk_fault(:slow(3s))
   gets("north", "ENTER D1", "REFUSE unavailable")
   wait(10s)
   lists("office", "EVENTS 17", [
-    "18 15:00:00 entry D1 p6 north pass",
-    "19 15:00:00 withdrawn D1 p6 north pass",
+    "18 {today("15:00:00")} entry D1 p6 north pass",
+    "19 {today("15:00:00")} withdrawn D1 p6 north pass",
   ])
 
   set_disk_fault(:ok)
@@ -1276,9 +1276,9 @@ fn give_back_a_withdrawn_entry() {
 
 test "a day of passes" {
   with_server(() => {
-    gets("office", "RESERVE r4 1 15:00:00 2027-06-04T11:00:00Z 120 G1", "OK")
-    gets("office", "RESERVE r5 1 2027-06-01T15:00:00Z 11:00:00 0 L1", "OK")
-    gets("office", "RESERVE r6 1 23:00:01 2027-06-04T11:00:00Z 0 H1", "OK")
+    gets("office", "RESERVE r4 1 {today("15:00:00")} 2027-06-04T11:00:00Z 120 G1", "OK")
+    gets("office", "RESERVE r5 1 2027-06-01T15:00:00Z {today("11:00:00")} 0 L1", "OK")
+    gets("office", "RESERVE r6 1 {today("23:00:01")} 2027-06-04T11:00:00Z 0 H1", "OK")
     admit_a_walk_in()
     admit_the_propane_truck_twice()
     allow_a_late_checkout()
@@ -1292,8 +1292,8 @@ test "a day of passes" {
 
 // ## Forgetting
 
-const last_month = "2027-02-01T15:00:00Z 2027-02-04T11:00:00Z"
-const this_morning = "2027-03-01T09:00:00Z"
+const last_month = "2027-05-05T15:00:00Z 2027-05-08T11:00:00Z"
+const this_morning = today("09:00:00")
 
 fn forget(through: Str) { expect send("office", "FORGET {through}") == "OK" }
 
@@ -1303,12 +1303,12 @@ test "only the office has a stay forgotten, which takes its plates off the disk 
   with_server(() => {
     gets("office", "RESERVE r1 1 {last_month} 0 OLDCAR1", "OK")
     for name in ["north", "ranger"] { gets(name, "FORGET {this_morning}", "ERR forbidden") }
-    gets("office", "FORGET 2027-03-01T09:01:00Z", "ERR bad_time")
-    forget("2027-02-04T10:59:59.999999Z")
+    gets("office", "FORGET {today("09:01:00")}", "ERR bad_time")
+    forget("2027-05-08T10:59:59.999999Z")
     gets("north", "ENTER OLDCAR1", "REFUSE stay_over")
     expect is_on_disk("OLDCAR1")
 
-    forget("2027-02-04T11:00:00Z")
+    forget("2027-05-08T11:00:00Z")
     expect not is_on_disk("OLDCAR1")
     cut_power_and_restart()
     expect not is_on_disk("OLDCAR1")
@@ -1322,7 +1322,7 @@ test "no old message brings back a forgotten stay, but its next revision does" {
     gets("office", "RESERVE r1 2 {last_month} 0 OLDCAR1", "OK")
     forget(this_morning)
     cut_power_and_restart()
-    for old_version in ["1 {today}", "2 {today}", "2 {last_month}"] {
+    for old_version in ["1 {current_stay}", "2 {current_stay}", "2 {last_month}"] {
       gets("office", "RESERVE r1 {old_version} 0 OLDCAR1", "ERR stale")
     }
 
@@ -1331,7 +1331,7 @@ test "no old message brings back a forgotten stay, but its next revision does" {
     gets("north", "ENTER OLDCAR1", "REFUSE no_reservation")
     expect not is_on_disk("OLDCAR1")
 
-    gets("office", "RESERVE r1 3 {today} 0 OLDCAR1", "OK")
+    gets("office", "RESERVE r1 3 {current_stay} 0 OLDCAR1", "OK")
     gets("north", "ENTER OLDCAR1", "OPEN reserved r1")
   })
 }
@@ -1342,7 +1342,7 @@ test "a cancellation still stands after a FORGET, which erases the plates that i
     gets("office", "CANCEL r1 2", "OK")
     forget(this_morning)
     expect not is_on_disk("OLDCAR1")
-    gets("office", "RESERVE r1 1 {today} 0 OLDCAR1", "ERR stale")
+    gets("office", "RESERVE r1 1 {current_stay} 0 OLDCAR1", "ERR stale")
   })
 }
 
@@ -1358,9 +1358,9 @@ test "an ended stay that arrives after a FORGET is kept until the next" {
 
 test "FORGET goes by the clock that the cameras do, though that has just stepped back" {
   with_server(() => {
-    checkout = "2027-03-01T09:30:00Z"
+    checkout = today("09:30:00")
     gets("office", "RESERVE r1 1 {this_morning} {checkout} 0 A1", "OK")
-    set_clock("2027-03-01T09:30:01Z")
+    set_clock(today("09:30:01"))
     issue("p1", "1", "T1")
     move_clock(-30s)
     gets("office", "FORGET {checkout}", "ERR bad_time")
@@ -1408,7 +1408,7 @@ test "a car that's inside on a forgotten pass is listed, repeated and let out as
 test "an entry is withdrawn though its pass was forgotten while it was being saved" {
   with_server(() => {
     issue("p1", "1", "T1")
-    set_clock("2027-03-01T17:59:59Z")
+    set_clock(today("17:59:59"))
     set_disk_fault(:slow(3s))
     expect send("north", "ENTER T1") == "REFUSE unavailable"
     set_disk_fault(:ok)
@@ -1425,7 +1425,7 @@ test "a car that came just before its time ran out gets in, though a FORGET over
   )
   with_server(() => {
     gets(name, line, "OK")
-    set_clock("2027-03-01T17:59:59.8Z")
+    set_clock(today("17:59:59.8"))
 
     // The entry waits in the backlog while this exit is saved.
     set_disk_fault(:slow(400ms))
@@ -1511,7 +1511,7 @@ test "FORGET erases the exits that an earlier version remembered" {
 // ## A day of forgetting
 
 fn forget_a_stay_from_may() {
-  set_clock(dated("09:00:00"))
+  set_clock(today("09:00:00"))
   gets("north", "ENTER OLDCAR1", "REFUSE stay_over")
   forget("2027-05-01T04:00:00-07:00")
   expect not is_on_disk("OLDCAR1")
@@ -1526,52 +1526,52 @@ fn forget_a_stay_from_may() {
 }
 
 fn reject_bad_requests_to_forget() {
-  set_clock(dated("09:10:00"))
-  for line in ["FORGET 09:10:01", "FORGET soon"] { gets("office", line, "ERR bad_time") }
+  set_clock(today("09:10:00"))
+  for line in ["FORGET {today("09:10:01")}", "FORGET soon"] { gets("office", line, "ERR bad_time") }
   gets("office", "FORGET", "ERR bad_arguments")
-  for name in ["ranger", "north"] { gets(name, "FORGET 09:00:00", "ERR forbidden") }
+  for name in ["ranger", "north"] { gets(name, "FORGET {today("09:00:00")}", "ERR forbidden") }
   gets("north", "ENTER EDGECAR3", "REFUSE stay_over")
 }
 
 fn forget_a_stay_whose_car_is_inside() {
-  set_clock(dated("09:30:00"))
+  set_clock(today("09:30:00"))
   gets("north", "ENTER LATECAR4", "OPEN reserved r4")
-  set_clock(dated("10:00:00"))
-  gets("office", "FORGET 10:00:00", "OK")
-  lists("ranger", "OVERDUE", ["LATECAR4 09:30:00 r4 north"])
+  set_clock(today("10:00:00"))
+  gets("office", "FORGET {today("10:00:00")}", "OK")
+  lists("ranger", "OVERDUE", ["LATECAR4 {today("09:30:00")} r4 north"])
   gets("north", "ENTER LATECAR4", "REFUSE already_inside")
   gets("south", "EXIT LATECAR4", "OPEN recorded")
   gets("north", "ENTER LATECAR4", "REFUSE no_reservation")
   expect events().size == 3
-  lists("office", "EVENTS 2", ["3 10:00:00 exit LATECAR4 r4 south"])
+  lists("office", "EVENTS 2", ["3 {today("10:00:00")} exit LATECAR4 r4 south"])
 }
 
 fn extend_a_forgotten_stay() {
-  set_clock(dated("10:10:00"))
-  gets("office", "RESERVE r4 2 09:00:00 20:00:00 0 LATECAR4", "OK")
+  set_clock(today("10:10:00"))
+  gets("office", "RESERVE r4 2 {today("09:00:00")} {today("20:00:00")} 0 LATECAR4", "OK")
   gets("north", "ENTER LATECAR4", "OPEN reserved r4")
 }
 
 fn forget_two_passes_of_three() {
-  set_clock(dated("10:20:00"))
-  gets("ranger", "PASS p1 11:00:00 any walk-in WALKIN5", "OK")
-  gets("ranger", "PASS p2 18:00:00 1 propane TRUCK6", "OK")
-  gets("ranger", "PASS p3 18:00:00 any grandmother VISITOR7", "OK")
+  set_clock(today("10:20:00"))
+  gets("ranger", "PASS p1 {today("11:00:00")} any walk-in WALKIN5", "OK")
+  gets("ranger", "PASS p2 {today("18:00:00")} 1 propane TRUCK6", "OK")
+  gets("ranger", "PASS p3 {today("18:00:00")} any grandmother VISITOR7", "OK")
   gets("ranger", "REVOKE p3", "OK")
   gets("north", "ENTER TRUCK6", "OPEN pass p2")
   gets("office", "ACK 9", "OK")
 
-  set_clock(dated("11:00:00"))
-  gets("office", "FORGET 11:00:00", "OK")
+  set_clock(today("11:00:00"))
+  gets("office", "FORGET {today("11:00:00")}", "OK")
   for text in ["WALKIN5", "VISITOR7", "grandmother"] { expect not is_on_disk(text) }
-  lists("ranger", "PASSES", ["p2 TRUCK6 18:00:00 0 ranger propane"])
+  lists("ranger", "PASSES", ["p2 TRUCK6 {today("18:00:00")} 0 ranger propane"])
   gets("ranger", "REVOKE p1", "ERR no_such_pass")
   lists("office", "EVENTS", [])
 }
 
 // test/forget.py does this with 100,000, on the built server.
 fn forget_many_stays_as_a_car_leaves() {
-  set_clock(dated("12:00:00"))
+  set_clock(today("12:00:00"))
   for guest in 0..50 {
     gets(
       "office",
@@ -1581,7 +1581,7 @@ fn forget_many_stays_as_a_car_leaves() {
   }
 
   set_disk_fault(:slow(100ms))
-  expect write_bytes("office", "FORGET {dated("12:00:00")}\n", 50ms).bytes().is_empty()
+  expect write_bytes("office", "FORGET {today("12:00:00")}\n", 50ms).bytes().is_empty()
   expect write_bytes("south", "EXIT TRUCK6\n", 1s).bytes() == "OPEN recorded\n"
   set_disk_fault(:ok)
   expect write_bytes("office", "", 10s).bytes() == "OK\n"
@@ -1595,7 +1595,7 @@ test "a day of forgetting" {
     gets("office", "RESERVE r1 1 {april} 2027-05-01T11:00:00Z 0 OLDCAR1,BOTHCAR2", "OK")
     gets("office", "RESERVE r2 1 {april} 2027-06-03T11:00:00Z 0 BOTHCAR2", "OK")
     gets("office", "RESERVE r3 1 {april} 2027-05-01T11:00:01Z 0 EDGECAR3", "OK")
-    gets("office", "RESERVE r4 1 {april} 10:00:00 0 LATECAR4", "OK")
+    gets("office", "RESERVE r4 1 {april} {today("10:00:00")} 0 LATECAR4", "OK")
     forget_a_stay_from_may()
     reject_bad_requests_to_forget()
     forget_a_stay_whose_car_is_inside()
@@ -1608,23 +1608,23 @@ test "a day of forgetting" {
 // ## A day of mishaps
 
 fn forget_the_last_cars() {
-  set_clock(dated("08:00:00"))
+  set_clock(today("08:00:00"))
   for plate in ["LASTCAR1", "NEARCAR2"] { gets("north", "ENTER {plate}", "OPEN reserved r1") }
-  set_clock(dated("08:57:45"))
+  set_clock(today("08:57:45"))
   gets("south", "EXIT LASTCAR1", "OPEN recorded")
-  set_clock(dated("08:59:00"))
-  near_exit = "EXIT NEARCAR2 #1 @{dated("08:59:00")}"
+  set_clock(today("08:59:00"))
+  near_exit = "EXIT NEARCAR2 #1 @{today("08:59:00")}"
   gets("south", near_exit, "OPEN recorded")
   gets("office", "ACK 4", "OK")
 
-  set_clock(dated("09:00:00"))
-  gets("office", "FORGET 09:00:00", "OK")
+  set_clock(today("09:00:00"))
+  gets("office", "FORGET {today("09:00:00")}", "OK")
   expect not is_on_disk("LASTCAR1")
   gets("south", near_exit, "OPEN recorded")
   gets("office", "EVENTS", "OK 0")
 
-  set_clock(dated("09:03:00"))
-  gets("office", "FORGET 09:00:00", "OK")
+  set_clock(today("09:03:00"))
+  gets("office", "FORGET {today("09:00:00")}", "OK")
   expect not is_on_disk("NEARCAR2")
   kill()
   start([])
@@ -1635,7 +1635,7 @@ fn forget_the_last_cars() {
 fn forget_an_exit_under_a_fast_clock() {
   set_clock("2037-06-02T09:05:00Z")
   gets("south", "EXIT FASTCAR3", "OPEN recorded")
-  set_clock(dated("09:10:00"))
+  set_clock(today("09:10:00"))
   gets("office", "ACK 5", "OK")
   forget("2027-01-01T00:00:00Z")
   expect not is_on_disk("FASTCAR3")
@@ -1643,8 +1643,8 @@ fn forget_an_exit_under_a_fast_clock() {
 
 // test/hung_disk.py does this 2,000 times, on the built server.
 fn let_a_car_out_as_the_office_redials() {
-  set_clock(dated("09:20:00"))
-  line = "RESERVE r3 1 {dated("15:00:00")} 2027-06-04T11:00:00Z 0 Z9"
+  set_clock(today("09:20:00"))
+  line = "RESERVE r3 1 {today("15:00:00")} 2027-06-04T11:00:00Z 0 Z9"
   set_disk_fault(:slow(1m))
   for _ in 0..20 {
     gets("redial", "HELLO office office-0123456789abcdef", "OK office")
@@ -1662,27 +1662,29 @@ fn let_a_car_out_as_the_office_redials() {
 }
 
 fn give_times_without_their_mark() {
-  set_clock(dated("10:00:00"))
+  set_clock(today("10:00:00"))
   gets("north", "ENTER C3", "OPEN reserved r2")
-  set_clock(dated("11:30:00"))
-  gets("south", "EXIT C3 #2 11:29:00", "OPEN recorded")
-  lists("office", "EVENTS 7", ["8 11:29:00 exit C3 r2 south"])
+  set_clock(today("11:30:00"))
+  gets("south", "EXIT C3 #2 {today("11:29:00")}", "OPEN recorded")
+  lists("office", "EVENTS 7", ["8 {today("11:29:00")} exit C3 r2 south"])
   gets("north", "ENTER C3", "OPEN reserved r2")
-  gets("south", "EXIT C3 11:00:00 #3", "OPEN late")
-  gets("ranger", "CLEAR C3 10:00:00", "ERR stale")
-  gets("ranger", "CLEAR C 3 11:30:00", "OK")
+  gets("south", "EXIT C3 {today("11:00:00")} #3", "OPEN late")
+  gets("ranger", "CLEAR C3 {today("10:00:00")}", "ERR stale")
+  gets("ranger", "CLEAR C 3 {today("11:30:00")}", "OK")
 }
 
 fn issue_a_pass_at_the_second_try() {
-  set_clock(dated("12:00:00"))
-  gets("ranger", "PASS p1 18:00:00 1 propane truck TRK6", "ERR bad_arguments")
+  set_clock(today("12:00:00"))
+  gets("ranger", "PASS p1 {today("18:00:00")} 1 propane truck TRK6", "ERR bad_arguments")
   gets("ranger", "PASSES", "OK 0")
-  gets("ranger", "PASS p1 18:00:00 1 propane-truck TRK-6", "OK")
-  lists("office", "EVENTS 10", ["11 12:00:00 pass TRK6 p1 ranger 18:00:00 1 propane-truck"])
+  gets("ranger", "PASS p1 {today("18:00:00")} 1 propane-truck TRK-6", "OK")
+  lists("office", "EVENTS 10", [
+    "11 {today("12:00:00")} pass TRK6 p1 ranger {today("18:00:00")} 1 propane-truck",
+  ])
 }
 
 fn clear_a_truck_that_was_refused() {
-  set_clock(dated("12:10:00"))
+  set_clock(today("12:10:00"))
   set_disk_fault(:slow(5s))
   gets("north", "ENTER TRK6 #1", "REFUSE unavailable")
   expect write_bytes("ranger", "CLEAR TRK6\n", 1s).bytes().is_empty()
@@ -1697,7 +1699,7 @@ fn clear_a_truck_that_was_refused() {
 }
 
 fn send_odd_bytes() {
-  set_clock(dated("13:00:00"))
+  set_clock(today("13:00:00"))
   expect send("north", concat(["ENTER M", [0xdc], "1"])) == "REFUSE unreadable"
   close("south")
   gets("south", "\u{feff}HELLO camera south-0123456789abcdef", "OK south")
@@ -1710,7 +1712,7 @@ fn send_odd_bytes() {
 test "a day of mishaps" {
   with_server(() => {
     may = "2027-05-30T15:00:00Z"
-    gets("office", "RESERVE r1 1 {may} 09:00:00 0 LASTCAR1,NEARCAR2", "OK")
+    gets("office", "RESERVE r1 1 {may} {today("09:00:00")} 0 LASTCAR1,NEARCAR2", "OK")
     gets("office", "RESERVE r2 1 {may} 2027-06-09T09:00:00Z 0 C3,D4", "OK")
     forget_the_last_cars()
     forget_an_exit_under_a_fast_clock()
@@ -1748,7 +1750,7 @@ test "data in the first layout opens with the same reservations, cars inside and
     expect send("north", "ENTER № 5") == "REFUSE already_inside"
     expect send("north", "ENTER กข 1234") == "OPEN reserved r1"
     expect send("north", "ENTER D4") == "REFUSE no_reservation"
-    expect send("office", "RESERVE r2 1 {today} 0 D4") == "ERR stale"
+    expect send("office", "RESERVE r2 1 {current_stay} 0 D4") == "ERR stale"
   })
 }
 
@@ -1778,7 +1780,7 @@ test "data from before passes opens with the same reservations, cars inside and 
     expect send("south", "EXIT A1") == "OPEN recorded"
     expect send("north", "ENTER B2") == "OPEN reserved r1"
     expect events()[6..] == ["8 exit A1 r1 south", "9 entry B2 r1 north"]
-    expect send("office", "RESERVE r2 1 {today} 0 D4") == "ERR stale"
+    expect send("office", "RESERVE r2 1 {current_stay} 0 D4") == "ERR stale"
   })
 }
 
@@ -1808,7 +1810,7 @@ fn check_what_the_fourth_layout_keeps() {
   gets("north", "ENTER A1 #1", "OPEN repeat r1")
   gets("north", "ENTER B2", "OPEN reserved r1")
   gets("north", "ENTER VISITOR7", "REFUSE no_reservation")
-  gets("office", "RESERVE r3 1 {today} 0 D4", "ERR stale")
+  gets("office", "RESERVE r3 1 {current_stay} 0 D4", "ERR stale")
 }
 
 test "data from before FORGET opens with the same reservations, passes, cars inside and events" {
@@ -1850,7 +1852,7 @@ test "data from after a FORGET opens with the same cars inside, events, exits an
       "7 {saved} entry T1 p2 north pass",
     ])
 
-    gets("office", "RESERVE r2 2 {today} 0 SUMMER1", "ERR stale")
+    gets("office", "RESERVE r2 2 {current_stay} 0 SUMMER1", "ERR stale")
     gets("ranger", "PASS p1 {until} any visit V7", "ERR stale")
   })
 }
@@ -2028,7 +2030,7 @@ test "whatever fails, an extension and an exit that race with a FORGET are kept"
   with_server(() => {
     gets("office", "RESERVE r1 1 {last_month} 0 A1", "OK")
     gets("redial", "HELLO office office-0123456789abcdef", "OK office")
-    extension = "RESERVE r1 2 {today} 0 A1"
+    extension = "RESERVE r1 2 {current_stay} 0 A1"
     (_, extended, left) = simulate(
       () => tasks.all(
         () => send("office", "FORGET {this_morning}"),
@@ -2094,13 +2096,13 @@ test "a FORGET stops if the clock is set back while it's at work" {
 
 table Meanwhile | role: Str | sender: Str | line: Str {
   clear         | "staff"   | "ranger"    | "CLEAR T1"
-  clear_by_time | "staff"   | "warden"    | "CLEAR T1 @2027-03-01T10:00:00Z"
+  clear_by_time | "staff"   | "warden"    | "CLEAR T1 @2027-06-02T10:00:00Z"
   clear_another | "staff"   | "ranger"    | "CLEAR B2"
-  issue_again   | "staff"   | "ranger"    | "PASS p1 2027-03-01T18:00:00Z 1 visit T1"
+  issue_again   | "staff"   | "ranger"    | "PASS p1 2027-06-02T18:00:00Z 1 visit T1"
   list_inside   | "staff"   | "ranger"    | "INSIDE"
-  reserve       | "office"  | "office"    | "RESERVE r2 1 2027-03-01T08:00:00Z 2027-03-04T11:00:00Z 0 B2"
+  reserve       | "office"  | "office"    | "RESERVE r2 1 2027-06-02T08:00:00Z 2027-06-05T11:00:00Z 0 B2"
   acknowledge   | "office"  | "office"    | "ACK 0"
-  forget        | "office"  | "office"    | "FORGET 2027-03-01T09:00:00Z"
+  forget        | "office"  | "office"    | "FORGET 2027-06-02T09:00:00Z"
   exit          | "camera"  | "south"     | "EXIT T1"
   resend        | "camera"  | "north"     | "ENTER T1 #1"
 }
@@ -2120,7 +2122,7 @@ test "whatever is sent meanwhile, a refused entry is withdrawn and given back" (
       gets("{number}", "HELLO {what.role} {what.sender}-0123456789abcdef", "OK {what.sender}")
     }
 
-    set_clock("2027-03-01T10:00:00Z")
+    set_clock(today("10:00:00"))
     set_disk_fault(:slow(12s))
     expect write_bytes("north", "ENTER T1 #1\n", 50ms).bytes().is_empty()
     for number, (pause, what) in sent {
@@ -2192,7 +2194,7 @@ type Model {
 fn plate_of(car: Car) -> Text { car.name.upper_ascii() }
 
 fn clock_time(hour: Int) -> Text {
-  "2027-03-{((9 + hour) / 24 + 1).zero_pad(2)}T{((9 + hour) % 24).zero_pad(2)}:00:00Z"
+  "2027-06-{((9 + hour) / 24 + 2).zero_pad(2)}T{((9 + hour) % 24).zero_pad(2)}:00:00Z"
 }
 
 fn Model.tell(edit self, booking: Booking, told: Told) {
@@ -2530,7 +2532,7 @@ test "however late a message is, it ends only the visit that its time belongs to
   set_time_limit(120s)
   with_server(() => {
     expect send("office", "RESERVE r1 1 {whole_day} 0 A,B") == "OK"
-    var model = TimeModel { now: time.parse(june("09:00:00.4")) else panic("it's a valid time") }
+    var model = TimeModel { now: time.parse(today("09:00:00.4")) else panic("it's a valid time") }
     first: Moves = [(:no_time, :enter(:a))]  // so that short runs have a visit too
     for (pause, move) in first + moves {
       model.now += pause.length
@@ -2571,7 +2573,7 @@ fn Trace.is_near(self, now: Moment) -> Bool { -2m <= now - @arrived <= 2m }
 test "FORGET leaves a plate on disk just if its exit is within 2 minutes" (happenings: Happenings) {
   set_time_limit(120s)
   with_server(() => {
-    var now = time.parse(june("09:00:00")) else panic("it's a valid time")
+    var now = time.parse(today("09:00:00")) else panic("it's a valid time")
     var traces = List<Trace>()
     first: Happenings = [:exit(none), :exit(600)]  // so that short runs have exits too
     for happening in first + happenings + [:forget(0)] {
