@@ -42,9 +42,7 @@ const clients: List<(Text, Text)> = [
 ]
 
 fn sign_in_everyone() {
-  for (role, name) in clients {
-    expect send(name, "HELLO {role} {name}-0123456789abcdef") == "OK {name}"
-  }
+  for (role, name) in clients { sign_in(name, role, name) }
 }
 
 fn reconnect() {
@@ -61,6 +59,10 @@ fn cut_power_and_restart() {
 // Sends a line on the named connection, which stays open. The reply is empty if there wasn't one.
 fn send(connection: Str, line: [u8]) -> Text {
   write_bytes(connection, concat([line, "\n"]), 10s).bytes().utf8_lossy().trim_end()
+}
+
+fn sign_in(connection: Str, role: Str, name: Str) {
+  expect send(connection, "HELLO {role} {name}-0123456789abcdef") == "OK {name}"
 }
 
 fn reserve(plates: Str) {
@@ -190,7 +192,7 @@ test "a cancellation stands, even if it overtakes the reservation" {
 
 test "when commands overlap, each gets its own answer, and the higher revision stands" {
   with_server(() => {
-    expect send("redial", "HELLO office office-0123456789abcdef") == "OK office"
+    sign_in("redial", "office", "office")
     (older, newer, cleared) = simulate(
       only: [],
       () => tasks.all(
@@ -526,7 +528,7 @@ test "the office collects what it missed, and can ask again until it acknowledge
     expect send("north", "ENTER B2") == "REFUSE no_reservation"
     move_clock(1h)
     for plate in ["A1", "B2"] { expect send("south", "EXIT {plate}") == "OPEN recorded" }
-    expect send("office", "HELLO office office-0123456789abcdef") == "OK office"
+    sign_in("office", "office", "office")
 
     missed: List<Text> = ["1 entry A1 r1 north", "2 exit A1 r1 south", "3 exit B2 - south"]
     expect events() == missed
@@ -827,7 +829,7 @@ test "a time without its @ isn't taken for part of the plate" {
   (name, command, reply) = each(("south", "EXIT", "OPEN recorded"), ("ranger", "CLEAR", "OK"))
   with_guests_all_day(() => {
     enter_at("10:00:00", "C3")
-    gets(name, "{command} C3 {today("10:00:00")}", reply)
+    expect send(name, "{command} C3 {today("10:00:00")}") == reply
     enter_at("12:00:00", "C3")
   })
 }
@@ -865,10 +867,6 @@ fn issue(id: Str, entries: Str, plate: Str) {
   expect send("ranger", "PASS {id} {evening} {entries} visit {plate}") == "OK"
 }
 
-fn sign_in_warden() {
-  expect send("warden", "HELLO staff warden-0123456789abcdef") == "OK warden"
-}
-
 test "only staff issue a pass, and the office is told of it" {
   with_server(() => {
     line = "PASS p1 2027-06-02T10:00:00.5-08:00 2 propane t-1"
@@ -881,9 +879,9 @@ test "only staff issue a pass, and the office is told of it" {
 
 test "a pass with a note of two words is rejected, and isn't issued for some other plate" {
   with_server(() => {
-    gets("ranger", "PASS p1 {evening} 1 propane truck TRK6", "ERR bad_arguments")
-    gets("ranger", "PASS p1 {evening} 1 propane-truck TRK-6", "OK")
-    gets("north", "ENTER TRK6", "OPEN pass p1")
+    expect send("ranger", "PASS p1 {evening} 1 propane truck TRK6") == "ERR bad_arguments"
+    expect send("ranger", "PASS p1 {evening} 1 propane-truck TRK-6") == "OK"
+    expect send("north", "ENTER TRK6") == "OPEN pass p1"
   })
 }
 
@@ -893,7 +891,7 @@ test "a copy of a pass changes nothing, whoever sends it and when, and any other
     expect send("office", "ACK 1") == "OK"
     move_clock(each(0s, 9h, 24h * 3_650))
     cut_power_and_restart()
-    sign_in_warden()
+    sign_in("warden", "staff", "warden")
     expect send("warden", "PASS p1 2027-06-02T10:00:00-08:00 2 visit t-1") == "OK"
     others: List<Text> = [
       "{today("18:00:00.1")} 2 visit T1",
@@ -911,7 +909,7 @@ test "a copy of a pass changes nothing, whoever sends it and when, and any other
 test "when two of the staff use an id at once, one pass is issued" {
   plate = each("T1", "T2")
   with_server(() => {
-    sign_in_warden()
+    sign_in("warden", "staff", "warden")
     (ranger, warden) = simulate(
       only: [],
       () => tasks.all(
@@ -1067,11 +1065,11 @@ test "a CLEAR during a stall doesn't make a refused entry use up its pass" {
   with_server(() => {
     issue("p1", "1", "T1")
     set_disk_fault(:slow(10s))
-    gets("north", "ENTER T1 #1", "REFUSE unavailable")
+    expect send("north", "ENTER T1 #1") == "REFUSE unavailable"
     _ = write_bytes("ranger", "CLEAR T1\n", 1s)
     set_disk_fault(:ok)
     expect write_bytes("ranger", "", 10s).bytes() == "ERR not_inside\n"
-    gets("north", "ENTER T1 #2", "OPEN pass p1")
+    expect send("north", "ENTER T1 #2") == "OPEN pass p1"
     expect events()[1..]
       == ["2 entry T1 p1 north pass", "3 withdrawn T1 p1 north pass", "4 entry T1 p1 north pass"]
   })
@@ -1081,10 +1079,10 @@ test "a CLEAR that waited for a refused entry doesn't end the visit that's next 
   with_server(() => {
     issue("p1", "1", "T1")
     set_disk_fault(:slow(3.5s))
-    gets("north", "ENTER T1 #1", "REFUSE unavailable")
+    expect send("north", "ENTER T1 #1") == "REFUSE unavailable"
     expect write_bytes("ranger", "CLEAR T1\n", 500ms).bytes().is_empty()
     set_disk_fault(:ok)
-    gets("north", "ENTER T1 #2", "OPEN pass p1")
+    expect send("north", "ENTER T1 #2") == "OPEN pass p1"
     expect write_bytes("ranger", "", 1s).bytes() == "ERR not_inside\n"
     expect list("ranger", "INSIDE") == ["T1 p1 north pass"]
   })
@@ -1094,12 +1092,12 @@ test "a CLEAR doesn't get ahead of a withdrawal that's waiting for a failed disk
   with_server(() => {
     issue("p1", "1", "T1")
     set_disk_fault(:slow(3s))
-    gets("north", "ENTER T1 #1", "REFUSE unavailable")
+    expect send("north", "ENTER T1 #1") == "REFUSE unavailable"
     set_disk_fault(:full)
     wait(5s)
     set_disk_fault(:ok)
-    gets("ranger", "CLEAR T1", "ERR not_inside")
-    gets("north", "ENTER T1 #2", "OPEN pass p1")
+    expect send("ranger", "CLEAR T1") == "ERR not_inside"
+    expect send("north", "ENTER T1 #2") == "OPEN pass p1"
   })
 }
 
@@ -1145,19 +1143,17 @@ test "a car is overdue while nothing covers it, whatever it came in on" {
 
 // ## A day of passes
 
-fn gets(connection: Str, line: Str, reply: Str) { expect send(connection, line) == reply }
-
 fn lists(connection: Str, line: Str, rows: List<Text>) {
   expect send(connection, line) == (["OK {rows.size}"] + rows).join("\n")
 }
 
 fn admit_a_walk_in() {
   set_clock(today("09:00:00"))
-  gets("north", "ENTER W1", "REFUSE no_reservation")
-  gets("ranger", "PASS p1 {today("18:00:00")} any walk-in w-1", "OK")
-  gets("north", "ENTER W1 #1", "OPEN pass p1")
-  gets("north", "ENTER W1 #1", "OPEN repeat p1")
-  gets("north", "ENTER W1", "REFUSE already_inside")
+  expect send("north", "ENTER W1") == "REFUSE no_reservation"
+  expect send("ranger", "PASS p1 {today("18:00:00")} any walk-in w-1") == "OK"
+  expect send("north", "ENTER W1 #1") == "OPEN pass p1"
+  expect send("north", "ENTER W1 #1") == "OPEN repeat p1"
+  expect send("north", "ENTER W1") == "REFUSE already_inside"
   lists("ranger", "INSIDE", ["W1 {today("09:00:00")} p1 north pass"])
   lists("office", "EVENTS", [
     "1 {today("09:00:00")} pass W1 p1 ranger {today("18:00:00")} any walk-in",
@@ -1167,101 +1163,101 @@ fn admit_a_walk_in() {
 
 fn admit_the_propane_truck_twice() {
   set_clock(today("09:30:00"))
-  gets("ranger", "PASS p2 {today("12:00:00")} 2 propane T1", "OK")
-  gets("north", "ENTER T1 #2", "OPEN pass p2")
-  gets("north", "ENTER T1 #2", "OPEN repeat p2")
+  expect send("ranger", "PASS p2 {today("12:00:00")} 2 propane T1") == "OK"
+  expect send("north", "ENTER T1 #2") == "OPEN pass p2"
+  expect send("north", "ENTER T1 #2") == "OPEN repeat p2"
   lists("ranger", "PASSES", [
     "p1 W1 {today("18:00:00")} any ranger walk-in",
     "p2 T1 {today("12:00:00")} 1 ranger propane",
   ])
-  gets("south", "EXIT T1", "OPEN recorded")
+  expect send("south", "EXIT T1") == "OPEN recorded"
   lists("office", "EVENTS 4", ["5 {today("09:30:00")} exit T1 p2 south pass"])
 
   set_clock(today("09:40:00"))
-  gets("north", "ENTER T1", "OPEN pass p2")
-  gets("ranger", "CLEAR T1", "OK")
+  expect send("north", "ENTER T1") == "OPEN pass p2"
+  expect send("ranger", "CLEAR T1") == "OK"
   cut_power_and_restart()
-  gets("ranger", "PASS p2 {today("12:00:00")} 2 propane T1", "OK")
+  expect send("ranger", "PASS p2 {today("12:00:00")} 2 propane T1") == "OK"
   lists("office", "EVENTS 7", [])
-  gets("north", "ENTER T1", "REFUSE no_reservation")
-  gets("ranger", "PASS p2 {today("12:00:00")} 3 propane T1", "ERR stale")
+  expect send("north", "ENTER T1") == "REFUSE no_reservation"
+  expect send("ranger", "PASS p2 {today("12:00:00")} 3 propane T1") == "ERR stale"
   lists("ranger", "PASSES p1", ["p2 T1 {today("12:00:00")} 0 ranger propane"])
 }
 
 fn allow_a_late_checkout() {
   set_clock(today("10:00:00"))
-  gets("ranger", "PASS p3 {today("14:00:00")} 1 late-checkout L1", "OK")
-  gets("north", "ENTER L1", "OPEN reserved r5")
+  expect send("ranger", "PASS p3 {today("14:00:00")} 1 late-checkout L1") == "OK"
+  expect send("north", "ENTER L1") == "OPEN reserved r5"
   lists("office", "EVENTS 8", ["9 {today("10:00:00")} entry L1 r5 north"])
-  gets("south", "EXIT L1", "OPEN recorded")
+  expect send("south", "EXIT L1") == "OPEN recorded"
 
   set_clock(today("11:00:00"))
-  gets("north", "ENTER L1", "OPEN pass p3")
+  expect send("north", "ENTER L1") == "OPEN pass p3"
   lists("ranger", "OVERDUE", [])
 }
 
 fn refuse_an_early_arrival() {
-  gets("ranger", "PASS p4 {today("12:00:00")} any visit G1", "ERR too_early")
-  gets("north", "ENTER G1", "REFUSE too_early {today("13:00:00")}")
-  gets("ranger", "PASS p4 {today("12:00:00")} any visit H1", "OK")
+  expect send("ranger", "PASS p4 {today("12:00:00")} any visit G1") == "ERR too_early"
+  expect send("north", "ENTER G1") == "REFUSE too_early {today("13:00:00")}"
+  expect send("ranger", "PASS p4 {today("12:00:00")} any visit H1") == "OK"
 
   set_clock(today("11:00:01"))
-  gets("ranger", "PASS p4 {today("12:00:00")} any visit H1", "OK")
-  gets("ranger", "PASS p5 {today("12:00:00")} any visit H1", "ERR too_early")
+  expect send("ranger", "PASS p4 {today("12:00:00")} any visit H1") == "OK"
+  expect send("ranger", "PASS p5 {today("12:00:00")} any visit H1") == "ERR too_early"
 
   set_clock(today("11:59:59"))
-  gets("north", "ENTER H1", "OPEN pass p4")
-  gets("south", "EXIT H1", "OPEN recorded")
+  expect send("north", "ENTER H1") == "OPEN pass p4"
+  expect send("south", "EXIT H1") == "OPEN recorded"
   set_clock(today("12:00:00"))
-  gets("north", "ENTER H1", "REFUSE too_early {today("23:00:01")}")
+  expect send("north", "ENTER H1") == "REFUSE too_early {today("23:00:01")}"
 }
 
 fn revoke_the_walk_in() {
   set_clock(today("13:00:00"))
-  for _ in 0..2 { gets("office", "REVOKE p1", "OK") }
+  for _ in 0..2 { expect send("office", "REVOKE p1") == "OK" }
   lists("office", "EVENTS 14", ["15 {today("13:00:00")} revoked W1 p1 office"])
   lists("ranger", "OVERDUE", ["W1 {today("09:00:00")} p1 north pass"])
-  gets("south", "EXIT W1", "OPEN recorded")
-  gets("ranger", "PASS p1 {today("18:00:00")} any walk-in w-1", "OK")
-  gets("north", "ENTER W1", "REFUSE no_reservation")
-  gets("office", "REVOKE r4", "ERR no_such_pass")
+  expect send("south", "EXIT W1") == "OPEN recorded"
+  expect send("ranger", "PASS p1 {today("18:00:00")} any walk-in w-1") == "OK"
+  expect send("north", "ENTER W1") == "REFUSE no_reservation"
+  expect send("office", "REVOKE r4") == "ERR no_such_pass"
 }
 
 fn cover_an_overstay_with_a_reservation() {
   set_clock(today("14:00:00"))
   lists("ranger", "PASSES", [])
   lists("ranger", "OVERDUE", ["L1 {today("11:00:00")} p3 north pass"])
-  gets("office", "RESERVE p3 1 {today("12:00:00")} {today("20:00:00")} 0 L1", "OK")
+  expect send("office", "RESERVE p3 1 {today("12:00:00")} {today("20:00:00")} 0 L1") == "OK"
   lists("ranger", "OVERDUE", [])
   lists("ranger", "INSIDE", ["L1 {today("11:00:00")} p3 north pass"])
-  gets("office", "CANCEL p3 2", "OK")
+  expect send("office", "CANCEL p3 2") == "OK"
   lists("ranger", "OVERDUE", ["L1 {today("11:00:00")} p3 north pass"])
 }
 
 fn reject_bad_passes() {
   for until in [today("14:00:00"), "2027-06-05T14:00:01Z"] {
-    gets("ranger", "PASS p6 {until} 1 delivery D1", "ERR bad_stay")
+    expect send("ranger", "PASS p6 {until} 1 delivery D1") == "ERR bad_stay"
   }
 
   latest = "2027-06-05T14:00:00Z"
-  gets("ranger", "PASS p6 {latest} 1 delivery D1", "OK")
+  expect send("ranger", "PASS p6 {latest} 1 delivery D1") == "OK"
   for entries in [0, 100] {
-    gets("ranger", "PASS p7 {latest} {entries} delivery D1", "ERR bad_number")
+    expect send("ranger", "PASS p7 {latest} {entries} delivery D1") == "ERR bad_number"
   }
 
-  gets("ranger", "PASS p7 {latest} 1 delivery D?1", "ERR bad_plate")
-  gets("ranger", "PASS p7 {latest} 1 delivery", "ERR bad_arguments")
+  expect send("ranger", "PASS p7 {latest} 1 delivery D?1") == "ERR bad_plate"
+  expect send("ranger", "PASS p7 {latest} 1 delivery") == "ERR bad_arguments"
   for name in ["office", "north"] {
-    gets(name, "PASS p7 {latest} 1 delivery D1", "ERR forbidden")
+    expect send(name, "PASS p7 {latest} 1 delivery D1") == "ERR forbidden"
   }
 
-  for line in ["REVOKE p6", "PASSES", "OVERDUE"] { gets("north", line, "ERR forbidden") }
+  for line in ["REVOKE p6", "PASSES", "OVERDUE"] { expect send("north", line) == "ERR forbidden" }
 }
 
 fn give_back_a_withdrawn_entry() {
   set_clock(today("15:00:00"))
   set_disk_fault(:slow(3s))
-  gets("north", "ENTER D1", "REFUSE unavailable")
+  expect send("north", "ENTER D1") == "REFUSE unavailable"
   wait(10s)
   lists("office", "EVENTS 17", [
     "18 {today("15:00:00")} entry D1 p6 north pass",
@@ -1269,16 +1265,16 @@ fn give_back_a_withdrawn_entry() {
   ])
 
   set_disk_fault(:ok)
-  gets("north", "ENTER D1", "OPEN pass p6")
-  gets("south", "EXIT D1", "OPEN recorded")
-  gets("north", "ENTER D1", "REFUSE no_reservation")
+  expect send("north", "ENTER D1") == "OPEN pass p6"
+  expect send("south", "EXIT D1") == "OPEN recorded"
+  expect send("north", "ENTER D1") == "REFUSE no_reservation"
 }
 
 test "a day of passes" {
   with_server(() => {
-    gets("office", "RESERVE r4 1 {today("15:00:00")} 2027-06-04T11:00:00Z 120 G1", "OK")
-    gets("office", "RESERVE r5 1 2027-06-01T15:00:00Z {today("11:00:00")} 0 L1", "OK")
-    gets("office", "RESERVE r6 1 {today("23:00:01")} 2027-06-04T11:00:00Z 0 H1", "OK")
+    expect send("office", "RESERVE r4 1 {today("15:00:00")} 2027-06-04T11:00:00Z 120 G1") == "OK"
+    expect send("office", "RESERVE r5 1 2027-06-01T15:00:00Z {today("11:00:00")} 0 L1") == "OK"
+    expect send("office", "RESERVE r6 1 {today("23:00:01")} 2027-06-04T11:00:00Z 0 H1") == "OK"
     admit_a_walk_in()
     admit_the_propane_truck_twice()
     allow_a_late_checkout()
@@ -1301,86 +1297,89 @@ fn is_on_disk(text: Str) -> Bool { count_files_containing(text) > 0 }
 
 test "only the office has a stay forgotten, which takes its plates off the disk for good" {
   with_server(() => {
-    gets("office", "RESERVE r1 1 {last_month} 0 OLDCAR1", "OK")
-    for name in ["north", "ranger"] { gets(name, "FORGET {this_morning}", "ERR forbidden") }
-    gets("office", "FORGET {today("09:01:00")}", "ERR bad_time")
+    expect send("office", "RESERVE r1 1 {last_month} 0 OLDCAR1") == "OK"
+    for name in ["north", "ranger"] {
+      expect send(name, "FORGET {this_morning}") == "ERR forbidden"
+    }
+
+    expect send("office", "FORGET {today("09:01:00")}") == "ERR bad_time"
     forget("2027-05-08T10:59:59.999999Z")
-    gets("north", "ENTER OLDCAR1", "REFUSE stay_over")
+    expect send("north", "ENTER OLDCAR1") == "REFUSE stay_over"
     expect is_on_disk("OLDCAR1")
 
     forget("2027-05-08T11:00:00Z")
     expect not is_on_disk("OLDCAR1")
     cut_power_and_restart()
     expect not is_on_disk("OLDCAR1")
-    gets("north", "ENTER OLDCAR1", "REFUSE no_reservation")
+    expect send("north", "ENTER OLDCAR1") == "REFUSE no_reservation"
     expect events().is_empty()
   })
 }
 
 test "no old message brings back a forgotten stay, but its next revision does" {
   with_server(() => {
-    gets("office", "RESERVE r1 2 {last_month} 0 OLDCAR1", "OK")
+    expect send("office", "RESERVE r1 2 {last_month} 0 OLDCAR1") == "OK"
     forget(this_morning)
     cut_power_and_restart()
     for old_version in ["1 {current_stay}", "2 {current_stay}", "2 {last_month}"] {
-      gets("office", "RESERVE r1 {old_version} 0 OLDCAR1", "ERR stale")
+      expect send("office", "RESERVE r1 {old_version} 0 OLDCAR1") == "ERR stale"
     }
 
-    gets("office", "CANCEL r1 1", "ERR stale")
-    gets("office", "CANCEL r1 2", "OK")
-    gets("north", "ENTER OLDCAR1", "REFUSE no_reservation")
+    expect send("office", "CANCEL r1 1") == "ERR stale"
+    expect send("office", "CANCEL r1 2") == "OK"
+    expect send("north", "ENTER OLDCAR1") == "REFUSE no_reservation"
     expect not is_on_disk("OLDCAR1")
 
-    gets("office", "RESERVE r1 3 {current_stay} 0 OLDCAR1", "OK")
-    gets("north", "ENTER OLDCAR1", "OPEN reserved r1")
+    expect send("office", "RESERVE r1 3 {current_stay} 0 OLDCAR1") == "OK"
+    expect send("north", "ENTER OLDCAR1") == "OPEN reserved r1"
   })
 }
 
 test "a cancellation still stands after a FORGET, which erases the plates that it replaced" {
   with_server(() => {
     reserve("OLDCAR1")
-    gets("office", "CANCEL r1 2", "OK")
+    expect send("office", "CANCEL r1 2") == "OK"
     forget(this_morning)
     expect not is_on_disk("OLDCAR1")
-    gets("office", "RESERVE r1 1 {current_stay} 0 OLDCAR1", "ERR stale")
+    expect send("office", "RESERVE r1 1 {current_stay} 0 OLDCAR1") == "ERR stale"
   })
 }
 
 test "an ended stay that arrives after a FORGET is kept until the next" {
   with_server(() => {
     forget(this_morning)
-    gets("office", "RESERVE r1 1 {last_month} 0 OLDCAR1", "OK")
-    gets("north", "ENTER OLDCAR1", "REFUSE stay_over")
+    expect send("office", "RESERVE r1 1 {last_month} 0 OLDCAR1") == "OK"
+    expect send("north", "ENTER OLDCAR1") == "REFUSE stay_over"
     forget(this_morning)
-    gets("north", "ENTER OLDCAR1", "REFUSE no_reservation")
+    expect send("north", "ENTER OLDCAR1") == "REFUSE no_reservation"
   })
 }
 
 test "FORGET goes by the clock that the cameras do, though that has just stepped back" {
   with_server(() => {
     checkout = today("09:30:00")
-    gets("office", "RESERVE r1 1 {this_morning} {checkout} 0 A1", "OK")
+    expect send("office", "RESERVE r1 1 {this_morning} {checkout} 0 A1") == "OK"
     set_clock(today("09:30:01"))
     issue("p1", "1", "T1")
     move_clock(-30s)
-    gets("office", "FORGET {checkout}", "ERR bad_time")
-    gets("north", "ENTER A1", "OPEN reserved r1")
+    expect send("office", "FORGET {checkout}") == "ERR bad_time"
+    expect send("north", "ENTER A1") == "OPEN reserved r1"
   })
 }
 
 test "a revoked pass that's forgotten doesn't come back when it's resent, and its id stays taken" {
   with_server(() => {
     line = "PASS p1 {evening} any grandmother VISITOR7"
-    gets("ranger", line, "OK")
-    gets("ranger", "REVOKE p1", "OK")
-    gets("office", "ACK 2", "OK")
+    expect send("ranger", line) == "OK"
+    expect send("ranger", "REVOKE p1") == "OK"
+    expect send("office", "ACK 2") == "OK"
     forget("2000-01-01T00:00:00Z")
     cut_power_and_restart()
 
-    gets("ranger", line, "ERR stale")
-    gets("ranger", "PASS p1 {evening} 1 visit T1", "ERR stale")
-    gets("ranger", "REVOKE p1", "ERR no_such_pass")
-    gets("north", "ENTER VISITOR7", "REFUSE no_reservation")
+    expect send("ranger", line) == "ERR stale"
+    expect send("ranger", "PASS p1 {evening} 1 visit T1") == "ERR stale"
+    expect send("ranger", "REVOKE p1") == "ERR no_such_pass"
+    expect send("north", "ENTER VISITOR7") == "REFUSE no_reservation"
     expect events().is_empty() and not is_on_disk("VISITOR7") and not is_on_disk("grandmother")
   })
 }
@@ -1392,15 +1391,15 @@ test "a car that's inside on a forgotten pass is listed, repeated and let out as
   )
   with_server(() => {
     issue("p1", "any", "VISITOR7")
-    gets("north", "ENTER VISITOR7 #1", "OPEN pass p1")
-    gets("ranger", "REVOKE p1", "OK")
+    expect send("north", "ENTER VISITOR7 #1") == "OPEN pass p1"
+    expect send("ranger", "REVOKE p1") == "OK"
     uncollected = events()
     forget(this_morning)
     expect events() == uncollected
     expect list("ranger", each("INSIDE", "OVERDUE")) == ["VISITOR7 p1 north pass"]
-    gets("north", "ENTER VISITOR7 #1", "OPEN repeat p1")
+    expect send("north", "ENTER VISITOR7 #1") == "OPEN repeat p1"
 
-    gets(reporter, line, reply)
+    expect send(reporter, line) == reply
     expect events()[3..] == ["4 {kind} VISITOR7 p1 {reporter} pass"]
   })
 }
@@ -1424,7 +1423,7 @@ test "a car that came just before its time ran out gets in, though a FORGET over
     ("ranger", "PASS p1 {evening} 1 visit A1", "OPEN pass p1"),
   )
   with_server(() => {
-    gets(name, line, "OK")
+    expect send(name, line) == "OK"
     set_clock(today("17:59:59.8"))
 
     // The entry waits in the backlog while this exit is saved.
@@ -1438,11 +1437,11 @@ test "a car that came just before its time ran out gets in, though a FORGET over
 
 test "the plate and note of a forgotten pass go at the first FORGET after its event has" {
   with_server(() => {
-    gets("ranger", "PASS p1 {evening} any grandmother VISITOR7", "OK")
+    expect send("ranger", "PASS p1 {evening} any grandmother VISITOR7") == "OK"
     set_clock(evening)
     forget(evening)
     expect events() == ["1 pass VISITOR7 p1 ranger {evening} any grandmother"]
-    gets("office", "ACK 1", "OK")
+    expect send("office", "ACK 1") == "OK"
     forget(evening)
     expect not is_on_disk("VISITOR7") and not is_on_disk("grandmother")
   })
@@ -1456,24 +1455,21 @@ test "data from before FORGET can have its old stays and passes forgotten" {
     expect not details.any(text => is_on_disk(text))
     cut_power_and_restart()
     check_what_the_fourth_layout_keeps()
-    gets("north", "ENTER SUMMER1", "REFUSE no_reservation")
+    expect send("north", "ENTER SUMMER1") == "REFUSE no_reservation"
   })
 }
 
 test "FORGET takes the plates of the season's last cars, and of one that left under a fast clock" {
   with_server(() => {
     move_clock(24h * 3_650)
-    gets("south", "EXIT FASTCAR", "OPEN recorded")
+    expect send("south", "EXIT FASTCAR") == "OPEN recorded"
     move_clock(-24h * 3_650)
     for car in 0..30 {
-      gets(
-        "south",
-        "EXIT LASTCAR{car} {if car % 2 == 0 { "@{this_morning}" } else { "" }}",
-        "OPEN recorded",
-      )
+      expect send("south", "EXIT LASTCAR{car} {if car % 2 == 0 { "@{this_morning}" } else { "" }}")
+        == "OPEN recorded"
     }
 
-    gets("office", "ACK 31", "OK")
+    expect send("office", "ACK 31") == "OK"
     move_clock(2m)
     forget(this_morning)
     expect not is_on_disk("LASTCAR") and not is_on_disk("FASTCAR")
@@ -1484,13 +1480,15 @@ test "an exit that's resent in time counts once, though it's still in line when 
   line = "EXIT LASTCAR1 #1 {each("", "@{this_morning}")}"
   fault = each<scenarios.DiskFault>(:full, :error, :slow(1m))
   with_server(() => {
-    gets("south", line, "OPEN recorded")
-    gets("office", "ACK 1", "OK")
+    expect send("south", line) == "OPEN recorded"
+    expect send("office", "ACK 1") == "OK"
     wait(110s)
     set_disk_fault(fault)
-    for waiting in ["EXIT B2", "EXIT C3", line] { gets("south", waiting, "OPEN unsaved") }
+    for waiting in ["EXIT B2", "EXIT C3", line] { expect send("south", waiting) == "OPEN unsaved" }
     wait(20s)
-    if fault is not :slow(_) { gets("office", "FORGET {this_morning}", "ERR unavailable") }
+    if fault is not :slow(_) {
+      expect send("office", "FORGET {this_morning}") == "ERR unavailable"
+    }
 
     set_disk_fault(:ok)
     expect write_bytes("office", "FORGET {this_morning}\n", 1m).bytes() == "OK\n"
@@ -1512,60 +1510,66 @@ test "FORGET erases the exits that an earlier version remembered" {
 
 fn forget_a_stay_from_may() {
   set_clock(today("09:00:00"))
-  gets("north", "ENTER OLDCAR1", "REFUSE stay_over")
+  expect send("north", "ENTER OLDCAR1") == "REFUSE stay_over"
   forget("2027-05-01T04:00:00-07:00")
   expect not is_on_disk("OLDCAR1")
 
   kill()
   start([])
   reconnect()
-  gets("north", "ENTER OLDCAR1", "REFUSE no_reservation")
-  gets("north", "ENTER EDGECAR3", "REFUSE stay_over")
-  gets("north", "ENTER BOTHCAR2", "OPEN reserved r2")
+  expect send("north", "ENTER OLDCAR1") == "REFUSE no_reservation"
+  expect send("north", "ENTER EDGECAR3") == "REFUSE stay_over"
+  expect send("north", "ENTER BOTHCAR2") == "OPEN reserved r2"
   forget("2027-05-01T04:00:00-07:00")
 }
 
 fn reject_bad_requests_to_forget() {
   set_clock(today("09:10:00"))
-  for line in ["FORGET {today("09:10:01")}", "FORGET soon"] { gets("office", line, "ERR bad_time") }
-  gets("office", "FORGET", "ERR bad_arguments")
-  for name in ["ranger", "north"] { gets(name, "FORGET {today("09:00:00")}", "ERR forbidden") }
-  gets("north", "ENTER EDGECAR3", "REFUSE stay_over")
+  for line in ["FORGET {today("09:10:01")}", "FORGET soon"] {
+    expect send("office", line) == "ERR bad_time"
+  }
+
+  expect send("office", "FORGET") == "ERR bad_arguments"
+  for name in ["ranger", "north"] {
+    expect send(name, "FORGET {today("09:00:00")}") == "ERR forbidden"
+  }
+
+  expect send("north", "ENTER EDGECAR3") == "REFUSE stay_over"
 }
 
 fn forget_a_stay_whose_car_is_inside() {
   set_clock(today("09:30:00"))
-  gets("north", "ENTER LATECAR4", "OPEN reserved r4")
+  expect send("north", "ENTER LATECAR4") == "OPEN reserved r4"
   set_clock(today("10:00:00"))
-  gets("office", "FORGET {today("10:00:00")}", "OK")
+  expect send("office", "FORGET {today("10:00:00")}") == "OK"
   lists("ranger", "OVERDUE", ["LATECAR4 {today("09:30:00")} r4 north"])
-  gets("north", "ENTER LATECAR4", "REFUSE already_inside")
-  gets("south", "EXIT LATECAR4", "OPEN recorded")
-  gets("north", "ENTER LATECAR4", "REFUSE no_reservation")
+  expect send("north", "ENTER LATECAR4") == "REFUSE already_inside"
+  expect send("south", "EXIT LATECAR4") == "OPEN recorded"
+  expect send("north", "ENTER LATECAR4") == "REFUSE no_reservation"
   expect events().size == 3
   lists("office", "EVENTS 2", ["3 {today("10:00:00")} exit LATECAR4 r4 south"])
 }
 
 fn extend_a_forgotten_stay() {
   set_clock(today("10:10:00"))
-  gets("office", "RESERVE r4 2 {today("09:00:00")} {today("20:00:00")} 0 LATECAR4", "OK")
-  gets("north", "ENTER LATECAR4", "OPEN reserved r4")
+  expect send("office", "RESERVE r4 2 {today("09:00:00")} {today("20:00:00")} 0 LATECAR4") == "OK"
+  expect send("north", "ENTER LATECAR4") == "OPEN reserved r4"
 }
 
 fn forget_two_passes_of_three() {
   set_clock(today("10:20:00"))
-  gets("ranger", "PASS p1 {today("11:00:00")} any walk-in WALKIN5", "OK")
-  gets("ranger", "PASS p2 {today("18:00:00")} 1 propane TRUCK6", "OK")
-  gets("ranger", "PASS p3 {today("18:00:00")} any grandmother VISITOR7", "OK")
-  gets("ranger", "REVOKE p3", "OK")
-  gets("north", "ENTER TRUCK6", "OPEN pass p2")
-  gets("office", "ACK 9", "OK")
+  expect send("ranger", "PASS p1 {today("11:00:00")} any walk-in WALKIN5") == "OK"
+  expect send("ranger", "PASS p2 {today("18:00:00")} 1 propane TRUCK6") == "OK"
+  expect send("ranger", "PASS p3 {today("18:00:00")} any grandmother VISITOR7") == "OK"
+  expect send("ranger", "REVOKE p3") == "OK"
+  expect send("north", "ENTER TRUCK6") == "OPEN pass p2"
+  expect send("office", "ACK 9") == "OK"
 
   set_clock(today("11:00:00"))
-  gets("office", "FORGET {today("11:00:00")}", "OK")
+  expect send("office", "FORGET {today("11:00:00")}") == "OK"
   for text in ["WALKIN5", "VISITOR7", "grandmother"] { expect not is_on_disk(text) }
   lists("ranger", "PASSES", ["p2 TRUCK6 {today("18:00:00")} 0 ranger propane"])
-  gets("ranger", "REVOKE p1", "ERR no_such_pass")
+  expect send("ranger", "REVOKE p1") == "ERR no_such_pass"
   lists("office", "EVENTS", [])
 }
 
@@ -1573,11 +1577,10 @@ fn forget_two_passes_of_three() {
 fn forget_many_stays_as_a_car_leaves() {
   set_clock(today("12:00:00"))
   for guest in 0..50 {
-    gets(
+    expect send(
       "office",
       "RESERVE m{guest} 1 2027-05-01T15:00:00Z 2027-05-04T11:00:00Z 0 MAY{guest}",
-      "OK",
-    )
+    ) == "OK"
   }
 
   set_disk_fault(:slow(100ms))
@@ -1585,17 +1588,20 @@ fn forget_many_stays_as_a_car_leaves() {
   expect write_bytes("south", "EXIT TRUCK6\n", 1s).bytes() == "OPEN recorded\n"
   set_disk_fault(:ok)
   expect write_bytes("office", "", 10s).bytes() == "OK\n"
-  for guest in 0..50 { gets("north", "ENTER MAY{guest}", "REFUSE no_reservation") }
+  for guest in 0..50 {
+    expect send("north", "ENTER MAY{guest}") == "REFUSE no_reservation"
+  }
+
   expect events() == ["10 exit TRUCK6 p2 south pass"]
 }
 
 test "a day of forgetting" {
   with_server(() => {
     april = "2027-04-20T15:00:00Z"
-    gets("office", "RESERVE r1 1 {april} 2027-05-01T11:00:00Z 0 OLDCAR1,BOTHCAR2", "OK")
-    gets("office", "RESERVE r2 1 {april} 2027-06-03T11:00:00Z 0 BOTHCAR2", "OK")
-    gets("office", "RESERVE r3 1 {april} 2027-05-01T11:00:01Z 0 EDGECAR3", "OK")
-    gets("office", "RESERVE r4 1 {april} {today("10:00:00")} 0 LATECAR4", "OK")
+    expect send("office", "RESERVE r1 1 {april} 2027-05-01T11:00:00Z 0 OLDCAR1,BOTHCAR2") == "OK"
+    expect send("office", "RESERVE r2 1 {april} 2027-06-03T11:00:00Z 0 BOTHCAR2") == "OK"
+    expect send("office", "RESERVE r3 1 {april} 2027-05-01T11:00:01Z 0 EDGECAR3") == "OK"
+    expect send("office", "RESERVE r4 1 {april} {today("10:00:00")} 0 LATECAR4") == "OK"
     forget_a_stay_from_may()
     reject_bad_requests_to_forget()
     forget_a_stay_whose_car_is_inside()
@@ -1609,22 +1615,25 @@ test "a day of forgetting" {
 
 fn forget_the_last_cars() {
   set_clock(today("08:00:00"))
-  for plate in ["LASTCAR1", "NEARCAR2"] { gets("north", "ENTER {plate}", "OPEN reserved r1") }
+  for plate in ["LASTCAR1", "NEARCAR2"] {
+    expect send("north", "ENTER {plate}") == "OPEN reserved r1"
+  }
+
   set_clock(today("08:57:45"))
-  gets("south", "EXIT LASTCAR1", "OPEN recorded")
+  expect send("south", "EXIT LASTCAR1") == "OPEN recorded"
   set_clock(today("08:59:00"))
   near_exit = "EXIT NEARCAR2 #1 @{today("08:59:00")}"
-  gets("south", near_exit, "OPEN recorded")
-  gets("office", "ACK 4", "OK")
+  expect send("south", near_exit) == "OPEN recorded"
+  expect send("office", "ACK 4") == "OK"
 
   set_clock(today("09:00:00"))
-  gets("office", "FORGET {today("09:00:00")}", "OK")
+  expect send("office", "FORGET {today("09:00:00")}") == "OK"
   expect not is_on_disk("LASTCAR1")
-  gets("south", near_exit, "OPEN recorded")
-  gets("office", "EVENTS", "OK 0")
+  expect send("south", near_exit) == "OPEN recorded"
+  expect send("office", "EVENTS") == "OK 0"
 
   set_clock(today("09:03:00"))
-  gets("office", "FORGET {today("09:00:00")}", "OK")
+  expect send("office", "FORGET {today("09:00:00")}") == "OK"
   expect not is_on_disk("NEARCAR2")
   kill()
   start([])
@@ -1634,9 +1643,9 @@ fn forget_the_last_cars() {
 
 fn forget_an_exit_under_a_fast_clock() {
   set_clock("2037-06-02T09:05:00Z")
-  gets("south", "EXIT FASTCAR3", "OPEN recorded")
+  expect send("south", "EXIT FASTCAR3") == "OPEN recorded"
   set_clock(today("09:10:00"))
-  gets("office", "ACK 5", "OK")
+  expect send("office", "ACK 5") == "OK"
   forget("2027-01-01T00:00:00Z")
   expect not is_on_disk("FASTCAR3")
 }
@@ -1647,7 +1656,7 @@ fn let_a_car_out_as_the_office_redials() {
   line = "RESERVE r3 1 {today("15:00:00")} 2027-06-04T11:00:00Z 0 Z9"
   set_disk_fault(:slow(1m))
   for _ in 0..20 {
-    gets("redial", "HELLO office office-0123456789abcdef", "OK office")
+    sign_in("redial", "office", "office")
     expect write_bytes("redial", "{line}\n", 10ms).bytes().is_empty()
     close("redial")
   }
@@ -1657,27 +1666,27 @@ fn let_a_car_out_as_the_office_redials() {
   expect write_bytes("south", "EXIT E5\n", 1s).bytes() == "OPEN unsaved\n"
   set_disk_fault(:ok)
   wait(1m)
-  gets("office", line, "OK")
+  expect send("office", line) == "OK"
   expect events() == ["6 exit E5 - south"]
 }
 
 fn give_times_without_their_mark() {
   set_clock(today("10:00:00"))
-  gets("north", "ENTER C3", "OPEN reserved r2")
+  expect send("north", "ENTER C3") == "OPEN reserved r2"
   set_clock(today("11:30:00"))
-  gets("south", "EXIT C3 #2 {today("11:29:00")}", "OPEN recorded")
+  expect send("south", "EXIT C3 #2 {today("11:29:00")}") == "OPEN recorded"
   lists("office", "EVENTS 7", ["8 {today("11:29:00")} exit C3 r2 south"])
-  gets("north", "ENTER C3", "OPEN reserved r2")
-  gets("south", "EXIT C3 {today("11:00:00")} #3", "OPEN late")
-  gets("ranger", "CLEAR C3 {today("10:00:00")}", "ERR stale")
-  gets("ranger", "CLEAR C 3 {today("11:30:00")}", "OK")
+  expect send("north", "ENTER C3") == "OPEN reserved r2"
+  expect send("south", "EXIT C3 {today("11:00:00")} #3") == "OPEN late"
+  expect send("ranger", "CLEAR C3 {today("10:00:00")}") == "ERR stale"
+  expect send("ranger", "CLEAR C 3 {today("11:30:00")}") == "OK"
 }
 
 fn issue_a_pass_at_the_second_try() {
   set_clock(today("12:00:00"))
-  gets("ranger", "PASS p1 {today("18:00:00")} 1 propane truck TRK6", "ERR bad_arguments")
-  gets("ranger", "PASSES", "OK 0")
-  gets("ranger", "PASS p1 {today("18:00:00")} 1 propane-truck TRK-6", "OK")
+  expect send("ranger", "PASS p1 {today("18:00:00")} 1 propane truck TRK6") == "ERR bad_arguments"
+  expect send("ranger", "PASSES") == "OK 0"
+  expect send("ranger", "PASS p1 {today("18:00:00")} 1 propane-truck TRK-6") == "OK"
   lists("office", "EVENTS 10", [
     "11 {today("12:00:00")} pass TRK6 p1 ranger {today("18:00:00")} 1 propane-truck",
   ])
@@ -1686,11 +1695,11 @@ fn issue_a_pass_at_the_second_try() {
 fn clear_a_truck_that_was_refused() {
   set_clock(today("12:10:00"))
   set_disk_fault(:slow(5s))
-  gets("north", "ENTER TRK6 #1", "REFUSE unavailable")
+  expect send("north", "ENTER TRK6 #1") == "REFUSE unavailable"
   expect write_bytes("ranger", "CLEAR TRK6\n", 1s).bytes().is_empty()
   set_disk_fault(:ok)
   expect write_bytes("ranger", "", 10s).bytes() == "ERR not_inside\n"
-  gets("north", "ENTER TRK6 #2", "OPEN pass p1")
+  expect send("north", "ENTER TRK6 #2") == "OPEN pass p1"
   expect list("office", "EVENTS 11") == [
     "12 entry TRK6 p1 north pass",
     "13 withdrawn TRK6 p1 north pass",
@@ -1702,18 +1711,18 @@ fn send_odd_bytes() {
   set_clock(today("13:00:00"))
   expect send("north", concat(["ENTER M", [0xdc], "1"])) == "REFUSE unreadable"
   close("south")
-  gets("south", "\u{feff}HELLO camera south-0123456789abcdef", "OK south")
-  gets("south", "\u{feff}EXIT TRK6", "OPEN recorded")
-  gets("north", "ENTER D4", "OPEN reserved r2")
-  gets("south", "EXIT\u{a0}D4", "OPEN recorded")
-  gets("ranger", "INSIDE", "OK 0")
+  expect send("south", "\u{feff}HELLO camera south-0123456789abcdef") == "OK south"
+  expect send("south", "\u{feff}EXIT TRK6") == "OPEN recorded"
+  expect send("north", "ENTER D4") == "OPEN reserved r2"
+  expect send("south", "EXIT\u{a0}D4") == "OPEN recorded"
+  expect send("ranger", "INSIDE") == "OK 0"
 }
 
 test "a day of mishaps" {
   with_server(() => {
     may = "2027-05-30T15:00:00Z"
-    gets("office", "RESERVE r1 1 {may} {today("09:00:00")} 0 LASTCAR1,NEARCAR2", "OK")
-    gets("office", "RESERVE r2 1 {may} 2027-06-09T09:00:00Z 0 C3,D4", "OK")
+    expect send("office", "RESERVE r1 1 {may} {today("09:00:00")} 0 LASTCAR1,NEARCAR2") == "OK"
+    expect send("office", "RESERVE r2 1 {may} 2027-06-09T09:00:00Z 0 C3,D4") == "OK"
     forget_the_last_cars()
     forget_an_exit_under_a_fast_clock()
     let_a_car_out_as_the_office_redials()
@@ -1807,19 +1816,20 @@ fn check_what_the_fourth_layout_keeps() {
     "6 {saved} pass W1 p3 ranger {until} any walk-in",
   ])
 
-  gets("north", "ENTER A1 #1", "OPEN repeat r1")
-  gets("north", "ENTER B2", "OPEN reserved r1")
-  gets("north", "ENTER VISITOR7", "REFUSE no_reservation")
-  gets("office", "RESERVE r3 1 {current_stay} 0 D4", "ERR stale")
+  expect send("north", "ENTER A1 #1") == "OPEN repeat r1"
+  expect send("north", "ENTER B2") == "OPEN reserved r1"
+  expect send("north", "ENTER VISITOR7") == "REFUSE no_reservation"
+  expect send("office", "RESERVE r3 1 {current_stay} 0 D4") == "ERR stale"
 }
 
 test "data from before FORGET opens with the same reservations, passes, cars inside and events" {
   with_fourth_layout(() => {
     check_what_the_fourth_layout_keeps()
-    gets("north", "ENTER SUMMER1", "REFUSE stay_over")
-    gets("office", "RESERVE r2 2 2026-07-01T15:00:00Z 2026-07-04T11:00:00Z 0 SUMMER1", "OK")
-    gets("ranger", "PASS p2 2027-01-07T11:00:00Z any grandmother VISITOR7", "OK")
-    gets("ranger", "REVOKE p2", "OK")
+    expect send("north", "ENTER SUMMER1") == "REFUSE stay_over"
+    expect send("office", "RESERVE r2 2 2026-07-01T15:00:00Z 2026-07-04T11:00:00Z 0 SUMMER1")
+      == "OK"
+    expect send("ranger", "PASS p2 2027-01-07T11:00:00Z any grandmother VISITOR7") == "OK"
+    expect send("ranger", "REVOKE p2") == "OK"
     lists("office", "EVENTS 7", [])
   })
 }
@@ -1841,7 +1851,8 @@ test "data from after a FORGET opens with the same cars inside, events, exits an
     saved = "2027-01-06T14:11:09Z"
     until = "2027-01-07T11:00:00Z"
     for rest in ["LEFTCAR1", "LEFTCAR2 #2 @2027-01-06T08:00:00Z"] {
-      gets("south", "EXIT {rest}", "OPEN recorded")  // These are repeats, so they add no event.
+      // These are repeats, so they add no event.
+      expect send("south", "EXIT {rest}") == "OPEN recorded"
     }
 
     lists("ranger", "INSIDE", ["A1 {saved} r1 north", "T1 {saved} p2 north pass"])
@@ -1852,8 +1863,8 @@ test "data from after a FORGET opens with the same cars inside, events, exits an
       "7 {saved} entry T1 p2 north pass",
     ])
 
-    gets("office", "RESERVE r2 2 {current_stay} 0 SUMMER1", "ERR stale")
-    gets("ranger", "PASS p1 {until} any visit V7", "ERR stale")
+    expect send("office", "RESERVE r2 2 {current_stay} 0 SUMMER1") == "ERR stale"
+    expect send("ranger", "PASS p1 {until} any visit V7") == "ERR stale"
   })
 }
 
@@ -1984,7 +1995,7 @@ test "a copy of a pass or a revocation doesn't get OK while the first is still u
   line = each("PASS p2 {evening} 1 visit T1", "REVOKE p1")
   with_server(() => {
     issue("p1", "1", "T1")
-    sign_in_warden()
+    sign_in("warden", "staff", "warden")
     set_disk_fault(:slow(5s))
     for name in ["ranger", "warden"] { expect write_bytes(name, "{line}\n", 1s).bytes().is_empty() }
     for name in ["ranger", "warden"] { expect write_bytes(name, "", 10s).bytes() == "OK\n" }
@@ -1993,11 +2004,11 @@ test "a copy of a pass or a revocation doesn't get OK while the first is still u
 }
 
 fn save_an_old_stay_pass_and_exit() {
-  gets("office", "RESERVE r2 1 {last_month} 0 OLDCAR1", "OK")
+  expect send("office", "RESERVE r2 1 {last_month} 0 OLDCAR1") == "OK"
   issue("p1", "any", "VISITOR7")
-  gets("office", "REVOKE p1", "OK")
-  gets("south", "EXIT LASTCAR1", "OPEN recorded")
-  gets("office", "ACK 3", "OK")
+  expect send("office", "REVOKE p1") == "OK"
+  expect send("south", "EXIT LASTCAR1") == "OPEN recorded"
+  expect send("office", "ACK 3") == "OK"
   move_clock(2m)
 }
 
@@ -2006,8 +2017,8 @@ fn check_that_all_are_forgotten() {
   expect not plates.any(plate => is_on_disk(plate))
   cut_power_and_restart()
   expect not plates.any(plate => is_on_disk(plate))
-  gets("north", "ENTER OLDCAR1", "REFUSE no_reservation")
-  gets("ranger", "PASS p1 {evening} any visit VISITOR7", "ERR stale")
+  expect send("north", "ENTER OLDCAR1") == "REFUSE no_reservation"
+  expect send("ranger", "PASS p1 {evening} any visit VISITOR7") == "ERR stale"
 }
 
 test "whatever fails, what a FORGET that got OK took stays gone, and the rest is kept" {
@@ -2021,15 +2032,15 @@ test "whatever fails, what a FORGET that got OK took stays gone, and the rest is
     if reply != "OK" { forget(this_morning) }
 
     check_that_all_are_forgotten()
-    gets("north", "ENTER A1", "OPEN reserved r1")
+    expect send("north", "ENTER A1") == "OPEN reserved r1"
   })
 }
 
 test "whatever fails, an extension and an exit that race with a FORGET are kept" {
   set_time_limit(120s)
   with_server(() => {
-    gets("office", "RESERVE r1 1 {last_month} 0 A1", "OK")
-    gets("redial", "HELLO office office-0123456789abcdef", "OK office")
+    expect send("office", "RESERVE r1 1 {last_month} 0 A1") == "OK"
+    sign_in("redial", "office", "office")
     extension = "RESERVE r1 2 {current_stay} 0 A1"
     (_, extended, left) = simulate(
       () => tasks.all(
@@ -2040,14 +2051,14 @@ test "whatever fails, an extension and an exit that race with a FORGET are kept"
     )
     expect left is "OPEN recorded" | "OPEN unsaved" | ""
     reconnect()
-    if extended != "OK" { gets("office", extension, "OK") }
+    if extended != "OK" { expect send("office", extension) == "OK" }
     if left != "OPEN recorded" {
       wait(2s)
-      gets("south", "EXIT B2", "OPEN recorded")
+      expect send("south", "EXIT B2") == "OPEN recorded"
     }
 
     cut_power_and_restart()
-    gets("north", "ENTER A1", "OPEN reserved r1")
+    expect send("north", "ENTER A1") == "OPEN reserved r1"
     expect events() == ["1 exit B2 - south", "2 entry A1 r1 north"]
   })
 }
@@ -2056,7 +2067,9 @@ test "a FORGET doesn't get OK while the disk has failed, and can be sent again a
   with_server(() => {
     save_an_old_stay_pass_and_exit()
     set_disk_fault(each(:full, :error))
-    for _ in 0..2 { gets("office", "FORGET {this_morning}", "ERR unavailable") }
+    for _ in 0..2 {
+      expect send("office", "FORGET {this_morning}") == "ERR unavailable"
+    }
 
     set_disk_fault(:ok)
     wait(1m)
@@ -2069,7 +2082,7 @@ test "a copy of a FORGET that's still at work only gets OK once the plates are g
   head_start = 500ms * each(1..12)
   with_server(() => {
     save_an_old_stay_pass_and_exit()
-    gets("redial", "HELLO office office-0123456789abcdef", "OK office")
+    sign_in("redial", "office", "office")
     set_disk_fault(:slow(1s))
     _ = write_bytes("office", "FORGET {this_morning}\n", head_start)
     expect write_bytes("redial", "FORGET {this_morning}\n", 1m).bytes() == "OK\n"
@@ -2080,7 +2093,7 @@ test "a copy of a FORGET that's still at work only gets OK once the plates are g
 
 test "a FORGET stops if the clock is set back while it's at work" {
   with_server(() => {
-    gets("office", "RESERVE r1 1 {last_month} 0 OLDCAR1", "OK")
+    expect send("office", "RESERVE r1 1 {last_month} 0 OLDCAR1") == "OK"
     issue("p1", "any", "T1")
     set_clock(evening)
     set_disk_fault(:slow(1s))
@@ -2088,7 +2101,7 @@ test "a FORGET stops if the clock is set back while it's at work" {
     move_clock(-1h)
     set_disk_fault(:ok)
     expect write_bytes("office", "", 10s).bytes() == "ERR unavailable\n"
-    gets("north", "ENTER T1", "OPEN pass p1")
+    expect send("north", "ENTER T1") == "OPEN pass p1"
   })
 }
 
@@ -2118,9 +2131,7 @@ test "whatever is sent meanwhile, a refused entry is withdrawn and given back" (
   set_time_limit(120s)
   with_server(() => {
     if is_on_pass { issue("p1", "1", "T1") } else { reserve("T1") }
-    for number, (_, what) in sent {
-      gets("{number}", "HELLO {what.role} {what.sender}-0123456789abcdef", "OK {what.sender}")
-    }
+    for number, (_, what) in sent { sign_in("{number}", what.role, what.sender) }
 
     set_clock(today("10:00:00"))
     set_disk_fault(:slow(12s))
@@ -2139,7 +2150,8 @@ test "whatever is sent meanwhile, a refused entry is withdrawn and given back" (
       }
     }
 
-    gets("north", "ENTER T1 #2", if is_on_pass { "OPEN pass p1" } else { "OPEN reserved r1" })
+    expect send("north", "ENTER T1 #2")
+      == if is_on_pass { "OPEN pass p1" } else { "OPEN reserved r1" }
 
     // An exit has an event of its own, as that of a car with no entry on record.
     kinds = events()
@@ -2582,13 +2594,13 @@ test "FORGET leaves a plate on disk just if its exit is within 2 minutes" (happe
         :exit(seconds_ago) => {
           plate = "CAR{traces.size}X"
           line = "EXIT {plate} {seconds_ago.map(ago => "@{now - 1s * ago}") else ""}"
-          gets("south", line, "OPEN recorded")
+          expect send("south", line) == "OPEN recorded"
           for edit trace in traces {
             if now - trace.arrived > 2m { trace.may_be_gone = true }
           }
 
           traces.push(Trace { plate, line, arrived: now })
-          gets("office", "ACK {traces.size}", "OK")
+          expect send("office", "ACK {traces.size}") == "OK"
         }
         :tick(ticks) => now += 35s * ticks
         :jump_ten_years(is_forward) => if is_forward {
@@ -2614,7 +2626,7 @@ test "FORGET leaves a plate on disk just if its exit is within 2 minutes" (happe
     // An exit that has stayed still counts once.
     for trace in traces {
       set_clock("{trace.arrived}")
-      if not trace.may_be_gone { gets("south", trace.line, "OPEN recorded") }
+      if not trace.may_be_gone { expect send("south", trace.line) == "OPEN recorded" }
     }
 
     expect events().is_empty()
