@@ -69,18 +69,23 @@ fn reserve(plates: Str) {
   expect send("office", "RESERVE r1 1 {current_stay} 0 {plates}") == "OK"
 }
 
-// Returns the lines of a listing without their second words, which are times.
+// Returns the rows of a listing.
 fn list(connection: Str, command: Str) -> List<Text> {
-  lines = send(connection, command).lines()
+  lines = send(connection, command).split('\n').map(line => "{line}")
   expect lines[0] == "OK {lines.size - 1}"
-  lines[1..].map(line => {
-    var words = line.words().list()
+  lines[1..]
+}
+
+// Drops the second word of each event or visit, which is its time.
+fn untimed(rows: [Text]) -> List<Text> {
+  rows.map(row => {
+    var words = row.words().list()
     _ = words.remove(1)
     words.join(" ")
   })
 }
 
-fn events() -> List<Text> { list("office", "EVENTS") }
+fn untimed_events() -> List<Text> { untimed(list("office", "EVENTS")) }
 
 fn set_clock(to: Str) {
   move_clock((time.parse(to) else panic("it's a valid time")) - Moment.from_ms(checkpoint().at))
@@ -141,7 +146,7 @@ test "a car leaves though its line has a byte-order mark or a no-break space" {
   with_server(() => {
     expect send("lane", "\u{feff}HELLO camera south-0123456789abcdef") == "OK south"
     expect send("lane", line) == "OPEN recorded"
-    expect events() == ["1 exit A1 - south"]
+    expect untimed_events() == ["1 exit A1 - south"]
   })
 }
 
@@ -256,16 +261,16 @@ test "a guest gets in and out with a plate that has symbols" {
       expect send("north", "ENTER {seen}") == "OPEN reserved r2"
     }
 
-    expect list("ranger", "INSIDE") == ["INY r2 north", "MM r2 north", "RV9 r2 north"]
+    expect untimed(list("ranger", "INSIDE")) == ["INY r2 north", "MM r2 north", "RV9 r2 north"]
     expect send("north", "ENTER MM") == "REFUSE already_inside"
     for seen in ["A?1", "A*1", "A,1", "&♥"] {
       expect send("north", "ENTER {seen}") == "REFUSE unreadable"
     }
 
-    expect list("ranger", "INSIDE M&M") == ["RV9 r2 north"]
+    expect untimed(list("ranger", "INSIDE M&M")) == ["RV9 r2 north"]
     expect send("south", "EXIT I❤\u{fe0f}NY") == "OPEN recorded"
     expect send("ranger", "CLEAR M+M") == "OK"
-    expect list("ranger", "INSIDE") == ["RV9 r2 north"]
+    expect untimed(list("ranger", "INSIDE")) == ["RV9 r2 north"]
   })
 }
 
@@ -311,7 +316,7 @@ test "a camera that lost its answer in a restart gets it by sending the same tag
     cut_power_and_restart()
     expect send("north", "ENTER A1 #17") == "OPEN repeat r1"
     expect send("north", "ENTER A1 #18") == "REFUSE already_inside"
-    expect events() == ["1 entry A1 r1 north"]
+    expect untimed_events() == ["1 entry A1 r1 north"]
   })
 }
 
@@ -445,8 +450,8 @@ test "with the backlog full, cars still leave, none enters, and what was waiting
 
     set_disk_fault(:ok)
     wait(2m)
-    expect events() == ["5 exit A1 r1 south", "6 exit B2 r1 south", "7 exit C3 r1 south"]
-    expect list("ranger", "INSIDE") == ["D4 r1 north"]
+    expect untimed_events() == ["5 exit A1 r1 south", "6 exit B2 r1 south", "7 exit C3 r1 south"]
+    expect untimed(list("ranger", "INSIDE")) == ["D4 r1 north"]
     expect send("south", "EXIT D4") == "OPEN recorded"
     expect send("north", "ENTER E5") == "OPEN reserved r1"
   })
@@ -466,7 +471,7 @@ test "entries that were refused while the disk was out leave room in the backlog
 
     set_disk_fault(:ok)
     wait(2m)
-    expect events()[2..] == ["3 exit A1 r1 south", "4 exit B2 r1 south"]
+    expect untimed_events()[2..] == ["3 exit A1 r1 south", "4 exit B2 r1 south"]
   })
 }
 
@@ -495,7 +500,7 @@ test "an exit that's answered as a shutdown begins is saved" {
 
     start([])
     reconnect()
-    expect events() == if reply == "" { [] } else { ["1 exit A1 - south"] }
+    expect untimed_events() == if reply == "" { [] } else { ["1 exit A1 - south"] }
   })
 }
 
@@ -514,7 +519,7 @@ test "a shutdown doesn't hang on a full disk, and the camera can send its lost e
     reconnect()
     expect send("north", "ENTER A1") == "REFUSE already_inside"
     expect send("south", "EXIT A1 #1") == "OPEN recorded"
-    expect events() == ["1 entry A1 r1 north", "2 exit A1 r1 south"]
+    expect untimed_events() == ["1 entry A1 r1 north", "2 exit A1 r1 south"]
   })
 }
 
@@ -531,17 +536,17 @@ test "the office collects what it missed, and can ask again until it acknowledge
     sign_in("office", "office", "office")
 
     missed: List<Text> = ["1 entry A1 r1 north", "2 exit A1 r1 south", "3 exit B2 - south"]
-    expect events() == missed
-    expect send("office", "EVENTS 2").starts_with("OK 1\n3 2027-06-02T10:00:0")
+    expect untimed_events() == missed
+    expect list("office", "EVENTS 2") is [last] and last.starts_with("3 2027-06-02T10:00:0")
     cut_power_and_restart()
-    expect events() == missed
+    expect untimed_events() == missed
 
     expect send("office", "ACK 2") == "OK"
-    expect events() == ["3 exit B2 - south"]
+    expect untimed_events() == ["3 exit B2 - south"]
     expect send("office", "ACK 3") == "OK"
     cut_power_and_restart()
     expect send("north", "ENTER A1") == "OPEN reserved r1"
-    expect events() == ["4 entry A1 r1 north"]
+    expect untimed_events() == ["4 entry A1 r1 north"]
   })
 }
 
@@ -558,7 +563,7 @@ test "the office is told of an entry that was saved after the gate had refused i
     set_disk_fault(:slow(3s))
     expect send("north", "ENTER A1") == "REFUSE unavailable"
     wait(10s)
-    expect events() == ["1 entry A1 r1 north", "2 withdrawn A1 r1 north"]
+    expect untimed_events() == ["1 entry A1 r1 north", "2 withdrawn A1 r1 north"]
   })
 }
 
@@ -570,7 +575,8 @@ test "an entry that's withdrawn doesn't take the next camera's entry with it" {
     set_disk_fault(:ok)
     expect send("south", "ENTER A1") == "OPEN reserved r1"
     wait(10s)
-    expect events() == ["1 entry A1 r1 north", "2 withdrawn A1 r1 north", "3 entry A1 r1 south"]
+    expect untimed_events()
+      == ["1 entry A1 r1 north", "2 withdrawn A1 r1 north", "3 entry A1 r1 south"]
     expect send("north", "ENTER A1") == "REFUSE already_inside"
   })
 }
@@ -581,15 +587,15 @@ test "staff see who is inside and correct a missed exit, and the office is told 
   with_server(() => {
     reserve("A1,B2")
     for plate in ["B2", "A1"] { expect send("north", "ENTER {plate}") == "OPEN reserved r1" }
-    expect list(each("ranger", "office"), "INSIDE") == ["A1 r1 north", "B2 r1 north"]
-    expect list("ranger", "INSIDE A1") == ["B2 r1 north"]
+    expect untimed(list(each("ranger", "office"), "INSIDE")) == ["A1 r1 north", "B2 r1 north"]
+    expect untimed(list("ranger", "INSIDE A1")) == ["B2 r1 north"]
 
     expect send("ranger", "CLEAR a 1") == "OK"
     cut_power_and_restart()
     expect send("ranger", "CLEAR A1") == "ERR not_inside"
     expect send("north", "ENTER A1") == "OPEN reserved r1"
     expect send("north", "ENTER B2") == "REFUSE already_inside"
-    expect events()[2..] == ["3 cleared A1 r1 ranger", "4 entry A1 r1 north"]
+    expect untimed_events()[2..] == ["3 cleared A1 r1 ranger", "4 entry A1 r1 north"]
   })
 }
 
@@ -597,7 +603,7 @@ test "staff can clear a plate as it's listed" {
   with_server(() => {
     reserve("Nº 1")
     expect send("north", "ENTER Nº 1") == "OPEN reserved r1"
-    listed = list("ranger", "INSIDE")[0].cut(' ').0
+    listed = untimed(list("ranger", "INSIDE"))[0].cut(' ').0
     expect send("ranger", "CLEAR {listed}") == "OK"
   })
 }
@@ -626,7 +632,7 @@ test "with the clock set back, a plate is still inside, leaves, and has its even
       == if step == -10s { "OPEN repeat r1" } else { "REFUSE already_inside" }
 
     expect send("south", "EXIT A1") == "OPEN recorded"
-    expect events() == ["1 entry A1 r1 north", "2 exit A1 r1 south"]
+    expect untimed_events() == ["1 entry A1 r1 north", "2 exit A1 r1 south"]
   })
 }
 
@@ -670,7 +676,7 @@ test "an exit under a fast clock doesn't hide the next one, once the clock is pu
     move_clock(-1h)
     expect send("north", "ENTER A1") == "OPEN reserved r1"
     for _ in 0..2 { expect send("south", "EXIT A1 #1") == "OPEN recorded" }
-    expect events() == ["1 exit A1 - south", "2 entry A1 r1 north", "3 exit A1 r1 south"]
+    expect untimed_events() == ["1 exit A1 - south", "2 entry A1 r1 north", "3 exit A1 r1 south"]
   })
 }
 
@@ -699,10 +705,6 @@ fn enter_at(time_of_day: Str, plate: Str) {
   expect send("north", "ENTER {plate}") == "OPEN reserved r1"
 }
 
-fn events_after(number: Int) -> List<Text> {
-  send("office", "EVENTS {number}").lines()[1..].map(line => "{line}")
-}
-
 test "a day of late exits" {
   with_guests_all_day(() => {
     // An exit from an earlier visit changes nothing.
@@ -714,22 +716,23 @@ test "a day of late exits" {
     expect send("south", "EXIT A1 #7 @{today("09:30:00")}") == "OPEN late"
     cut_power_and_restart()
     expect send("south", "EXIT A1 #7 @{today("09:30:00")}") == "OPEN late"
-    expect send("ranger", "INSIDE") == "OK 1\nA1 {today("10:01:00")} r1 north"
+    expect list("ranger", "INSIDE") == ["A1 {today("10:01:00")} r1 north"]
     expect send("north", "ENTER A1") == "REFUSE already_inside"
-    expect events() == ["1 entry A1 r1 north", "2 cleared A1 r1 ranger", "3 entry A1 r1 north"]
+    expect untimed_events()
+      == ["1 entry A1 r1 north", "2 cleared A1 r1 ranger", "3 entry A1 r1 north"]
 
     // One from this visit ends it, at the camera's time.
     set_clock(today("11:00:00"))
     expect send("south", "EXIT A1 @2027-06-02T03:45:00-07:00 #8") == "OPEN recorded"
-    expect send("ranger", "INSIDE") == "OK 0"
-    expect events_after(3) == ["4 {today("10:45:00")} exit A1 r1 south"]
+    expect list("ranger", "INSIDE").is_empty()
+    expect list("office", "EVENTS 3") == ["4 {today("10:45:00")} exit A1 r1 south"]
 
     // Only whole seconds count.
     enter_at("11:10:00.7", "B2")
     set_clock(today("11:20:00"))
     expect send("south", "EXIT B2 @{today("11:09:59")}") == "OPEN late"
     expect send("south", "EXIT B2 @{today("11:10:00")}") == "OPEN recorded"
-    expect send("ranger", "INSIDE") == "OK 0"
+    expect list("ranger", "INSIDE").is_empty()
 
     // Repeats go by the exits' own times.
     set_clock(today("12:00:00"))
@@ -737,7 +740,7 @@ test "a day of late exits" {
     expect send("south", "EXIT Y9") == "OPEN recorded"
     expect send("south", "EXIT X9 @{today("08:00:03")}") == "OPEN recorded"
     expect send("south", "EXIT X9 @{today("09:00:00")}") == "OPEN recorded"
-    expect events_after(6) == [
+    expect list("office", "EVENTS 6") == [
       "7 {today("08:00:00")} exit X9 - south",
       "8 {today("12:00:00")} exit Y9 - south",
       "9 {today("09:00:00")} exit X9 - south",
@@ -747,11 +750,11 @@ test "a day of late exits" {
     enter_at("12:10:00", "C3")
     set_clock(today("12:20:00"))
     expect send("south", "EXIT C3 @soon") == "OPEN recorded"
-    expect events_after(10) == ["11 {today("12:20:00")} exit C3 r1 south"]
+    expect list("office", "EVENTS 10") == ["11 {today("12:20:00")} exit C3 r1 south"]
     enter_at("12:30:00", "C3")
     set_clock(today("12:40:00"))
     expect send("south", "EXIT C3 @2099-01-01T00:00:00Z") == "OPEN recorded"
-    expect events_after(12) == ["13 {today("12:40:00")} exit C3 r1 south"]
+    expect list("office", "EVENTS 12") == ["13 {today("12:40:00")} exit C3 r1 south"]
     expect send("north", "ENTER C3 @{today("12:40:00")}") == "REFUSE unreadable"
   })
 }
@@ -767,7 +770,7 @@ test "a camera that sends all its late exits again has each recorded once" {
       cut_power_and_restart()
     }
 
-    expect events().size == 3
+    expect list("office", "EVENTS").size == 3
   })
 }
 
@@ -784,8 +787,8 @@ test "an exit that waits for the disk is judged by its time, as that stood when 
     set_disk_fault(:ok)
     wait(2m)
     cut_power_and_restart()
-    expect list("ranger", "INSIDE") == ["A1 r1 north"]
-    expect events_after(3)
+    expect untimed(list("ranger", "INSIDE")) == ["A1 r1 north"]
+    expect list("office", "EVENTS 3")
       == ["4 {today("11:00:00")} exit C3 r1 south", "5 {today("10:30:00")} exit B2 r1 south"]
   })
 }
@@ -803,7 +806,7 @@ test "a car leaves whatever time its camera gives" {
     set_clock(today("12:00:00"))
     expect send("south", "EXIT X9 @{given}") == "OPEN recorded"
     cut_power_and_restart()
-    expect events_after(0) == ["1 {dated} exit X9 - south"]
+    expect list("office", "EVENTS 0") == ["1 {dated} exit X9 - south"]
   })
 }
 
@@ -814,7 +817,7 @@ test "a clearing that's sent again doesn't end the car's next visit" {
     clear = "CLEAR B2 @{each(today("13:00:00"), "2027-06-02T06:00:00-07:00")}"
     expect send("ranger", clear) == "OK"
     expect send("ranger", clear) == "ERR not_inside"
-    expect events_after(1) == ["2 {today("14:00:00")} cleared B2 r1 ranger"]
+    expect list("office", "EVENTS 1") == ["2 {today("14:00:00")} cleared B2 r1 ranger"]
 
     enter_at("14:01:00", "B2")
     if each(true, false) { cut_power_and_restart() }
@@ -850,12 +853,8 @@ test "when a late exit, a clearing and the car's return overlap, only the old vi
     expect left is "OPEN recorded" | "OPEN late"
     expect cleared is "OK" | "ERR not_inside" | "ERR stale"
     expect entered is "OPEN reserved r1" | "REFUSE already_inside"
-    expect send("ranger", "INSIDE")
-      == if entered == "OPEN reserved r1" {
-        "OK 1\nA1 {today("10:00:00")} r1 north"
-      } else {
-        "OK 0"
-      }
+    expect list("ranger", "INSIDE")
+      == if entered == "OPEN reserved r1" { ["A1 {today("10:00:00")} r1 north"] } else { [] }
   })
 }
 
@@ -873,7 +872,7 @@ test "only staff issue a pass, and the office is told of it" {
     for name in ["office", "north"] { expect send(name, line) == "ERR forbidden" }
     expect send("ranger", line) == "OK"
     cut_power_and_restart()
-    expect events() == ["1 pass T1 p1 ranger {evening} 2 propane"]
+    expect untimed_events() == ["1 pass T1 p1 ranger {evening} 2 propane"]
   })
 }
 
@@ -902,7 +901,7 @@ test "a copy of a pass changes nothing, whoever sends it and when, and any other
     ]
 
     for other in others { expect send("ranger", "PASS p1 {other}") == "ERR stale" }
-    expect events().is_empty()
+    expect list("office", "EVENTS").is_empty()
   })
 }
 
@@ -919,7 +918,7 @@ test "when two of the staff use an id at once, one pass is issued" {
     )
 
     expect [ranger, warden].sorted() == [if plate == "T1" { "OK" } else { "ERR stale" }, "OK"]
-    expect events().size == 1
+    expect list("office", "EVENTS").size == 1
   })
 }
 
@@ -930,7 +929,7 @@ test "a pass admits as often as it allows, and a resend, an exit or a clearing d
     cut_power_and_restart()
     expect send("north", "ENTER T1 #1") == "OPEN repeat p1"
     expect send("north", "ENTER T1 #2") == "REFUSE already_inside"
-    expect list("ranger", "INSIDE") == ["T1 p1 north pass"]
+    expect untimed(list("ranger", "INSIDE")) == ["T1 p1 north pass"]
     expect send("south", "EXIT T1") == "OPEN recorded"
 
     expect send("north", "ENTER T1 #3") == "OPEN pass p1"
@@ -938,7 +937,7 @@ test "a pass admits as often as it allows, and a resend, an exit or a clearing d
     cut_power_and_restart()
     issue("p1", "2", "T1")
     expect send("north", "ENTER T1 #3") == "REFUSE no_reservation"
-    expect events()[1..] == [
+    expect untimed_events()[1..] == [
       "2 entry T1 p1 north pass",
       "3 exit T1 p1 south pass",
       "4 entry T1 p1 north pass",
@@ -961,7 +960,7 @@ test "a reservation comes before a pass with the same id, and its withdrawal giv
       expect send("north", "ENTER A1") == expected
     }
 
-    expect events()[1..] == [
+    expect untimed_events()[1..] == [
       "2 entry A1 r1 north",
       "3 withdrawn A1 r1 north",
       "4 entry A1 r1 north",
@@ -1032,7 +1031,7 @@ test "staff or the office revoke a pass for good, which ends no visit and no res
     issue("r1", "any", "T1")
     expect send("north", "ENTER T1 #1") == "REFUSE no_reservation"
     expect send("north", "ENTER A1") == "OPEN reserved r1"
-    expect events()[2..]
+    expect untimed_events()[2..]
       == ["3 revoked T1 r1 {revoker}", "4 exit T1 r1 south pass", "5 entry A1 r1 north"]
   })
 }
@@ -1044,7 +1043,7 @@ test "a pass that's revoked after its end stays so when the clock is set back" {
     expect send("ranger", "REVOKE p1") == "OK"
     move_clock(-1h)
     expect send("north", "ENTER T1") == "REFUSE no_reservation"
-    expect events()[1..] == ["2 revoked T1 p1 ranger"]
+    expect untimed_events()[1..] == ["2 revoked T1 p1 ranger"]
   })
 }
 
@@ -1056,7 +1055,7 @@ test "a pass that's revoked while its entry is being withdrawn stays revoked" {
     set_disk_fault(:ok)
     expect send("office", "REVOKE p1") == "OK"
     expect send("north", "ENTER T1") == "REFUSE no_reservation"
-    expect events()[1..]
+    expect untimed_events()[1..]
       == ["2 entry T1 p1 north pass", "3 revoked T1 p1 office", "4 withdrawn T1 p1 north pass"]
   })
 }
@@ -1070,7 +1069,7 @@ test "a CLEAR during a stall doesn't make a refused entry use up its pass" {
     set_disk_fault(:ok)
     expect write_bytes("ranger", "", 10s).bytes() == "ERR not_inside\n"
     expect send("north", "ENTER T1 #2") == "OPEN pass p1"
-    expect events()[1..]
+    expect untimed_events()[1..]
       == ["2 entry T1 p1 north pass", "3 withdrawn T1 p1 north pass", "4 entry T1 p1 north pass"]
   })
 }
@@ -1084,7 +1083,7 @@ test "a CLEAR that waited for a refused entry doesn't end the visit that's next 
     set_disk_fault(:ok)
     expect send("north", "ENTER T1 #2") == "OPEN pass p1"
     expect write_bytes("ranger", "", 1s).bytes() == "ERR not_inside\n"
-    expect list("ranger", "INSIDE") == ["T1 p1 north pass"]
+    expect untimed(list("ranger", "INSIDE")) == ["T1 p1 north pass"]
   })
 }
 
@@ -1108,12 +1107,12 @@ test "staff and the office see the passes that haven't ended or been revoked" {
     expect send("north", "ENTER T1") == "OPEN pass p1"
     expect send("ranger", "REVOKE p2") == "OK"
     last = "p3 T1 {evening} any ranger visit"
-    expect send(asker, "PASSES") == "OK 2\np1 T1 {evening} 0 ranger visit\n{last}"
-    for id in ["p1", "p25"] { expect send(asker, "PASSES {id}") == "OK 1\n{last}" }
+    expect list(asker, "PASSES") == ["p1 T1 {evening} 0 ranger visit", last]
+    for id in ["p1", "p25"] { expect list(asker, "PASSES {id}") == [last] }
     expect send("north", "PASSES") == "ERR forbidden"
 
     set_clock(evening)
-    expect send(asker, "PASSES") == "OK 0"
+    expect list(asker, "PASSES").is_empty()
   })
 }
 
@@ -1124,28 +1123,24 @@ test "a car is overdue while nothing covers it, whatever it came in on" {
     issue("p1", "1", "T1")
     for plate in ["A1", "B2"] { expect send("north", "ENTER {plate}") == "OPEN reserved r1" }
     expect send("north", "ENTER T1") == "OPEN pass p1"
-    expect send(asker, "OVERDUE") == "OK 0"
+    expect list(asker, "OVERDUE").is_empty()
 
     expect send("office", "CANCEL r1 2") == "OK"
     issue("p2", "1", "B2")
-    expect list(asker, "OVERDUE") == ["A1 r1 north"]
+    expect untimed(list(asker, "OVERDUE")) == ["A1 r1 north"]
 
     expect send("office", "RESERVE r2 1 {today("20:00:00")} {today("21:00:00")} 60 T1") == "OK"
     set_clock(evening)
-    expect list(asker, "OVERDUE a-1") == ["B2 r1 north", "T1 p1 north pass"]
+    expect untimed(list(asker, "OVERDUE a-1")) == ["B2 r1 north", "T1 p1 north pass"]
     move_clock(1h)
     expect list(asker, "OVERDUE B2").is_empty()
     move_clock(2h)
-    expect list(asker, "OVERDUE B2") == ["T1 p1 north pass"]
+    expect untimed(list(asker, "OVERDUE B2")) == ["T1 p1 north pass"]
     expect send("north", "OVERDUE") == "ERR forbidden"
   })
 }
 
 // ## A day of passes
-
-fn lists(connection: Str, line: Str, rows: List<Text>) {
-  expect send(connection, line) == (["OK {rows.size}"] + rows).join("\n")
-}
 
 fn admit_a_walk_in() {
   set_clock(today("09:00:00"))
@@ -1154,11 +1149,11 @@ fn admit_a_walk_in() {
   expect send("north", "ENTER W1 #1") == "OPEN pass p1"
   expect send("north", "ENTER W1 #1") == "OPEN repeat p1"
   expect send("north", "ENTER W1") == "REFUSE already_inside"
-  lists("ranger", "INSIDE", ["W1 {today("09:00:00")} p1 north pass"])
-  lists("office", "EVENTS", [
+  expect list("ranger", "INSIDE") == ["W1 {today("09:00:00")} p1 north pass"]
+  expect list("office", "EVENTS") == [
     "1 {today("09:00:00")} pass W1 p1 ranger {today("18:00:00")} any walk-in",
     "2 {today("09:00:00")} entry W1 p1 north pass",
-  ])
+  ]
 }
 
 fn admit_the_propane_truck_twice() {
@@ -1166,34 +1161,34 @@ fn admit_the_propane_truck_twice() {
   expect send("ranger", "PASS p2 {today("12:00:00")} 2 propane T1") == "OK"
   expect send("north", "ENTER T1 #2") == "OPEN pass p2"
   expect send("north", "ENTER T1 #2") == "OPEN repeat p2"
-  lists("ranger", "PASSES", [
+  expect list("ranger", "PASSES") == [
     "p1 W1 {today("18:00:00")} any ranger walk-in",
     "p2 T1 {today("12:00:00")} 1 ranger propane",
-  ])
+  ]
   expect send("south", "EXIT T1") == "OPEN recorded"
-  lists("office", "EVENTS 4", ["5 {today("09:30:00")} exit T1 p2 south pass"])
+  expect list("office", "EVENTS 4") == ["5 {today("09:30:00")} exit T1 p2 south pass"]
 
   set_clock(today("09:40:00"))
   expect send("north", "ENTER T1") == "OPEN pass p2"
   expect send("ranger", "CLEAR T1") == "OK"
   cut_power_and_restart()
   expect send("ranger", "PASS p2 {today("12:00:00")} 2 propane T1") == "OK"
-  lists("office", "EVENTS 7", [])
+  expect list("office", "EVENTS 7").is_empty()
   expect send("north", "ENTER T1") == "REFUSE no_reservation"
   expect send("ranger", "PASS p2 {today("12:00:00")} 3 propane T1") == "ERR stale"
-  lists("ranger", "PASSES p1", ["p2 T1 {today("12:00:00")} 0 ranger propane"])
+  expect list("ranger", "PASSES p1") == ["p2 T1 {today("12:00:00")} 0 ranger propane"]
 }
 
 fn allow_a_late_checkout() {
   set_clock(today("10:00:00"))
   expect send("ranger", "PASS p3 {today("14:00:00")} 1 late-checkout L1") == "OK"
   expect send("north", "ENTER L1") == "OPEN reserved r5"
-  lists("office", "EVENTS 8", ["9 {today("10:00:00")} entry L1 r5 north"])
+  expect list("office", "EVENTS 8") == ["9 {today("10:00:00")} entry L1 r5 north"]
   expect send("south", "EXIT L1") == "OPEN recorded"
 
   set_clock(today("11:00:00"))
   expect send("north", "ENTER L1") == "OPEN pass p3"
-  lists("ranger", "OVERDUE", [])
+  expect list("ranger", "OVERDUE").is_empty()
 }
 
 fn refuse_an_early_arrival() {
@@ -1215,8 +1210,8 @@ fn refuse_an_early_arrival() {
 fn revoke_the_walk_in() {
   set_clock(today("13:00:00"))
   for _ in 0..2 { expect send("office", "REVOKE p1") == "OK" }
-  lists("office", "EVENTS 14", ["15 {today("13:00:00")} revoked W1 p1 office"])
-  lists("ranger", "OVERDUE", ["W1 {today("09:00:00")} p1 north pass"])
+  expect list("office", "EVENTS 14") == ["15 {today("13:00:00")} revoked W1 p1 office"]
+  expect list("ranger", "OVERDUE") == ["W1 {today("09:00:00")} p1 north pass"]
   expect send("south", "EXIT W1") == "OPEN recorded"
   expect send("ranger", "PASS p1 {today("18:00:00")} any walk-in w-1") == "OK"
   expect send("north", "ENTER W1") == "REFUSE no_reservation"
@@ -1225,13 +1220,13 @@ fn revoke_the_walk_in() {
 
 fn cover_an_overstay_with_a_reservation() {
   set_clock(today("14:00:00"))
-  lists("ranger", "PASSES", [])
-  lists("ranger", "OVERDUE", ["L1 {today("11:00:00")} p3 north pass"])
+  expect list("ranger", "PASSES").is_empty()
+  expect list("ranger", "OVERDUE") == ["L1 {today("11:00:00")} p3 north pass"]
   expect send("office", "RESERVE p3 1 {today("12:00:00")} {today("20:00:00")} 0 L1") == "OK"
-  lists("ranger", "OVERDUE", [])
-  lists("ranger", "INSIDE", ["L1 {today("11:00:00")} p3 north pass"])
+  expect list("ranger", "OVERDUE").is_empty()
+  expect list("ranger", "INSIDE") == ["L1 {today("11:00:00")} p3 north pass"]
   expect send("office", "CANCEL p3 2") == "OK"
-  lists("ranger", "OVERDUE", ["L1 {today("11:00:00")} p3 north pass"])
+  expect list("ranger", "OVERDUE") == ["L1 {today("11:00:00")} p3 north pass"]
 }
 
 fn reject_bad_passes() {
@@ -1259,10 +1254,10 @@ fn give_back_a_withdrawn_entry() {
   set_disk_fault(:slow(3s))
   expect send("north", "ENTER D1") == "REFUSE unavailable"
   wait(10s)
-  lists("office", "EVENTS 17", [
+  expect list("office", "EVENTS 17") == [
     "18 {today("15:00:00")} entry D1 p6 north pass",
     "19 {today("15:00:00")} withdrawn D1 p6 north pass",
-  ])
+  ]
 
   set_disk_fault(:ok)
   expect send("north", "ENTER D1") == "OPEN pass p6"
@@ -1312,7 +1307,7 @@ test "only the office has a stay forgotten, which takes its plates off the disk 
     cut_power_and_restart()
     expect not is_on_disk("OLDCAR1")
     expect send("north", "ENTER OLDCAR1") == "REFUSE no_reservation"
-    expect events().is_empty()
+    expect list("office", "EVENTS").is_empty()
   })
 }
 
@@ -1380,7 +1375,9 @@ test "a revoked pass that's forgotten doesn't come back when it's resent, and it
     expect send("ranger", "PASS p1 {evening} 1 visit T1") == "ERR stale"
     expect send("ranger", "REVOKE p1") == "ERR no_such_pass"
     expect send("north", "ENTER VISITOR7") == "REFUSE no_reservation"
-    expect events().is_empty() and not is_on_disk("VISITOR7") and not is_on_disk("grandmother")
+    expect list("office", "EVENTS").is_empty()
+      and not is_on_disk("VISITOR7")
+      and not is_on_disk("grandmother")
   })
 }
 
@@ -1393,14 +1390,14 @@ test "a car that's inside on a forgotten pass is listed, repeated and let out as
     issue("p1", "any", "VISITOR7")
     expect send("north", "ENTER VISITOR7 #1") == "OPEN pass p1"
     expect send("ranger", "REVOKE p1") == "OK"
-    uncollected = events()
+    uncollected = untimed_events()
     forget(this_morning)
-    expect events() == uncollected
-    expect list("ranger", each("INSIDE", "OVERDUE")) == ["VISITOR7 p1 north pass"]
+    expect untimed_events() == uncollected
+    expect untimed(list("ranger", each("INSIDE", "OVERDUE"))) == ["VISITOR7 p1 north pass"]
     expect send("north", "ENTER VISITOR7 #1") == "OPEN repeat p1"
 
     expect send(reporter, line) == reply
-    expect events()[3..] == ["4 {kind} VISITOR7 p1 {reporter} pass"]
+    expect untimed_events()[3..] == ["4 {kind} VISITOR7 p1 {reporter} pass"]
   })
 }
 
@@ -1413,7 +1410,7 @@ test "an entry is withdrawn though its pass was forgotten while it was being sav
     set_disk_fault(:ok)
     forget(evening)
     expect send("north", "ENTER T1") == "REFUSE no_reservation"
-    expect events()[1..] == ["2 entry T1 p1 north pass", "3 withdrawn T1 p1 north pass"]
+    expect untimed_events()[1..] == ["2 entry T1 p1 north pass", "3 withdrawn T1 p1 north pass"]
   })
 }
 
@@ -1440,7 +1437,7 @@ test "the plate and note of a forgotten pass go at the first FORGET after its ev
     expect send("ranger", "PASS p1 {evening} any grandmother VISITOR7") == "OK"
     set_clock(evening)
     forget(evening)
-    expect events() == ["1 pass VISITOR7 p1 ranger {evening} any grandmother"]
+    expect untimed_events() == ["1 pass VISITOR7 p1 ranger {evening} any grandmother"]
     expect send("office", "ACK 1") == "OK"
     forget(evening)
     expect not is_on_disk("VISITOR7") and not is_on_disk("grandmother")
@@ -1492,7 +1489,7 @@ test "an exit that's resent in time counts once, though it's still in line when 
 
     set_disk_fault(:ok)
     expect write_bytes("office", "FORGET {this_morning}\n", 1m).bytes() == "OK\n"
-    expect events() == ["2 exit B2 - south", "3 exit C3 - south"]
+    expect untimed_events() == ["2 exit B2 - south", "3 exit C3 - south"]
     expect not is_on_disk("LASTCAR1")
   })
 }
@@ -1542,12 +1539,12 @@ fn forget_a_stay_whose_car_is_inside() {
   expect send("north", "ENTER LATECAR4") == "OPEN reserved r4"
   set_clock(today("10:00:00"))
   expect send("office", "FORGET {today("10:00:00")}") == "OK"
-  lists("ranger", "OVERDUE", ["LATECAR4 {today("09:30:00")} r4 north"])
+  expect list("ranger", "OVERDUE") == ["LATECAR4 {today("09:30:00")} r4 north"]
   expect send("north", "ENTER LATECAR4") == "REFUSE already_inside"
   expect send("south", "EXIT LATECAR4") == "OPEN recorded"
   expect send("north", "ENTER LATECAR4") == "REFUSE no_reservation"
-  expect events().size == 3
-  lists("office", "EVENTS 2", ["3 {today("10:00:00")} exit LATECAR4 r4 south"])
+  expect list("office", "EVENTS").size == 3
+  expect list("office", "EVENTS 2") == ["3 {today("10:00:00")} exit LATECAR4 r4 south"]
 }
 
 fn extend_a_forgotten_stay() {
@@ -1568,9 +1565,9 @@ fn forget_two_passes_of_three() {
   set_clock(today("11:00:00"))
   expect send("office", "FORGET {today("11:00:00")}") == "OK"
   for text in ["WALKIN5", "VISITOR7", "grandmother"] { expect not is_on_disk(text) }
-  lists("ranger", "PASSES", ["p2 TRUCK6 {today("18:00:00")} 0 ranger propane"])
+  expect list("ranger", "PASSES") == ["p2 TRUCK6 {today("18:00:00")} 0 ranger propane"]
   expect send("ranger", "REVOKE p1") == "ERR no_such_pass"
-  lists("office", "EVENTS", [])
+  expect list("office", "EVENTS").is_empty()
 }
 
 // test/forget.py does this with 100,000, on the built server.
@@ -1592,7 +1589,7 @@ fn forget_many_stays_as_a_car_leaves() {
     expect send("north", "ENTER MAY{guest}") == "REFUSE no_reservation"
   }
 
-  expect events() == ["10 exit TRUCK6 p2 south pass"]
+  expect untimed_events() == ["10 exit TRUCK6 p2 south pass"]
 }
 
 test "a day of forgetting" {
@@ -1630,7 +1627,7 @@ fn forget_the_last_cars() {
   expect send("office", "FORGET {today("09:00:00")}") == "OK"
   expect not is_on_disk("LASTCAR1")
   expect send("south", near_exit) == "OPEN recorded"
-  expect send("office", "EVENTS") == "OK 0"
+  expect list("office", "EVENTS").is_empty()
 
   set_clock(today("09:03:00"))
   expect send("office", "FORGET {today("09:00:00")}") == "OK"
@@ -1667,7 +1664,7 @@ fn let_a_car_out_as_the_office_redials() {
   set_disk_fault(:ok)
   wait(1m)
   expect send("office", line) == "OK"
-  expect events() == ["6 exit E5 - south"]
+  expect untimed_events() == ["6 exit E5 - south"]
 }
 
 fn give_times_without_their_mark() {
@@ -1675,7 +1672,7 @@ fn give_times_without_their_mark() {
   expect send("north", "ENTER C3") == "OPEN reserved r2"
   set_clock(today("11:30:00"))
   expect send("south", "EXIT C3 #2 {today("11:29:00")}") == "OPEN recorded"
-  lists("office", "EVENTS 7", ["8 {today("11:29:00")} exit C3 r2 south"])
+  expect list("office", "EVENTS 7") == ["8 {today("11:29:00")} exit C3 r2 south"]
   expect send("north", "ENTER C3") == "OPEN reserved r2"
   expect send("south", "EXIT C3 {today("11:00:00")} #3") == "OPEN late"
   expect send("ranger", "CLEAR C3 {today("10:00:00")}") == "ERR stale"
@@ -1685,11 +1682,10 @@ fn give_times_without_their_mark() {
 fn issue_a_pass_at_the_second_try() {
   set_clock(today("12:00:00"))
   expect send("ranger", "PASS p1 {today("18:00:00")} 1 propane truck TRK6") == "ERR bad_arguments"
-  expect send("ranger", "PASSES") == "OK 0"
+  expect list("ranger", "PASSES").is_empty()
   expect send("ranger", "PASS p1 {today("18:00:00")} 1 propane-truck TRK-6") == "OK"
-  lists("office", "EVENTS 10", [
-    "11 {today("12:00:00")} pass TRK6 p1 ranger {today("18:00:00")} 1 propane-truck",
-  ])
+  expect list("office", "EVENTS 10")
+    == ["11 {today("12:00:00")} pass TRK6 p1 ranger {today("18:00:00")} 1 propane-truck"]
 }
 
 fn clear_a_truck_that_was_refused() {
@@ -1700,7 +1696,7 @@ fn clear_a_truck_that_was_refused() {
   set_disk_fault(:ok)
   expect write_bytes("ranger", "", 10s).bytes() == "ERR not_inside\n"
   expect send("north", "ENTER TRK6 #2") == "OPEN pass p1"
-  expect list("office", "EVENTS 11") == [
+  expect untimed(list("office", "EVENTS 11")) == [
     "12 entry TRK6 p1 north pass",
     "13 withdrawn TRK6 p1 north pass",
     "14 entry TRK6 p1 north pass",
@@ -1715,7 +1711,7 @@ fn send_odd_bytes() {
   expect send("south", "\u{feff}EXIT TRK6") == "OPEN recorded"
   expect send("north", "ENTER D4") == "OPEN reserved r2"
   expect send("south", "EXIT\u{a0}D4") == "OPEN recorded"
-  expect send("ranger", "INSIDE") == "OK 0"
+  expect list("ranger", "INSIDE").is_empty()
 }
 
 test "a day of mishaps" {
@@ -1746,15 +1742,14 @@ test "data in the first layout opens with the same reservations, cars inside and
     sign_in_everyone()
     expect send("north", "ENTER A1 #1") == "OPEN repeat r1"
     expect send("south", "EXIT B2") == "OPEN recorded"  // This repeats event 5.
-    expect send("ranger", "INSIDE") == "OK 2\nA1 {saved} r1 north\nNO5 {saved} r1 north"
-    expect send("office", "EVENTS") == """
-      OK 5
-      2 {saved} entry B2 r1 north
-      3 {saved} entry C3 r1 north
-      4 {saved} entry NO5 r1 north
-      5 {saved} exit B2 r1 south
-      6 {saved} cleared C3 r1 ranger
-      """
+    expect list("ranger", "INSIDE") == ["A1 {saved} r1 north", "NO5 {saved} r1 north"]
+    expect list("office", "EVENTS") == [
+      "2 {saved} entry B2 r1 north",
+      "3 {saved} entry C3 r1 north",
+      "4 {saved} entry NO5 r1 north",
+      "5 {saved} exit B2 r1 south",
+      "6 {saved} cleared C3 r1 ranger",
+    ]
 
     expect send("north", "ENTER № 5") == "REFUSE already_inside"
     expect send("north", "ENTER กข 1234") == "OPEN reserved r1"
@@ -1775,20 +1770,19 @@ test "data from before passes opens with the same reservations, cars inside and 
     sign_in_everyone()
     expect send("north", "ENTER A1 #1") == "OPEN repeat r1"
     for plate in ["B2", "X9"] { expect send("south", "EXIT {plate}") == "OPEN recorded" }
-    expect send("ranger", "INSIDE") == "OK 2\nA1 {saved} r1 north\n{long} {saved} r1 north"
-    expect send("office", "EVENTS") == """
-      OK 6
-      2 {saved} entry B2 r1 north
-      3 {saved} entry C3 r1 north
-      4 {saved} entry {long} r1 north
-      5 {saved} exit B2 r1 south
-      6 {saved} exit X9 - south
-      7 {saved} cleared C3 r1 ranger
-      """
+    expect list("ranger", "INSIDE") == ["A1 {saved} r1 north", "{long} {saved} r1 north"]
+    expect list("office", "EVENTS") == [
+      "2 {saved} entry B2 r1 north",
+      "3 {saved} entry C3 r1 north",
+      "4 {saved} entry {long} r1 north",
+      "5 {saved} exit B2 r1 south",
+      "6 {saved} exit X9 - south",
+      "7 {saved} cleared C3 r1 ranger",
+    ]
 
     expect send("south", "EXIT A1") == "OPEN recorded"
     expect send("north", "ENTER B2") == "OPEN reserved r1"
-    expect events()[6..] == ["8 exit A1 r1 south", "9 entry B2 r1 north"]
+    expect untimed_events()[6..] == ["8 exit A1 r1 south", "9 entry B2 r1 north"]
     expect send("office", "RESERVE r2 1 {current_stay} 0 D4") == "ERR stale"
   })
 }
@@ -1808,13 +1802,14 @@ fn with_fourth_layout(scenario: fn()) {
 fn check_what_the_fourth_layout_keeps() {
   saved = "2027-01-06T10:22:02Z"
   until = "2027-01-07T11:00:00Z"
-  lists("ranger", "INSIDE", ["A1 {saved} r1 north", "T1 {saved} p1 north pass"])
-  lists("ranger", "PASSES", ["p1 T1 {until} 1 ranger propane", "p3 W1 {until} any ranger walk-in"])
-  lists("office", "EVENTS", [
+  expect list("ranger", "INSIDE") == ["A1 {saved} r1 north", "T1 {saved} p1 north pass"]
+  expect list("ranger", "PASSES")
+    == ["p1 T1 {until} 1 ranger propane", "p3 W1 {until} any ranger walk-in"]
+  expect list("office", "EVENTS") == [
     "4 {saved} entry A1 r1 north",
     "5 {saved} entry T1 p1 north pass",
     "6 {saved} pass W1 p3 ranger {until} any walk-in",
-  ])
+  ]
 
   expect send("north", "ENTER A1 #1") == "OPEN repeat r1"
   expect send("north", "ENTER B2") == "OPEN reserved r1"
@@ -1830,7 +1825,7 @@ test "data from before FORGET opens with the same reservations, passes, cars ins
       == "OK"
     expect send("ranger", "PASS p2 2027-01-07T11:00:00Z any grandmother VISITOR7") == "OK"
     expect send("ranger", "REVOKE p2") == "OK"
-    lists("office", "EVENTS 7", [])
+    expect list("office", "EVENTS 7").is_empty()
   })
 }
 
@@ -1855,13 +1850,13 @@ test "data from after a FORGET opens with the same cars inside, events, exits an
       expect send("south", "EXIT {rest}") == "OPEN recorded"
     }
 
-    lists("ranger", "INSIDE", ["A1 {saved} r1 north", "T1 {saved} p2 north pass"])
-    lists("ranger", "PASSES", ["p2 T1 {until} 1 ranger propane"])
-    lists("office", "EVENTS", [
+    expect list("ranger", "INSIDE") == ["A1 {saved} r1 north", "T1 {saved} p2 north pass"]
+    expect list("ranger", "PASSES") == ["p2 T1 {until} 1 ranger propane"]
+    expect list("office", "EVENTS") == [
       "5 {saved} pass T1 p2 ranger {until} 2 propane",
       "6 {saved} entry A1 r1 north",
       "7 {saved} entry T1 p2 north pass",
-    ])
+    ]
 
     expect send("office", "RESERVE r2 2 {current_stay} 0 SUMMER1") == "ERR stale"
     expect send("ranger", "PASS p1 {until} any visit V7") == "ERR stale"
@@ -1887,7 +1882,7 @@ test "whatever fails, an entry that got OPEN is kept, and a resend gets the gues
 
     cut_power_and_restart()
     expect send("south", "ENTER A1") == "REFUSE already_inside"
-    expect events() == ["1 entry A1 r1 north"]
+    expect untimed_events() == ["1 entry A1 r1 north"]
   })
 }
 
@@ -1914,7 +1909,7 @@ test "whatever fails, an exit is never refused, and a resend records it just onc
     }
 
     cut_power_and_restart()
-    expect events() == ["1 entry A1 r1 north", "2 exit A1 r1 south"]
+    expect untimed_events() == ["1 entry A1 r1 north", "2 exit A1 r1 south"]
     expect send("north", "ENTER A1") == "OPEN reserved r1"
   })
 }
@@ -1940,7 +1935,7 @@ test "whatever fails, an acknowledgment doesn't remove an entry that's made at t
 
     expect send("office", "ACK 1") == "OK"
     expect send("north", "ENTER B2 #1").starts_with("OPEN")
-    expect events() == ["2 entry B2 r1 north"]
+    expect untimed_events() == ["2 entry B2 r1 north"]
   })
 }
 
@@ -1952,7 +1947,7 @@ test "whatever fails, a pass that got OK is kept, and a resend issues it just on
 
     cut_power_and_restart()
     expect send("north", "ENTER T1") == "OPEN pass p1"
-    expect events() == ["1 pass T1 p1 ranger {evening} 1 visit", "2 entry T1 p1 north pass"]
+    expect untimed_events() == ["1 pass T1 p1 ranger {evening} 1 visit", "2 entry T1 p1 north pass"]
   })
 }
 
@@ -1984,7 +1979,8 @@ test "whatever fails, a revocation that got OK is kept, and no entry is saved af
     if reply != "OK" { expect send("office", "REVOKE p1") == "OK" }
 
     cut_power_and_restart()
-    kinds = events().map(event => "{event.words().list()[1]}").filter(kind => kind != "withdrawn")
+    kinds =
+      untimed_events().map(event => "{event.words().list()[1]}").filter(kind => kind != "withdrawn")
     expect kinds == ["pass", "revoked"] or kinds == ["pass", "entry", "revoked"]
     expect send("south", "EXIT T1") == "OPEN recorded"
     expect send("north", "ENTER T1") == "REFUSE no_reservation"
@@ -1999,7 +1995,7 @@ test "a copy of a pass or a revocation doesn't get OK while the first is still u
     set_disk_fault(:slow(5s))
     for name in ["ranger", "warden"] { expect write_bytes(name, "{line}\n", 1s).bytes().is_empty() }
     for name in ["ranger", "warden"] { expect write_bytes(name, "", 10s).bytes() == "OK\n" }
-    expect events().size == 2
+    expect list("office", "EVENTS").size == 2
   })
 }
 
@@ -2059,7 +2055,7 @@ test "whatever fails, an extension and an exit that race with a FORGET are kept"
 
     cut_power_and_restart()
     expect send("north", "ENTER A1") == "OPEN reserved r1"
-    expect events() == ["1 exit B2 - south", "2 entry A1 r1 north"]
+    expect untimed_events() == ["1 exit B2 - south", "2 entry A1 r1 north"]
   })
 }
 
@@ -2154,7 +2150,7 @@ test "whatever is sent meanwhile, a refused entry is withdrawn and given back" (
       == if is_on_pass { "OPEN pass p1" } else { "OPEN reserved r1" }
 
     // An exit has an event of its own, as that of a car with no entry on record.
-    kinds = events()
+    kinds = untimed_events()
       .filter(event => not event.ends_with("exit T1 - south"))
       .map(event => "{event.words().list()[1]}")
     expect kinds.filter(kind => kind != "pass") == ["entry", "withdrawn", "entry"]
@@ -2225,6 +2221,10 @@ fn Stop.words(self, reporter: Str) -> Text {
 
 fn count_word(entries: Int?) -> Text { entries.map(count => "{count}") else "any" }
 
+fn Issued.words(self) -> Text {
+  "{plate_of(@stay.car)} {clock_time(@stay.ends)} {count_word(@left)} ranger visit"
+}
+
 fn Model.stays_of(self, car: Car) -> List<Stay> {
   @told.values().filter_map(told => told.stay).filter(stay => stay.car == car)
 }
@@ -2284,16 +2284,7 @@ fn Model.listed_passes(self) -> List<(Text, Issued)> {
 
 fn Model.check_listings(self) {
   listed = @listed_passes()
-  lists(
-    "ranger",
-    "PASSES",
-    listed.map(
-      ((
-        id,
-        pass,
-      )) => "{id} {plate_of(pass.stay.car)} {clock_time(pass.stay.ends)} {count_word(pass.left)} ranger visit"
-    ),
-  )
+  expect list("ranger", "PASSES") == listed.map(((id, pass)) => "{id} {pass.words()}")
 
   var overdue = List<Text>()
   for car in Car.all {
@@ -2303,7 +2294,7 @@ fn Model.check_listings(self) {
     if not is_covered { overdue.push("{plate_of(car)} {stop.words("north")}") }
   }
 
-  expect list("ranger", "OVERDUE") == overdue
+  expect untimed(list("ranger", "OVERDUE")) == overdue
 }
 
 // Only an entry that would be admitted has to wait for the disk, and it leaves just its events.
@@ -2388,7 +2379,7 @@ fn Model.try_step(edit self, step: Step) {
       if stop is some(ended) { @note("cleared {plate_of(car)} {ended.words("ranger")}") }
     }
     :collect => {
-      expect events() == @events[@collected..]
+      expect untimed_events() == @events[@collected..]
       @collected = @events.size
       expect send("office", "ACK {@collected}") == "OK"
     }
@@ -2514,7 +2505,7 @@ fn TimeModel.exit(edit self, car: Car, tag: Tag?, how: Given) {
   if repeated.any(earlier => @now - earlier.arrived <= 2m) { return }
 
   // A repeat that arrives any later may be recorded again, or not.
-  if not repeated.is_empty() and events_after(0).size == @events.size { return }
+  if not repeated.is_empty() and list("office", "EVENTS 0").size == @events.size { return }
 
   @note(at, "exit {plate} {if @entries.swap_remove(plate) is none { "-" } else { "r1" }} south")
 
@@ -2556,8 +2547,8 @@ test "however late a message is, it ends only the visit that its time belongs to
         :restart => cut_power_and_restart()
       }
 
-      expect events_after(0) == model.events
-      expect list("ranger", "INSIDE")
+      expect list("office", "EVENTS 0") == model.events
+      expect untimed(list("ranger", "INSIDE"))
         == model.entries.keys().sorted().map(plate => "{plate} r1 north")
     }
   })
@@ -2629,6 +2620,6 @@ test "FORGET leaves a plate on disk just if its exit is within 2 minutes" (happe
       if not trace.may_be_gone { expect send("south", trace.line) == "OPEN recorded" }
     }
 
-    expect events().is_empty()
+    expect list("office", "EVENTS").is_empty()
   })
 }
