@@ -23,13 +23,13 @@ const settings: List<Text> = [
 
 fn with_server(scenario: fn()) {
   scenarios.run(main, settings: settings, () => {
-    begin_the_day()
+    begin_at(today("09:00:00"))
     scenario()
   })
 }
 
-fn begin_the_day() {
-  set_clock(today("09:00:00"))
+fn begin_at(now: Str) {
+  set_clock(now)
   sign_in_everyone()
 }
 
@@ -434,7 +434,7 @@ fn main_with_room_for_two() -> u8 {
 test "with the backlog full, cars still leave, none enters, and what was waiting is saved in order" {
   fault = each<scenarios.DiskFault>(:full, :error, :slow(1m))
   scenarios.run(main_with_room_for_two, settings: settings, () => {
-    begin_the_day()
+    begin_at(today("09:00:00"))
     reserve("A1,B2,C3,D4,E5")
     inside = ["A1", "B2", "C3", "D4"]
     for plate in inside { expect send("north", "ENTER {plate}") == "OPEN reserved r1" }
@@ -460,7 +460,7 @@ test "with the backlog full, cars still leave, none enters, and what was waiting
 test "entries that were refused while the disk was out leave room in the backlog for an exit" {
   fault = each<scenarios.DiskFault>(:full, :error, :slow(1m))
   scenarios.run(main_with_room_for_two, settings: settings, () => {
-    begin_the_day()
+    begin_at(today("09:00:00"))
     reserve("A1,B2,C3")
     for plate in ["A1", "B2"] { expect send("north", "ENTER {plate}") == "OPEN reserved r1" }
 
@@ -1444,18 +1444,6 @@ test "the plate and note of a forgotten pass go at the first FORGET after its ev
   })
 }
 
-test "data from before FORGET can have its old stays and passes forgotten" {
-  with_fourth_layout(() => {
-    details = ["SUMMER1", "VISITOR7", "grandmother"]
-    expect details.all(text => is_on_disk(text))
-    forget("2027-01-06T00:00:00Z")
-    expect not details.any(text => is_on_disk(text))
-    cut_power_and_restart()
-    check_what_the_fourth_layout_keeps()
-    expect send("north", "ENTER SUMMER1") == "REFUSE no_reservation"
-  })
-}
-
 test "FORGET takes the plates of the season's last cars, and of one that left under a fast clock" {
   with_server(() => {
     move_clock(24h * 3_650)
@@ -1491,15 +1479,6 @@ test "an exit that's resent in time counts once, though it's still in line when 
     expect write_bytes("office", "FORGET {this_morning}\n", 1m).bytes() == "OK\n"
     expect untimed_events() == ["2 exit B2 - south", "3 exit C3 - south"]
     expect not is_on_disk("LASTCAR1")
-  })
-}
-
-test "FORGET erases the exits that an earlier version remembered" {
-  with_fifth_layout(() => {
-    expect is_on_disk("LEFTCAR1") and is_on_disk("LEFTCAR2")
-    move_clock(2m)
-    forget("2000-01-01T00:00:00Z")
-    expect not is_on_disk("LEFTCAR")
   })
 }
 
@@ -1731,15 +1710,22 @@ test "a day of mishaps" {
 
 // ## Older data
 
+// Starts the server on a data folder that an earlier version wrote, with the clock at this time.
+fn with_old_data(folder: [(Str, [u8])], now: Str, scenario: fn()) {
+  paths = folder.map(((name, _)) => "data/{name}")
+  files = List.filled_by(folder.size, i => (paths[i][..], folder[i].1))
+  scenarios.run(main, settings: settings, files: files, () => {
+    begin_at(now)
+    scenario()
+  })
+}
+
 // The server wrote this folder when saved/ had only its first layout.
 const first_layout = embed "first_layout/"
 
 test "data in the first layout opens with the same reservations, cars inside and events" {
-  files = [("data/state.0", first_layout[0].1), ("data/state.1", first_layout[1].1)]
-  scenarios.run(main, settings: settings, files: files, () => {
-    saved = "2027-01-06T07:11:02Z"
-    set_clock(saved)
-    sign_in_everyone()
+  saved = "2027-01-06T07:11:02Z"
+  with_old_data(first_layout, saved, () => {
     expect send("north", "ENTER A1 #1") == "OPEN repeat r1"
     expect send("south", "EXIT B2") == "OPEN recorded"  // This repeats event 5.
     expect list("ranger", "INSIDE") == ["A1 {saved} r1 north", "NO5 {saved} r1 north"]
@@ -1762,12 +1748,9 @@ test "data in the first layout opens with the same reservations, cars inside and
 const third_layout = embed "third_layout/"
 
 test "data from before passes opens with the same reservations, cars inside and events" {
-  files = [("data/state.0", third_layout[0].1), ("data/state.1", third_layout[1].1)]
-  scenarios.run(main, settings: settings, files: files, () => {
-    saved = "2027-01-06T09:26:44Z"
+  saved = "2027-01-06T09:26:44Z"
+  with_old_data(third_layout, saved, () => {
     long = "L".repeat(96)
-    set_clock(saved)
-    sign_in_everyone()
     expect send("north", "ENTER A1 #1") == "OPEN repeat r1"
     for plate in ["B2", "X9"] { expect send("south", "EXIT {plate}") == "OPEN recorded" }
     expect list("ranger", "INSIDE") == ["A1 {saved} r1 north", "{long} {saved} r1 north"]
@@ -1789,18 +1772,10 @@ test "data from before passes opens with the same reservations, cars inside and 
 
 // The fourth layout was the last in which nothing could be forgotten.
 const fourth_layout = embed "fourth_layout/"
-
-fn with_fourth_layout(scenario: fn()) {
-  files = [("data/state.0", fourth_layout[0].1), ("data/state.1", fourth_layout[1].1)]
-  scenarios.run(main, settings: settings, files: files, () => {
-    set_clock("2027-01-06T10:22:02Z")
-    sign_in_everyone()
-    scenario()
-  })
-}
+const fourth_saved_at = "2027-01-06T10:22:02Z"
 
 fn check_what_the_fourth_layout_keeps() {
-  saved = "2027-01-06T10:22:02Z"
+  saved = fourth_saved_at
   until = "2027-01-07T11:00:00Z"
   expect list("ranger", "INSIDE") == ["A1 {saved} r1 north", "T1 {saved} p1 north pass"]
   expect list("ranger", "PASSES")
@@ -1818,7 +1793,7 @@ fn check_what_the_fourth_layout_keeps() {
 }
 
 test "data from before FORGET opens with the same reservations, passes, cars inside and events" {
-  with_fourth_layout(() => {
+  with_old_data(fourth_layout, fourth_saved_at, () => {
     check_what_the_fourth_layout_keeps()
     expect send("north", "ENTER SUMMER1") == "REFUSE stay_over"
     expect send("office", "RESERVE r2 2 2026-07-01T15:00:00Z 2026-07-04T11:00:00Z 0 SUMMER1")
@@ -1829,20 +1804,24 @@ test "data from before FORGET opens with the same reservations, passes, cars ins
   })
 }
 
-// This one is in the fifth layout. Only its memory of recent exits names LEFTCAR1 and LEFTCAR2.
-const fifth_layout = embed "fifth_layout/"
-
-fn with_fifth_layout(scenario: fn()) {
-  files = [("data/state.0", fifth_layout[0].1), ("data/state.1", fifth_layout[1].1)]
-  scenarios.run(main, settings: settings, files: files, () => {
-    set_clock("2027-01-06T14:11:10Z")
-    sign_in_everyone()
-    scenario()
+test "data from before FORGET can have its old stays and passes forgotten" {
+  with_old_data(fourth_layout, fourth_saved_at, () => {
+    details = ["SUMMER1", "VISITOR7", "grandmother"]
+    expect details.all(text => is_on_disk(text))
+    forget("2027-01-06T00:00:00Z")
+    expect not details.any(text => is_on_disk(text))
+    cut_power_and_restart()
+    check_what_the_fourth_layout_keeps()
+    expect send("north", "ENTER SUMMER1") == "REFUSE no_reservation"
   })
 }
 
+// This one is in the fifth layout. Only its memory of recent exits names LEFTCAR1 and LEFTCAR2.
+const fifth_layout = embed "fifth_layout/"
+const just_after_fifth = "2027-01-06T14:11:10Z"
+
 test "data from after a FORGET opens with the same cars inside, events, exits and forgotten ids" {
-  with_fifth_layout(() => {
+  with_old_data(fifth_layout, just_after_fifth, () => {
     saved = "2027-01-06T14:11:09Z"
     until = "2027-01-07T11:00:00Z"
     for rest in ["LEFTCAR1", "LEFTCAR2 #2 @2027-01-06T08:00:00Z"] {
@@ -1860,6 +1839,15 @@ test "data from after a FORGET opens with the same cars inside, events, exits an
 
     expect send("office", "RESERVE r2 2 {current_stay} 0 SUMMER1") == "ERR stale"
     expect send("ranger", "PASS p1 {until} any visit V7") == "ERR stale"
+  })
+}
+
+test "FORGET erases the exits that an earlier version remembered" {
+  with_old_data(fifth_layout, just_after_fifth, () => {
+    expect is_on_disk("LEFTCAR1") and is_on_disk("LEFTCAR2")
+    move_clock(2m)
+    forget("2000-01-01T00:00:00Z")
+    expect not is_on_disk("LEFTCAR")
   })
 }
 
