@@ -147,6 +147,11 @@ test "a car leaves though its line has a byte-order mark or a no-break space" {
     expect send("lane", "\u{feff}HELLO camera south-0123456789abcdef") == "OK south"
     expect send("lane", line) == "OPEN recorded"
     expect untimed_events() == ["1 exit A1 - south"]
+
+    reserve("A1")
+    expect send("north", "ENTER A1") == "OPEN reserved r1"
+    expect send("lane", line) == "OPEN recorded"
+    expect list("ranger", "INSIDE").is_empty()
   })
 }
 
@@ -155,6 +160,27 @@ test "half a line from a link that dropped isn't run" {
     _ = write_bytes("office", "RESERVE r1 1 {current_stay} 0 A1", 1s)
     reconnect()
     expect send("office", "RESERVE r1 1 {current_stay} 0 A123") == "OK"
+  })
+}
+
+// test/hung_disk.py does this 2,000 times, on the built server.
+test "a camera signs in and lets a car out while the office redials a stalled gate" {
+  with_server(() => {
+    line = "RESERVE r1 1 {current_stay} 0 Z9"
+    set_disk_fault(:slow(1m))
+    for _ in 0..20 {
+      sign_in("redial", "office", "office")
+      expect write_bytes("redial", "{line}\n", 10ms).bytes().is_empty()
+      close("redial")
+    }
+
+    close("south")
+    expect write_bytes("south", "HELLO camera south-0123456789abcdef\n", 3s).bytes() == "OK south\n"
+    expect write_bytes("south", "EXIT E5\n", 1s).bytes() == "OPEN unsaved\n"
+    set_disk_fault(:ok)
+    wait(1m)
+    expect send("office", line) == "OK"
+    expect untimed_events() == ["1 exit E5 - south"]
   })
 }
 
@@ -837,6 +863,20 @@ test "a time without its @ isn't taken for part of the plate" {
   })
 }
 
+test "a time without its @ dates an exit, and names the visit to clear" {
+  with_guests_all_day(() => {
+    enter_at("10:00:00", "C3")
+    set_clock(today("11:30:00"))
+    expect send("south", "EXIT C3 #2 {today("11:29:00")}") == "OPEN recorded"
+    expect list("office", "EVENTS 1") == ["2 {today("11:29:00")} exit C3 r1 south"]
+
+    expect send("north", "ENTER C3") == "OPEN reserved r1"
+    expect send("south", "EXIT C3 {today("11:00:00")} #3") == "OPEN late"
+    expect send("ranger", "CLEAR C3 {today("10:00:00")}") == "ERR stale"
+    expect send("ranger", "CLEAR C 3 {today("11:30:00")}") == "OK"
+  })
+}
+
 test "when a late exit, a clearing and the car's return overlap, only the old visit ends" {
   with_guests_all_day(() => {
     enter_at("09:00:00", "A1")
@@ -879,7 +919,12 @@ test "only staff issue a pass, and the office is told of it" {
 test "a pass with a note of two words is rejected, and isn't issued for some other plate" {
   with_server(() => {
     expect send("ranger", "PASS p1 {evening} 1 propane truck TRK6") == "ERR bad_arguments"
+    expect list("ranger", "PASSES").is_empty()
+
+    set_clock(today("12:00:00"))
     expect send("ranger", "PASS p1 {evening} 1 propane-truck TRK-6") == "OK"
+    expect list("office", "EVENTS")
+      == ["1 {today("12:00:00")} pass TRK6 p1 ranger {evening} 1 propane-truck"]
     expect send("north", "ENTER TRK6") == "OPEN pass p1"
   })
 }
@@ -1065,7 +1110,7 @@ test "a CLEAR during a stall doesn't make a refused entry use up its pass" {
     issue("p1", "1", "T1")
     set_disk_fault(:slow(10s))
     expect send("north", "ENTER T1 #1") == "REFUSE unavailable"
-    _ = write_bytes("ranger", "CLEAR T1\n", 1s)
+    expect write_bytes("ranger", "CLEAR T1\n", 1s).bytes().is_empty()
     set_disk_fault(:ok)
     expect write_bytes("ranger", "", 10s).bytes() == "ERR not_inside\n"
     expect send("north", "ENTER T1 #2") == "OPEN pass p1"
@@ -1456,8 +1501,39 @@ test "FORGET takes the plates of the season's last cars, and of one that left un
 
     expect send("office", "ACK 31") == "OK"
     move_clock(2m)
-    forget(this_morning)
+    forget(each(this_morning, "2027-01-01T00:00:00Z"))
     expect not is_on_disk("LASTCAR") and not is_on_disk("FASTCAR")
+  })
+}
+
+test "FORGET keeps a guest's exit for 2 minutes, so that a resend counts once, and then erases it" {
+  with_server(() => {
+    checkout = today("10:00:00")
+    expect send("office", "RESERVE r1 1 {this_morning} {checkout} 0 LASTCAR1,NEARCAR2") == "OK"
+    for plate in ["LASTCAR1", "NEARCAR2"] {
+      expect send("north", "ENTER {plate}") == "OPEN reserved r1"
+    }
+
+    set_clock(today("09:57:45"))
+    expect send("south", "EXIT LASTCAR1") == "OPEN recorded"
+    set_clock(today("09:59:00"))
+    near_exit = "EXIT NEARCAR2 #1 @{today("09:59:00")}"
+    expect send("south", near_exit) == "OPEN recorded"
+    expect send("office", "ACK 4") == "OK"
+
+    set_clock(checkout)
+    forget(checkout)
+    expect not is_on_disk("LASTCAR1")
+    expect send("south", near_exit) == "OPEN recorded"
+    expect list("office", "EVENTS").is_empty()
+
+    set_clock(today("10:03:00"))
+    forget(checkout)
+    expect not is_on_disk("NEARCAR2")
+    kill()
+    start([])
+    reconnect()
+    expect not is_on_disk("NEARCAR2")
   })
 }
 
@@ -1584,127 +1660,6 @@ test "a day of forgetting" {
     extend_a_forgotten_stay()
     forget_two_passes_of_three()
     forget_many_stays_as_a_car_leaves()
-  })
-}
-
-// ## A day of mishaps
-
-fn forget_the_last_cars() {
-  set_clock(today("08:00:00"))
-  for plate in ["LASTCAR1", "NEARCAR2"] {
-    expect send("north", "ENTER {plate}") == "OPEN reserved r1"
-  }
-
-  set_clock(today("08:57:45"))
-  expect send("south", "EXIT LASTCAR1") == "OPEN recorded"
-  set_clock(today("08:59:00"))
-  near_exit = "EXIT NEARCAR2 #1 @{today("08:59:00")}"
-  expect send("south", near_exit) == "OPEN recorded"
-  expect send("office", "ACK 4") == "OK"
-
-  set_clock(today("09:00:00"))
-  expect send("office", "FORGET {today("09:00:00")}") == "OK"
-  expect not is_on_disk("LASTCAR1")
-  expect send("south", near_exit) == "OPEN recorded"
-  expect list("office", "EVENTS").is_empty()
-
-  set_clock(today("09:03:00"))
-  expect send("office", "FORGET {today("09:00:00")}") == "OK"
-  expect not is_on_disk("NEARCAR2")
-  kill()
-  start([])
-  reconnect()
-  expect not is_on_disk("NEARCAR2")
-}
-
-fn forget_an_exit_under_a_fast_clock() {
-  set_clock("2037-06-02T09:05:00Z")
-  expect send("south", "EXIT FASTCAR3") == "OPEN recorded"
-  set_clock(today("09:10:00"))
-  expect send("office", "ACK 5") == "OK"
-  forget("2027-01-01T00:00:00Z")
-  expect not is_on_disk("FASTCAR3")
-}
-
-// test/hung_disk.py does this 2,000 times, on the built server.
-fn let_a_car_out_as_the_office_redials() {
-  set_clock(today("09:20:00"))
-  line = "RESERVE r3 1 {today("15:00:00")} 2027-06-04T11:00:00Z 0 Z9"
-  set_disk_fault(:slow(1m))
-  for _ in 0..20 {
-    sign_in("redial", "office", "office")
-    expect write_bytes("redial", "{line}\n", 10ms).bytes().is_empty()
-    close("redial")
-  }
-
-  close("south")
-  expect write_bytes("south", "HELLO camera south-0123456789abcdef\n", 3s).bytes() == "OK south\n"
-  expect write_bytes("south", "EXIT E5\n", 1s).bytes() == "OPEN unsaved\n"
-  set_disk_fault(:ok)
-  wait(1m)
-  expect send("office", line) == "OK"
-  expect untimed_events() == ["6 exit E5 - south"]
-}
-
-fn give_times_without_their_mark() {
-  set_clock(today("10:00:00"))
-  expect send("north", "ENTER C3") == "OPEN reserved r2"
-  set_clock(today("11:30:00"))
-  expect send("south", "EXIT C3 #2 {today("11:29:00")}") == "OPEN recorded"
-  expect list("office", "EVENTS 7") == ["8 {today("11:29:00")} exit C3 r2 south"]
-  expect send("north", "ENTER C3") == "OPEN reserved r2"
-  expect send("south", "EXIT C3 {today("11:00:00")} #3") == "OPEN late"
-  expect send("ranger", "CLEAR C3 {today("10:00:00")}") == "ERR stale"
-  expect send("ranger", "CLEAR C 3 {today("11:30:00")}") == "OK"
-}
-
-fn issue_a_pass_at_the_second_try() {
-  set_clock(today("12:00:00"))
-  expect send("ranger", "PASS p1 {today("18:00:00")} 1 propane truck TRK6") == "ERR bad_arguments"
-  expect list("ranger", "PASSES").is_empty()
-  expect send("ranger", "PASS p1 {today("18:00:00")} 1 propane-truck TRK-6") == "OK"
-  expect list("office", "EVENTS 10")
-    == ["11 {today("12:00:00")} pass TRK6 p1 ranger {today("18:00:00")} 1 propane-truck"]
-}
-
-fn clear_a_truck_that_was_refused() {
-  set_clock(today("12:10:00"))
-  set_disk_fault(:slow(5s))
-  expect send("north", "ENTER TRK6 #1") == "REFUSE unavailable"
-  expect write_bytes("ranger", "CLEAR TRK6\n", 1s).bytes().is_empty()
-  set_disk_fault(:ok)
-  expect write_bytes("ranger", "", 10s).bytes() == "ERR not_inside\n"
-  expect send("north", "ENTER TRK6 #2") == "OPEN pass p1"
-  expect untimed(list("office", "EVENTS 11")) == [
-    "12 entry TRK6 p1 north pass",
-    "13 withdrawn TRK6 p1 north pass",
-    "14 entry TRK6 p1 north pass",
-  ]
-}
-
-fn send_odd_bytes() {
-  set_clock(today("13:00:00"))
-  expect send("north", concat(["ENTER M", [0xdc], "1"])) == "REFUSE unreadable"
-  close("south")
-  expect send("south", "\u{feff}HELLO camera south-0123456789abcdef") == "OK south"
-  expect send("south", "\u{feff}EXIT TRK6") == "OPEN recorded"
-  expect send("north", "ENTER D4") == "OPEN reserved r2"
-  expect send("south", "EXIT\u{a0}D4") == "OPEN recorded"
-  expect list("ranger", "INSIDE").is_empty()
-}
-
-test "a day of mishaps" {
-  with_server(() => {
-    may = "2027-05-30T15:00:00Z"
-    expect send("office", "RESERVE r1 1 {may} {today("09:00:00")} 0 LASTCAR1,NEARCAR2") == "OK"
-    expect send("office", "RESERVE r2 1 {may} 2027-06-09T09:00:00Z 0 C3,D4") == "OK"
-    forget_the_last_cars()
-    forget_an_exit_under_a_fast_clock()
-    let_a_car_out_as_the_office_redials()
-    give_times_without_their_mark()
-    issue_a_pass_at_the_second_try()
-    clear_a_truck_that_was_refused()
-    send_odd_bytes()
   })
 }
 
