@@ -1829,13 +1829,42 @@ test "whatever fails, an entry that got OPEN is kept, and a resend gets the gues
   })
 }
 
-test "whatever fails, a guest who was refused isn't left on record as inside" {
+// Whether a save was left in doubt by a failed disk, and the server has been started again since.
+fn has_stopped_on_a_failed_disk(since: scenarios.Checkpoint) -> Bool {
+  since.was_logged("can't save an entry: it may or may not have been saved")
+    and since.output().contains("listening on")
+}
+
+test "a refused guest isn't left on record as inside, unless the server stops on a failed disk" {
   with_server(() => {
     reserve("A1")
+    since = checkpoint()
     reply = simulate(() => send("north", "ENTER A1"))
     wait(10s)
+    may_be_inside = reply == "REFUSE unavailable" and has_stopped_on_a_failed_disk(since)
     cut_power_and_restart()
+
+    // NOTES.md gives this limit, and says that staff clear the plate.
+    if may_be_inside { expect send("ranger", "CLEAR A1") is "OK" | "ERR not_inside" }
     if reply.starts_with("REFUSE") { expect send("north", "ENTER A1") == "OPEN reserved r1" }
+  })
+}
+
+test "staff clear a refused entry that a failed sync, a failed truncate and a kill left behind" {
+  with_server(() => {
+    reserve("A1")
+    since = checkpoint()
+    reply = simulate(
+      replay: "error(Disk.sync_yielding, 1, failed(other)), error(Disk.truncate_and_reopen, 1, failed(other)), restart(after_failed_sync, 1)",
+      () => send("north", "ENTER A1"),
+    )
+    wait(10s)
+    expect reply == "REFUSE unavailable" and has_stopped_on_a_failed_disk(since)
+
+    cut_power_and_restart()
+    expect send("north", "ENTER A1") == "REFUSE already_inside"
+    expect send("ranger", "CLEAR A1") == "OK"
+    expect send("north", "ENTER A1") == "OPEN reserved r1"
   })
 }
 
