@@ -1,95 +1,15 @@
-// These tests run the real main on a simulated network, disk and clock. Each begins just after
-// 09:00 UTC on 2027-06-02, which is the day that `today` writes.
+// These tests run the real main on a simulated network, disk and clock.
 import time
 import server/scenarios {
-  checkpoint, close, count_files_containing, kill, move_clock, power_loss, send_sigterm,
-  set_disk_fault, start, wait, write_bytes,
+  checkpoint, close, kill, move_clock, send_sigterm, set_disk_fault, start, wait, write_bytes,
+}
+import ./scenes/helpers {
+  begin_at, clients, current_stay, cut_power_and_restart, evening, forget, is_on_disk, issue,
+  last_month, list, reconnect, reserve, send, set_clock, settings, sign_in, this_morning, today,
+  untimed, untimed_events, whole_day, with_server,
 }
 
 with scenarios
-
-// Writes out a time such as 09:00:00 as the protocol does.
-fn today(time_of_day: Str) -> Text { "2027-06-02T{time_of_day}Z" }
-
-const current_stay = "{today("08:00:00")} 2027-06-05T11:00:00Z"
-
-const settings: List<Text> = [
-  "--listen",
-  "127.0.0.1:8090",
-  "CAMERA_TOKENS=north:north-0123456789abcdef,south:south-0123456789abcdef",
-  "OFFICE_TOKENS=office:office-0123456789abcdef",
-  "STAFF_TOKENS=ranger:ranger-0123456789abcdef,warden:warden-0123456789abcdef",
-]
-
-fn with_server(scenario: fn()) {
-  scenarios.run(main, settings: settings, () => {
-    begin_at(today("09:00:00"))
-    scenario()
-  })
-}
-
-fn begin_at(now: Str) {
-  set_clock(now)
-  sign_in_everyone()
-}
-
-// Each client's connection has the client's name.
-const clients: List<(Text, Text)> = [
-  ("camera", "north"),
-  ("camera", "south"),
-  ("office", "office"),
-  ("staff", "ranger"),
-]
-
-fn sign_in_everyone() {
-  for (role, name) in clients { sign_in(name, role, name) }
-}
-
-fn reconnect() {
-  for (_, name) in clients { close(name) }
-  sign_in_everyone()
-}
-
-fn cut_power_and_restart() {
-  power_loss()
-  start([])
-  reconnect()
-}
-
-// Sends a line on the named connection, which stays open. The reply is empty if there wasn't one.
-fn send(connection: Str, line: [u8]) -> Text {
-  write_bytes(connection, concat([line, "\n"]), 10s).bytes().utf8_lossy().trim_end()
-}
-
-fn sign_in(connection: Str, role: Str, name: Str) {
-  expect send(connection, "HELLO {role} {name}-0123456789abcdef") == "OK {name}"
-}
-
-fn reserve(plates: Str) {
-  expect send("office", "RESERVE r1 1 {current_stay} 0 {plates}") == "OK"
-}
-
-// Returns the rows of a listing.
-fn list(connection: Str, command: Str) -> List<Text> {
-  lines = send(connection, command).split('\n').map(line => "{line}")
-  expect lines[0] == "OK {lines.size - 1}"
-  lines[1..]
-}
-
-// Drops the second word of each event or visit, which is its time.
-fn untimed(rows: [Text]) -> List<Text> {
-  rows.map(row => {
-    var words = row.words().list()
-    _ = words.remove(1)
-    words.join(" ")
-  })
-}
-
-fn untimed_events() -> List<Text> { untimed(list("office", "EVENTS")) }
-
-fn set_clock(to: Str) {
-  move_clock((time.parse(to) else panic("it's a valid time")) - Moment.from_ms(checkpoint().at))
-}
 
 // ## Connections
 
@@ -460,7 +380,7 @@ fn main_with_room_for_two() -> u8 {
 test "with the backlog full, cars still leave, none enters, and what was waiting is saved in order" {
   fault = each<scenarios.DiskFault>(:full, :error, :slow(1m))
   scenarios.run(main_with_room_for_two, settings: settings, () => {
-    begin_at(today("09:00:00"))
+    begin_at(this_morning)
     reserve("A1,B2,C3,D4,E5")
     inside = ["A1", "B2", "C3", "D4"]
     for plate in inside { expect send("north", "ENTER {plate}") == "OPEN reserved r1" }
@@ -486,7 +406,7 @@ test "with the backlog full, cars still leave, none enters, and what was waiting
 test "entries that were refused while the disk was out leave room in the backlog for an exit" {
   fault = each<scenarios.DiskFault>(:full, :error, :slow(1m))
   scenarios.run(main_with_room_for_two, settings: settings, () => {
-    begin_at(today("09:00:00"))
+    begin_at(this_morning)
     reserve("A1,B2,C3")
     for plate in ["A1", "B2"] { expect send("north", "ENTER {plate}") == "OPEN reserved r1" }
 
@@ -717,8 +637,6 @@ test "setting the clock back doesn't keep a car waiting for a stalled disk" {
 
 // ## Times that cameras and staff give
 
-const whole_day = "{today("00:00:00")} 2027-06-03T00:00:00Z"
-
 fn with_guests_all_day(scenario: fn()) {
   with_server(() => {
     expect send("office", "RESERVE r1 1 {whole_day} 0 A1,B2,C3") == "OK"
@@ -899,12 +817,6 @@ test "when a late exit, a clearing and the car's return overlap, only the old vi
 }
 
 // ## Passes
-
-const evening = today("18:00:00")
-
-fn issue(id: Str, entries: Str, plate: Str) {
-  expect send("ranger", "PASS {id} {evening} {entries} visit {plate}") == "OK"
-}
 
 test "only staff issue a pass, and the office is told of it" {
   with_server(() => {
@@ -1327,13 +1239,6 @@ test "a day of passes" {
 }
 
 // ## Forgetting
-
-const last_month = "2027-05-05T15:00:00Z 2027-05-08T11:00:00Z"
-const this_morning = today("09:00:00")
-
-fn forget(through: Str) { expect send("office", "FORGET {through}") == "OK" }
-
-fn is_on_disk(text: Str) -> Bool { count_files_containing(text) > 0 }
 
 test "only the office has a stay forgotten, which takes its plates off the disk for good" {
   with_server(() => {
