@@ -162,11 +162,11 @@ These rules are about the server while it runs, and not about crashes or how lon
 - That whatever was confirmed survives a crash or a power cut, and that the office's pages leave nothing out.
 - That earlier readings are judged before a `FORGET`, and that what it took is still gone after a crash.
 - What happens when the clock is set back.
-- That data which was saved in the first layout, the last before passes, the last before `FORGET` or the present one still opens (src/first_layout/, src/third_layout/, src/fourth_layout/ and src/fifth_layout/).
+- That data which was saved in the first layout, the last before passes, the last before `FORGET` or the present one still opens (src/scenes/first_layout/, src/scenes/third_layout/, src/scenes/fourth_layout/ and src/scenes/fifth_layout/).
 - That a camera signs in within 3 seconds however many connections the office and staff make, whether or not the disk hangs (test/hung_disk.py).
 - That it does so while strangers hold 12,000 connections, or all of the server's slots (test/strangers.py). A flood of new connections was only tried by hand, for 10 seconds at a time. A camera signed in within about a second, but on a full server may have to try again.
 
-src/main.tests runs the whole server under simulated faults and against three plain models, and test/run.py and test/forget.py run the built one. With 100,000 reservations of 20 plates each, as long as a line allows, and 200,000 uncollected events, it peaked at 730 MB. With those reservations, 200,000 passes, 200,000 cars inside and 500,000 events, it peaked at 880 MB, and an `OVERDUE` that found nobody took 0.8 seconds, while readings went on being saved. Forgetting those reservations and passes took 8 seconds, and no reading waited as long as 0.1 seconds. Forgetting 100,000 remembered exits took 1 second.
+src/main.tests and src/scenes/ run the whole server under simulated faults and against three plain models, and test/run.py and test/forget.py run the built one. With 100,000 reservations of 20 plates each, as long as a line allows, and 200,000 uncollected events, it peaked at 730 MB. With those reservations, 200,000 passes, 200,000 cars inside and 500,000 events, it peaked at 880 MB, and an `OVERDUE` that found nobody took 0.8 seconds, while readings went on being saved. Forgetting those reservations and passes took 8 seconds, and no reading waited as long as 0.1 seconds. Forgetting 100,000 remembered exits took 1 second.
 
 ## How it's built
 **talk.stet** handles a connection, with **protocol.stet** and **access.stet**. **lanes.stet** puts a camera's reading in the **backlog**, and waits a short time for the **recorder** to save it. The office's and staff's commands go to the **desk**. The recorder and the desk run on one thread and the connections on another, so that a disk that hangs holds up no car. A `CLEAR` and an entry of the same plate take turns, so that a late entry can always be withdrawn. The rules are in **reservations.stet**, **passes.stet**, **gate.stet** and **events.stet**, none of which waits, and **state.stet** has those that every saved change follows. **main.stet** lists the only functions that may save a change, use the backlog or send a reply.
