@@ -106,6 +106,8 @@ check(launch(port=PORT + 1).wait(60), 3)  # The data is in use.
 check(launch(data="other").wait(60), 1)  # The port is in use.
 check(launch(data="other", STAFF_TOKENS=TOKENS["CAMERA_TOKENS"]).wait(60), 2)
 check(launch(data="other", STAFF_TOKENS="park ranger:ranger-0123456789abcdef").wait(60), 2)
+without_data = launch(port=PORT + 1, data="missing", DATA_THERE="1")
+check((without_data.wait(60), without_data.stdout.read(), os.path.exists("missing")), (2, "", False))
 
 for_each_guest("office", reserve, CONNECTIONS)
 for_each_guest("camera", enter, 4)
