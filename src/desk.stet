@@ -7,7 +7,8 @@ import server/rules
 import server/saved_state
 import ./access { Client }
 import ./events { Events }
-import ./gate { ExitKey, Gate }
+import ./exits { ExitKey, Exits }
+import ./gate { Gate }
 import ./lanes
 import ./passes { PassId, Passes }
 import ./protocol { Command }
@@ -211,7 +212,7 @@ fn forget(through: Moment) -> Answer {
   }
 
   // An exit is only forgotten by the gate's clock, and after the exits that had arrived are judged.
-  claim before Gate.forget_exits(_, _, since, now) {
+  claim before Exits.forget(_, _, since, now) {
     Clock.now returned since
       and Clock.now returned now
       and lanes.wait_for_earlier_exits returned true
@@ -251,7 +252,7 @@ fn find_forgettable(through: Moment, began: Moment) -> List<Batch>? {
   cores.compute(() => {
     stays = state.reservations.ended_by(through)
     passes = state.gate.passes.over_by(through)
-    exits = state.gate.exits_far_from(began)
+    exits = state.gate.exits.far_from(began)
     stays.chunks(forgetting_batch_size).map(ids => Batch.stays(ids))
       + passes.chunks(forgetting_batch_size).map(ids => Batch.passes(ids))
       + exits.chunks(forgetting_batch_size).map(keys => Batch.exits(keys))
@@ -262,9 +263,7 @@ fn find_forgettable(through: Moment, began: Moment) -> List<Batch>? {
 fn forget_batch(batch: Batch, through: Moment, began: Moment) -> Bool {
   claim if succeeds and result {
     saved_state.Database.change returned _
-      and (Reservations.forget returned _
-        or Passes.forget returned _
-        or Gate.forget_exits returned _)
+      and (Reservations.forget returned _ or Passes.forget returned _ or Exits.forget returned _)
   }
 
   database.change(rules.no_caller(), (state, tx) => {

@@ -4,51 +4,28 @@ import time
 import server/store
 import ./answers { Basis, EntryAnswer, ExitAnswer }
 import ./events { Event, Events, Kind }
+import ./exits { ExitKey, Exits }
 import ./passes { Pass, PassId, Passes, Terms }
 import ./plates { Plate }
-import ./readings { Reading, is_same_reading, is_within_two_minutes }
+import ./readings { Reading, is_same_reading }
 import ./rejection { Rejection }
 import ./reservations { ReservationId, Reservations }
 
 const page_size = 500
-const max_exits_forgotten_at_once = 100
 
 pub data Visit { basis: Basis = :reservation, basis_id: ReservationId, entry: Reading }
 
 pub Visit is store.Row { basis_id as "reservation" }
 
-data ExitIndexes { at: store.Index<Moment> }
-
-ExitIndexes is store.Indexes<Plate, Reading> {
-  fn add_keys(edit self, _plate: Plate, reading: Reading) { @at.add(reading.at) }
-}
-
-// Its key is its plate and the camera's time, which may be long before it arrived.
-data TimedExit { camera: Text, tag: Text?, arrived: Moment }
-
-data TimedExitIndexes { arrived: store.Index<Moment> }
-
-TimedExitIndexes is store.Indexes<(Plate, Moment), TimedExit> {
-  fn add_keys(edit self, _key: (Plate, Moment), exit: TimedExit) { @arrived.add(exit.arrived) }
-}
-
-// Names an exit that the gate remembers.
-pub type ExitKey = untimed(Plate) | timed(Plate, Moment)
-
 pub type Gate {
   pub readonly inside: store.Table<Plate, Visit> = store.Table(),
-
-  // The exits that may yet be repeated: each plate's last one with no time, and all that gave one,
-  // since those come in any order. Each is kept for at least 2 minutes after it arrives.
-  recent_exits: store.Table<Plate, Reading, store.InMemory, ExitIndexes> = store.Table(),
-  timed_exits: store.Table<(Plate, Moment), TimedExit, store.InMemory, TimedExitIndexes> =
-    store.Table(),
-
+  pub readonly exits: Exits = Exits(),
   pub readonly passes: Passes = Passes(),
   pub events: Events = Events(),
 }
 
-pub Gate is store.Tables
+// Existing data has the tables of exits directly under the gate.
+pub Gate is store.Tables { exits as store.flat }
 
 pub fn Gate.new() -> Gate { Gate {} }
 
@@ -109,7 +86,7 @@ pub fn Gate.enter(
   }
 
   claim @inside.differs_only_at(old @inside, plate)
-  claim identical(@recent_exits, old @recent_exits) and identical(@timed_exits, old @timed_exits)
+  claim identical(@exits, old @exits)
 
   if @inside.get(plate) is some(visit) {
     if reading.is_resend_of(visit.entry) { return :repeated(visit.basis_id) }
@@ -125,7 +102,7 @@ pub fn Gate.enter(
   if answer is :admitted(basis, basis_id) {
     visit = Visit { basis, basis_id, entry: reading }
     @inside.insert(plate, visit)
-    @report(:entry, plate, visit, reading)
+    @report(:entry, plate, visit, reading.camera, reading.at)
   }
 
   answer
@@ -148,17 +125,19 @@ pub fn Gate.leave(
   claim result == if is_late { :late } else { :recorded }
 
   // Unless this is late or a repeat, the plate is outside and the office is told when it left.
-  claim if is_late or (old self).has_had_exit(plate, exit) {
+  claim if is_late or (old @exits).has_had(plate, exit, visit is not none) {
     identical(self, old self)
   } else {
-    not @inside.has(plate) and @remembers_exit(plate, exit) and @events.adds_to(old @events, Event {
-      at: exit.at,
-      kind: :exit,
-      plate,
-      basis: visit?.basis else :reservation,
-      basis_id: visit?.basis_id,
-      reporter: received.camera,
-    })
+    not @inside.has(plate)
+      and @exits.remembers(plate, exit)
+      and @events.adds_to(old @events, Event {
+        at: exit.at,
+        kind: :exit,
+        plate,
+        basis: visit?.basis else :reservation,
+        basis_id: visit?.basis_id,
+        reporter: received.camera,
+      })
   }
 
   claim @inside.differs_only_at(old @inside, plate)
@@ -172,72 +151,28 @@ pub fn Gate.leave(
   // No other exit is remembered, which could make a real one look like a repeat.
   claim every other: Plate {
     every earlier: Reading {
-      if @remembers_exit(other, earlier) {
-        (old self).remembers_exit(other, earlier) or (other == plate and earlier == exit)
+      if @exits.remembers(other, earlier) {
+        (old @exits).remembers(other, earlier) or (other == plate and earlier == exit)
       }
     }
   }
 
-  is_timed = left_at is some(given) and given <= received.at
-  reading = Reading { ..received, at: min(left_at else received.at, received.at) }
-  if is_timed
-      and @inside.get(plate) is some(current)
-      and reading.at.seconds() < current.entry.at.seconds() {
-    return :late
-  }
+  // A time that's ahead of the gate's clock counts as not given.
+  given = if left_at is some(at) and at > received.at { none } else { left_at }
+  if given is some(at) and @has_entered_since(plate, at) { return :late }
 
-  if @is_repeated_exit(plate, reading) { return :recorded }
+  reading = Reading { ..received, at: given else received.at }
+  if @exits.is_repeat(plate, reading, @inside.has(plate)) { return :recorded }
 
-  @report(:exit, plate, @inside.get(plate), reading)
+  @report(:exit, plate, @inside.get(plate), reading.camera, reading.at)
   @inside.remove(plate)
-  cutoff = received.at - readings.repeat_window
-  _ = @recent_exits.remove_range_by(it => it.at, :before(cutoff), max_exits_forgotten_at_once)
-  _ = @timed_exits.remove_range_by(it => it.arrived, :before(cutoff), max_exits_forgotten_at_once)
-  if is_timed {
-    @timed_exits.put((plate, reading.at), TimedExit {
-      camera: reading.camera,
-      tag: reading.tag,
-      arrived: received.at,
-    })
-  } else {
-    @recent_exits.put(plate, reading)
-  }
-
+  @exits.remember(plate, received, given)
   :recorded
 }
 
-spec fn Gate.remembers_exit(self, plate: Plate, exit: Reading) -> Bool {
-  @recent_exits.row(plate) == some(exit)
-    or (@timed_exits.row((plate, exit.at)) is some(timed)
-      and timed.camera == exit.camera
-      and timed.tag == exit.tag)
-}
-
-spec fn Gate.has_had_exit(self, plate: Plate, exit: Reading) -> Bool {
-  any earlier: Reading {
-    @remembers_exit(plate, earlier)
-      and is_within_two_minutes(earlier, exit)
-      and (@inside.row(plate) is none or is_same_reading(earlier, exit))
-  }
-}
-
-fn Gate.is_repeated_exit(self, plate: Plate, reading: Reading) -> Bool {
-  claim result == @has_had_exit(plate, reading)
-
-  var candidates = @timed_exits.all()
-    .from((plate, reading.at - readings.repeat_window))
-    .through((plate, reading.at + readings.repeat_window))
-    .to_list()
-    .map((((_, at), exit)) => Reading { camera: exit.camera, tag: exit.tag, at })
-  if @recent_exits.get(plate) is some(last) { candidates.push(last) }
-
-  // A car that has come back in since may really be leaving again.
-  is_inside = @inside.has(plate)
-  candidates.any(earlier => if is_inside {
-    reading.is_resend_of(earlier)
-  } else {
-    reading.is_close_to(earlier)
-  })
+// Whether the plate is inside, from a later second than this.
+fn Gate.has_entered_since(self, plate: Plate, at: Moment) -> Bool {
+  @inside.get(plate) is some(visit) and at.seconds() < visit.entry.at.seconds()
 }
 
 // Corrects a missed exit. `entered_at` names the visit, to the second.
@@ -257,7 +192,7 @@ pub fn Gate.clear(edit self, plate: Plate, entered_at: Moment?, staff: Str, now:
   }
 
   claim @inside.differs_only_at(old @inside, plate)
-  claim identical(@recent_exits, old @recent_exits) and identical(@timed_exits, old @timed_exits)
+  claim identical(@exits, old @exits)
   claim identical(@passes, old @passes)
 
   // A car that came in a second or more after the named visit began is still inside.
@@ -270,15 +205,7 @@ pub fn Gate.clear(edit self, plate: Plate, entered_at: Moment?, staff: Str, now:
     fail Rejection.stale
   }
 
-  @events.add(Event {
-    at: now,
-    kind: :cleared,
-    plate,
-    basis: visit.basis,
-    basis_id: visit.basis_id,
-    reporter: staff,
-  })
-
+  @report(:cleared, plate, visit, staff, now)
   @inside.remove(plate)
 }
 
@@ -309,12 +236,12 @@ pub fn Gate.withdraw_entry(edit self, plate: Plate, reading: Reading) {
   }
 
   claim @inside.differs_only_at(old @inside, plate)
-  claim identical(@recent_exits, old @recent_exits) and identical(@timed_exits, old @timed_exits)
+  claim identical(@exits, old @exits)
 
   visit = @inside.get(plate) else return
   if visit.entry != reading { return }
   if visit.basis is :pass { @passes.give_back_entry(visit.basis_id) }
-  @report(:withdrawn, plate, visit, reading)
+  @report(:withdrawn, plate, visit, reading.camera, reading.at)
   @inside.remove(plate)
 }
 
@@ -410,92 +337,26 @@ pub fn Gate.revoke_pass(edit self, id: PassId, revoker: Str, now: Moment) {
 // A car that's inside on one of these stays inside, and still has its id.
 pub fn Gate.forget_passes(edit self, ids: [PassId], through: Moment) {
   claim identical(@inside, old @inside) and identical(@events, old @events)
-  claim identical(@recent_exits, old @recent_exits) and identical(@timed_exits, old @timed_exits)
+  claim identical(@exits, old @exits)
 
   @passes.forget(ids, through)
 }
 
-spec fn Gate.arrival_of(self, key: ExitKey) -> Moment? {
-  match key {
-    :untimed(plate) => @recent_exits.row(plate)?.at
-    :timed(plate, at) => @timed_exits.row((plate, at))?.arrived
-  }
-}
-
-// The ticket's words, apart from the code that applies them.
-spec fn Gate.is_far_exit(self, key: ExitKey, now: Moment) -> Bool {
-  @arrival_of(key) is some(arrived) and (arrived.micros() - now.micros()).abs() > 2m.micros()
-}
-
-// Returns the exits whose arrival is dated over 2 minutes before or after this time.
-pub fn Gate.exits_far_from(self, now: Moment) -> List<ExitKey> {
-  claim every key: ExitKey { result.has(key) == @is_far_exit(key, now) }
-
-  var keys = List<ExitKey>()
-  for row in @recent_exits.all() {
-    invariant every key: ExitKey {
-      keys.has(key)
-        == (key is :untimed(plate) and not _rest.rows_left().has(plate) and @is_far_exit(key, now))
-    }
-
-    if has_expired(row.value().at, now, now) { keys.push(:untimed(row.key())) }
-  }
-
-  for row in @timed_exits.all() {
-    invariant every key: ExitKey {
-      keys.has(key)
-        == (@is_far_exit(key, now)
-          and not (key is :timed(car, left) and _rest.rows_left().has((car, left))))
-    }
-
-    (plate, at) = row.key()
-    if has_expired(row.value().arrived, now, now) { keys.push(:timed(plate, at)) }
-  }
-
-  keys
-}
-
-// The readings that have arrived from `since` until `now` may still be waiting to be judged, so
-// this keeps any of these exits that one of them could repeat.
-pub fn Gate.forget_exits(edit self, keys: [ExitKey], since: Moment, now: Moment) {
-  claim every key: ExitKey {
-    every at: Moment {
-      if (at == now or since <= at <= now) and not (old self).is_far_exit(key, at) {
-        @arrival_of(key) == (old self).arrival_of(key)
-      }
-    }
-  }
-
+pub fn Gate.forget_exits(edit self, keys: [ExitKey], began: Moment, now: Moment) {
   claim identical(@inside, old @inside) and identical(@events, old @events)
   claim identical(@passes, old @passes)
 
-  for key in keys {
-    match key {
-      :untimed(plate) => if @recent_exits.get(plate) is some(exit)
-          and has_expired(exit.at, since, now) {
-        @recent_exits.remove(plate)
-      }
-      :timed(plate, at) => if @timed_exits.get((plate, at)) is some(exit)
-          and has_expired(exit.arrived, since, now) {
-        @timed_exits.remove((plate, at))
-      }
-    }
-  }
+  @exits.forget(keys, began, now)
 }
 
-// If the clock has been set back to before `since`, only `now` counts.
-fn has_expired(arrived: Moment, since: Moment, now: Moment) -> Bool {
-  min(since, now) - arrived > readings.repeat_window or arrived - now > readings.repeat_window
-}
-
-fn Gate.report(edit self, kind: Kind, plate: Plate, visit: Visit?, reading: Reading) {
+fn Gate.report(edit self, kind: Kind, plate: Plate, visit: Visit?, reporter: Str, at: Moment) {
   @events.add(Event {
-    at: reading.at,
+    at,
     kind,
     plate,
     basis: visit?.basis else :reservation,
     basis_id: visit?.basis_id,
-    reporter: reading.camera,
+    reporter,
   })
 }
 

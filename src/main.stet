@@ -13,6 +13,7 @@ import server/saved_state
 import ./access
 import ./backlog { Backlog }
 import ./desk { Desk }
+import ./exits { Exits }
 import ./gate { Gate }
 import ./lanes
 import ./passes { Passes }
@@ -30,7 +31,7 @@ claim never uses Gate.issue_pass except [desk.run]
 claim never uses Gate.revoke_pass except [desk.run]
 claim never uses Reservations.forget except [desk.forget]
 claim never uses Passes.forget except [desk.forget]
-claim never uses Gate.forget_exits except [desk.forget]
+claim never uses Exits.forget except [desk.forget]
 claim never uses desk.forget except [desk.run]
 claim never uses State.rules except [desk.run, recorder.record]
 claim never uses desk.run except [desk.answer]
