@@ -24,10 +24,9 @@ pub locked port Backlog = Jobs {
   close,
   is_closed,
   is_empty,
-  awaited_tickets,
-  is_undecided,
-  last_exit,
-  has_reached,
+  mark,
+  has_camera_waiting,
+  has_exit_waiting,
 }
 
 pub type Jobs {
@@ -146,13 +145,17 @@ pub fn Jobs.is_closed(self) -> Bool { @was_closed }
 
 // ## For a task that lets the readings go first
 
-pub fn Jobs.awaited_tickets(self) -> List<Ticket> { @awaited.keys() }
+// Stands for the readings that had arrived when it was made.
+pub type Mark { last_reading: Ticket, last_exit: Ticket }
 
-pub fn Jobs.is_undecided(self, ticket: Ticket) -> Bool {
-  @awaited.has(ticket) and not @outcomes.has(ticket)
+pub fn Jobs.mark(self) -> Mark {
+  Mark { last_reading: Ticket(@last_ticket), last_exit: @last_exit_ticket }
 }
 
-pub fn Jobs.last_exit(self) -> Ticket { @last_exit_ticket }
+// Whether a camera is waiting for one of those readings to be judged.
+pub fn Jobs.has_camera_waiting(self, mark: Mark) -> Bool {
+  @awaited.any(ticket => Int(ticket) <= Int(mark.last_reading) and not @is_finished(ticket))
+}
 
-// Whether the recorder, which works in order, has finished this job or a later one.
-pub fn Jobs.has_reached(self, ticket: Ticket) -> Bool { Int(ticket) <= Int(@last_finished) }
+// Whether one of those readings is an exit that's yet to be judged. The recorder works in order.
+pub fn Jobs.has_exit_waiting(self, mark: Mark) -> Bool { Int(@last_finished) < Int(mark.last_exit) }

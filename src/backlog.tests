@@ -24,3 +24,19 @@ test "once its camera has stopped waiting, an entry is dropped but an exit isn't
   expect not jobs.finish(exit, :exit(:recorded))
   expect jobs.is_empty() and jobs.awaited.is_empty() and jobs.outcomes.is_empty()
 }
+
+test "a mark covers just the readings before it, and an exit outlasts its camera's wait" {
+  var jobs = new()
+  entry = jobs.submit(:entry)
+  exit = jobs.submit(:exit(none))
+  mark = jobs.mark()
+  _ = jobs.submit(each(:entry, :exit(none)))
+
+  expect jobs.collect(exit) is none
+  expect jobs.has_camera_waiting(mark)
+  expect jobs.finish(entry, :entry(:refused(:no_reservation)))
+  expect not jobs.has_camera_waiting(mark) and jobs.has_exit_waiting(mark)
+
+  expect not jobs.finish(exit, :exit(:recorded))
+  expect not jobs.has_exit_waiting(mark)
+}

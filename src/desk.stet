@@ -7,18 +7,13 @@ import server/rules
 import server/saved_state
 import ./access { Client }
 import ./events { Events }
-import ./exits { ExitKey, Exits }
+import ./forgetting
 import ./gate { Gate }
-import ./lanes
-import ./passes { PassId, Passes }
 import ./protocol { Command }
 import ./recorder
 import ./rejection { Rejection }
-import ./reservations { ReservationId, Reservations }
-import ./state { State, database, has_come }
-
-// Each plate has a row in an index too, and the store asks for under 10,000 rows in a change.
-const forgetting_batch_size = 400
+import ./reservations { Reservations }
+import ./state { State, database }
 
 pub data Errand { client: Client, command: Command } where client.role.may(:command(command))
 
@@ -115,7 +110,7 @@ fn run(errand: Errand) -> Answer {
     command == :revoke(id) and revoker == client.name
   }
 
-  claim before forget(through) { command == :forget(through) }
+  claim before forgetting.forget(through) { command == :forget(through) }
 
   // None of them is confirmed unless it was saved.
   claim if succeeds
@@ -129,7 +124,11 @@ fn run(errand: Errand) -> Answer {
         or Gate.revoke_pass returned _)
   }
 
-  claim if succeeds and command is :forget(_) { forget returned result }
+  claim if succeeds and command is :forget(_) {
+    any forgetting.forget(_) returned is_done {
+      result == if is_done { :done } else { :unavailable }
+    }
+  }
 
   match errand.command {
     :update(id, version) => {
@@ -187,7 +186,7 @@ fn run(errand: Errand) -> Answer {
         else return :unavailable
       :listing(page.map(((plate, visit)) => visit.line(plate)))
     }
-    :forget(through) => forget(through)
+    :forget(through) => if forgetting.forget(through) { :done } else { :unavailable }
   }
 }
 
@@ -197,84 +196,5 @@ fn acknowledge_batch(number: Int) -> Bool {
 
     tx.allow_when_full()
     state.gate.events.acknowledge(number)
-  })
-}
-
-// The recorder has to go on meanwhile, so this searches outside any change, and forgets in batches.
-fn forget(through: Moment) -> Answer {
-  // It only goes by the time that was given, and only if the clock has reached that.
-  claim before Reservations.forget(_, _, given) {
-    given == through and any Clock.now() returned now { through <= now }
-  }
-
-  claim before Passes.forget(_, _, given) {
-    given == through and any Clock.now() returned now { through <= now }
-  }
-
-  // An exit is only forgotten by the gate's clock, and after the exits that had arrived are judged.
-  claim before Exits.forget(_, _, since, now) {
-    Clock.now returned since
-      and Clock.now returned now
-      and lanes.wait_for_earlier_exits returned true
-  }
-
-  // It's only confirmed once every batch is saved, and the files have been rewritten since.
-  claim if succeeds { result is :done | :unavailable }
-  claim if succeeds and result is :done { saved_state.Database.erase_removed_data returned _ }
-  claim before forget_batch(_, _, _) { saved_state.Database.erase_removed_data never called }
-  claim every forget_batch(_, _, _) returned was_saved {
-    was_saved or (succeeds and result is :unavailable)
-  }
-
-  began = Clock.now()
-  if through > began { fail Rejection.bad_time }
-
-  // A car that came just before its checkout may still be waiting for its answer.
-  lanes.wait_for_earlier_readings()
-
-  // An exit that's still in line may repeat one that's over 2 minutes old by now.
-  if not lanes.wait_for_earlier_exits() { return :unavailable }
-
-  batches = find_forgettable(through, began) else return :unavailable
-  for batch in batches {
-    if not forget_batch(batch, through, began) { return :unavailable }
-  }
-
-  // Even if nothing was found, an earlier FORGET may have been cut short before it got this far.
-  database.erase_removed_data()
-  :done
-}
-
-type Batch = stays(List<ReservationId>) | passes(List<PassId>) | exits(List<ExitKey>)
-
-fn find_forgettable(through: Moment, began: Moment) -> List<Batch>? {
-  state = database.state()
-  cores.compute(() => {
-    stays = state.reservations.ended_by(through)
-    passes = state.gate.passes.over_by(through)
-    exits = state.gate.exits.far_from(began)
-    stays.chunks(forgetting_batch_size).map(ids => Batch.stays(ids))
-      + passes.chunks(forgetting_batch_size).map(ids => Batch.passes(ids))
-      + exits.chunks(forgetting_batch_size).map(keys => Batch.exits(keys))
-  })
-}
-
-// Returns false, and changes nothing, if the clock has been set back to before this time.
-fn forget_batch(batch: Batch, through: Moment, began: Moment) -> Bool {
-  claim if succeeds and result {
-    saved_state.Database.change returned _
-      and (Reservations.forget returned _ or Passes.forget returned _ or Exits.forget returned _)
-  }
-
-  database.change(rules.no_caller(), (state, tx) => {
-    if not has_come(through, tx.now) { return false }
-    tx.allow_when_full()
-    match batch {
-      :stays(ids) => state.reservations.forget(ids, through)
-      :passes(ids) => state.gate.forget_passes(ids, through)
-      :exits(keys) => state.gate.forget_exits(keys, began, Clock.now())
-    }
-
-    true
   })
 }

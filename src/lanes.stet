@@ -1,12 +1,11 @@
 // Answers the cameras at the entrance and the exit. A car is waiting, so neither lane waits long
 // for the disk. If it fails, the entrance stays shut and the exit opens.
-import tasks
 import ./access { Client }
 import ./answers { EntryAnswer, ExitAnswer }
 import ./backlog { Backlog, Direction, Outcome }
 import ./readings { Departure, Reading, Sighting }
 
-const max_entry_wait = 2s
+pub const max_entry_wait = 2s
 const max_exit_wait = 500ms
 
 pub fn enter(camera: Client, seen: Sighting?) -> EntryAnswer {
@@ -48,25 +47,6 @@ pub fn leave(client: Client, seen: Departure?) -> ExitAnswer {
 
   Log.line("{sighting.plate} has left, but that isn't saved yet")
   :unsaved
-}
-
-// Returns once each reading that has arrived by now is decided, or its camera has stopped waiting.
-pub fn wait_for_earlier_readings() {
-  tickets = Backlog.awaited_tickets()
-  _ = backlog.job_finished.wait_until(
-    max_entry_wait,
-    () => not tickets.any(ticket => Backlog.is_undecided(ticket)),
-  )
-}
-
-// Waits until each exit that has arrived by now is judged, even if it got OPEN unsaved. Returns
-// false if the disk fails first.
-pub fn wait_for_earlier_exits() -> Bool {
-  last = Backlog.last_exit()
-  tasks.cancel_on_wake(
-    backlog.save_failed,
-    () => backlog.job_finished.wait_until(forever, () => Backlog.has_reached(last)),
-  )
 }
 
 // Returns none if the recorder hasn't dealt with the reading in time.

@@ -14,6 +14,7 @@ import ./access
 import ./backlog { Backlog }
 import ./desk { Desk }
 import ./exits { Exits }
+import ./forgetting
 import ./gate { Gate }
 import ./lanes
 import ./passes { Passes }
@@ -29,10 +30,10 @@ claim never uses Gate.withdraw_entry except [recorder.record]
 claim never uses Gate.clear except [desk.run]
 claim never uses Gate.issue_pass except [desk.run]
 claim never uses Gate.revoke_pass except [desk.run]
-claim never uses Reservations.forget except [desk.forget]
-claim never uses Passes.forget except [desk.forget]
-claim never uses Exits.forget except [desk.forget]
-claim never uses desk.forget except [desk.run]
+claim never uses Reservations.forget except [forgetting.forget]
+claim never uses Passes.forget except [forgetting.forget]
+claim never uses Exits.forget except [forgetting.forget]
+claim never uses forgetting.forget except [desk.run]
 claim never uses State.rules except [desk.run, recorder.record]
 claim never uses desk.run except [desk.answer]
 claim never uses desk.answer except [desk.serve]
