@@ -1,19 +1,17 @@
-// Carries out the office's and staff's commands. A connection's task sends one here and waits for
+// Answers the office's and staff's commands. A connection's task sends one here and waits for
 // its answer, since only this core may use the disk.
-import cores
 import error
 import server/mailbox
-import server/rules
 import server/saved_state
 import ./access { Client }
+import ./commands
 import ./events { Events }
 import ./forgetting
 import ./gate { Gate }
 import ./protocol { Command }
-import ./recorder
 import ./rejection { Rejection }
 import ./reservations { Reservations }
-import ./state { State, database }
+import ./state { State }
 
 pub data Errand { client: Client, command: Command } where client.role.may(:command(command))
 
@@ -50,21 +48,8 @@ pub fn Answer.line(self) -> Text {
 // Returns once the desk is closed.
 pub fn serve() { mailbox.serve_each(Desk, errand => answer(errand)) }
 
+// The claims here say what each role may change, and those of `run` that it does what it was asked.
 fn answer(errand: Errand) -> Answer {
-  claim result is :rejected(_) | :unavailable or run(errand) returned result
-
-  run(errand) catch e {
-    match e {
-      Rejection(reason) => :rejected(reason)
-      error.Error(failure) => {
-        Log.line("can't save a change: {failure}")
-        :unavailable
-      }
-    }
-  }
-}
-
-fn run(errand: Errand) -> Answer {
   spec client = errand.client
   spec command = errand.command
 
@@ -94,6 +79,23 @@ fn run(errand: Errand) -> Answer {
     now.gate.events.acknowledged == was.gate.events.acknowledged
       or (client.role is :office and command is :acknowledge(_))
   }
+
+  claim result is :rejected(_) | :unavailable or run(errand) returned result
+
+  run(errand) catch e {
+    match e {
+      Rejection(reason) => :rejected(reason)
+      error.Error(failure) => {
+        Log.line("can't save a change: {failure}")
+        :unavailable
+      }
+    }
+  }
+}
+
+fn run(errand: Errand) -> Answer {
+  spec client = errand.client
+  spec command = errand.command
 
   // What's changed is what was asked for.
   claim before Reservations.update(_, id, version) { command == :update(id, version) }
@@ -130,71 +132,19 @@ fn run(errand: Errand) -> Answer {
     }
   }
 
+  sender = errand.client.name
   match errand.command {
-    :update(id, version) => {
-      database.change(rules.no_caller(), (state, _) => state.reservations.update(id, version))
-      :done
-    }
-    :events(after) => {
-      page = database.state().gate.events.after(after)
-      :listing(page.map(((number, event)) => event.line(number)))
-    }
-    :acknowledge(number) => {
-      while not acknowledge_batch(number) {}
-      :done
-    }
-    :inside(after) => {
-      page = database.state().gate.visits(after)
-      :listing(page.map(((plate, visit)) => visit.line(plate)))
-    }
-    :clear(plate, entered_at) => {
-      had_turn = recorder.holding(plate, () => {
-        database.change(rules.no_caller(), (state, tx) => {
-          tx.allow_when_full()
-          state.gate.clear(plate, entered_at, errand.client.name, tx.now)
-        })
-      })
-
-      if had_turn { :done } else { :unavailable }
-    }
-    :issue(id, terms) => {
-      // After the clock steps back, `tx.now` is ahead of the readings that the pass has to admit.
-      database.change(rules.no_caller(), (state, _) => {
-        state.gate.issue_pass(state.reservations, id, terms, errand.client.name, Clock.now())
-      })
-
-      :done
-    }
-    :revoke(id) => {
-      database.change(rules.no_caller(), (state, tx) => {
-        tx.allow_when_full()
-        state.gate.revoke_pass(id, errand.client.name, tx.now)
-      })
-
-      :done
-    }
-    :passes(after) => {
-      page = database.state().gate.passes.current(after, Clock.now())
-      :listing(page.map(((id, pass)) => pass.line(id)))
-    }
-    :overdue(after) => {
-      state = database.state()
-      now = Clock.now()
-
-      // This may look at every car that's inside, and the recorder has to go on meanwhile.
-      page = cores.compute(() => state.gate.overdue(state.reservations, after, now))
-        else return :unavailable
-      :listing(page.map(((plate, visit)) => visit.line(plate)))
-    }
-    :forget(through) => if forgetting.forget(through) { :done } else { :unavailable }
+    :events(after) => return :listing(commands.list_events(after))
+    :inside(after) => return :listing(commands.list_inside(after))
+    :passes(after) => return :listing(commands.list_passes(after))
+    :overdue(after) => return :listing(commands.list_overdue(after) else return :unavailable)
+    :update(id, version) => commands.update(id, version)
+    :acknowledge(number) => commands.acknowledge(number)
+    :issue(id, terms) => commands.issue(id, terms, sender)
+    :revoke(id) => commands.revoke(id, sender)
+    :clear(plate, at) => if not commands.clear(plate, at, sender) { return :unavailable }
+    :forget(through) => if not forgetting.forget(through) { return :unavailable }
   }
-}
 
-fn acknowledge_batch(number: Int) -> Bool {
-  database.change(rules.no_caller(), (state, tx) => {
-    claim state.gate.events.acknowledged <= max(old state.gate.events.acknowledged, number)
-
-    tx.allow_when_full()
-    state.gate.events.acknowledge(number)
-  })
+  :done
 }
