@@ -1,9 +1,12 @@
 // What a camera is told.
 import time
-import ./reservations { ReservationId }
+import ./labels { Label }
 
 // What a car is admitted on. An id alone doesn't say, since a pass may share a reservation's.
 pub type Basis = reservation | pass
+
+// The id of a reservation or of a pass.
+pub type BasisId = Label
 
 // Returns what ends each line about a visit.
 pub fn Basis.suffix(self) -> Str {
@@ -14,8 +17,8 @@ pub fn Basis.suffix(self) -> Str {
 }
 
 pub type EntryAnswer =
-  | admitted(Basis, ReservationId)
-  | repeated(ReservationId)  // This very reading was admitted a moment ago.
+  | admitted(Basis, BasisId)
+  | repeated(BasisId)  // This very reading was admitted a moment ago.
   | refused(Refusal)
 
 pub type Refusal =

@@ -1,11 +1,10 @@
 // The entries, exits and passes that the office hasn't yet acknowledged.
 import time
 import server/store
-import ./answers { Basis }
+import ./answers { Basis, BasisId }
 import ./passes { Terms }
 import ./plates { Plate }
 import ./rejection { Rejection }
-import ./reservations { ReservationId }
 
 const page_size = 500
 const removal_batch_size = 10_000
@@ -22,7 +21,7 @@ pub data Event {
   at: Moment,
   kind: Kind,
   plate: Plate,
-  basis_id: ReservationId?,     // This is none for a car that left with no entry on record.
+  basis_id: BasisId?,           // This is none for a car that left with no entry on record.
   reporter: Text,               // The name of the camera, the member of staff or the office.
   basis: Basis = :reservation,  // What `basis_id` is the id of.
 }

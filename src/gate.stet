@@ -2,7 +2,7 @@
 // method runs as part of one saved change.
 import time
 import server/store
-import ./answers { Basis, EntryAnswer, ExitAnswer }
+import ./answers { Basis, BasisId, EntryAnswer, ExitAnswer }
 import ./events { Event, Events, Kind }
 import ./exits { ExitKey, Exits }
 import ./passes { Pass, PassId, Passes, Terms }
@@ -13,7 +13,7 @@ import ./reservations { ReservationId, Reservations }
 
 const page_size = 500
 
-pub data Visit { basis: Basis = :reservation, basis_id: ReservationId, entry: Reading }
+pub data Visit { basis: Basis = :reservation, basis_id: BasisId, entry: Reading }
 
 pub Visit is store.Row { basis_id as "reservation" }
 

@@ -1,18 +1,19 @@
 // The passes that staff have issued, and whom they admit.
 import time
 import server/store
+import ./labels { Label }
 import ./plates { Plate }
 import ./rejection { Rejection }
-import ./reservations { ReservationId, Reservations }
+import ./reservations { Reservations }
 
 const page_size = 500
 const max_length = 72h
 const min_time_before_window = 12h
 
-// These have the form of a reservation's id. A pass and a reservation may share an id.
-pub type PassId = ReservationId
-pub type Note = ReservationId
+// A pass and a reservation may share an id.
+pub type PassId = Label
 
+pub type Note = Label
 pub type EntryCount = Int where 1 <= it <= 99
 
 // What staff asked for. It never changes, so that a copy of their request can always be recognized.

@@ -1,4 +1,4 @@
-import ./reservations { Reservation, Version }
+import ./reservations { Reservation, ReservationId, Version }
 
 const start = Moment.epoch()
 

@@ -1,6 +1,7 @@
 // Parses the lines that clients send. README.md describes them.
 import time
 import ./access { Role }
+import ./labels { Label }
 import ./passes { EntryCount, PassId, Terms }
 import ./plates { Plate }
 import ./readings { Departure, Sighting }
@@ -99,8 +100,8 @@ fn parse_command(name: Str, arguments: [Str]) -> Command {
     "INSIDE" => :inside(parse_optional_plate(arguments))
     "CLEAR" => parse_clear(arguments)
     "PASS" => parse_pass(arguments)
-    "REVOKE" => :revoke(parse_id(only(arguments)))
-    "PASSES" => :passes(if arguments.is_empty() { none } else { parse_id(only(arguments)) })
+    "REVOKE" => :revoke(parse_label(only(arguments)))
+    "PASSES" => :passes(if arguments.is_empty() { none } else { parse_label(only(arguments)) })
     "OVERDUE" => :overdue(parse_optional_plate(arguments))
     "FORGET" => :forget(parse_time(only(arguments)))
     else => fail Rejection.unknown_command
@@ -134,12 +135,12 @@ fn parse_reserve(arguments: [Str]) -> Command {
     early_arrival: parse_minutes(early_minutes),
   }
 
-  :update(parse_id(id), Version { revision: parse_number(revision), reservation })
+  :update(parse_label(id), Version { revision: parse_number(revision), reservation })
 }
 
 fn parse_cancel(arguments: [Str]) -> Command {
   [id, revision] = arguments else fail Rejection.bad_arguments
-  :update(parse_id(id), Version { revision: parse_number(revision), reservation: none })
+  :update(parse_label(id), Version { revision: parse_number(revision), reservation: none })
 }
 
 fn parse_clear(arguments: [Str]) -> Command {
@@ -152,10 +153,10 @@ fn parse_clear(arguments: [Str]) -> Command {
 
 fn parse_pass(arguments: [Str]) -> Command {
   [id, until, entries, note, plate] = arguments else fail Rejection.bad_arguments
-  :issue(parse_id(id), Terms {
+  :issue(parse_label(id), Terms {
     until: parse_time(until),
     entries: parse_entries(entries),
-    note: parse_id(note),
+    note: parse_label(note),
     plate: parse_plate(plate),
   })
 }
@@ -181,10 +182,10 @@ fn parse_plate(text: Str) -> Plate { plates.parse(text) else fail Rejection.bad_
 // Whether text can be sent to a client as one word of a line.
 pub fn is_word(text: Str) -> Bool { text.size > 0 and text.bytes.all(byte => byte is '!'..='~') }
 
-fn parse_id(word: Str) -> ReservationId {
+fn parse_label(word: Str) -> Label {
   // In an event, "-" stands for no reservation.
   if not is_word(word) or word == "-" { fail Rejection.bad_id }
-  ReservationId.of(word) else fail Rejection.bad_id
+  Label.of(word) else fail Rejection.bad_id
 }
 
 fn parse_number(word: Str) -> Int { word.parse_digits(10) else fail Rejection.bad_number }

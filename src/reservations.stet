@@ -1,12 +1,13 @@
 // The gate's copy of the office's reservations, and whom they admit.
 import server/store
 import ./answers { EntryAnswer }
+import ./labels { Label }
 import ./plates { Plate }
 import ./rejection { Rejection }
 
 const max_plates = 20
 
-pub type ReservationId = Text where 1 <= it.size <= 64
+pub type ReservationId = Label
 pub type PlateList = List<Plate> where 1 <= it.size <= max_plates
 
 pub data Reservation {
