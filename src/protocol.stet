@@ -63,16 +63,29 @@ pub fn parse_exit(line: [u8]) -> Departure? {
 
   // The time comes last, or just before the tag.
   place = words.size - if words[words.size - 1].starts_with("#") { 2 } else { 1 }
-  given = as_time(words[place])
-  if given is not none { _ = words.remove(place) }
-  if words.any(word => as_time(word) is not none) { return none }
-  left_at = if given is some(word) { time.parse(word) } else { none }
+  left_at: Moment? = match try take_time(edit words, place) {
+    :valid(at) => at
+    :absent | :malformed => none
+  }
+
   Departure { sighting: try parse_sighting(words[1..]), left_at }
 }
 
-// Returns the time that a word of an EXIT or a CLEAR gives. Only a malformed one needs its @.
-fn as_time(word: Str) -> Str? {
-  if time.parse(word) is none { word.strip_prefix("@") } else { word }
+// The time that an EXIT or a CLEAR may give.
+type GivenTime = absent | malformed | valid(Moment)
+
+// Only a malformed time needs its @ to count as one.
+fn given_time(word: Str) -> GivenTime {
+  marked = word.strip_prefix("@")
+  if time.parse(marked else word) is some(at) { return :valid(at) }
+  if marked is none { :absent } else { :malformed }
+}
+
+// Removes the word at this place if it's a time. Returns none if there's a time anywhere else.
+fn take_time(edit words: List<Str>, place: Int) -> GivenTime? {
+  given = given_time(words[place])
+  if given is not :absent { _ = words.remove(place) }
+  if words.all(word => given_time(word) is :absent) { given } else { none }
 }
 
 pub fn parse(line: [u8]) -> Request {
@@ -144,11 +157,15 @@ fn parse_cancel(arguments: [Str]) -> Command {
 }
 
 fn parse_clear(arguments: [Str]) -> Command {
-  given = as_time(arguments.last() else fail Rejection.bad_plate)
-  plate_words = if given is none { arguments } else { arguments[..arguments.size - 1] }
-  if plate_words.any(word => as_time(word) is not none) { fail Rejection.bad_plate }
-  plate = parse_plate(plate_words.join(" "))
-  :clear(plate, if given is some(word) { parse_time(word) } else { none })
+  if arguments.is_empty() { fail Rejection.bad_plate }
+  var words = copy arguments
+  given = take_time(edit words, arguments.size - 1) else fail Rejection.bad_plate
+  plate = parse_plate(words.join(" "))
+  match given {
+    :valid(at) => :clear(plate, at)
+    :absent => :clear(plate, none)
+    :malformed => fail Rejection.bad_time
+  }
 }
 
 fn parse_pass(arguments: [Str]) -> Command {
