@@ -12,6 +12,9 @@ import ./state { State, database }
 
 const retry_delay = 1s
 
+// With just one slot for each plate, holding that slot locks the plate.
+const slots_per_plate = 1
+
 // Returns once the backlog is closed and empty.
 pub fn run() {
   claim before record(job) { last Backlog.next returned some(job) }
@@ -80,7 +83,7 @@ fn record(job: Job) {
 // visit has to hold the plate too. Tasks take turns in order. Returns false, without doing the
 // work, if this one is canceled first.
 pub fn holding<E>(plate: Plate, work: fn() fails E) -> Bool fails E {
-  slots.run_when_free(plate, () => 1, forever, work) is not none
+  slots.run_when_free(plate, () => slots_per_plate, forever, work) is not none
 }
 
 fn save_entry(job: Job) -> EntryAnswer {

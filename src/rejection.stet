@@ -2,8 +2,9 @@
 pub type Rejection =
   | hello_first  // The connection didn't begin with a well-formed HELLO.
   | bad_token
-  | try_later  // This address has sent too many wrong tokens.
-  | forbidden  // The command isn't for this role.
+  | try_later    // This address has sent too many wrong tokens.
+  | unavailable  // The office and staff already hold their share of the connections.
+  | forbidden    // The command isn't for this role.
   | too_long
   | unknown_command
   | bad_arguments  // There are too many or too few.

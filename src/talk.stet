@@ -26,13 +26,6 @@ pub const options: listener.Options = listener.Options {
   queues_new_callers: false,
 }
 
-// A client that has signed in can't be evicted, and keeps its slot while its request waits for the
-// disk, even if it hangs up. So the office and staff only get a share of the slots. That's under
-// three quarters, where the listener starts to limit an address that cameras may have too.
-fn desk_connections() -> slots.Limit {
-  slots.Limit { name: "desk connections", max_per_key: options.effective_max_connections() * 2 / 3 }
-}
-
 pub fn handle_connection(edit connection: listener.Connection, tokens: Tokens) {
   claim before respond(asker, _) {
     any greet(_, _) returned signed_in { signed_in == some(asker) }
@@ -57,10 +50,22 @@ pub fn handle_connection(edit connection: listener.Connection, tokens: Tokens) {
   }
 
   client = greet(edit connection, tokens) else return
-  if client.role is :camera {
-    converse(edit connection, client)
-  } else if slots.try_run(desk_connections(), "", () => converse(edit connection, client)) is none {
-    send(edit connection, desk.Answer.unavailable.line())
+  match client.role {
+    :camera => converse(edit connection, client)
+    :office | :staff => converse_if_room(edit connection, client)
+  }
+}
+
+// A client that has signed in can't be evicted, and keeps its slot while its request waits for the
+// disk, even if it hangs up. So the office and staff only get a share of the slots. That's under
+// three quarters, where the listener starts to limit an address that cameras may have too.
+fn converse_if_room(edit connection: listener.Connection, client: Client) {
+  share = options.effective_max_connections() * 2 / 3
+
+  // The limit is for each key, so using one key makes the two roles count together.
+  limit = slots.Limit { name: "desk connections", max_per_key: share }
+  if slots.try_run(limit, "office and staff", () => converse(edit connection, client)) is none {
+    send(edit connection, Rejection.unavailable.line())
   }
 }
 
