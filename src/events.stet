@@ -2,11 +2,11 @@
 import time
 import server/store
 import ./answers { Basis, BasisId }
+import ./listings { page_size }
 import ./passes { Terms }
 import ./plates { Plate }
 import ./rejection { Rejection }
 
-const page_size = 500
 const removal_batch_size = 10_000
 
 pub type Kind =

@@ -5,13 +5,12 @@ import server/store
 import ./answers { Basis, BasisId, EntryAnswer, ExitAnswer }
 import ./events { Event, Events, Kind }
 import ./exits { ExitKey, Exits }
+import ./listings { page_size }
 import ./passes { Pass, PassId, Passes, Terms }
 import ./plates { Plate }
 import ./readings { Reading, is_same_reading }
 import ./rejection { Rejection }
 import ./reservations { ReservationId, Reservations }
-
-const page_size = 500
 
 pub data Visit { basis: Basis = :reservation, basis_id: BasisId, entry: Reading }
 

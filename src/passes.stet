@@ -2,11 +2,11 @@
 import time
 import server/store
 import ./labels { Label }
+import ./listings { page_size }
 import ./plates { Plate }
 import ./rejection { Rejection }
 import ./reservations { Reservations }
 
-const page_size = 500
 const max_length = 72h
 const min_time_before_window = 12h
 

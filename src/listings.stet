@@ -1,0 +1,2 @@
+// The most rows that one reply to EVENTS, INSIDE, PASSES or OVERDUE may have.
+pub const page_size = 500
