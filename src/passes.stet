@@ -88,7 +88,7 @@ pub fn Passes.revoke(edit self, id: PassId) -> Plate? {
   pass.terms.plate
 }
 
-// The ticket's words, apart from the code that applies them.
+// The rule in README.md's words, apart from the code that applies it.
 spec fn Passes.is_forgettable(self, id: PassId, through: Moment) -> Bool {
   @rows.row(id) is some(pass) and (pass.terms.until <= through or pass.is_revoked)
 }
@@ -132,7 +132,7 @@ pub fn Passes.forget(edit self, ids: [PassId], through: Moment) {
   }
 }
 
-// The rule in the ticket's words, apart from the code that applies it.
+// The rule in README.md's words, apart from the code that applies it.
 pub spec fn Passes.entitles(self, id: PassId, plate: Plate, now: Moment) -> Bool {
   @rows.row(id) is some(pass)
     and pass.terms.plate == plate

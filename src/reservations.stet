@@ -85,7 +85,7 @@ pub fn Reservations.update(edit self, id: ReservationId, version: Version) {
   @versions.put(id, version)
 }
 
-// The ticket's words, apart from the code that applies them.
+// The rule in README.md's words, apart from the code that applies it.
 spec fn Reservations.is_forgettable(self, id: ReservationId, through: Moment) -> Bool {
   @versions.row(id)?.reservation is some(reservation) and reservation.checkout <= through
 }
