@@ -22,7 +22,6 @@ These are the ones that neither SPEC.md nor README.md gives.
 - A plate's letters (with their accents and vowel signs) and digits may be in any script. Invisible characters don't count. Look-alikes such as O and 0 are different.
 - Other forms of the six characters that make a plate unreadable, such as `？`, `，` and `⁉`, count as those.
 - A symbol that's only a way to write letters or digits, such as `Ⓐ`, `№` or `™`, is read as those. Any other, such as `℃`, is ignored whole, with any mark on it. A fraction such as `½` is read as `1/2` is.
-- A reservation's id is up to 64 printable ASCII characters, and isn't `-`.
 - A byte-order mark counts toward a line's 2,048 bytes. 20 plates of 96 bytes may not fit in one `RESERVE`, which then gets `ERR too_long`.
 - Bytes that aren't UTF-8 make a reading unreadable even if they're in its tag or touch the word `ENTER` or `EXIT`. Such an `ENTER` from the office or staff gets `ERR forbidden`, and any other such line gets `ERR unknown_command`.
 - An `EXIT` with two times, or with any word but the tag after its time, is unreadable, and a `CLEAR` with any word after its time gets `ERR bad_plate`. That holds with or without the `@`.
